@@ -1,0 +1,81 @@
+// The state that all connections share: the tables, and what each client has yet to be sent. A
+// change runs on a draft, so one that's refused or panics leaves everything as it was.
+import shared_state { SharedState, Table, Tx, Visitor }
+import tasks
+import ./command { Name, Refusal }
+import ./room { ClientId, Mail, Room }
+
+const max_outbox_size = 64 << 10  // A client that falls further behind than this is disconnected.
+const mail_arrived = tasks.Notify.new()
+
+pub shared port Shared = SharedState<Hall>
+
+// What a client has yet to be sent. If `is_last` is set, its connection ends after that.
+pub data Outbox { text: Text = "", is_last: Bool = false }
+
+data Client { outbox: Outbox = Outbox {}, table_name: Name? = none }
+
+pub type Hall {
+  clients: Table<ClientId, Client> = Table(),
+  rooms: Table<Name, Room> = Table(),
+  connection_count: Int = 0,
+}
+
+fn Hall.visit_tables(edit self, edit visitor: Visitor) {
+  @clients.visit(edit visitor)
+  @rooms.visit(edit visitor)
+}
+
+pub fn new() -> SharedState<Hall> { shared_state.new(Hall {}, Hall.visit_tables) }
+
+// Is woken when there's something in the client's outbox.
+pub fn doorbell(client: ClientId) -> tasks.Notify { mail_arrived.derive(Int(client)) }
+
+pub fn Hall.tell(edit self, edit tx: Tx, client: ClientId, text: Str) {
+  edit outbox = @clients.at_to_edit(client).outbox
+  if outbox.is_last { return }
+  outbox.is_last = outbox.text.size + text.size > max_outbox_size
+  outbox.text.add(if outbox.is_last { "! You fell too far behind." } else { text })
+  outbox.text.add("\n")
+  tx.wake_all(doorbell(client))
+}
+
+fn Hall.deliver(edit self, edit tx: Tx, mail: Mail) {
+  for letter in mail { @tell(edit tx, letter.to, letter.text) }
+}
+
+pub fn Hall.has_mail(self, client: ClientId) -> Bool { @clients.at(client).outbox.text != "" }
+
+pub fn Hall.take_outbox(edit self, client: ClientId) -> Outbox {
+  replace(edit @clients.at_to_edit(client).outbox, Outbox {})
+}
+
+pub fn Hall.is_seated(self, client: ClientId) -> Bool { @clients.at(client).table_name is not none }
+
+pub fn Hall.connect(edit self) -> ClientId {
+  @connection_count += 1
+  client = ClientId(@connection_count)
+  @clients.put(client, Client {})
+  client
+}
+
+pub fn Hall.disconnect(edit self, edit tx: Tx, client: ClientId) {
+  // A cleanup that's interrupted runs again, so the client may be gone already.
+  table_name = (@clients.get(client) else return).table_name
+  @clients.remove(client)
+  name = table_name else return
+
+  var mail: Mail = []
+  @rooms.at_to_edit(name).leave(edit mail, client)
+  if @rooms.at(name).is_empty() { @rooms.remove(name) }
+  @deliver(edit tx, mail)
+}
+
+pub fn Hall.join(edit self, edit tx: Tx, client: ClientId, name: Name, table_name: Name) {
+  if @is_seated(client) { fail Refusal { reason: "You already have a seat." } }
+
+  var mail: Mail = []
+  @rooms.get_or_insert(table_name, Room(table_name)).join(edit mail, client, name)
+  @clients.at_to_edit(client).table_name = table_name
+  @deliver(edit tx, mail)
+}

@@ -1,0 +1,92 @@
+// Handles one connection: it carries out each line, and sends what's put in the client's outbox.
+import net
+import shared_state
+import tasks
+import server/listener
+import ./command { Refusal }
+import ./hall { Shared }
+import ./room { ClientId }
+
+const max_line_size = 512  // There's room to name every stamp on the sheet.
+const lobby_timeout = 10m  // how long a client without a seat may be silent
+
+const welcome: Str = """
+  THE UPSIDE-DOWN STAMP, an auction game for 3 to 6 collectors.
+  Type join and your name to sit down, or help for the commands.
+  """
+
+pub const options: listener.Options = listener.Options {
+  shutdown_timeout: 4s,
+  files_per_connection: 0,
+  limits: tasks.Limits { cpu: :per_slice(10s), memory: 8 << 20 },
+}
+
+// However the connection ends, even in a panic, its Visit is dropped, and that runs the cleanup.
+unique type Visit { client: ClientId } cleanup disconnect(client)
+
+fn disconnect(client: ClientId) {
+  shared_state.change(Shared, (state, tx) => state.disconnect(edit tx, client))
+}
+
+fn tell(client: ClientId, text: Str) {
+  shared_state.change(Shared, (state, tx) => state.tell(edit tx, client, text))
+}
+
+pub fn handle_connection(edit connection: listener.Connection) {
+  visit = Visit { client: shared_state.change(Shared, (state, _) => state.connect()) }
+  tell(visit.client, welcome)
+  loop {
+    outbox = shared_state.change(Shared, (state, _) => state.take_outbox(visit.client))
+    connection.send(outbox.text)
+    if outbox.is_last { return }
+
+    line = next_line(edit connection, visit.client) else continue
+    if line.trim().is_empty() { continue }
+    next = carry_out(visit.client, line) catch Refusal(refusal) {
+      tell(visit.client, "! {refusal.reason}")
+      continue
+    }
+
+    if next is :hang_up { return connection.send("Goodbye.\n") }
+  }
+}
+
+// Returns none if there's something to send first.
+fn next_line(edit connection: listener.Connection, client: ClientId) -> List<u8>? {
+  // A player may wait a long time for friends. TCP keepalive drops one whose machine has gone.
+  is_seated = shared_state.read(Shared, state => state.is_seated(client))
+  connection.idle_timeout = if is_seated { forever } else { lobby_timeout }
+  connection.mark_idle()
+  connection.read_line_or(
+    max_line_size,
+    hall.doorbell(client),
+    () => shared_state.read(Shared, state => state.has_mail(client)),
+  ) catch :too_long {
+    connection.skip_line()
+    tell(client, "! That line is too long.")
+    none
+  }
+}
+
+type Next = carry_on | hang_up
+
+fn carry_out(client: ClientId, line: [u8]) -> Next {
+  match command.parse(line) {
+    :join(name, table_name) =>
+      shared_state.change(Shared, (state, tx) => state.join(edit tx, client, name, table_name))
+    :help => tell(client, command.help)
+    :quit => return :hang_up
+  }
+
+  :carry_on
+}
+
+// The listener calls this whenever a connection ends, unless handle_connection returned normally.
+pub fn send_goodbye(socket: net.Conn, reason: listener.EndReason) {
+  match reason {
+    :full => _ = Net.write(socket, "! The server is full. Try again later.\n")
+    :draining => _ = Net.write(socket, "! The server is shutting down.\n")
+    :idle => _ = Net.write(socket, "! You didn't sit down, so goodbye.\n")
+    :too_long | :stopped(_) | :closed | :aborted => {}
+  }
+}
