@@ -1,0 +1,67 @@
+// A block is some stamps that are still joined by their perforations.
+import ./sheet { Area, Stamp }
+
+pub type Block { pub readonly stamps: List<Stamp> }
+  claim @stamps.size >= 1
+  // Each stamp touches one that's listed before it, so there's a path from any stamp to the first.
+  claim every at in 1..@stamps.size {
+    any before in 0..at { @stamps[at].touches(@stamps[before]) }
+  }
+
+// Takes the first of the loose stamps, and all that are joined to it.
+fn lift_piece(edit loose: List<Stamp>) -> Block {
+  require loose.size >= 1
+
+  var stamps: List<Stamp> = [loose.remove(0)]
+  while loose.find_where(next => stamps.any(stamp => next.touches(stamp))) is some(at) {
+    stamps.push(loose.remove(at))
+  }
+
+  Block { stamps }
+}
+
+// Returns the blocks that these stamps fall into, when they're torn from all the others.
+pub fn pieces(stamps: [Stamp]) -> List<Block> {
+  var loose = copy stamps, blocks = List<Block>()
+  while not loose.is_empty() { blocks.push(lift_piece(edit loose)) }
+  blocks
+}
+
+// Returns none unless the stamps are in one piece.
+pub fn Block.of(stamps: [Stamp]) -> Block? {
+  [block] = pieces(stamps) else return none
+  block
+}
+
+pub fn Block.size(self) -> Int { @stamps.size }
+
+pub fn Block.has(self, stamp: Stamp) -> Bool { @stamps.has(stamp) }
+
+// The smallest rectangle that the block fits in.
+pub fn Block.bounds(self) -> Area {
+  var first = @stamps[0], last = @stamps[0]
+  for stamp in @stamps {
+    first = Stamp { row: min(first.row, stamp.row), column: min(first.column, stamp.column) }
+    last = Stamp { row: max(last.row, stamp.row), column: max(last.column, stamp.column) }
+  }
+
+  Area.between(first, last)
+}
+
+// Names the block as a player could type it, in a few rectangles such as "A1-C2 A3".
+pub fn Block.name(self) -> Text {
+  var unnamed = @stamps.sorted_by(stamp => (stamp.row, stamp.column)), names = List<Text>()
+  while not unnamed.is_empty() {
+    area = largest_area_from(unnamed[0], unnamed)
+    names.push(area.name())
+    unnamed.retain(stamp => not area.has(stamp))
+  }
+
+  names.join(" ")
+}
+
+fn largest_area_from(corner: Stamp, stamps: [Stamp]) -> Area {
+  areas = stamps.map(opposite => Area.between(corner, opposite))
+  filled = areas.filter(area => stamps.count(stamp => area.has(stamp)) == area.size())
+  filled.max_by(area => area.size()) else panic("the corner fills an area by itself")
+}
