@@ -1,4 +1,5 @@
 import ./block { Block }
+import ./plate { Plate }
 import ./sheet { Stamp }
 
 // Reads stamps as a player would type them, as in "A1-B2 C1".
@@ -7,3 +8,11 @@ pub fn stamps(names: Str) -> List<Stamp> {
 }
 
 pub fn block_of(names: Str) -> Block { Block.of(stamps(names)) else panic("not in one piece") }
+
+pub fn stamp(name: Str) -> Stamp { stamps(name)[0] }
+
+pub fn plate_of(crack: Str, twins: Str) -> Plate {
+  [first, middle, last] = stamps(crack) else panic("a crack has three stamps")
+  [top, bottom] = stamps(twins) else panic("there are two twins")
+  Plate { crack: [first, middle, last], twins: [top, bottom] }
+}
