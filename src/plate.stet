@@ -30,7 +30,7 @@ fn Plate.is_fair(self, shares: [Area]) -> Bool {
   shares.all(share => @errors().count(error => share.has(error)) <= max_errors_in_share)
 }
 
-// Every plate that a game for this many might use. There are one to four thousand.
+// Every plate that a game for this many might use. There are a thousand or two.
 pub fn all(players: PlayerCount) -> List<Plate> {
   shares = List.filled_by(players, seat => sheet.share(players, seat))
   top_half = sheet.whole.stamps().filter(stamp => stamp.row < sheet.row_count / 2)

@@ -1,0 +1,34 @@
+import ./helpers { plate_of }
+
+fn words_for(subject: Subject, place: Str) -> Text {
+  area = sheet.parse_area(place) else panic("bad area")
+  Clue { subject, area, count: count_in(plate_of("D2 E3 F4", "E2 F5"), subject, area) }.words()
+}
+
+expect words_for(:any_error, "A1-C6") == "There are no errors in A1-C6."
+expect words_for(:any_error, "A1-D2") == "There is exactly 1 error in A1-D2."
+expect words_for(:any_error, "D2-E3") == "There are exactly 3 errors in D2-E3."
+expect words_for(:crack, "E1-H2") == "The crack misses E1-H2."
+expect words_for(:crack, "D1-E2") == "The crack crosses exactly 1 stamp in D1-E2."
+expect words_for(:crack, "D2-E3") == "The crack crosses exactly 2 stamps in D2-E3."
+expect words_for(:crack, "D2-F5") == "The whole crack is in D2-F5."
+expect words_for(:twin, "A3-J4") == "Neither twin is in A3-J4."
+expect words_for(:twin, "D2-E3") == "Exactly 1 twin is in D2-E3."
+expect words_for(:twin, "D2-F5") == "Both twins are in D2-F5."
+
+test "each clue says something new about its own share" (players: PlayerCount, seed: u32) {
+  var rng = random.new(seed)
+  plates = plate.all(players)
+  printing = plates[rng.below(plates.size)]
+  clues = deal(edit rng, players, plates, printing)
+  possible = clues.map(clue => clue.narrow(plates))
+  expect clues.size == players
+  for seat, clue in clues {
+    expect possible[seat].has(printing)
+    expect possible[seat].size < plates.size
+    expect possible.count(other => other == possible[seat]) == 1
+
+    own = sheet.share(players, seat).stamps()
+    expect own.any(stamp => clue.area.has(stamp)) and not own.all(stamp => clue.area.has(stamp))
+  }
+}
