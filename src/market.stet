@@ -13,13 +13,26 @@ pub table rounds_for(players: PlayerCount) -> Int {
 }
 
 pub data Holding { block: Block, owner: Seat }
+pub data Bid { bidder: Seat, amount: Int }
 
 // The lot is a position in the holdings, and stays the seller's until the hammer falls.
-pub data Auction { lot: Int }
+pub data Auction { lot: Int, high: Bid? = none, passed: List<Seat> = [] }
 
 pub type Phase = tearing | bidding(Auction) | over
 
-pub type Foul = not_your_turn | not_yours | not_in_one_piece | not_from_one_block
+pub data Sale { seller: Seat, lot: Block, winner: Bid? }
+
+pub type Foul =
+  | not_your_turn
+  | not_yours
+  | not_in_one_piece
+  | not_from_one_block
+  | no_auction
+  | own_lot
+  | already_passed
+  | already_leading
+  | too_low(least: Int)
+  | too_high(cash: Int)
 
 pub type Market {
   pub readonly players: PlayerCount,
@@ -67,4 +80,72 @@ pub fn Market.tear(edit self, seat: Seat, stamps: [Stamp]) fails Foul {
   @holdings[source].block = lot
   for piece in rest { @holdings.push(Holding { block: piece, owner: seat }) }
   @phase = :bidding(Auction { lot: source })
+}
+
+pub fn Auction.least_bid(self) -> Int {
+  if @high is some(high) { high.amount + 1 } else { 1 }
+}
+
+// Says why this collector has no say in the auction as it stands.
+fn Market.bar(self, auction: Auction, seat: Seat) -> Foul? {
+  if seat == @seller() { return :own_lot }
+  if auction.passed.has(seat) { return :already_passed }
+  if auction.high is some(high) and high.bidder == seat { return :already_leading }
+  none
+}
+
+// Those who could still raise the bid.
+pub fn Market.undecided(self) -> List<Seat> {
+  :bidding(auction) = @phase else return []
+  var seats = List<Seat>()
+  for seat in 0..@players {
+    if @bar(auction, seat) is none and @cash[seat] >= auction.least_bid() { seats.push(seat) }
+  }
+
+  seats
+}
+
+pub fn Market.bid(edit self, seat: Seat, amount: Int) fails Foul {
+  require seat < @players
+
+  :bidding(auction) = @phase else fail Foul.no_auction
+  if @bar(auction, seat) is some(foul) { fail foul }
+  if amount > @cash[seat] { fail Foul.too_high(@cash[seat]) }
+  if amount < auction.least_bid() { fail Foul.too_low(auction.least_bid()) }
+  @phase = :bidding(Auction { ..auction, high: Bid { bidder: seat, amount } })
+}
+
+// A pass is final for this lot.
+pub fn Market.pass(edit self, seat: Seat) fails Foul {
+  require seat < @players
+
+  :bidding(auction) = @phase else fail Foul.no_auction
+  if @bar(auction, seat) is some(foul) { fail foul }
+  @phase = :bidding(Auction { ..auction, passed: auction.passed + [seat] })
+}
+
+// Ends the auction, and begins the next turn. A lot with no bids stays with the seller.
+pub fn Market.hammer(edit self) -> Sale {
+  :bidding(auction) = @phase else panic("there's an auction to end")
+  sale = Sale { seller: @seller(), lot: @holdings[auction.lot].block, winner: auction.high }
+  if sale.winner is some(bid) {
+    @cash[bid.bidder] -= bid.amount
+    @cash[sale.seller] += bid.amount
+    @holdings[auction.lot].owner = bid.bidder
+  }
+
+  @turn = next_turn(@turn, @players, @holdings)
+  @phase = if @turn < turn_count(@players) { :tearing } else { :over }
+  sale
+}
+
+fn turn_count(players: PlayerCount) -> Int { players * rounds_for(players) }
+
+// A collector with nothing to sell misses their turn.
+fn next_turn(turn: Size, players: PlayerCount, holdings: [Holding]) -> Size {
+  for next in turn + 1..turn_count(players) {
+    if holdings.any(holding => holding.owner == next % players) { return next }
+  }
+
+  turn_count(players)
 }
