@@ -1,6 +1,7 @@
 // The hidden pattern. The printing plate has two faults, which turn five centers upside down:
 // - a crack, through three stamps in a straight line: across, down or diagonal;
 // - the twins, two stamps that would change places if the sheet were turned half around.
+import ./block { Block }
 import ./sheet { Area, PlayerCount, Stamp }
 
 // So that the deal doesn't decide the game.
@@ -9,6 +10,8 @@ const max_errors_in_share = 2
 pub data Plate { crack: [Stamp; 3], twins: [Stamp; 2] }
 
 pub fn Plate.errors(self) -> [Stamp; 5] { [@crack[0], @crack[1], @crack[2], @twins[0], @twins[1]] }
+
+pub fn Plate.errors_in(self, block: Block) -> Int { @errors().count(error => block.has(error)) }
 
 fn twin_of(stamp: Stamp) -> Stamp {
   Stamp { row: sheet.row_count - 1 - stamp.row, column: sheet.column_count - 1 - stamp.column }

@@ -1,0 +1,50 @@
+// A game is a market and its secrets. This is the only module that holds the sheet's face, and it
+// gives out nothing of it but the clues until the last lot has gone.
+import random { Rng }
+import ./block { Block }
+import ./catalog { ErrorCount }
+import ./clue { Clue }
+import ./market { Market }
+import ./plate { Plate }
+import ./sheet { PlayerCount, Seat }
+
+pub type Secrets { printing: Plate, clues: List<Clue> }
+
+pub data Game { market: Market, secrets: Secrets }
+
+pub fn Game.new(edit rng: Rng, players: PlayerCount) -> Game {
+  plates = plate.all(players)
+  printing = plates[rng.below(plates.size)]
+  clues = clue.deal(edit rng, players, plates, printing)
+  Game { market: Market(players), secrets: Secrets { printing, clues } }
+}
+
+pub fn Game.clue(self, seat: Seat) -> Clue { @secrets.clues[seat] }
+
+pub data PricedBlock { block: Block, errors: ErrorCount, price: Int }
+pub data Score { seat: Seat, clue: Clue, cash: Int, blocks: List<PricedBlock> }
+
+pub fn Score.total(self) -> Int { @cash + @blocks.sum(priced => priced.price) }
+
+// The scores are in order, with the richest first.
+pub data Reckoning { printing: Plate, scores: List<Score> }
+
+pub fn Reckoning.winners(self) -> List<Seat> {
+  @scores.filter(score => score.total() == @scores[0].total()).map(score => score.seat)
+}
+
+fn Game.score(self, seat: Seat) -> Score {
+  blocks = @market.blocks_of(seat).map(block => {
+    errors = @secrets.printing.errors_in(block)
+    PricedBlock { block, errors, price: catalog.price(block, errors) }
+  })
+
+  Score { seat, clue: @clue(seat), cash: @market.cash[seat], blocks }
+}
+
+// Returns none while the game goes on.
+pub fn Game.turn_over(self) -> Reckoning? {
+  if @market.phase is not :over { return none }
+  scores = List.filled_by(@market.players, seat => @score(seat))
+  Reckoning { printing: @secrets.printing, scores: scores.sorted_by(score => -score.total()) }
+}

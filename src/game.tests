@@ -1,0 +1,39 @@
+import ./helpers { plate_of, stamps }
+
+fn game_on(printing: Plate) -> Game {
+  var rng = random.new(1)
+  clues = clue.deal(edit rng, 3, plate.all(3), printing)
+  Game { market: Market(3), secrets: Secrets { printing, clues } }
+}
+
+// Everyone puts up a whole block that nobody buys, until the game is over.
+fn finish(edit game: Game) -> Reckoning {
+  while game.market.phase is :tearing {
+    expect game.turn_over() is none
+    seller = game.market.seller()
+    game.market.tear(seller, game.market.blocks_of(seller)[0].stamps)
+    expect game.turn_over() is none
+    _ = game.market.hammer()
+  }
+
+  game.turn_over() else panic("the game is over")
+}
+
+test "a score is cash and the price of each block" {
+  var game = game_on(plate_of("C2 C3 C4", "A1 J6"))
+  game.market.tear(0, stamps("A1-B2"))
+  game.market.bid(2, 30)
+  _ = game.market.hammer()
+
+  reckoning = finish(edit game)
+  expect reckoning.scores.map(score => (score.seat, score.cash)) == [(1, 100), (2, 70), (0, 130)]
+  expect reckoning.scores[0].total() == 100 + (20 + 35) * 3
+  expect reckoning.scores[1].total() == 70 + (4 + 15) * 4 + (20 + 15) * 3
+  expect reckoning.scores[2].total() == 130 + (16 + 15) * 3
+  expect reckoning.winners() == [1]
+}
+
+test "a tie is shared" {
+  var game = game_on(plate_of("C2 C3 C4", "A1 J6"))
+  expect finish(edit game).winners() == [0, 1]
+}
