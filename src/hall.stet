@@ -2,7 +2,7 @@
 // change runs on a draft, so one that's refused or panics leaves everything as it was.
 import shared_state { SharedState, Table, Tx, Visitor }
 import tasks
-import ./command { Name, Refusal }
+import ./command { Action, Name, Refusal }
 import ./room { ClientId, Mail, Room }
 
 const max_outbox_size = 64 << 10  // A client that falls further behind than this is disconnected.
@@ -67,7 +67,7 @@ pub fn Hall.disconnect(edit self, edit tx: Tx, client: ClientId) {
 
   var mail: Mail = []
   @rooms.at_to_edit(name).leave(edit mail, client)
-  if @rooms.at(name).is_empty() { @rooms.remove(name) }
+  if @rooms.at(name).is_deserted() { @rooms.remove(name) }
   @deliver(edit tx, mail)
 }
 
@@ -77,5 +77,14 @@ pub fn Hall.join(edit self, edit tx: Tx, client: ClientId, name: Name, table_nam
   var mail: Mail = []
   @rooms.get_or_insert(table_name, Room(table_name)).join(edit mail, client, name)
   @clients.at_to_edit(client).table_name = table_name
+  @deliver(edit tx, mail)
+}
+
+pub fn Hall.act(edit self, edit tx: Tx, client: ClientId, action: Action) {
+  table_name = @clients.at(client).table_name
+    else fail Refusal { reason: "Sit down first, with join and your name." }
+
+  var mail: Mail = []
+  @rooms.at_to_edit(table_name).act(edit mail, client, action)
   @deliver(edit tx, mail)
 }

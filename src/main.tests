@@ -16,14 +16,30 @@ fn say(player: Str, line: Str) -> Text {
   write_bytes(player, "{line}\n", 200ms).bytes().utf8_lossy()
 }
 
+// Returns what follows `start` in the first line that has it.
+fn line_with(start: Str, text: Str) -> Text {
+  rest = text.cut_text(start).1 else panic("no line has {start} in {text}")
+  rest.cut('\n').0
+}
+
+// Starts a game at the main table, and returns its players in the order of their seats.
+fn begin(names: [Str]) -> List<Text> {
+  for name in names { _ = say(name, "join {name}") }
+  purses = line_with("Cash: ", say(names[0], "start"))
+  purses.split(',').map(purse => copy purse.trim().cut(' ').0)
+}
+
 test "players hear who comes to their own table, and who goes" with scenarios {
   with_server(() => {
     expect hear("ann").starts_with("THE UPSIDE-DOWN STAMP")
-    expect say("ann", "join ann") == "ann sits down. At table main: ann.\n"
-    expect say("bob", "JOIN Bob\r") == "bob sits down. At table main: ann, bob.\n"
-    expect say("cy", "join ann attic") == "ann sits down. At table attic: ann.\n"
+    expect say("ann", "join ann") == "ann sits down. At table main: ann. A game needs 3 to 6.\n"
+    expect say("bob", "JOIN Bob\r")
+      == "bob sits down. At table main: ann, bob. A game needs 3 to 6.\n"
+    expect say("cy", "join ann attic")
+      == "ann sits down. At table attic: ann. A game needs 3 to 6.\n"
     expect say("bob", "quit") == "Goodbye.\n"
-    expect hear("ann") == "bob sits down. At table main: ann, bob.\nbob leaves.\n"
+    expect hear("ann")
+      == "bob sits down. At table main: ann, bob. A game needs 3 to 6.\nbob leaves.\n"
     expect hear("cy") == ""
   })
 }
@@ -34,7 +50,7 @@ test "a name is free again once its connection drops" with scenarios {
     expect say("first", "join bob attic") == "! You already have a seat.\n"
     expect say("second", "join ann") == "! Someone at that table already has that name.\n"
     close("first")
-    expect say("second", "join ann") == "ann sits down. At table main: ann.\n"
+    expect say("second", "join ann") == "ann sits down. At table main: ann. A game needs 3 to 6.\n"
   })
 }
 
@@ -80,5 +96,32 @@ test "a shutdown tells the players, and doesn't wait for them" with scenarios {
     send_sigterm()
     expect hear("ann") == "! The server is shutting down.\n"
     expect since.exit_codes() == [0]
+  })
+}
+
+test "a game needs three, and takes nobody else once it has begun" with scenarios {
+  with_server(() => {
+    expect say("ann", "start") == "! Sit down first, with join and your name.\n"
+    _ = say("ann", "join ann")
+    _ = say("bob", "join bob")
+    expect say("ann", "start") == "! A game needs at least 3 collectors.\n"
+    _ = say("cy", "join cy")
+    expect say("bob", "look") == "At table main: ann, bob, cy. Type start when everyone is here.\n"
+    expect say("bob", "start").contains("A sheet is printed")
+    expect say("ann", "start") == "! The game has already begun.\n"
+    expect say("di", "join di") == "! That table is in a game. Name another.\n"
+  })
+}
+
+test "each player is shown a share and a clue of their own" with scenarios {
+  with_server(() => {
+    players = begin(["ann", "bob", "cy", "di"])
+    briefings = players.map(player => say(player, "look"))
+    expect briefings[0].ends_with("Round 1 of 3. Your turn to tear. You hold A1-E3.\n")
+    expect briefings[1].ends_with("{players[0]} is choosing where to tear.\n")
+    for briefing in briefings {
+      clue = line_with("Your clue: ", briefing)
+      expect briefings.count(other => other.contains(clue)) == 1
+    }
   })
 }

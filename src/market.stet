@@ -6,7 +6,7 @@ import ./sheet { PlayerCount, Seat, Stamp }
 pub const starting_cash = 100
 
 // Each game has ten or twelve turns.
-pub table rounds_for(players: PlayerCount) -> Int {
+table rounds_for(players: PlayerCount) -> Int {
   3    => 4
   4    => 3
   else => 2
@@ -55,6 +55,8 @@ pub fn Market.seller(self) -> Seat { @turn % @players }
 
 // Counts from 1.
 pub fn Market.round(self) -> Int { @turn / @players + 1 }
+
+pub fn Market.rounds(self) -> Int { rounds_for(@players) }
 
 pub fn Market.blocks_of(self, seat: Seat) -> List<Block> {
   @holdings.filter(holding => holding.owner == seat).map(holding => holding.block)
