@@ -1,10 +1,11 @@
 // Reads the lines that players type.
+import ./sheet { Stamp }
 
 // Everyone at a table sees its names, so one mustn't be able to pass for a message.
 pub type Name = Text where 1 <= it.size <= 16 and it.bytes.all(byte => byte is 'a'..='z')
 
 // What a player can do at a table.
-pub type Action = start | look
+pub type Action = start | look | tear(List<Stamp>) | bid(Int) | pass
 
 pub type Command = join(name: Name, table_name: Name) | act(Action) | help | quit
 
@@ -16,6 +17,9 @@ pub const help: Str = """
     join NAME [TABLE]  sit down at a table, which is "main" unless you name another
     start              begin the game, once 3 to 6 have sat down
     look               show the sheet, everyone's cash and your clue
+    tear STAMPS        on your turn, auction part or all of a block, as in: tear A1-B2 C1
+    bid DOLLARS        raise the bid
+    pass               drop out of this auction
     help               show this list
     quit               leave
   """
@@ -24,13 +28,33 @@ fn parse_name(word: Str) -> Name {
   Name.of(word) else fail Refusal { reason: "A name is 1 to 16 letters from a to z." }
 }
 
+// A stamp that's named twice counts once.
+fn parse_stamps(words: [Str]) -> List<Stamp> {
+  var stamps = List<Stamp>()
+  for word in words {
+    area = sheet.parse_area(word)
+      else fail Refusal { reason: "Name stamps from A1 to J6, or rectangles such as A1-B2." }
+    for stamp in area.stamps() { _ = stamps.push_unique(stamp) }
+  }
+
+  stamps
+}
+
+fn parse_dollars(word: Str) -> Int {
+  word.trim_prefix("$").to_int() else fail Refusal { reason: "Bid whole dollars, as in: bid 25" }
+}
+
 pub fn parse(line: [u8]) -> Command {
   text = line.utf8_lossy().lower_ascii()
-  match text.words().list() {
+  words = text.words().list()
+  match words {
     ["join", name] => :join(parse_name(name), "main")
     ["join", name, table_name] => :join(parse_name(name), parse_name(table_name))
     ["start"] => :act(:start)
     ["look"] => :act(:look)
+    ["tear", _, ..] => :act(:tear(parse_stamps(words[1..])))
+    ["bid", amount] => :act(:bid(parse_dollars(amount)))
+    ["pass"] => :act(:pass)
     ["help"] => :help
     ["quit"] => :quit
     else => fail Refusal { reason: "I don't understand that. Type help for the commands." }

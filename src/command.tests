@@ -1,8 +1,17 @@
+import ./helpers { stamps }
+
 expect parse("  JOIN Ann ") == :join("ann", "main")
 expect parse("join ann attic") == :join("ann", "attic")
 expect parse("join") fails Refusal { .. }
 expect parse("join ann: attic") fails Refusal { .. }
 expect parse("join {"a".repeat(17)}") fails Refusal { .. }
+
+expect parse("tear b2-A1 C1 a1") == :act(:tear(stamps("A1-B2 C1")))
+expect parse("tear") fails Refusal { .. }
+expect parse("tear A1 K1") fails Refusal { .. }
+expect parse("bid $25") == :act(:bid(25))
+expect parse("bid 2.50") fails Refusal { .. }
+expect parse("bid 99999999999999999999") fails Refusal { .. }
 
 test "any bytes are either a command or refused" (line: [u8]) {
   _ = parse(line) catch Refusal(_) { return }

@@ -125,3 +125,45 @@ test "each player is shown a share and a clue of their own" with scenarios {
     }
   })
 }
+
+test "a lot is torn, bid for and sold" with scenarios {
+  with_server(() => {
+    [seller, second, third] = begin(["ann", "bob", "cy"]) else panic("three play")
+    expect say(second, "bid 5") == "! Nothing is for sale yet.\n"
+    expect say(second, "tear A3") == "! It isn't your turn to tear.\n"
+    expect say(seller, "tear A2-A3") == "! Some of those stamps aren't yours.\n"
+    expect say(seller, "tear A1 B2") == "! Those stamps don't hold together in one piece.\n"
+    expect say(seller, "tear A1-B2").ends_with("The others are bidding.\n")
+
+    offer = hear(second)
+    expect offer.contains("  1 |### ###|")
+    expect offer.contains("For sale by {seller}: A1-B2 (square of 4).\n")
+    expect line_with("Worth ", offer) == "$16 with no errors, $76 with 1, $156 with 2, $256 with 3."
+    expect offer.ends_with("Bid $1 to $100, or pass.\n")
+
+    expect say(seller, "bid 5") == "! It's your own lot.\n"
+    expect say(second, "bid 101") == "! You only have $100.\n"
+    expect say(second, "bid -5") == "! Bid at least $1.\n"
+    expect say(second, "bid 20") == "{second} bids $20.\n"
+    expect say(third, "look").ends_with("{second} leads at $20. Bid $21 to $100, or pass.\n")
+    expect say(third, "bid 30") == "{third} bids $30.\n"
+
+    sold = say(second, "pass")
+    expect sold.starts_with("{second} passes.\nSold! {third} pays {seller} $30 for A1-B2.\n")
+    expect line_with("Cash: ", sold) == "{seller} $130, {second} $100, {third} $70."
+    expect sold.ends_with("Your turn to tear. You hold A3-J4.\n")
+  })
+}
+
+test "when five bid all that they have at once, just one pays" with scenarios {
+  with_server(() => {
+    players = begin(["ann", "bob", "cy", "di", "ed", "flo"])
+    _ = say(players[0], "tear A1-B2")
+    _ = simulate(only: [], () => tasks.map(players[1..], player => say(player, "bid 100")))
+    expect hear(players[0]).count("Sold!") == 1
+
+    purses = line_with("Cash: ", say(players[0], "look"))
+    expect purses.starts_with("{players[0]} $200,")
+    expect (purses.count("$0"), purses.count("$100")) == (1, 4)
+  })
+}

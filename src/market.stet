@@ -62,6 +62,11 @@ pub fn Market.blocks_of(self, seat: Seat) -> List<Block> {
   @holdings.filter(holding => holding.owner == seat).map(holding => holding.block)
 }
 
+pub fn Market.lot(self) -> read Block? {
+  :bidding(auction) = @phase else return none
+  @holdings[auction.lot].block
+}
+
 // The position in the holdings of the block that has this stamp.
 pub fn Market.find_block(self, stamp: Stamp) -> Int {
   @holdings.find_where(holding => holding.block.has(stamp)) else panic("every stamp is in a block")

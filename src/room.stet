@@ -3,7 +3,8 @@
 import random { Rng }
 import ./command { Action, Name, Refusal }
 import ./game { Game }
-import ./sheet { PlayerCount, Seat }
+import ./market { Foul }
+import ./sheet { PlayerCount, Seat, Stamp }
 import ./view
 
 const max_players = 6
@@ -72,13 +73,21 @@ pub fn Room.leave(edit self, edit mail: Mail, client: ClientId) {
 }
 
 pub fn Room.act(edit self, edit mail: Mail, client: ClientId, action: Action) {
-  seat = @seat_of(client)
+  @carry_out(edit mail, @seat_of(client), action) catch Foul(foul) {
+    fail Refusal { reason: view.foul(foul) }
+  }
+}
+
+fn Room.carry_out(edit self, edit mail: Mail, seat: Seat, action: Action) {
   match action {
     :start => {
       var rng = random.new(Random.bytes(8).load_le64(0))
       @start(edit mail, edit rng)
     }
     :look => @tell(edit mail, seat, if @game is none { @roll_call() } else { @briefing(seat) })
+    :tear(stamps) => @tear(edit mail, seat, stamps)
+    :bid(amount) => @bid(edit mail, seat, amount)
+    :pass => @pass(edit mail, seat)
   }
 }
 
@@ -90,7 +99,50 @@ fn Room.start(edit self, edit mail: Mail, edit rng: Rng) {
   rng.shuffle(edit @members)
   @game = Game(edit rng, players)
   @announce(edit mail, "\nA sheet is printed, with 5 upside-down centers, and dealt face down.")
-  for seat in 0..players { @tell(edit mail, seat, @briefing(seat)) }
+  @brief_everyone(edit mail)
+}
+
+fn Room.tear(edit self, edit mail: Mail, seat: Seat, stamps: [Stamp]) {
+  @playing().market.tear(seat, stamps)
+  @announce(edit mail, "\n{@members[seat].name} puts up a lot, marked ###.")
+  @brief_everyone(edit mail)
+  @hammer_if_decided(edit mail)
+}
+
+fn Room.bid(edit self, edit mail: Mail, seat: Seat, amount: Int) {
+  @playing().market.bid(seat, amount)
+  @announce(edit mail, "{@members[seat].name} bids ${amount}.")
+  @hammer_if_decided(edit mail)
+}
+
+fn Room.pass(edit self, edit mail: Mail, seat: Seat) {
+  @playing().market.pass(seat)
+  @announce(edit mail, "{@members[seat].name} passes.")
+  @hammer_if_decided(edit mail)
+}
+
+fn Room.hammer_if_decided(edit self, edit mail: Mail) {
+  if @playing().market.undecided().is_empty() { @hammer(edit mail) }
+}
+
+fn Room.hammer(edit self, edit mail: Mail) {
+  sale = @playing().market.hammer()
+  @announce(edit mail, "{view.sale(sale, @names())}\n")
+
+  // Only the next seller needs to see the sheet again.
+  market = @playing().market
+  for seat in 0..market.players {
+    is_next = market.phase is :tearing and seat == market.seller()
+    @tell(
+      edit mail,
+      seat,
+      if is_next { @briefing(seat) } else { view.prompt(market, @names(), seat) },
+    )
+  }
+}
+
+fn Room.brief_everyone(self, edit mail: Mail) {
+  for seat in 0..@members.size { @tell(edit mail, seat, @briefing(seat)) }
 }
 
 // All that one player knows.

@@ -1,7 +1,9 @@
 // Puts a game into words. `names` has the name of whoever is in each seat.
+import ./block { Block }
 import ./board
-import ./market { Market }
-import ./sheet { Seat }
+import ./catalog
+import ./market { Auction, Foul, Market, Sale }
+import ./sheet { Seat, Stamp }
 
 // Three characters for the board. Names have no digits, so one settles any clash.
 fn tag(names: [Text], seat: Seat) -> Text {
@@ -20,14 +22,39 @@ fn purses(market: Market, names: [Text]) -> Text {
   "Cash: {entries.join(", ")}."
 }
 
-// The sheet with each stamp's owner, and everyone's cash.
+fn owner_tag(market: Market, names: [Text], stamp: Stamp) -> Text {
+  tag(names, market.holdings[market.find_block(stamp)].owner)
+}
+
+// The sheet with each stamp's owner and the lot, and everyone's cash.
 pub fn overview(market: Market, names: [Text]) -> Text {
-  drawing = board.draw(market, stamp => tag(names, market.holdings[market.find_block(stamp)].owner))
+  drawing = board.draw(market, stamp => {
+    if market.lot() is some(lot) and lot.has(stamp) {
+      "###"
+    } else {
+      owner_tag(market, names, stamp)
+    }
+  })
+
   "{drawing}\n{purses(market, names)}"
 }
 
-// What the table is waiting for, as one seat sees it.
-pub fn prompt(market: Market, names: [Text], seat: Seat) -> Text {
+fn describe(block: Block) -> Text {
+  shape = catalog.shape(block)
+  size = if shape is :single { "" } else { " of {block.size()}" }
+  "{block.name()} ({shape.title}{size})"
+}
+
+fn price_list(block: Block) -> Text {
+  var text = "${catalog.price(block, 0)} with no errors"
+  for errors in 1..=min(block.size(), 3) {
+    text.add(", ${catalog.price(block, errors)} with {errors}")
+  }
+
+  text
+}
+
+fn tearing_prompt(market: Market, names: [Text], seat: Seat) -> Text {
   round = "Round {market.round()} of {market.rounds()}."
   if seat != market.seller() {
     return "{round} {names[market.seller()]} is choosing where to tear."
@@ -35,4 +62,46 @@ pub fn prompt(market: Market, names: [Text], seat: Seat) -> Text {
 
   blocks = market.blocks_of(seat).map(block => block.name())
   "{round} Your turn to tear. You hold {blocks.join(", ")}."
+}
+
+fn bidding_prompt(market: Market, auction: Auction, names: [Text], seat: Seat) -> Text {
+  lot = market.holdings[auction.lot].block
+  var text = "For sale by {names[market.seller()]}: {describe(lot)}.\nWorth {price_list(lot)}.\n"
+  if auction.high is some(high) { text.add("{names[high.bidder]} leads at ${high.amount}. ") }
+  if not auction.passed.is_empty() {
+    text.add("Passed: {auction.passed.map(each => names[each]).join(", ")}. ")
+  }
+
+  if not market.undecided().has(seat) { return "{text}The others are bidding." }
+  "{text}Bid ${auction.least_bid()} to ${market.cash[seat]}, or pass."
+}
+
+// What the table is waiting for, as one seat sees it.
+pub fn prompt(market: Market, names: [Text], seat: Seat) -> Text {
+  match market.phase {
+    :tearing => tearing_prompt(market, names, seat)
+    :bidding(auction) => bidding_prompt(market, auction, names, seat)
+    :over => "The last lot has gone."
+  }
+}
+
+pub fn sale(sold: Sale, names: [Text]) -> Text {
+  seller = names[sold.seller]
+  bid = sold.winner else return "No bids. {seller} keeps {sold.lot.name()}, as a block by itself."
+  "Sold! {names[bid.bidder]} pays {seller} ${bid.amount} for {sold.lot.name()}."
+}
+
+pub fn foul(what: Foul) -> Text {
+  match what {
+    :not_your_turn => "It isn't your turn to tear."
+    :not_yours => "Some of those stamps aren't yours."
+    :not_in_one_piece => "Those stamps don't hold together in one piece."
+    :not_from_one_block => "Those stamps are in different blocks, and torn blocks never rejoin."
+    :no_auction => "Nothing is for sale yet."
+    :own_lot => "It's your own lot."
+    :already_passed => "You've passed on this lot."
+    :already_leading => "Yours is already the highest bid."
+    :too_low(least) => "Bid at least ${least}."
+    :too_high(cash) => "You only have ${cash}."
+  }
 }
