@@ -2,6 +2,7 @@
 // race can be repeated.
 import tasks
 import server/scenarios { checkpoint, close, send_sigterm, wait, write_bytes }
+import ./helpers { stamps }
 
 fn with_server(scenario: fn()) {
   scenarios.run(main, settings: ["--listen", "127.0.0.1:8090"], scenario)
@@ -165,5 +166,59 @@ test "when five bid all that they have at once, just one pays" with scenarios {
     purses = line_with("Cash: ", say(players[0], "look"))
     expect purses.starts_with("{players[0]} $200,")
     expect (purses.count("$0"), purses.count("$100")) == (1, 4)
+  })
+}
+
+// Each seller puts up their share, and everyone else passes. Returns what the last pass led to.
+fn play_without_bids(players: [Text], rounds: Int) -> Text {
+  var heard = ""
+  for turn in 0..rounds * players.size {
+    seller = players[turn % players.size]
+    share = line_with("You hold ", say(seller, "look")).trim_suffix(".")
+    _ = say(seller, "tear {share}")
+    for player in players {
+      if player != seller { heard = say(player, "pass") }
+    }
+  }
+
+  heard
+}
+
+// Judges a clue by its words alone, as a player would.
+fn is_true(clue: Str, crack: Str, twins: Str) -> Bool {
+  words = clue.trim_suffix(".").lower_ascii().words().list().map(word => copy word)
+  area = stamps(words[words.size - 1])
+  subject = if clue.contains("crack") {
+    stamps(crack)
+  } else if clue.contains("twin") {
+    stamps(twins)
+  } else {
+    stamps(crack) + stamps(twins)
+  }
+
+  found = subject.count(stamp => area.has(stamp))
+  if words.any(word => word is "no" | "misses" | "neither") { return found == 0 }
+  if words.any(word => word is "whole" | "both") { return found == subject.size }
+  words.has("exactly") and words.has("{found}")
+}
+
+test "the sheet that's turned over bears out every clue, and the table can play again"
+    with scenarios {
+  (size, rounds) = each((3, 4), (4, 3), (5, 2), (6, 2))
+  with_server(() => {
+    names = ["ann", "bob", "cy", "di", "ed", "flo"]
+    players = begin(names[..size])
+    clues = players.map(player => line_with("Your clue: ", say(player, "look")))
+
+    ending = play_without_bids(players, rounds)
+    crack = line_with("Crack: ", ending).cut('.').0
+    twins = line_with("Twins: ", ending).cut('.').0
+    for seat, clue in clues {
+      expect is_true(clue, crack, twins)
+      expect line_with("\n{players[seat]} has $", ending).ends_with(", and knew: {clue}")
+    }
+
+    expect ending.ends_with("Type start when everyone is here.\n")
+    expect say("ann", "start").contains("Round 1 of {rounds}.")
   })
 }

@@ -2,7 +2,7 @@
 // goes in `mail`, which the hall delivers.
 import random { Rng }
 import ./command { Action, Name, Refusal }
-import ./game { Game }
+import ./game { Game, Reckoning }
 import ./market { Foul }
 import ./sheet { PlayerCount, Seat, Stamp }
 import ./view
@@ -128,17 +128,25 @@ fn Room.hammer_if_decided(edit self, edit mail: Mail) {
 fn Room.hammer(edit self, edit mail: Mail) {
   sale = @playing().market.hammer()
   @announce(edit mail, "{view.sale(sale, @names())}\n")
+  if @playing().turn_over() is some(reckoning) { return @finish(edit mail, reckoning) }
 
   // Only the next seller needs to see the sheet again.
   market = @playing().market
   for seat in 0..market.players {
-    is_next = market.phase is :tearing and seat == market.seller()
     @tell(
       edit mail,
       seat,
-      if is_next { @briefing(seat) } else { view.prompt(market, @names(), seat) },
+      if seat == market.seller() { @briefing(seat) } else { view.prompt(market, @names(), seat) },
     )
   }
+}
+
+// Those who are still here stay seated, so that they can play again.
+fn Room.finish(edit self, edit mail: Mail, reckoning: Reckoning) {
+  @announce(edit mail, view.ending(@playing().market, reckoning, @names()))
+  @game = none
+  @members.retain(member => member.client is not none)
+  @announce(edit mail, @roll_call())
 }
 
 fn Room.brief_everyone(self, edit mail: Mail) {

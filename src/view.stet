@@ -2,6 +2,7 @@
 import ./block { Block }
 import ./board
 import ./catalog
+import ./game { Reckoning, Score }
 import ./market { Auction, Foul, Market, Sale }
 import ./sheet { Seat, Stamp }
 
@@ -89,6 +90,44 @@ pub fn sale(sold: Sale, names: [Text]) -> Text {
   seller = names[sold.seller]
   bid = sold.winner else return "No bids. {seller} keeps {sold.lot.name()}, as a block by itself."
   "Sold! {names[bid.bidder]} pays {seller} ${bid.amount} for {sold.lot.name()}."
+}
+
+fn stamp_names(stamps: [Stamp]) -> Text { stamps.map(stamp => stamp.name()).join(" ") }
+
+fn statement(score: Score, names: [Text]) -> Text {
+  var lines: List<Text> = [
+    "{names[score.seat]} has ${score.total()}, and knew: {score.clue.words()}",
+    "  {"${score.cash}".pad_start(5)}  cash",
+  ]
+  for priced in score.blocks {
+    errors = if priced.errors == 0 {
+      ""
+    } else {
+      " with {priced.errors.with_noun("error", "errors")}"
+    }
+
+    lines.push("  {"${priced.price}".pad_start(5)}  {describe(priced.block)}{errors}")
+  }
+
+  lines.join("\n")
+}
+
+// The sheet face up, and what everyone is worth.
+pub fn ending(market: Market, reckoning: Reckoning, names: [Text]) -> Text {
+  printing = reckoning.printing
+  winners = reckoning.winners().map(seat => names[seat])
+  var lines: List<Text> = [
+    "Everything is turned over. (!) marks an upside-down center.",
+    board.draw(market, stamp => {
+      if printing.errors().has(stamp) { "(!)" } else { owner_tag(market, names, stamp) }
+    }),
+    "Crack: {stamp_names(printing.crack)}. Twins: {stamp_names(printing.twins)}.\n",
+  ]
+  for score in reckoning.scores { lines.push(statement(score, names)) }
+  lines.push(
+    "\n{winners.join(" and ")} {if winners.size == 1 { "wins" } else { "share the win" }}!"
+  )
+  lines.join("\n")
 }
 
 pub fn foul(what: Foul) -> Text {
