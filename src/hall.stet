@@ -88,3 +88,30 @@ pub fn Hall.act(edit self, edit tx: Tx, client: ClientId, action: Action) {
   @rooms.at_to_edit(table_name).act(edit mail, client, action)
   @deliver(edit tx, mail)
 }
+
+pub fn Hall.tables_with_alarms(self, now: MonotonicTime) -> List<Name> {
+  @rooms.keys_where((_, each) => each.alarm(now) is not none)
+}
+
+// Players may have acted since the table was listed, so its timer is read again.
+pub fn Hall.sound_alarm(edit self, edit tx: Tx, table_name: Name, now: MonotonicTime) {
+  alarm = (@rooms.get(table_name) else return).alarm(now) else return
+
+  var mail: Mail = []
+  @rooms.at_to_edit(table_name).sound(edit mail, alarm)
+  @deliver(edit tx, mail)
+}
+
+// Runs every table's timer, for as long as the server does.
+pub fn keep_time() {
+  while tasks.sleep(1s) is :woke {
+    now = Clock.monotonic()
+    for table_name in shared_state.read(Shared, hall => hall.tables_with_alarms(now)) {
+      tasks.isolated(() => {
+        shared_state.change(Shared, (hall, tx) => hall.sound_alarm(edit tx, table_name, now))
+      }) catch e {
+        Log.line("a table's timer failed: {e}")
+      }
+    }
+  }
+}

@@ -222,3 +222,55 @@ test "the sheet that's turned over bears out every clue, and the table can play 
     expect say("ann", "start").contains("Round 1 of {rounds}.")
   })
 }
+
+test "the hammer falls 30 seconds after a late bid" with scenarios {
+  with_server(() => {
+    [seller, second, third] = begin(["ann", "bob", "cy"]) else panic("three play")
+    _ = say(seller, "tear A1-B2")
+    _ = hear(third)
+    wait(42s)
+    expect hear(third) == ""
+    wait(5s)
+    expect hear(third) == "Going, going... 15s left to bid.\n"
+
+    _ = say(second, "bid 7")
+    wait(27s)
+    expect hear(third) == "{second} bids $7.\nGoing, going... 15s left to bid.\n"
+    wait(5s)
+    expect hear(third).starts_with("Sold! {second} pays {seller} $7 for A1-B2.\n")
+  })
+}
+
+test "an early bid doesn't shorten the auction" with scenarios {
+  with_server(() => {
+    [seller, second, _] = begin(["ann", "bob", "cy"]) else panic("three play")
+    _ = say(seller, "tear A1-B2")
+    _ = say(second, "bid 7")
+    wait(55s)
+    expect not hear(second).contains("Sold!")
+    wait(6s)
+    expect hear(second).starts_with("Sold!")
+  })
+}
+
+test "a seller who stalls has their smallest block put up" with scenarios {
+  with_server(() => {
+    [first, second, _] = begin(["ann", "bob", "cy"]) else panic("three play")
+    _ = say(first, "tear J1-J2")
+    expect say(second, "bid 100").contains("Sold!")  // Nobody can afford to raise it.
+    wait(170s)
+    expect hear(second) == "{second} has 15s to tear.\n"
+    wait(11s)
+    expect hear(second).contains("For sale by {second}: J1-J2 (strip of 2).")
+  })
+}
+
+test "a game in which nobody types anything still ends" with scenarios {
+  with_server(() => {
+    players = begin(["ann", "bob", "cy"])
+    wait(50m, jumps: 50 * 60)
+    heard = hear(players[0])
+    expect heard.count("No bids.") == 12
+    expect heard.ends_with("Type start when everyone is here.\n")
+  })
+}

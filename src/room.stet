@@ -5,9 +5,13 @@ import ./command { Action, Name, Refusal }
 import ./game { Game, Reckoning }
 import ./market { Foul }
 import ./sheet { PlayerCount, Seat, Stamp }
+import ./timer { Alarm, Timer }
 import ./view
 
 const max_players = 6
+const time_to_tear = 3m
+const time_to_bid = 60s
+const time_after_bid = 30s
 
 pub type ClientId = distinct Int
 pub data Letter { to: ClientId, text: Text }
@@ -17,7 +21,7 @@ pub type Mail = List<Letter>
 data Member { name: Name, client: ClientId? }
 
 // In a game, a member's position is their seat.
-pub type Room { name: Name, members: List<Member> = [], game: Game? = none }
+pub type Room { name: Name, members: List<Member> = [], game: Game? = none, timer: Timer? = none }
 
 pub fn Room.new(name: Name) -> Room { Room { name } }
 
@@ -32,6 +36,8 @@ fn Room.seat_of(self, client: ClientId) -> Seat {
 fn Room.playing(self) -> edit Game fails Refusal {
   @game else fail Refusal { reason: "The game hasn't begun. Type start when everyone is here." }
 }
+
+fn Room.running_timer(self) -> edit Timer { @timer else panic("a game always has a timer") }
 
 fn Room.tell(self, edit mail: Mail, seat: Seat, text: Str) {
   if @members[seat].client is some(client) { mail.push(Letter { to: client, text }) }
@@ -91,6 +97,31 @@ fn Room.carry_out(edit self, edit mail: Mail, seat: Seat, action: Action) {
   }
 }
 
+pub fn Room.alarm(self, now: MonotonicTime) -> Alarm? { (try @timer).alarm(now) }
+
+pub fn Room.sound(edit self, edit mail: Mail, alarm: Alarm) {
+  market = @playing().market
+  seller = market.seller()
+  match (alarm, market.phase is :tearing) {
+    (:warning, true) =>
+      @warn(edit mail, "{@members[seller].name} has {timer.warning_time} to tear.")
+    (:warning, false) => @warn(edit mail, "Going, going... {timer.warning_time} left to bid.")
+    (:time_up, true) => {
+      // Missing the turn would reward stalling, since a sale is compulsory.
+      smallest =
+        market.blocks_of(seller).min_by(block => block.size()) else panic("a seller has stamps")
+      @announce(edit mail, "Time is up, so {@members[seller].name}'s smallest block is sold whole.")
+      @tear(edit mail, seller, smallest.stamps)
+    }
+    (:time_up, false) => @hammer(edit mail)
+  }
+}
+
+fn Room.warn(edit self, edit mail: Mail, text: Str) {
+  @running_timer().mark_warned()
+  @announce(edit mail, text)
+}
+
 fn Room.start(edit self, edit mail: Mail, edit rng: Rng) {
   if @game is not none { fail Refusal { reason: "The game has already begun." } }
   players = PlayerCount.of(@members.size)
@@ -98,12 +129,14 @@ fn Room.start(edit self, edit mail: Mail, edit rng: Rng) {
 
   rng.shuffle(edit @members)
   @game = Game(edit rng, players)
+  @timer = Timer(Clock.monotonic(), time_to_tear)
   @announce(edit mail, "\nA sheet is printed, with 5 upside-down centers, and dealt face down.")
   @brief_everyone(edit mail)
 }
 
 fn Room.tear(edit self, edit mail: Mail, seat: Seat, stamps: [Stamp]) {
   @playing().market.tear(seat, stamps)
+  @timer = Timer(Clock.monotonic(), time_to_bid)
   @announce(edit mail, "\n{@members[seat].name} puts up a lot, marked ###.")
   @brief_everyone(edit mail)
   @hammer_if_decided(edit mail)
@@ -111,6 +144,7 @@ fn Room.tear(edit self, edit mail: Mail, seat: Seat, stamps: [Stamp]) {
 
 fn Room.bid(edit self, edit mail: Mail, seat: Seat, amount: Int) {
   @playing().market.bid(seat, amount)
+  @running_timer().extend(Clock.monotonic(), time_after_bid)
   @announce(edit mail, "{@members[seat].name} bids ${amount}.")
   @hammer_if_decided(edit mail)
 }
@@ -130,6 +164,8 @@ fn Room.hammer(edit self, edit mail: Mail) {
   @announce(edit mail, "{view.sale(sale, @names())}\n")
   if @playing().turn_over() is some(reckoning) { return @finish(edit mail, reckoning) }
 
+  @timer = Timer(Clock.monotonic(), time_to_tear)
+
   // Only the next seller needs to see the sheet again.
   market = @playing().market
   for seat in 0..market.players {
@@ -145,6 +181,7 @@ fn Room.hammer(edit self, edit mail: Mail) {
 fn Room.finish(edit self, edit mail: Mail, reckoning: Reckoning) {
   @announce(edit mail, view.ending(@playing().market, reckoning, @names()))
   @game = none
+  @timer = none
   @members.retain(member => member.client is not none)
   @announce(edit mail, @roll_call())
 }

@@ -1,0 +1,22 @@
+// A table's countdown, which gives one warning before it runs out.
+
+pub const warning_time = 15s
+
+pub type Timer { deadline: MonotonicTime, has_warned: Bool = false }
+pub type Alarm = warning | time_up
+
+pub fn Timer.new(now: MonotonicTime, allowed: Duration) -> Timer {
+  Timer { deadline: now + allowed }
+}
+
+// Makes sure that there's at least this long left.
+pub fn Timer.extend(edit self, now: MonotonicTime, allowed: Duration) {
+  if now + allowed > @deadline { self = Timer(now, allowed) }
+}
+
+pub fn Timer.alarm(self, now: MonotonicTime) -> Alarm? {
+  if now >= @deadline { return :time_up }
+  if now + warning_time >= @deadline and not @has_warned { :warning } else { none }
+}
+
+pub fn Timer.mark_warned(edit self) { @has_warned = true }
