@@ -7,7 +7,12 @@ pub type Name = Text where 1 <= it.size <= 16 and it.bytes.all(byte => byte is '
 // What a player can do at a table.
 pub type Action = start | look | tear(List<Stamp>) | bid(Int) | pass
 
-pub type Command = join(name: Name, table_name: Name) | act(Action) | help | quit
+pub type Command =
+  | join(name: Name, table_name: Name)
+  | rejoin(table_name: Name, key: Text)
+  | act(Action)
+  | help
+  | quit
 
 // Why a line wasn't carried out, in words for the player who sent it.
 pub data Refusal { reason: Text }
@@ -15,6 +20,7 @@ pub data Refusal { reason: Text }
 pub const help: Str = """
   Commands:
     join NAME [TABLE]  sit down at a table, which is "main" unless you name another
+    rejoin TABLE KEY   take your seat back after losing the connection
     start              begin the game, once 3 to 6 have sat down
     look               show the sheet, everyone's cash and your clue
     tear STAMPS        on your turn, auction part or all of a block, as in: tear A1-B2 C1
@@ -50,6 +56,7 @@ pub fn parse(line: [u8]) -> Command {
   match words {
     ["join", name] => :join(parse_name(name), "main")
     ["join", name, table_name] => :join(parse_name(name), parse_name(table_name))
+    ["rejoin", table_name, key] => :rejoin(parse_name(table_name), key)
     ["start"] => :act(:start)
     ["look"] => :act(:look)
     ["tear", _, ..] => :act(:tear(parse_stamps(words[1..])))

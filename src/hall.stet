@@ -7,6 +7,7 @@ import ./room { ClientId, Mail, Room }
 
 const max_outbox_size = 64 << 10  // A client that falls further behind than this is disconnected.
 const mail_arrived = tasks.Notify.new()
+const already_seated: Refusal = Refusal { reason: "You already have a seat." }
 
 pub shared port Shared = SharedState<Hall>
 
@@ -67,15 +68,31 @@ pub fn Hall.disconnect(edit self, edit tx: Tx, client: ClientId) {
 
   var mail: Mail = []
   @rooms.at_to_edit(name).leave(edit mail, client)
-  if @rooms.at(name).is_deserted() { @rooms.remove(name) }
+  if @rooms.at(name).is_empty() { @rooms.remove(name) }
   @deliver(edit tx, mail)
 }
 
 pub fn Hall.join(edit self, edit tx: Tx, client: ClientId, name: Name, table_name: Name) {
-  if @is_seated(client) { fail Refusal { reason: "You already have a seat." } }
+  if @is_seated(client) { fail already_seated }
 
   var mail: Mail = []
   @rooms.get_or_insert(table_name, Room(table_name)).join(edit mail, client, name)
+  @clients.at_to_edit(client).table_name = table_name
+  @deliver(edit tx, mail)
+}
+
+pub fn Hall.rejoin(edit self, edit tx: Tx, client: ClientId, table_name: Name, key: Str) {
+  if @is_seated(client) { fail already_seated }
+  if not @rooms.has(table_name) { fail room.unknown_seat }
+
+  var mail: Mail = []
+  if @rooms.at_to_edit(table_name).rejoin(edit mail, client, key) is some(displaced) {
+    @tell(edit tx, displaced, "! Your seat was taken over by another connection.")
+    edit old_client = @clients.at_to_edit(displaced)
+    old_client.table_name = none
+    old_client.outbox.is_last = true
+  }
+
   @clients.at_to_edit(client).table_name = table_name
   @deliver(edit tx, mail)
 }
@@ -96,6 +113,9 @@ pub fn Hall.tables_with_alarms(self, now: MonotonicTime) -> List<Name> {
 // Players may have acted since the table was listed, so its timer is read again.
 pub fn Hall.sound_alarm(edit self, edit tx: Tx, table_name: Name, now: MonotonicTime) {
   alarm = (@rooms.get(table_name) else return).alarm(now) else return
+
+  // A game that everyone has left is only kept until its timer runs out.
+  if alarm is :time_up and @rooms.at(table_name).is_deserted() { return @rooms.remove(table_name) }
 
   var mail: Mail = []
   @rooms.at_to_edit(table_name).sound(edit mail, alarm)

@@ -17,26 +17,38 @@ fn say(player: Str, line: Str) -> Text {
   write_bytes(player, "{line}\n", 200ms).bytes().utf8_lossy()
 }
 
-// Returns what follows `start` in the first line that has it.
-fn line_with(start: Str, text: Str) -> Text {
-  rest = text.cut_text(start).1 else panic("no line has {start} in {text}")
+// Returns what follows `label` in the first line that has it.
+fn line_with(label: Str, text: Str) -> Text {
+  rest = text.cut_text(label).1 else panic("no line has {label} in {text}")
   rest.cut('\n').0
+}
+
+// A player who joins is first told their key, which is random.
+fn without_key(reply: Str) -> Text {
+  (first, rest) = reply.cut('\n')
+  expect first.starts_with("If you're cut off in a game, type: rejoin ")
+  rest else ""
 }
 
 // Starts a game at the main table, and returns its players in the order of their seats.
 fn begin(names: [Str]) -> List<Text> {
   for name in names { _ = say(name, "join {name}") }
-  purses = line_with("Cash: ", say(names[0], "start"))
+  start(names[0])
+}
+
+fn start(player: Str) -> List<Text> {
+  purses = line_with("Cash: ", say(player, "start"))
   purses.split(',').map(purse => copy purse.trim().cut(' ').0)
 }
 
 test "players hear who comes to their own table, and who goes" with scenarios {
   with_server(() => {
     expect hear("ann").starts_with("THE UPSIDE-DOWN STAMP")
-    expect say("ann", "join ann") == "ann sits down. At table main: ann. A game needs 3 to 6.\n"
-    expect say("bob", "JOIN Bob\r")
+    expect without_key(say("ann", "join ann"))
+      == "ann sits down. At table main: ann. A game needs 3 to 6.\n"
+    expect without_key(say("bob", "JOIN Bob\r"))
       == "bob sits down. At table main: ann, bob. A game needs 3 to 6.\n"
-    expect say("cy", "join ann attic")
+    expect without_key(say("cy", "join ann attic"))
       == "ann sits down. At table attic: ann. A game needs 3 to 6.\n"
     expect say("bob", "quit") == "Goodbye.\n"
     expect hear("ann")
@@ -51,7 +63,8 @@ test "a name is free again once its connection drops" with scenarios {
     expect say("first", "join bob attic") == "! You already have a seat.\n"
     expect say("second", "join ann") == "! Someone at that table already has that name.\n"
     close("first")
-    expect say("second", "join ann") == "ann sits down. At table main: ann. A game needs 3 to 6.\n"
+    expect without_key(say("second", "join ann"))
+      == "ann sits down. At table main: ann. A game needs 3 to 6.\n"
   })
 }
 
@@ -107,6 +120,10 @@ test "a game needs three, and takes nobody else once it has begun" with scenario
     _ = say("bob", "join bob")
     expect say("ann", "start") == "! A game needs at least 3 collectors.\n"
     _ = say("cy", "join cy")
+    for line in ["tear A1", "bid 1", "pass"] {
+      expect say("cy", line) == "! The game hasn't begun. Type start when everyone is here.\n"
+    }
+
     expect say("bob", "look") == "At table main: ann, bob, cy. Type start when everyone is here.\n"
     expect say("bob", "start").contains("A sheet is printed")
     expect say("ann", "start") == "! The game has already begun.\n"
@@ -272,5 +289,73 @@ test "a game in which nobody types anything still ends" with scenarios {
     heard = hear(players[0])
     expect heard.count("No bids.") == 12
     expect heard.ends_with("Type start when everyone is here.\n")
+  })
+}
+
+// Seats ann, bob and cy, and returns the line that takes ann's seat back.
+fn seat_three() -> Text {
+  rejoin = line_with("type: ", say("ann", "join ann"))
+  for name in ["bob", "cy"] { _ = say(name, "join {name}") }
+  rejoin
+}
+
+test "a seat is kept for its key, and for nothing else" with scenarios {
+  with_server(() => {
+    rejoin = seat_three()
+    _ = start("ann")
+    briefing = say("ann", "look")
+    _ = hear("bob")
+    close("ann")
+    expect hear("bob") == "ann is away, and may come back.\n"
+
+    expect say("eve", "join ann") == "! That table is in a game. Name another.\n"
+    for line in ["rejoin main {"0".repeat(32)}", rejoin.replace("main", "attic")] {
+      expect say("eve", line) == "! No seat has that key. Its game may be over.\n"
+    }
+
+    expect say("bob", rejoin) == "! You already have a seat.\n"
+    expect say("ann", rejoin) == "ann is back.\n{briefing}"
+  })
+}
+
+test "of several connections that use one key at once, just one keeps the seat" with scenarios {
+  with_server(() => {
+    rejoin = seat_three()
+    _ = start("ann")
+    connections = ["phone", "laptop", "tablet"]
+    replies = simulate(only: [], () => tasks.map(connections, each => say(each, rejoin)))
+    expect replies.count(reply => reply.ends_with("taken over by another connection.\n")) == 2
+    expect write_bytes("ann", "", 1s).is_closed()
+    expect not hear("bob").contains("is away")
+  })
+}
+
+test "an auction doesn't wait for those who have dropped out" with scenarios {
+  with_server(() => {
+    [seller, second, third, fourth] = begin(["ann", "bob", "cy", "di"]) else panic("four play")
+    close(third)
+    _ = say(seller, "tear A1")
+    expect say(second, "bid 3") == "{second} bids $3.\n"
+    close(fourth)
+    expect hear(second).contains("Sold! {second} pays {seller} $3 for A1.")
+
+    // The game goes on by its timer, and those who are away lose their seats at the end.
+    wait(50m, jumps: 50 * 60)
+    expect hear(second).ends_with("At table main: {seller}, {second}. A game needs 3 to 6.\n")
+  })
+}
+
+test "a game that everyone has left waits for its timer, and then frees the table" with scenarios {
+  with_server(() => {
+    rejoin = seat_three()
+    _ = start("ann")
+    for name in ["ann", "bob", "cy"] { close(name) }
+    wait(2m)
+    expect say("ann", rejoin).contains("Round 1 of 4.")
+
+    close("ann")
+    wait(61s)
+    expect say("ann", rejoin) == "! No seat has that key. Its game may be over.\n"
+    expect say("di", "join di").ends_with("At table main: di. A game needs 3 to 6.\n")
   })
 }

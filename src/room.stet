@@ -1,6 +1,8 @@
 // One table and the people at it. Nothing here waits or touches a socket: what's said to a player
 // goes in `mail`, which the hall delivers.
+import codec
 import random { Rng }
+import sha256
 import ./command { Action, Name, Refusal }
 import ./game { Game, Reckoning }
 import ./market { Foul }
@@ -17,13 +19,15 @@ pub type ClientId = distinct Int
 pub data Letter { to: ClientId, text: Text }
 pub type Mail = List<Letter>
 
-// A member who drops out of a game keeps their seat, and has no client.
-data Member { name: Name, client: ClientId? }
+// A member who drops out of a game has no client, and keeps their seat for whoever has the key.
+data Member { name: Name, key: Text, client: ClientId? }
 
 // In a game, a member's position is their seat.
 pub type Room { name: Name, members: List<Member> = [], game: Game? = none, timer: Timer? = none }
 
 pub fn Room.new(name: Name) -> Room { Room { name } }
+
+pub fn Room.is_empty(self) -> Bool { @members.is_empty() }
 
 pub fn Room.is_deserted(self) -> Bool { @members.all(member => member.client is none) }
 
@@ -33,9 +37,7 @@ fn Room.seat_of(self, client: ClientId) -> Seat {
   @members.find_where(member => member.client == client) else panic("they have a seat")
 }
 
-fn Room.playing(self) -> edit Game fails Refusal {
-  @game else fail Refusal { reason: "The game hasn't begun. Type start when everyone is here." }
-}
+fn Room.playing(self) -> edit Game { @game else panic("a game is on") }
 
 fn Room.running_timer(self) -> edit Timer { @timer else panic("a game always has a timer") }
 
@@ -67,18 +69,46 @@ pub fn Room.join(edit self, edit mail: Mail, client: ClientId, name: Name) {
     fail Refusal { reason: "Someone at that table already has that name." }
   }
 
-  @members.push(Member { name, client })
+  key = codec.hex(Random.bytes(16))
+  @members.push(Member { name, key, client })
+  mail.push(Letter { to: client, text: "If you're cut off in a game, type: rejoin {@name} {key}" })
   @announce(edit mail, "{name} sits down. {@roll_call()}")
 }
 
 pub fn Room.leave(edit self, edit mail: Mail, client: ClientId) {
   seat = @seat_of(client)
   name = @members[seat].name
-  if @game is none { _ = @members.remove(seat) } else { @members[seat].client = none }
-  @announce(edit mail, "{name} leaves.")
+  if @game is none {
+    _ = @members.remove(seat)
+    return @announce(edit mail, "{name} leaves.")
+  }
+
+  @members[seat].client = none
+  @announce(edit mail, "{name} is away, and may come back.")
+  if @playing().market.phase is :bidding(_) { @hammer_if_decided(edit mail) }
+}
+
+pub const unknown_seat: Refusal = Refusal { reason: "No seat has that key. Its game may be over." }
+
+// Returns the client that had the seat, since the server may not have noticed that it was cut off.
+pub fn Room.rejoin(edit self, edit mail: Mail, client: ClientId, key: Str) -> ClientId? {
+  seat =
+    @members.find_where(member => sha256.constant_time_eq(member.key, key)) else fail unknown_seat
+  displaced = replace(edit @members[seat].client, client)
+  @announce(edit mail, "{@members[seat].name} is back.")
+  @look(edit mail, seat)
+  displaced
+}
+
+fn Room.look(self, edit mail: Mail, seat: Seat) {
+  @tell(edit mail, seat, if @game is none { @roll_call() } else { @briefing(seat) })
 }
 
 pub fn Room.act(edit self, edit mail: Mail, client: ClientId, action: Action) {
+  if @game is none and action is not (:start | :look) {
+    fail Refusal { reason: "The game hasn't begun. Type start when everyone is here." }
+  }
+
   @carry_out(edit mail, @seat_of(client), action) catch Foul(foul) {
     fail Refusal { reason: view.foul(foul) }
   }
@@ -90,7 +120,7 @@ fn Room.carry_out(edit self, edit mail: Mail, seat: Seat, action: Action) {
       var rng = random.new(Random.bytes(8).load_le64(0))
       @start(edit mail, edit rng)
     }
-    :look => @tell(edit mail, seat, if @game is none { @roll_call() } else { @briefing(seat) })
+    :look => @look(edit mail, seat)
     :tear(stamps) => @tear(edit mail, seat, stamps)
     :bid(amount) => @bid(edit mail, seat, amount)
     :pass => @pass(edit mail, seat)
@@ -155,8 +185,10 @@ fn Room.pass(edit self, edit mail: Mail, seat: Seat) {
   @hammer_if_decided(edit mail)
 }
 
+// An auction doesn't wait for those who are away, unless everyone is.
 fn Room.hammer_if_decided(edit self, edit mail: Mail) {
-  if @playing().market.undecided().is_empty() { @hammer(edit mail) }
+  is_decided = @playing().market.undecided().all(seat => @members[seat].client is none)
+  if is_decided and not @is_deserted() { @hammer(edit mail) }
 }
 
 fn Room.hammer(edit self, edit mail: Mail) {

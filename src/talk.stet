@@ -74,6 +74,8 @@ fn carry_out(client: ClientId, line: [u8]) -> Next {
   match command.parse(line) {
     :join(name, table_name) =>
       shared_state.change(Shared, (state, tx) => state.join(edit tx, client, name, table_name))
+    :rejoin(table_name, key) =>
+      shared_state.change(Shared, (state, tx) => state.rejoin(edit tx, client, table_name, key))
     :act(action) => shared_state.change(Shared, (state, tx) => state.act(edit tx, client, action))
     :help => tell(client, command.help)
     :quit => return :hang_up
