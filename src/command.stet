@@ -5,7 +5,15 @@ import ./sheet { Stamp }
 pub type Name = Text where 1 <= it.size <= 16 and it.bytes.all(byte => byte is 'a'..='z')
 
 // What a player can do at a table.
-pub type Action = start | look | tear(List<Stamp>) | bid(Int) | pass
+pub type Action =
+  | start
+  | look
+  | tear(List<Stamp>)
+  | bid(Int)
+  | pass
+  | odds
+  | value(List<Stamp>)
+  | value_lot
 
 pub type Command =
   | join(name: Name, table_name: Name)
@@ -23,6 +31,8 @@ pub const help: Str = """
     rejoin TABLE KEY   take your seat back after losing the connection
     start              begin the game, once 3 to 6 have sat down
     look               show the sheet, everyone's cash and your clue
+    odds               show how likely each stamp is to be an error, by your clue
+    value [STAMPS]     estimate the lot's price by your clue, or that of any stamps
     tear STAMPS        on your turn, auction part or all of a block, as in: tear A1-B2 C1
     bid DOLLARS        raise the bid
     pass               drop out of this auction
@@ -62,6 +72,9 @@ pub fn parse(line: [u8]) -> Command {
     ["tear", _, ..] => :act(:tear(parse_stamps(words[1..])))
     ["bid", amount] => :act(:bid(parse_dollars(amount)))
     ["pass"] => :act(:pass)
+    ["odds"] => :act(:odds)
+    ["value"] => :act(:value_lot)
+    ["value", ..] => :act(:value(parse_stamps(words[1..])))
     ["help"] => :help
     ["quit"] => :quit
     else => fail Refusal { reason: "I don't understand that. Type help for the commands." }

@@ -359,3 +359,20 @@ test "a game that everyone has left waits for its timer, and then frees the tabl
     expect say("di", "join di").ends_with("At table main: di. A game needs 3 to 6.\n")
   })
 }
+
+test "odds and estimates go only to the player who asks" with scenarios {
+  with_server(() => {
+    [seller, second, third] = begin(["ann", "bob", "cy"]) else panic("three play")
+    expect say(second, "value") == "! Nothing is for sale yet.\n"
+    expect say(second, "value A1 B2") == "! Those stamps don't hold together in one piece.\n"
+    expect say(second, "value A1-J6").ends_with("100% to have an error, and $555 on average.\n")
+    expect say(second, "odds") != say(third, "odds")
+
+    _ = say(seller, "tear A1-B1")
+    estimate = say(second, "value")
+    expect estimate.starts_with("A1-B1 (strip of 2) is worth $4 with no errors, $34 with 1")
+    expect estimate == say(second, "value B1 A1")
+    expect say(second, "odds").lines().size == 15
+    expect hear(seller) == ""
+  })
+}

@@ -63,10 +63,13 @@ pub fn odds(plates: [Plate]) -> Odds {
   Odds { error_counts, plate_count: plates.size }
 }
 
-// It's 0 or 100 only when that's certain.
 pub fn Odds.percent(self, stamp: Stamp) -> Int {
-  count = @error_counts[stamp.row][stamp.column]
+  percent(@error_counts[stamp.row][stamp.column], @plate_count)
+}
+
+// It's 0 or 100 only when that's certain.
+pub fn percent(count: Int, total: Int) -> Int {
   if count == 0 { return 0 }
-  if count == @plate_count { return 100 }
-  ((100 * count + @plate_count / 2) / @plate_count).clamp(1, 99)
+  if count == total { return 100 }
+  ((100 * count + total / 2) / total).clamp(1, 99)
 }

@@ -3,8 +3,10 @@
 import codec
 import random { Rng }
 import sha256
+import ./block { Block }
 import ./command { Action, Name, Refusal }
 import ./game { Game, Reckoning }
+import ./hunch { Hunch }
 import ./market { Foul }
 import ./sheet { PlayerCount, Seat, Stamp }
 import ./timer { Alarm, Timer }
@@ -124,6 +126,9 @@ fn Room.carry_out(edit self, edit mail: Mail, seat: Seat, action: Action) {
     :tear(stamps) => @tear(edit mail, seat, stamps)
     :bid(amount) => @bid(edit mail, seat, amount)
     :pass => @pass(edit mail, seat)
+    :odds => @tell(edit mail, seat, view.odds(@playing().market, @hunch(seat)))
+    :value(stamps) => @value(edit mail, seat, Block.of(stamps) else fail Foul.not_in_one_piece)
+    :value_lot => @value(edit mail, seat, @playing().market.lot() else fail Foul.no_auction)
   }
 }
 
@@ -220,6 +225,12 @@ fn Room.finish(edit self, edit mail: Mail, reckoning: Reckoning) {
 
 fn Room.brief_everyone(self, edit mail: Mail) {
   for seat in 0..@members.size { @tell(edit mail, seat, @briefing(seat)) }
+}
+
+fn Room.hunch(self, seat: Seat) -> Hunch { Hunch(@playing().market.players, @playing().clue(seat)) }
+
+fn Room.value(self, edit mail: Mail, seat: Seat, block: Block) {
+  @tell(edit mail, seat, view.estimate(block, @hunch(seat)))
 }
 
 // All that one player knows.

@@ -3,6 +3,7 @@ import ./block { Block }
 import ./board
 import ./catalog
 import ./game { Reckoning, Score }
+import ./hunch { Estimate, Hunch }
 import ./market { Auction, Foul, Market, Sale }
 import ./sheet { Seat, Stamp }
 
@@ -84,6 +85,25 @@ pub fn prompt(market: Market, names: [Text], seat: Seat) -> Text {
     :bidding(auction) => bidding_prompt(market, auction, names, seat)
     :over => "The last lot has gone."
   }
+}
+
+pub fn odds(market: Market, hunch: Hunch) -> Text {
+  chances = hunch.odds()
+  drawing = board.draw(market, stamp => {
+    percent = chances.percent(stamp)
+    if percent == 0 { "." } else { "{percent}" }
+  })
+
+  "Each stamp's chance in 100 of being an error, by your clue alone:\n{drawing}"
+}
+
+pub fn estimate(block: Block, hunch: Hunch) -> Text {
+  Estimate { percent_with_errors: chance, average_price } = hunch.estimate(block)
+  lines: List<Text> = [
+    "{describe(block)} is worth {price_list(block)}.",
+    "By your clue alone: {chance}% to have an error, and ${average_price} on average.",
+  ]
+  lines.join("\n")
 }
 
 pub fn sale(sold: Sale, names: [Text]) -> Text {
