@@ -19,6 +19,7 @@ pub type Command =
   | join(name: Name, table_name: Name)
   | rejoin(table_name: Name, key: Text)
   | act(Action)
+  | rules
   | help
   | quit
 
@@ -36,6 +37,7 @@ pub const help: Str = """
     tear STAMPS        on your turn, auction part or all of a block, as in: tear A1-B2 C1
     bid DOLLARS        raise the bid
     pass               drop out of this auction
+    rules              explain the game
     help               show this list
     quit               leave
   """
@@ -75,6 +77,7 @@ pub fn parse(line: [u8]) -> Command {
     ["odds"] => :act(:odds)
     ["value"] => :act(:value_lot)
     ["value", ..] => :act(:value(parse_stamps(words[1..])))
+    ["rules"] => :rules
     ["help"] => :help
     ["quit"] => :quit
     else => fail Refusal { reason: "I don't understand that. Type help for the commands." }

@@ -2,6 +2,7 @@
 // race can be repeated.
 import tasks
 import server/scenarios { checkpoint, close, send_sigterm, wait, write_bytes }
+import ./catalog
 import ./helpers { stamps }
 
 fn with_server(scenario: fn()) {
@@ -374,5 +375,14 @@ test "odds and estimates go only to the player who asks" with scenarios {
     expect estimate == say(second, "value B1 A1")
     expect say(second, "odds").lines().size == 15
     expect hear(seller) == ""
+  })
+}
+
+test "the rules give the catalog's prices" with scenarios {
+  with_server(() => {
+    rules = say("ann", "rules")
+    premiums = line_with("  premium ", rules).words().map(word => copy word)
+    expect premiums == List.filled_by(6, errors => "${catalog.premium(errors)}")
+    expect catalog.Shape.all.all(shape => rules.contains("{shape.name} x{shape.factor}"))
   })
 }

@@ -166,6 +166,7 @@ fn Room.start(edit self, edit mail: Mail, edit rng: Rng) {
   @game = Game(edit rng, players)
   @timer = Timer(Clock.monotonic(), time_to_tear)
   @announce(edit mail, "\nA sheet is printed, with 5 upside-down centers, and dealt face down.")
+  @announce(edit mail, "Type odds to see what your clue suggests, or help for the commands.")
   @brief_everyone(edit mail)
 }
 

@@ -12,8 +12,10 @@ const lobby_timeout = 10m  // how long a client without a seat may be silent
 
 const welcome: Str = """
   THE UPSIDE-DOWN STAMP, an auction game for 3 to 6 collectors.
-  Type join and your name to sit down, or help for the commands.
+  Type rules to learn it, join and your name to sit down, or help for more.
   """
+
+const rules: Str = embed "rules.txt"
 
 pub const options: listener.Options = listener.Options {
   shutdown_timeout: 4s,
@@ -77,6 +79,7 @@ fn carry_out(client: ClientId, line: [u8]) -> Next {
     :rejoin(table_name, key) =>
       shared_state.change(Shared, (state, tx) => state.rejoin(edit tx, client, table_name, key))
     :act(action) => shared_state.change(Shared, (state, tx) => state.act(edit tx, client, action))
+    :rules => tell(client, rules.trim_end())
     :help => tell(client, command.help)
     :quit => return :hang_up
   }

@@ -1,0 +1,22 @@
+THE SHEET has 60 stamps, from A1 to J6, and is dealt face down in equal blocks.
+Two plate faults have printed 5 of them with an upside-down center, or "error":
+  the crack  3 neighbors in a straight line: across, down or diagonal
+  the twins  2 others that trade places if the sheet is turned half around,
+             such as A1 and J6, or C2 and H5
+Nobody is dealt more than 2 errors. You get $100 and a true clue of your own.
+
+ON YOUR TURN you must tear some stamps, in one piece, from one of your blocks,
+or put up the whole block. The others bid in any order, up to the cash that they
+hold. A pass is final. The highest bidder pays you, and with no bids you keep
+the lot. Torn blocks never rejoin, even if one collector owns them all.
+
+AT THE END each block is turned over and priced, and the richest collector wins.
+  price = (stamps + premium) x shape
+  errors    0    1    2    3    4     5
+  premium  $0  $15  $35  $60  $90  $125
+  shape    single x1, ragged x1, strip x2, oblong x3, square x4
+So a square of 4 is worth $16, or $76 with an error in it. Tear so that the
+errors stay with you in neat blocks, and watch who bids for what.
+
+You have 3 minutes to tear, or your smallest block is put up whole. An auction
+is open for a minute and for 30 seconds after any bid, or until it's decided.
