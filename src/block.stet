@@ -1,5 +1,5 @@
 // A block is some stamps that are still joined by their perforations.
-import ./sheet { Area, Stamp }
+import ./sheet { Area, Stamp, copies }
 
 pub type Block { pub readonly stamps: List<Stamp> }
   claim @stamps.size >= 1
@@ -11,9 +11,21 @@ pub type Block { pub readonly stamps: List<Stamp> }
 // Takes the first of the loose stamps, and all that are joined to it.
 fn lift_piece(edit loose: List<Stamp>) -> Block {
   require loose.size >= 1
+  claim every stamp: Stamp {
+    copies(result.stamps, stamp) + copies(loose, stamp) == copies(old loose, stamp)
+  }
 
   var stamps: List<Stamp> = [loose.remove(0)]
   while loose.find_where(next => stamps.any(stamp => next.touches(stamp))) is some(at) {
+    invariant stamps.size >= 1
+    invariant every i in 1..stamps.size {
+      any before in 0..i { stamps[i].touches(stamps[before]) }
+    }
+
+    invariant every stamp: Stamp {
+      copies(stamps, stamp) + copies(loose, stamp) == copies(old loose, stamp)
+    }
+
     stamps.push(loose.remove(at))
   }
 
@@ -22,13 +34,29 @@ fn lift_piece(edit loose: List<Stamp>) -> Block {
 
 // Returns the blocks that these stamps fall into, when they're torn from all the others.
 pub fn pieces(stamps: [Stamp]) -> List<Block> {
+  claim every stamp: Stamp {
+    result.sum(piece => copies(piece.stamps, stamp)) == copies(stamps, stamp)
+  }
+
   var loose = copy stamps, blocks = List<Block>()
-  while not loose.is_empty() { blocks.push(lift_piece(edit loose)) }
+  while not loose.is_empty() {
+    invariant every stamp: Stamp {
+      blocks.sum(piece => copies(piece.stamps, stamp)) + copies(loose, stamp)
+        == copies(stamps, stamp)
+    }
+
+    blocks.push(lift_piece(edit loose))
+  }
+
   blocks
 }
 
 // Returns none unless the stamps are in one piece.
 pub fn Block.of(stamps: [Stamp]) -> Block? {
+  claim if result is some(whole) {
+    every stamp: Stamp { copies(whole.stamps, stamp) == copies(stamps, stamp) }
+  }
+
   [block] = pieces(stamps) else return none
   block
 }

@@ -11,6 +11,8 @@ pub type Seat = Int where 0 <= it < 6
 
 pub data Stamp { row: Row, column: Column }
 
+pub spec fn copies(stamps: [Stamp], stamp: Stamp) -> Int { stamps.count(each => each == stamp) }
+
 // Returns none for a place that's off the sheet.
 pub fn stamp_at(row: Int, column: Int) -> Stamp? {
   Stamp { row: try Row.of(row), column: try Column.of(column) }
@@ -22,6 +24,10 @@ pub fn Stamp.name(self) -> Text { "{column_name(@column)}{@row + 1}" }
 
 // Stamps that only meet at a corner don't hold together.
 pub fn Stamp.touches(self, other: Stamp) -> Bool {
+  claim result
+    == ((@row == other.row and (@column == other.column + 1 or other.column == @column + 1))
+      or (@column == other.column and (@row == other.row + 1 or other.row == @row + 1)))
+
   (@row - other.row).abs() + (@column - other.column).abs() == 1
 }
 
