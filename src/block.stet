@@ -61,6 +61,35 @@ pub fn Block.of(stamps: [Stamp]) -> Block? {
   block
 }
 
+pub spec fn Block.is_within(self, outer: Block) -> Bool {
+  every stamp in @stamps { outer.stamps.has(stamp) }
+}
+
+pub data Tear { lot: Block, rest: List<Block> }
+
+// Returns none unless those of the block's stamps that are chosen are in one piece.
+pub fn Block.tear(self, chosen: [Stamp]) -> Tear? {
+  claim if result is some(torn) {
+    every stamp: Stamp {
+      copies(torn.lot.stamps, stamp) + torn.rest.sum(piece => copies(piece.stamps, stamp))
+        == copies(@stamps, stamp)
+    }
+  }
+
+  claim if result is some(torn) {
+    every stamp: Stamp {
+      torn.lot.stamps.has(stamp) == (@stamps.has(stamp) and chosen.has(stamp))
+    }
+  }
+
+  claim if result is some(torn) {
+    every piece in torn.rest { piece.is_within(self) }
+  }
+
+  lot = try Block.of(@stamps.filter(stamp => chosen.has(stamp)))
+  Tear { lot, rest: pieces(@stamps.filter(stamp => not chosen.has(stamp))) }
+}
+
 pub fn Block.size(self) -> Int { @stamps.size }
 
 pub fn Block.has(self, stamp: Stamp) -> Bool { @stamps.has(stamp) }

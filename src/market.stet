@@ -1,7 +1,7 @@
 // All that's public in a game: who holds which blocks and how much money, and whose turn it is.
 // The market never sees the face of a stamp.
 import ./block { Block }
-import ./sheet { PlayerCount, Seat, Stamp }
+import ./sheet { PlayerCount, Seat, Stamp, copies }
 
 pub const starting_cash = 100
 
@@ -41,12 +41,48 @@ pub type Market {
   pub readonly turn: Size = 0,
   pub readonly phase: Phase = :tearing,
 }
+  // Every stamp is in exactly one block, which is somebody's.
+  claim every stamp: Stamp { times_held(@holdings, stamp) == 1 }
+  claim every holding in @holdings { holding.owner < @players }
+
+  // Torn blocks never rejoin: each block is all or part of one that was there before.
+  claim every method {
+    every holding in @holdings {
+      any was in old @holdings { holding.block.is_within(was.block) }
+    }
+  }
+
+  // Nobody is in debt, and no money appears or vanishes.
+  claim @cash.size == @players and every dollars in @cash { dollars >= 0 }
+  claim @cash.sum() == 100 * @players
+
+  // The lot is the seller's, and the leader is someone else, who can pay.
+  claim if @phase is :bidding(auction) {
+    0 <= auction.lot < @holdings.size
+      and @holdings[auction.lot].owner == @turn % @players
+      and if auction.high is some(high) {
+        high.bidder < @players
+          and high.bidder != @turn % @players
+          and 1 <= high.amount <= @cash[high.bidder]
+      }
+  }
+
+spec fn times_held(holdings: [Holding], stamp: Stamp) -> Int {
+  holdings.sum(holding => copies(holding.block.stamps, stamp))
+}
 
 pub fn Market.new(players: PlayerCount) -> Market {
-  holdings = List.filled_by(players, owner => {
+  var holdings = List<Holding>()
+  for owner in 0..players {
+    invariant every stamp: Stamp {
+      times_held(holdings, stamp) == Int(sheet.dealt_to(players, stamp) < owner)
+    }
+
+    invariant every holding in holdings { holding.owner < players }
+
     share = Block.of(sheet.share(players, owner).stamps()) else panic("a rectangle is in one piece")
-    Holding { block: share, owner }
-  })
+    holdings.push(Holding { block: share, owner })
+  }
 
   Market { players, holdings, cash: List.filled(players, starting_cash) }
 }
@@ -81,11 +117,10 @@ pub fn Market.tear(edit self, seat: Seat, stamps: [Stamp]) fails Foul {
   source = @find_block(stamps.first() else fail Foul.not_in_one_piece)
   parent = @holdings[source].block
   if not stamps.all(stamp => parent.has(stamp)) { fail Foul.not_from_one_block }
-  lot = Block.of(parent.stamps.filter(stamp => stamps.has(stamp))) else fail Foul.not_in_one_piece
-  rest = block.pieces(parent.stamps.filter(stamp => not stamps.has(stamp)))
+  torn = parent.tear(stamps) else fail Foul.not_in_one_piece
 
-  @holdings[source].block = lot
-  for piece in rest { @holdings.push(Holding { block: piece, owner: seat }) }
+  @holdings[source].block = torn.lot
+  @holdings.append(torn.rest.map(piece => Holding { block: piece, owner: seat }))
   @phase = :bidding(Auction { lot: source })
 }
 

@@ -56,9 +56,22 @@ pub fn Area.has(self, stamp: Stamp) -> Bool {
 
 // In reading order.
 pub fn Area.stamps(self) -> List<Stamp> {
+  claim every stamp: Stamp { copies(result, stamp) == Int(@has(stamp)) }
+
   var stamps = List<Stamp>()
-  for row in @top..=@bottom {
-    for column in @left..=@right { stamps.push(Stamp { row, column }) }
+  for row in @top..@bottom + 1 {
+    invariant every stamp: Stamp {
+      copies(stamps, stamp) == Int(@has(stamp) and stamp.row < row)
+    }
+
+    for column in @left..@right + 1 {
+      invariant every stamp: Stamp {
+        copies(stamps, stamp)
+          == Int(@has(stamp) and (stamp.row < row or (stamp.row == row and stamp.column < column)))
+      }
+
+      stamps.push(Stamp { row, column })
+    }
   }
 
   stamps
@@ -81,9 +94,21 @@ pub fn parse_area(word: Str) -> Area? {
   Area.between(try parse_stamp(first), try parse_stamp(last else first))
 }
 
+pub spec fn dealt_to(players: PlayerCount, stamp: Stamp) -> Int {
+  claim 0 <= result < players
+
+  match players {
+    3 => stamp.row / 2
+    4 => stamp.row / 3 * 2 + stamp.column / 5
+    5 => stamp.column / 2
+    else => stamp.row / 2 * 2 + stamp.column / 5
+  }
+}
+
 // The rectangle that a collector starts with.
 pub fn share(players: PlayerCount, seat: Seat) -> Area {
   require seat < players
+  claim every stamp: Stamp { result.has(stamp) == (dealt_to(players, stamp) == seat) }
 
   (height, width) = match players {
     3 => (2, 10)
