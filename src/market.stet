@@ -67,6 +67,9 @@ pub type Market {
       }
   }
 
+  // Each auction uses up a turn, so this limits how many there are.
+  claim (@phase is :over) == (@turn >= turn_count(@players))
+
 spec fn times_held(holdings: [Holding], stamp: Stamp) -> Int {
   holdings.sum(holding => copies(holding.block.stamps, stamp))
 }
@@ -111,6 +114,27 @@ pub fn Market.find_block(self, stamp: Stamp) -> Int {
 // Tears these stamps from one of the seller's blocks, and puts them up for auction. They may be
 // the whole block. What's left of it may fall into several.
 pub fn Market.tear(edit self, seat: Seat, stamps: [Stamp]) fails Foul {
+  claim if fails { identical(self, old self) }
+  claim @cash == old @cash and @turn == old @turn
+
+  // Only the seller can open an auction, and the lot is just the stamps that they named.
+  claim if succeeds {
+    (old @phase) is :tearing
+      and seat == @turn % @players
+      and @phase is :bidding(auction)
+      and auction.high is none
+      and every stamp: Stamp {
+        @holdings[auction.lot].block.stamps.has(stamp) == stamps.has(stamp)
+      }
+  }
+
+  // No stamp changes hands.
+  claim every holding in @holdings {
+    any was in old @holdings {
+      holding.block.is_within(was.block) and holding.owner == was.owner
+    }
+  }
+
   if @phase is not :tearing or seat != @seller() { fail Foul.not_your_turn }
   if stamps.any(stamp => @holdings[@find_block(stamp)].owner != seat) { fail Foul.not_yours }
 
@@ -149,6 +173,22 @@ pub fn Market.undecided(self) -> List<Seat> {
 
 pub fn Market.bid(edit self, seat: Seat, amount: Int) fails Foul {
   require seat < @players
+  claim identical(self, Market { ..old self, phase: @phase })
+  claim if fails { @phase == old @phase }
+  claim succeeds
+    == ((old @phase) is :bidding(was)
+      and seat != @turn % @players
+      and not was.passed.has(seat)
+      and 1 <= amount <= @cash[seat]
+      and if was.high is some(high) { high.bidder != seat and amount > high.amount })
+  claim if succeeds {
+    (old @phase) is :bidding(was)
+      and @phase is :bidding(now)
+      and now.lot == was.lot
+      and now.high is some(high)
+      and high.bidder == seat
+      and high.amount == amount
+  }
 
   :bidding(auction) = @phase else fail Foul.no_auction
   if @bar(auction, seat) is some(foul) { fail foul }
@@ -160,6 +200,10 @@ pub fn Market.bid(edit self, seat: Seat, amount: Int) fails Foul {
 // A pass is final for this lot.
 pub fn Market.pass(edit self, seat: Seat) fails Foul {
   require seat < @players
+  claim identical(self, Market { ..old self, phase: @phase })
+  claim if (old @phase) is :bidding(was) {
+    @phase is :bidding(now) and now.lot == was.lot and now.high == was.high
+  }
 
   :bidding(auction) = @phase else fail Foul.no_auction
   if @bar(auction, seat) is some(foul) { fail foul }
@@ -168,6 +212,30 @@ pub fn Market.pass(edit self, seat: Seat) fails Foul {
 
 // Ends the auction, and begins the next turn. A lot with no bids stays with the seller.
 pub fn Market.hammer(edit self) -> Sale {
+  claim (old @phase) is :bidding(auction) and result.winner == auction.high
+  claim result.seller == old @turn % @players and @turn > old @turn
+
+  // The winner had the money. They pay just what they bid, to the seller, and get just the lot.
+  claim if (old @phase) is :bidding(auction) and result.winner is some(bid) {
+    bid.amount <= (old @cash)[bid.bidder]
+      and @holdings == (old @holdings).with_item_at(auction.lot, Holding {
+        block: result.lot,
+        owner: bid.bidder,
+      })
+      and every seat in 0..@players {
+        @cash[seat] - (old @cash)[seat]
+          == if seat == bid.bidder {
+            -bid.amount
+          } else if seat == result.seller {
+            bid.amount
+          } else {
+            0
+          }
+      }
+  }
+
+  claim if result.winner is none { @cash == old @cash and @holdings == old @holdings }
+
   :bidding(auction) = @phase else panic("there's an auction to end")
   sale = Sale { seller: @seller(), lot: @holdings[auction.lot].block, winner: auction.high }
   if sale.winner is some(bid) {
