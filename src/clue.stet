@@ -12,6 +12,28 @@ pub type Subject = any_error | crack | twin
 
 pub data Clue { subject: Subject, area: Area, count: Int }
 
+spec fn is_in(stamp: Stamp, area: Area) -> Int {
+  Int(area.top <= stamp.row <= area.bottom and area.left <= stamp.column <= area.right)
+}
+
+pub spec fn Clue.is_true_of(self, printing: Plate) -> Bool {
+  crack = is_in(printing.crack[0], @area)
+    + is_in(printing.crack[1], @area)
+    + is_in(printing.crack[2], @area)
+  twins = is_in(printing.twins[0], @area) + is_in(printing.twins[1], @area)
+  match @subject {
+    :any_error => @count == crack + twins
+    :crack => @count == crack
+    :twin => @count == twins
+  }
+}
+
+pub spec fn are_different(clues: [Clue]) -> Bool {
+  every at in 0..clues.size {
+    every before in 0..at { clues[before] != clues[at] }
+  }
+}
+
 fn count_in(printing: Plate, subject: Subject, area: Area) -> Int {
   in_crack = printing.crack.count(stamp => area.has(stamp))
   in_twins = printing.twins.count(stamp => area.has(stamp))
@@ -56,6 +78,8 @@ fn draw_stamp(edit rng: Rng) -> Stamp {
 }
 
 fn draw_clue(edit rng: Rng, printing: Plate, share: Area) -> Clue {
+  claim result.is_true_of(printing)
+
   subject = Subject.all[rng.below(Subject.all.size)]
   area = draw_area(edit rng, share)
   Clue { subject, area, count: count_in(printing, subject, area) }
@@ -68,8 +92,14 @@ fn strength(before: Odds, after: Odds) -> Int {
 
 // Returns a clue for each seat. `printing` has to be one of `plates`.
 pub fn deal(edit rng: Rng, players: PlayerCount, plates: [Plate], printing: Plate) -> List<Clue> {
+  claim result.size == players and are_different(result)
+  claim every clue in result { clue.is_true_of(printing) }
+
   var clues = List<Clue>()
   for seat in 0..players {
+    invariant clues.size == seat and are_different(clues)
+    invariant every clue in clues { clue.is_true_of(printing) }
+
     clues.push(choose(edit rng, plates, printing, sheet.share(players, seat), clues))
   }
 
@@ -79,6 +109,8 @@ pub fn deal(edit rng: Rng, players: PlayerCount, plates: [Plate], printing: Plat
 data Candidate { clue: Clue, strength: Int }
 
 fn choose(edit rng: Rng, plates: [Plate], printing: Plate, share: Area, dealt: [Clue]) -> Clue {
+  claim result.is_true_of(printing) and not dealt.has(result)
+
   before = plate.odds(plates)
 
   // Two wordings can mean the same, as with the twins in an area and in its mirror image. So clues
@@ -87,6 +119,10 @@ fn choose(edit rng: Rng, plates: [Plate], printing: Plate, share: Area, dealt: [
 
   var candidates = List<Candidate>()
   while candidates.size < clues_considered {
+    invariant every each in candidates {
+      each.clue.is_true_of(printing) and not dealt.has(each.clue)
+    }
+
     clue = draw_clue(edit rng, printing, share)
     after = plate.odds(clue.narrow(plates))
     if dealt.has(clue) or taken.has(after) { continue }

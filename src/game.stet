@@ -9,6 +9,8 @@ import ./plate { Plate }
 import ./sheet { PlayerCount, Seat }
 
 pub type Secrets { printing: Plate, clues: List<Clue> }
+  claim every told in @clues { told.is_true_of(@printing) }
+  claim clue.are_different(@clues)
 
 pub data Game { market: Market, secrets: Secrets }
 
@@ -44,6 +46,13 @@ fn Game.score(self, seat: Seat) -> Score {
 
 // Returns none while the game goes on.
 pub fn Game.turn_over(self) -> Reckoning? {
+  claim (result is not none) == (@market.phase is :over)
+
+  // The sheet that's turned over is the one that the clues are about.
+  claim if result is some(reckoning) {
+    every told in @secrets.clues { told.is_true_of(reckoning.printing) }
+  }
+
   if @market.phase is not :over { return none }
   scores = List.filled_by(@market.players, seat => @score(seat))
   Reckoning { printing: @secrets.printing, scores: scores.sorted_by(score => -score.total()) }
