@@ -386,3 +386,14 @@ test "the rules give the catalog's prices" with scenarios {
     expect catalog.Shape.all.all(shape => rules.contains("{shape.name} x{shape.factor}"))
   })
 }
+
+test "a player who stops reading holds nobody up, and is dropped" with scenarios {
+  with_server(() => {
+    [seller, second, third] = begin(["ann", "bob", "cy"]) else panic("three play")
+    _ = write_bytes(third, "rules\n".repeat(1000), 0s)
+    _ = say(seller, "tear A1")
+    expect say(second, "bid 1") == "{second} bids $1.\n"
+    wait(70s)
+    expect hear(second).contains("{third} is away")
+  })
+}

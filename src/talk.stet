@@ -2,6 +2,7 @@
 import net
 import shared_state
 import tasks
+import server/config
 import server/listener
 import ./command { Refusal }
 import ./hall { Shared }
@@ -20,6 +21,7 @@ const rules: Str = embed "rules.txt"
 pub const options: listener.Options = listener.Options {
   shutdown_timeout: 4s,
   files_per_connection: 0,
+  memory_per_connection: 128 << 10,  // for a full outbox, and one that's being sent
   limits: tasks.Limits { cpu: :per_slice(10s), memory: 8 << 20 },
 }
 
@@ -74,8 +76,11 @@ type Next = carry_on | hang_up
 
 fn carry_out(client: ClientId, line: [u8]) -> Next {
   match command.parse(line) {
-    :join(name, table_name) =>
+    :join(name, table_name) => {
+      // A deserted game outlives its connections, so the listener's limit doesn't bound the tables.
+      if not config.has_memory_for_growth() { fail Refusal { reason: "The server is full." } }
       shared_state.change(Shared, (state, tx) => state.join(edit tx, client, name, table_name))
+    }
     :rejoin(table_name, key) =>
       shared_state.change(Shared, (state, tx) => state.rejoin(edit tx, client, table_name, key))
     :act(action) => shared_state.change(Shared, (state, tx) => state.act(edit tx, client, action))
