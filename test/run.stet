@@ -1,0 +1,88 @@
+// Plays full tables side by side against the built server, over real sockets. Tests of behavior,
+// races and failures are in src/main.tests.
+import exec
+import net
+import settings
+import tasks
+import unix
+import server/listener { Connection }
+
+const table_count = 50
+const names: List<Text> = ["ann", "bob", "cy", "di", "ed", "flo"]
+
+// Returns what follows `label` in the next line that has it.
+fn read_past(edit connection: Connection, label: Str) -> Text {
+  loop {
+    line = connection.read_line(1000).utf8_lossy()
+    if line.starts_with("!") { panic("the server refused a move: {line}") }
+    if line.cut_text(label).1 is some(rest) { return rest }
+  }
+}
+
+fn send_line(edit connection: Connection, line: Str) {
+  connection.send("{line}\n")
+  connection.flush()
+}
+
+// Each seller puts up a whole block, and the next player buys it for $10.
+fn play(port: net.Port, table_name: Str) {
+  sockets = names.map(_ => net.connect("127.0.0.1", port))
+  var players = sockets.map(socket => listener.wrap_outgoing(socket.id(), 60s))
+  for at, name in names {
+    send_line(edit players[at], "join {name} {table_name}")
+    _ = read_past(edit players[at], "{name} sits down")
+  }
+
+  // This is the longest line allowed, and it names the whole sheet 84 times.
+  send_line(edit players[0], "start\n{"value{" A1-J6".repeat(84)}".pad_end(512)}")
+  purses = read_past(edit players[0], "Cash: ")
+  if not read_past(edit players[0], "By your clue alone: ").contains("$555") {
+    panic("wrong value")
+  }
+
+  order = purses.split(',').map(purse => names.find(purse.trim().cut(' ').0) else panic("no seat"))
+
+  send_line(edit players[0], "look")  // It may have read past its first prompt.
+
+  for turn in 0..12 {
+    seller = order[turn % 6]
+    buyer = order[(turn + 1) % 6]
+    held = read_past(edit players[seller], "You hold ").trim_suffix(".")
+    send_line(edit players[seller], "tear {held.cut(',').0}")
+    for edit player in players { _ = read_past(edit player, "For sale by ") }
+    for at, edit player in players {
+      if at != seller {
+        send_line(edit player, if at == buyer { "bid 10" } else { "pass" })
+      }
+    }
+
+    for edit player in players {
+      sale = read_past(edit player, "Sold! ")
+      if not sale.starts_with("{names[buyer]} pays {names[seller]} $10 ") { panic("wrong sale") }
+    }
+  }
+
+  for edit player in players {
+    _ = read_past(edit player, "Type start when everyone is here")
+  }
+}
+
+fn main() {
+  program = Env.get("PROGRAM") else panic("PROGRAM isn't set")
+  port = settings.port("PORT") else panic("PORT isn't set")
+  command = exec.any_program(program, ["--listen", "127.0.0.1:{port}"])
+  :started(server) = exec.start(command, exec.Start { output: :pipe, error: :inherit })
+    else panic("the server didn't start")
+  if Exec.stream(server, :output)?.next() is none { panic("the server didn't start") }
+
+  _ = tasks.map_index(
+    table_count,
+    at => play(port, "{Char(u8(97 + at / 26))}{Char(u8(97 + at % 26))}"),
+  )
+
+  // On Windows, :term is a kill.
+  stopped = exec.stop(server, :term, 10s)
+  if stopped is not :exited(0) and Process.system() is not :windows {
+    panic("the server didn't stop cleanly")
+  }
+}
