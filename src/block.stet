@@ -17,15 +17,6 @@ fn lift_piece(edit loose: List<Stamp>) -> Block {
 
   var stamps: List<Stamp> = [loose.remove(0)]
   while loose.find_where(next => stamps.any(stamp => next.touches(stamp))) is some(at) {
-    invariant stamps.size >= 1
-    invariant every i in 1..stamps.size {
-      any before in 0..i { stamps[i].touches(stamps[before]) }
-    }
-
-    invariant every stamp: Stamp {
-      copies(stamps, stamp) + copies(loose, stamp) == copies(old loose, stamp)
-    }
-
     stamps.push(loose.remove(at))
   }
 

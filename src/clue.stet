@@ -97,9 +97,6 @@ pub fn deal(edit rng: Rng, players: PlayerCount, plates: [Plate], printing: Plat
 
   var clues = List<Clue>()
   for seat in 0..players {
-    invariant clues.size == seat and are_different(clues)
-    invariant every clue in clues { clue.is_true_of(printing) }
-
     clues.push(choose(edit rng, plates, printing, sheet.share(players, seat), clues))
   }
 

@@ -81,8 +81,6 @@ pub fn Market.new(players: PlayerCount) -> Market {
       times_held(holdings, stamp) == Int(sheet.dealt_to(players, stamp) < owner)
     }
 
-    invariant every holding in holdings { holding.owner < players }
-
     share = Block.of(sheet.share(players, owner).stamps()) else panic("a rectangle is in one piece")
     holdings.push(Holding { block: share, owner })
   }

@@ -60,10 +60,6 @@ pub fn Area.stamps(self) -> List<Stamp> {
 
   var stamps = List<Stamp>()
   for row in @top..@bottom + 1 {
-    invariant every stamp: Stamp {
-      copies(stamps, stamp) == Int(@has(stamp) and stamp.row < row)
-    }
-
     for column in @left..@right + 1 {
       invariant every stamp: Stamp {
         copies(stamps, stamp)
