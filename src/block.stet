@@ -8,12 +8,20 @@ pub type Block { pub readonly stamps: List<Stamp> }
     any before in 0..at { @stamps[at].touches(@stamps[before]) }
   }
 
+spec fn are_apart(these: [Stamp], those: [Stamp]) -> Bool {
+  every this in these {
+    every that in those { not this.touches(that) }
+  }
+}
+
 // Takes the first of the loose stamps, and all that are joined to it.
 fn lift_piece(edit loose: List<Stamp>) -> Block {
   require loose.size >= 1
   claim every stamp: Stamp {
     copies(result.stamps, stamp) + copies(loose, stamp) == copies(old loose, stamp)
   }
+
+  claim are_apart(loose, result.stamps)
 
   var stamps: List<Stamp> = [loose.remove(0)]
   while loose.find_where(next => stamps.any(stamp => next.touches(stamp))) is some(at) {
@@ -29,12 +37,19 @@ pub fn pieces(stamps: [Stamp]) -> List<Block> {
     result.sum(piece => copies(piece.stamps, stamp)) == copies(stamps, stamp)
   }
 
+  // Stamps that touch stay together.
+  claim every at in 0..result.size {
+    every before in 0..at { are_apart(result[at].stamps, result[before].stamps) }
+  }
+
   var loose = copy stamps, blocks = List<Block>()
   while not loose.is_empty() {
     invariant every stamp: Stamp {
       blocks.sum(piece => copies(piece.stamps, stamp)) + copies(loose, stamp)
         == copies(stamps, stamp)
     }
+
+    invariant every piece in blocks { are_apart(loose, piece.stamps) }
 
     blocks.push(lift_piece(edit loose))
   }
