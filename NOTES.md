@@ -18,3 +18,22 @@ SPEC.md is a short brief, so these were decided without the owner.
 5. Until the end, I'm shown nothing of the sheet's face but my own clue, and nobody is shown mine.
 6. Nobody else can sell my stamps or spend my money.
 7. A collector who goes quiet or drops out can't stop the others from finishing.
+
+## Other rules that a player would notice
+- Seats are shuffled for each game. Three collectors play 4 rounds, four play 3, and five or six
+  play 2. A collector with no stamps misses their turn.
+- What's left after a tear becomes one block for each connected piece.
+- A clue counts the errors, the crack's stamps or the twins in a rectangle that cuts through its
+  owner's first block. Clues are chosen to be about equally strong.
+- `odds` and `value` treat every plate that fits the clue as equally likely, and ignore the bids.
+- An auction is decided once everyone but the leader and the seller has passed, can't afford to
+  raise or is away. The leader can't pass, or raise their own bid.
+- There's a warning 15 seconds before a timer runs out.
+- A player who quits or is cut off in a game keeps their seat, stamps and cash until it ends, and
+  can win. Their turns wait for the timer. If they're away at the end, they don't see the result.
+- Rejoining ends any other connection that has the seat.
+- A game that everyone has left is dropped when its timer next runs out.
+- After a game, those who are still connected stay seated, and others may join before the next.
+- Names of players and tables are 1 to 16 letters from a to z. Case is ignored in all input.
+- A line is at most 512 bytes. A client is disconnected if it's silent for 10 minutes without a
+  seat, falls 64 KB behind, or accepts no output for a minute.
