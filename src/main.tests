@@ -174,6 +174,17 @@ test "a lot is torn, bid for and sold" with scenarios {
   })
 }
 
+test "an auction doesn't wait for someone who passed before the bids" with scenarios {
+  with_server(() => {
+    [seller, second, third] = begin(["ann", "bob", "cy"]) else panic("three play")
+    _ = say(seller, "tear A1")
+    expect say(third, "pass") == "{third} passes.\n"
+    expect say(third, "pass") == "! You've passed on this lot.\n"
+    expect say(third, "bid 1") == "! You've passed on this lot.\n"
+    expect say(second, "bid 1").starts_with("{second} bids $1.\nSold! {second} pays {seller} $1")
+  })
+}
+
 test "when five bid all that they have at once, just one pays" with scenarios {
   with_server(() => {
     players = begin(["ann", "bob", "cy", "di", "ed", "flo"])

@@ -56,7 +56,7 @@ pub type Market {
   claim @cash.size == @players and every dollars in @cash { dollars >= 0 }
   claim @cash.sum() == 100 * @players
 
-  // The lot is the seller's, and the leader is someone else, who can pay.
+  // The lot is the seller's, and the leader is someone else, who can pay and hasn't passed.
   claim if @phase is :bidding(auction) {
     0 <= auction.lot < @holdings.size
       and @holdings[auction.lot].owner == @turn % @players
@@ -64,7 +64,15 @@ pub type Market {
         high.bidder < @players
           and high.bidder != @turn % @players
           and 1 <= high.amount <= @cash[high.bidder]
+          and not auction.passed.has(high.bidder)
       }
+  }
+
+  // A pass is final: nothing but the next turn takes it back.
+  claim every method {
+    if (old @phase) is :bidding(was) and @turn == old @turn {
+      @phase is :bidding(now) and every seat in was.passed { now.passed.has(seat) }
+    }
   }
 
   // Each auction uses up a turn, so this limits how many there are.
@@ -121,6 +129,7 @@ pub fn Market.tear(edit self, seat: Seat, stamps: [Stamp]) fails Foul {
       and seat == @turn % @players
       and @phase is :bidding(auction)
       and auction.high is none
+      and auction.passed.is_empty()
       and every stamp: Stamp {
         @holdings[auction.lot].block.stamps.has(stamp) == stamps.has(stamp)
       }
@@ -158,8 +167,27 @@ fn Market.bar(self, auction: Auction, seat: Seat) -> Foul? {
   none
 }
 
+// Whether this seat is still in the auction, and isn't winning it.
+spec fn Market.has_a_say(self, seat: Int) -> Bool {
+  @phase is :bidding(auction)
+    and seat != @turn % @players
+    and not auction.passed.any(each => each == seat)
+    and if auction.high is some(high) { high.bidder != seat }
+}
+
+spec fn Market.may_bid(self, seat: Int, amount: Int) -> Bool {
+  @has_a_say(seat)
+    and 0 <= seat < @players
+    and 1 <= amount <= @cash[seat]
+    and if @phase is :bidding(auction) and auction.high is some(high) { amount > high.amount }
+}
+
 // Those who could still raise the bid.
 pub fn Market.undecided(self) -> List<Seat> {
+  claim every seat: Seat {
+    result.has(seat) == (seat < @players and @may_bid(seat, @cash[seat]))
+  }
+
   :bidding(auction) = @phase else return []
   var seats = List<Seat>()
   for seat in 0..@players {
@@ -173,16 +201,12 @@ pub fn Market.bid(edit self, seat: Seat, amount: Int) fails Foul {
   require seat < @players
   claim identical(self, Market { ..old self, phase: @phase })
   claim if fails { @phase == old @phase }
-  claim succeeds
-    == ((old @phase) is :bidding(was)
-      and seat != @turn % @players
-      and not was.passed.has(seat)
-      and 1 <= amount <= @cash[seat]
-      and if was.high is some(high) { high.bidder != seat and amount > high.amount })
+  claim succeeds == (old self).may_bid(seat, amount)
   claim if succeeds {
     (old @phase) is :bidding(was)
       and @phase is :bidding(now)
       and now.lot == was.lot
+      and now.passed == was.passed
       and now.high is some(high)
       and high.bidder == seat
       and high.amount == amount
@@ -199,8 +223,14 @@ pub fn Market.bid(edit self, seat: Seat, amount: Int) fails Foul {
 pub fn Market.pass(edit self, seat: Seat) fails Foul {
   require seat < @players
   claim identical(self, Market { ..old self, phase: @phase })
-  claim if (old @phase) is :bidding(was) {
-    @phase is :bidding(now) and now.lot == was.lot and now.high == was.high
+  claim if fails { @phase == old @phase }
+  claim succeeds == (old self).has_a_say(seat)
+  claim if succeeds {
+    (old @phase) is :bidding(was)
+      and @phase is :bidding(now)
+      and now.lot == was.lot
+      and now.high == was.high
+      and now.passed == was.passed + [seat]
   }
 
   :bidding(auction) = @phase else fail Foul.no_auction

@@ -52,6 +52,21 @@ test "the highest bidder pays the seller, and gets the lot" {
   expect market.seller() == 1
 }
 
+test "a pass outlasts later bids, and ends with its auction" {
+  var market = Market(4)
+  market.tear(0, stamps("A1"))
+  market.pass(3)
+  market.bid(1, 5)
+  market.bid(2, 6)
+  expect market.bid(3, 7) fails :already_passed
+  expect market.pass(3) fails :already_passed
+  expect market.undecided() == [1]
+
+  _ = market.hammer()
+  market.tear(1, stamps("F1"))
+  expect market.undecided() == [0, 2, 3]
+}
+
 test "a bid may be all of one's cash, and no more" {
   var market = Market(3)
   market.tear(0, stamps("A1-B2"))

@@ -15,6 +15,12 @@ fn read_past(edit connection: Connection, label: Str) -> Text {
   loop {
     line = connection.read_line(1000).utf8_lossy()
     if line.starts_with("!") { panic("the server refused a move: {line}") }
+
+    // Everyone answers at once, so a table that's left to its timer is waiting for nobody.
+    if line.contains("left to bid") or line.contains("s to tear") {
+      panic("a table stalled: {line}")
+    }
+
     if line.cut_text(label).1 is some(rest) { return rest }
   }
 }
