@@ -14,6 +14,48 @@ spec fn are_apart(these: [Stamp], those: [Stamp]) -> Bool {
   }
 }
 
+// Whether some block has just these stamps.
+pub spec fn hold_together(stamps: [Stamp]) -> Bool {
+  any block: Block {
+    every stamp: Stamp { block.stamps.has(stamp) == stamps.has(stamp) }
+  }
+}
+
+pub spec fn has_no_repeats(stamps: [Stamp]) -> Bool {
+  every stamp: Stamp { copies(stamps, stamp) <= 1 }
+}
+
+// A block can't reach across a gap, so its first `count` stamps are all on the same side.
+proof fn stays_on_one_side(block: Block, these: [Stamp], those: [Stamp], count: Int) {
+  require 1 <= count <= block.stamps.size, are_apart(those, these)
+  require every stamp in block.stamps { these.has(stamp) != those.has(stamp) }
+  claim every at in 0..count { these.has(block.stamps[at]) == these.has(block.stamps[0]) }
+
+  if count > 1 { stays_on_one_side(block, these, those, count - 1) }
+}
+
+// So stamps that hold together can't be shared between two sides that don't touch.
+proof fn leaves_none_loose(stamps: [Stamp], lifted: [Stamp], loose: [Stamp]) {
+  require lifted.size >= 1, are_apart(loose, lifted)
+  require every stamp: Stamp {
+    copies(lifted, stamp) + copies(loose, stamp) == copies(stamps, stamp)
+  }
+
+  claim if hold_together(stamps) and has_no_repeats(stamps) { loose.size == 0 }
+
+  if has_no_repeats(stamps) and loose.size > 0 {
+    prove every stamp: Stamp { stamps.has(stamp) == (lifted.has(stamp) or loose.has(stamp)) }
+    prove every stamp: Stamp { not (lifted.has(stamp) and loose.has(stamp)) }
+    prove every block: Block {
+      if every stamp in block.stamps { stamps.has(stamp) } {
+        not (block.stamps.has(lifted[0]) and block.stamps.has(loose[0]))
+      }
+    } by {
+      stays_on_one_side(block, lifted, loose, block.stamps.size)
+    }
+  }
+}
+
 // Takes the first of the loose stamps, and all that are joined to it.
 fn lift_piece(edit loose: List<Stamp>) -> Block {
   require loose.size >= 1
@@ -22,12 +64,14 @@ fn lift_piece(edit loose: List<Stamp>) -> Block {
   }
 
   claim are_apart(loose, result.stamps)
+  claim if hold_together(old loose) and has_no_repeats(old loose) { loose.is_empty() }
 
   var stamps: List<Stamp> = [loose.remove(0)]
   while loose.find_where(next => stamps.any(stamp => next.touches(stamp))) is some(at) {
     stamps.push(loose.remove(at))
   }
 
+  proof leaves_none_loose(old loose, stamps, loose)
   Block { stamps }
 }
 
@@ -42,6 +86,8 @@ pub fn pieces(stamps: [Stamp]) -> List<Block> {
     every before in 0..at { are_apart(result[at].stamps, result[before].stamps) }
   }
 
+  claim if hold_together(stamps) and has_no_repeats(stamps) { result.size == 1 }
+
   var loose = copy stamps, blocks = List<Block>()
   while not loose.is_empty() {
     invariant every stamp: Stamp {
@@ -50,6 +96,9 @@ pub fn pieces(stamps: [Stamp]) -> List<Block> {
     }
 
     invariant every piece in blocks { are_apart(loose, piece.stamps) }
+    invariant if hold_together(stamps) and has_no_repeats(stamps) {
+      (blocks.is_empty() and loose == stamps) or (blocks.size == 1 and loose.is_empty())
+    }
 
     blocks.push(lift_piece(edit loose))
   }
@@ -59,6 +108,7 @@ pub fn pieces(stamps: [Stamp]) -> List<Block> {
 
 // Returns none unless the stamps are in one piece.
 pub fn Block.of(stamps: [Stamp]) -> Block? {
+  claim if has_no_repeats(stamps) { (result is not none) == hold_together(stamps) }
   claim if result is some(whole) {
     every stamp: Stamp { copies(whole.stamps, stamp) == copies(stamps, stamp) }
   }
@@ -75,6 +125,10 @@ pub data Tear { lot: Block, rest: List<Block> }
 
 // Returns none unless those of the block's stamps that are chosen are in one piece.
 pub fn Block.tear(self, chosen: [Stamp]) -> Tear? {
+  claim if has_no_repeats(@stamps) and every stamp in chosen { @stamps.has(stamp) } {
+    (result is not none) == hold_together(chosen)
+  }
+
   claim if result is some(torn) {
     every stamp: Stamp {
       copies(torn.lot.stamps, stamp) + torn.rest.sum(piece => copies(piece.stamps, stamp))

@@ -117,17 +117,27 @@ pub fn Market.find_block(self, stamp: Stamp) -> Int {
   @holdings.find_where(holding => holding.block.has(stamp)) else panic("every stamp is in a block")
 }
 
+pub spec fn Market.may_tear(self, seat: Int, stamps: [Stamp]) -> Bool {
+  @phase is :tearing
+    and seat == @turn % @players
+    and block.hold_together(stamps)
+    and any holding in @holdings {
+      holding.owner == seat and every stamp in stamps { holding.block.stamps.has(stamp) }
+    }
+}
+
 // Tears these stamps from one of the seller's blocks, and puts them up for auction. They may be
 // the whole block. What's left of it may fall into several.
 pub fn Market.tear(edit self, seat: Seat, stamps: [Stamp]) fails Foul {
   claim if fails { identical(self, old self) }
   claim @cash == old @cash and @turn == old @turn
 
-  // Only the seller can open an auction, and the lot is just the stamps that they named.
+  // The seller can put up any one piece of any one of their blocks, and nobody can put up more.
+  claim succeeds == (old self).may_tear(seat, stamps)
+
+  // The lot is just the stamps that they named.
   claim if succeeds {
-    (old @phase) is :tearing
-      and seat == @turn % @players
-      and @phase is :bidding(auction)
+    @phase is :bidding(auction)
       and auction.high is none
       and auction.passed.is_empty()
       and every stamp: Stamp {
