@@ -146,8 +146,24 @@ pub fn Block.tear(self, chosen: [Stamp]) -> Tear? {
     every piece in torn.rest { piece.is_within(self) }
   }
 
+  // Neighbors that are both left behind stay together.
+  claim if result is some(torn) {
+    every this in @stamps {
+      every that in @stamps {
+        if this.touches(that) and not chosen.has(this) and not chosen.has(that) {
+          any piece in torn.rest { piece.stamps.has(this) and piece.stamps.has(that) }
+        }
+      }
+    }
+  }
+
   lot = try Block.of(@stamps.filter(stamp => chosen.has(stamp)))
-  Tear { lot, rest: pieces(@stamps.filter(stamp => not chosen.has(stamp))) }
+  rest = pieces(@stamps.filter(stamp => not chosen.has(stamp)))
+  prove every stamp in @stamps {
+    chosen.has(stamp) or any piece in rest { piece.stamps.has(stamp) }
+  }
+
+  Tear { lot, rest }
 }
 
 pub fn Block.size(self) -> Int { @stamps.size }

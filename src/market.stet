@@ -82,6 +82,19 @@ spec fn times_held(holdings: [Holding], stamp: Stamp) -> Int {
   holdings.sum(holding => copies(holding.block.stamps, stamp))
 }
 
+// Whether the neighbors in `was` still share a block, unless just one of them is in the lot.
+spec fn stays_joined(was: Block, lot: [Stamp], holdings: [Holding]) -> Bool {
+  every this in was.stamps {
+    every that in was.stamps {
+      if this.touches(that) and lot.has(this) == lot.has(that) {
+        any holding in holdings {
+          holding.block.stamps.has(this) and holding.block.stamps.has(that)
+        }
+      }
+    }
+  }
+}
+
 pub fn Market.new(players: PlayerCount) -> Market {
   var holdings = List<Holding>()
   for owner in 0..players {
@@ -145,6 +158,14 @@ pub fn Market.tear(edit self, seat: Seat, stamps: [Stamp]) fails Foul {
       }
   }
 
+  // The blocks that the lot doesn't come from are left whole.
+  claim every at, was in old @holdings {
+    if every stamp in stamps { not was.block.stamps.has(stamp) } { @holdings.get(at) == was }
+  }
+
+  // The sheet only tears along the lot's edge, so the rest is in as few pieces as it can be.
+  claim every was in old @holdings { stays_joined(was.block, stamps, @holdings) }
+
   // No stamp changes hands.
   claim every holding in @holdings {
     any was in old @holdings {
@@ -160,9 +181,16 @@ pub fn Market.tear(edit self, seat: Seat, stamps: [Stamp]) fails Foul {
   if not stamps.all(stamp => parent.has(stamp)) { fail Foul.not_from_one_block }
   torn = parent.tear(stamps) else fail Foul.not_in_one_piece
 
+  spec lot = torn.lot
+  spec rest = torn.rest
   @holdings[source].block = torn.lot
   @holdings.append(torn.rest.map(piece => Holding { block: piece, owner: seat }))
   @phase = :bidding(Auction { lot: source })
+
+  prove @holdings[source].block == lot
+  prove every at, piece in rest { @holdings[(old @holdings).size + at].block == piece }
+  prove stays_joined((old @holdings)[source].block, stamps, @holdings)
+  prove every at, was in old @holdings { at == source or @holdings[at] == was }
 }
 
 pub fn Auction.least_bid(self) -> Int {
