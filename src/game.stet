@@ -4,24 +4,48 @@ import random { Rng }
 import ./block { Block }
 import ./catalog { ErrorCount }
 import ./clue { Clue }
-import ./market { Market }
+import ./market { Foul, Market, Sale }
 import ./plate { Plate }
-import ./sheet { PlayerCount, Seat }
+import ./sheet { PlayerCount, Seat, Stamp }
 
-pub type Secrets { printing: Plate, clues: List<Clue> }
+type Secrets { printing: Plate, clues: List<Clue> }
   claim every told in @clues { told.is_true_of(@printing) }
   claim clue.are_different(@clues)
 
-pub data Game { market: Market, secrets: Secrets }
+pub type Game { pub readonly market: Market, secrets: Secrets }
+  // There's one clue for each seat.
+  claim @secrets.clues.size == @market.players
+
+  // No move changes the sheet, or anyone's clue.
+  claim every method { @secrets == old @secrets }
 
 pub fn Game.new(edit rng: Rng, players: PlayerCount) -> Game {
+  claim result.market.players == players
+
   plates = plate.all(players)
   printing = plates[rng.below(plates.size)]
   clues = clue.deal(edit rng, players, plates, printing)
   Game { market: Market(players), secrets: Secrets { printing, clues } }
 }
 
-pub fn Game.clue(self, seat: Seat) -> Clue { @secrets.clues[seat] }
+pub fn Game.clue(self, seat: Seat) -> Clue {
+  require seat < @market.players
+  claim never panics
+  claim result.is_true_of(@secrets.printing)
+
+  @secrets.clues[seat]
+}
+
+pub proof fn each_seat_has_its_own_clue(game: Game, seat: Seat, other: Seat) {
+  require seat < other < game.market.players
+  claim game.clue(seat) != game.clue(other)
+}
+
+// These are the only ways to change a game's market, so nothing can swap it for another.
+pub fn Game.tear(edit self, seat: Seat, stamps: [Stamp]) fails Foul { @market.tear(seat, stamps) }
+pub fn Game.bid(edit self, seat: Seat, amount: Int) fails Foul { @market.bid(seat, amount) }
+pub fn Game.pass(edit self, seat: Seat) fails Foul { @market.pass(seat) }
+pub fn Game.hammer(edit self) -> Sale { @market.hammer() }
 
 pub data PricedBlock { block: Block, errors: ErrorCount, price: Int }
 pub data Score { seat: Seat, clue: Clue, cash: Int, blocks: List<PricedBlock> }

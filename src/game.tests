@@ -11,9 +11,9 @@ fn finish(edit game: Game) -> Reckoning {
   while game.market.phase is :tearing {
     expect game.turn_over() is none
     seller = game.market.seller()
-    game.market.tear(seller, game.market.blocks_of(seller)[0].stamps)
+    game.tear(seller, game.market.blocks_of(seller)[0].stamps)
     expect game.turn_over() is none
-    _ = game.market.hammer()
+    _ = game.hammer()
   }
 
   game.turn_over() else panic("the game is over")
@@ -21,9 +21,9 @@ fn finish(edit game: Game) -> Reckoning {
 
 test "a score is cash and the price of each block" {
   var game = game_on(plate_of("C2 C3 C4", "A1 J6"))
-  game.market.tear(0, stamps("A1-B2"))
-  game.market.bid(2, 30)
-  _ = game.market.hammer()
+  game.tear(0, stamps("A1-B2"))
+  game.bid(2, 30)
+  _ = game.hammer()
 
   reckoning = finish(edit game)
   expect reckoning.scores.map(score => (score.seat, score.cash)) == [(1, 100), (2, 70), (0, 130)]

@@ -171,7 +171,7 @@ fn Room.start(edit self, edit mail: Mail, edit rng: Rng) {
 }
 
 fn Room.tear(edit self, edit mail: Mail, seat: Seat, stamps: [Stamp]) {
-  @playing().market.tear(seat, stamps)
+  @playing().tear(seat, stamps)
   @timer = Timer(Clock.monotonic(), time_to_bid)
   @announce(edit mail, "\n{@members[seat].name} puts up a lot, marked ###.")
   @brief_everyone(edit mail)
@@ -179,14 +179,14 @@ fn Room.tear(edit self, edit mail: Mail, seat: Seat, stamps: [Stamp]) {
 }
 
 fn Room.bid(edit self, edit mail: Mail, seat: Seat, amount: Int) {
-  @playing().market.bid(seat, amount)
+  @playing().bid(seat, amount)
   @running_timer().extend(Clock.monotonic(), time_after_bid)
   @announce(edit mail, "{@members[seat].name} bids ${amount}.")
   @hammer_if_decided(edit mail)
 }
 
 fn Room.pass(edit self, edit mail: Mail, seat: Seat) {
-  @playing().market.pass(seat)
+  @playing().pass(seat)
   @announce(edit mail, "{@members[seat].name} passes.")
   @hammer_if_decided(edit mail)
 }
@@ -198,7 +198,7 @@ fn Room.hammer_if_decided(edit self, edit mail: Mail) {
 }
 
 fn Room.hammer(edit self, edit mail: Mail) {
-  sale = @playing().market.hammer()
+  sale = @playing().hammer()
   @announce(edit mail, "{view.sale(sale, @names())}\n")
   if @playing().turn_over() is some(reckoning) { return @finish(edit mail, reckoning) }
 
