@@ -172,13 +172,53 @@ pub fn Block.has(self, stamp: Stamp) -> Bool { @stamps.has(stamp) }
 
 // The smallest rectangle that the block fits in.
 pub fn Block.bounds(self) -> Area {
+  claim every stamp in @stamps { result.has(stamp) }
+  claim @stamps.any(stamp => stamp.row == result.top)
+    and @stamps.any(stamp => stamp.row == result.bottom)
+    and @stamps.any(stamp => stamp.column == result.left)
+    and @stamps.any(stamp => stamp.column == result.right)
+
   var first = @stamps[0], last = @stamps[0]
-  for stamp in @stamps {
+  for at, stamp in @stamps {
+    invariant first.row <= last.row and first.column <= last.column
+    invariant every seen in @stamps[..at] {
+      first.row <= seen.row <= last.row and first.column <= seen.column <= last.column
+    }
+
+    invariant @stamps.any(each => each.row == first.row)
+      and @stamps.any(each => each.row == last.row)
+      and @stamps.any(each => each.column == first.column)
+      and @stamps.any(each => each.column == last.column)
+
     first = Stamp { row: min(first.row, stamp.row), column: min(first.column, stamp.column) }
     last = Stamp { row: max(last.row, stamp.row), column: max(last.column, stamp.column) }
   }
 
   Area.between(first, last)
+}
+
+pub spec fn Block.fills(self, area: Area) -> Bool {
+  (every stamp in @stamps { area.has(stamp) }) and every row in area.top..=area.bottom {
+    every column in area.left..=area.right { @stamps.has(Stamp { row, column }) }
+  }
+}
+
+// A block is a rectangle exactly when it has as many stamps as its bounds do.
+pub proof fn rectangles_fill_their_bounds(block: Block) {
+  require has_no_repeats(block.stamps)
+  claim block.fills(block.bounds()) == (block.stamps.size == block.bounds().size())
+  claim block.stamps.size <= block.bounds().size()
+
+  spec inside = block.bounds().stamps()
+  has_distinct_stamps(block.stamps)
+  has_distinct_stamps(inside)
+  pigeonhole(block.stamps, stamp => stamp, inside)
+  if block.fills(block.bounds()) { pigeonhole(inside, stamp => stamp, block.stamps) }
+}
+
+proof fn has_distinct_stamps(stamps: [Stamp]) {
+  require has_no_repeats(stamps)
+  claim stamps.all_distinct(stamp => stamp)
 }
 
 // Names the block as a player could type it, in a few rectangles such as "A1-C2 A3".

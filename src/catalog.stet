@@ -2,7 +2,8 @@
 //
 // Shape multiplies everything, so it pays to tear in straight lines, and most of all to end up with
 // a square around the place where you think an error is.
-import ./block { Block }
+import ./block { Block, has_no_repeats, rectangles_fill_their_bounds }
+import ./sheet { Area }
 
 pub type ErrorCount = Int where 0 <= it <= 5
 
@@ -32,7 +33,29 @@ pub fn shape(block: Block) -> Shape {
   if bounds.height() == bounds.width() { :square } else { :oblong }
 }
 
+// These two say what rules.txt does, and share no table with the code.
+spec fn rectangle_factor(area: Area) -> Int {
+  (rows, columns) = (area.bottom - area.top + 1, area.right - area.left + 1)
+  if rows == columns {
+    return if rows == 1 { 1 } else { 4 }
+  }
+
+  if rows == 1 or columns == 1 { 2 } else { 3 }
+}
+
+pub spec fn listed_price(block: Block, errors: ErrorCount) -> Int {
+  factor = if block.fills(block.bounds()) { rectangle_factor(block.bounds()) } else { 1 }
+  (block.stamps.size + [0, 15, 35, 60, 90, 125][errors]) * factor
+}
+
 // In dollars.
 pub fn price(block: Block, errors: ErrorCount) -> Int {
+  claim if has_no_repeats(block.stamps) { result == listed_price(block, errors) } by {
+    rectangles_fill_their_bounds(block)
+  }
+
+  // Nobody is left with a block that counts for nothing, or against them.
+  claim result >= 1
+
   (block.size() + premium(errors)) * shape(block).factor
 }
