@@ -117,6 +117,8 @@ pub fn Market.round(self) -> Int { @turn / @players + 1 }
 pub fn Market.rounds(self) -> Int { rounds_for(@players) }
 
 pub fn Market.blocks_of(self, seat: Seat) -> List<Block> {
+  claim every each in result { block.has_no_repeats(each.stamps) }
+
   @holdings.filter(holding => holding.owner == seat).map(holding => holding.block)
 }
 
