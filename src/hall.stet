@@ -67,7 +67,7 @@ pub fn Hall.disconnect(edit self, edit tx: Tx, client: ClientId) {
   name = table_name else return
 
   var mail: Mail = []
-  @rooms.at_to_edit(name).leave(edit mail, client)
+  @rooms.at_to_edit(name).leave(edit mail, Clock.monotonic(), client)
   if @rooms.at(name).is_empty() { @rooms.remove(name) }
   @deliver(edit tx, mail)
 }
@@ -102,7 +102,7 @@ pub fn Hall.act(edit self, edit tx: Tx, client: ClientId, action: Action) {
     else fail Refusal { reason: "Sit down first, with join and your name." }
 
   var mail: Mail = []
-  @rooms.at_to_edit(table_name).act(edit mail, client, action)
+  @rooms.at_to_edit(table_name).act(edit mail, Clock.monotonic(), client, action)
   @deliver(edit tx, mail)
 }
 
@@ -118,7 +118,7 @@ pub fn Hall.sound_alarm(edit self, edit tx: Tx, table_name: Name, now: Monotonic
   if alarm is :time_up and @rooms.at(table_name).is_deserted() { return @rooms.remove(table_name) }
 
   var mail: Mail = []
-  @rooms.at_to_edit(table_name).sound(edit mail, alarm)
+  @rooms.at_to_edit(table_name).sound(edit mail, now, alarm)
   @deliver(edit tx, mail)
 }
 

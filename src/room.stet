@@ -1,5 +1,5 @@
-// One table and the people at it. Nothing here waits or touches a socket: what's said to a player
-// goes in `mail`, which the hall delivers.
+// One table and the people at it. Nothing here waits, reads the clock or touches a socket: what's
+// said to a player goes in `mail`, which the hall delivers.
 import codec
 import random { Rng }
 import sha256
@@ -77,7 +77,7 @@ pub fn Room.join(edit self, edit mail: Mail, client: ClientId, name: Name) {
   @announce(edit mail, "{name} sits down. {@roll_call()}")
 }
 
-pub fn Room.leave(edit self, edit mail: Mail, client: ClientId) {
+pub fn Room.leave(edit self, edit mail: Mail, now: MonotonicTime, client: ClientId) {
   seat = @seat_of(client)
   name = @members[seat].name
   if @game is none {
@@ -87,7 +87,7 @@ pub fn Room.leave(edit self, edit mail: Mail, client: ClientId) {
 
   @members[seat].client = none
   @announce(edit mail, "{name} is away, and may come back.")
-  if @playing().market.phase is :bidding(_) { @hammer_if_decided(edit mail) }
+  if @playing().market.phase is :bidding(_) { @hammer_if_decided(edit mail, now) }
 }
 
 pub const unknown_seat: Refusal = Refusal { reason: "No seat has that key. Its game may be over." }
@@ -106,26 +106,26 @@ fn Room.look(self, edit mail: Mail, seat: Seat) {
   @tell(edit mail, seat, if @game is none { @roll_call() } else { @briefing(seat) })
 }
 
-pub fn Room.act(edit self, edit mail: Mail, client: ClientId, action: Action) {
+pub fn Room.act(edit self, edit mail: Mail, now: MonotonicTime, client: ClientId, action: Action) {
   if @game is none and action is not (:start | :look) {
     fail Refusal { reason: "The game hasn't begun. Type start when everyone is here." }
   }
 
-  @carry_out(edit mail, @seat_of(client), action) catch Foul(foul) {
+  @carry_out(edit mail, now, @seat_of(client), action) catch Foul(foul) {
     fail Refusal { reason: view.foul(foul) }
   }
 }
 
-fn Room.carry_out(edit self, edit mail: Mail, seat: Seat, action: Action) {
+fn Room.carry_out(edit self, edit mail: Mail, now: MonotonicTime, seat: Seat, action: Action) {
   match action {
     :start => {
       var rng = random.new(Random.bytes(8).load_le64(0))
-      @start(edit mail, edit rng)
+      @start(edit mail, now, edit rng)
     }
     :look => @look(edit mail, seat)
-    :tear(stamps) => @tear(edit mail, seat, stamps)
-    :bid(amount) => @bid(edit mail, seat, amount)
-    :pass => @pass(edit mail, seat)
+    :tear(stamps) => @tear(edit mail, now, seat, stamps)
+    :bid(amount) => @bid(edit mail, now, seat, amount)
+    :pass => @pass(edit mail, now, seat)
     :odds => @tell(edit mail, seat, view.odds(@playing().market, @hunch(seat)))
     :value(stamps) => @value(edit mail, seat, Block.of(stamps) else fail Foul.not_in_one_piece)
     :value_lot => @value(edit mail, seat, @playing().market.lot() else fail Foul.no_auction)
@@ -134,7 +134,7 @@ fn Room.carry_out(edit self, edit mail: Mail, seat: Seat, action: Action) {
 
 pub fn Room.alarm(self, now: MonotonicTime) -> Alarm? { (try @timer).alarm(now) }
 
-pub fn Room.sound(edit self, edit mail: Mail, alarm: Alarm) {
+pub fn Room.sound(edit self, edit mail: Mail, now: MonotonicTime, alarm: Alarm) {
   market = @playing().market
   seller = market.seller()
   match (alarm, market.phase is :tearing) {
@@ -146,9 +146,9 @@ pub fn Room.sound(edit self, edit mail: Mail, alarm: Alarm) {
       smallest =
         market.blocks_of(seller).min_by(block => block.size()) else panic("a seller has stamps")
       @announce(edit mail, "Time is up, so {@members[seller].name}'s smallest block is sold whole.")
-      @tear(edit mail, seller, smallest.stamps)
+      @tear(edit mail, now, seller, smallest.stamps)
     }
-    (:time_up, false) => @hammer(edit mail)
+    (:time_up, false) => @hammer(edit mail, now)
   }
 }
 
@@ -157,52 +157,56 @@ fn Room.warn(edit self, edit mail: Mail, text: Str) {
   @announce(edit mail, text)
 }
 
-fn Room.start(edit self, edit mail: Mail, edit rng: Rng) {
+fn Room.start(edit self, edit mail: Mail, now: MonotonicTime, edit rng: Rng) {
   if @game is not none { fail Refusal { reason: "The game has already begun." } }
   players = PlayerCount.of(@members.size)
     else fail Refusal { reason: "A game needs at least 3 collectors." }
 
   rng.shuffle(edit @members)
-  @game = Game(edit rng, players)
-  @timer = Timer(Clock.monotonic(), time_to_tear)
+  @begin(edit mail, now, Game(edit rng, players))
+}
+
+fn Room.begin(edit self, edit mail: Mail, now: MonotonicTime, take game: Game) {
+  @game = game
+  @timer = Timer(now, time_to_tear)
   @announce(edit mail, "\nA sheet is printed, with 5 upside-down centers, and dealt face down.")
   @announce(edit mail, "Type odds to see what your clue suggests, or help for the commands.")
   @brief_everyone(edit mail)
 }
 
-fn Room.tear(edit self, edit mail: Mail, seat: Seat, stamps: [Stamp]) {
+fn Room.tear(edit self, edit mail: Mail, now: MonotonicTime, seat: Seat, stamps: [Stamp]) {
   @playing().tear(seat, stamps)
-  @timer = Timer(Clock.monotonic(), time_to_bid)
+  @timer = Timer(now, time_to_bid)
   @announce(edit mail, "\n{@members[seat].name} puts up a lot, marked ###.")
   @brief_everyone(edit mail)
-  @hammer_if_decided(edit mail)
+  @hammer_if_decided(edit mail, now)
 }
 
-fn Room.bid(edit self, edit mail: Mail, seat: Seat, amount: Int) {
+fn Room.bid(edit self, edit mail: Mail, now: MonotonicTime, seat: Seat, amount: Int) {
   @playing().bid(seat, amount)
-  @running_timer().extend(Clock.monotonic(), time_after_bid)
+  @running_timer().extend(now, time_after_bid)
   @announce(edit mail, "{@members[seat].name} bids ${amount}.")
-  @hammer_if_decided(edit mail)
+  @hammer_if_decided(edit mail, now)
 }
 
-fn Room.pass(edit self, edit mail: Mail, seat: Seat) {
+fn Room.pass(edit self, edit mail: Mail, now: MonotonicTime, seat: Seat) {
   @playing().pass(seat)
   @announce(edit mail, "{@members[seat].name} passes.")
-  @hammer_if_decided(edit mail)
+  @hammer_if_decided(edit mail, now)
 }
 
 // An auction doesn't wait for those who are away, unless everyone is.
-fn Room.hammer_if_decided(edit self, edit mail: Mail) {
+fn Room.hammer_if_decided(edit self, edit mail: Mail, now: MonotonicTime) {
   is_decided = @playing().market.undecided().all(seat => @members[seat].client is none)
-  if is_decided and not @is_deserted() { @hammer(edit mail) }
+  if is_decided and not @is_deserted() { @hammer(edit mail, now) }
 }
 
-fn Room.hammer(edit self, edit mail: Mail) {
+fn Room.hammer(edit self, edit mail: Mail, now: MonotonicTime) {
   sale = @playing().hammer()
   @announce(edit mail, "{view.sale(sale, @names())}\n")
   if @playing().turn_over() is some(reckoning) { return @finish(edit mail, reckoning) }
 
-  @timer = Timer(Clock.monotonic(), time_to_tear)
+  @timer = Timer(now, time_to_tear)
 
   // Only the next seller needs to see the sheet again.
   market = @playing().market

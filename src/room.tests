@@ -32,15 +32,15 @@ fn Room.step_at_random(edit self, edit mail: Mail, edit rng: Rng) {
 
   source = market.holdings[rng.below(market.holdings.size)].block
   action: Action = match rng.below(40) {
-    0 => return @sound(edit mail, :time_up)
-    1 if seat != 0 => return @leave(edit mail, client)
+    0 => return @sound(edit mail, Clock.monotonic(), :time_up)
+    1 if seat != 0 => return @leave(edit mail, Clock.monotonic(), client)
     1..=4 => :look
     5..=9 => :pass
     10..=19 => :bid(rng.below(130) - 5)
     else => :tear(random_stamps(edit rng, source.stamps))
   }
 
-  @act(edit mail, client, action) catch Refusal(_) {}
+  @act(edit mail, Clock.monotonic(), client, action) catch Refusal(_) {}
 }
 
 // All that each seat is told before the step that ends the game.
@@ -75,8 +75,8 @@ test "but for one's own clue, a game looks the same on any sheet" (
 test "odds and estimates follow the asker's clue, and go to nobody else" {
   seat = each(0..4)
   var room = room_in_game(4, 1), mail: Mail = []
-  room.act(edit mail, ClientId(seat), :odds)
-  room.act(edit mail, ClientId(seat), :value(helpers.stamps("C2-F4")))
+  room.act(edit mail, Clock.monotonic(), ClientId(seat), :odds)
+  room.act(edit mail, Clock.monotonic(), ClientId(seat), :value(helpers.stamps("C2-F4")))
 
   hunch = Hunch(4, room.playing().clue(seat))
   expect mail == [
