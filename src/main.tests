@@ -389,6 +389,40 @@ test "odds and estimates go only to the player who asks" with scenarios {
   })
 }
 
+// Sends a line, and adds what then arrives on each connection to all that it has heard.
+fn say_and_record(edit heard: Map<Text, Text>, player: Str, line: Str) {
+  heard.get_or_insert(player, "").add(write_bytes(player, "{line}\n", 200ms).bytes().utf8_lossy())
+  for name in heard.keys() { heard[name].add(hear(name)) }
+}
+
+test "no connection is sent another's clue or key, whatever it types" with scenarios {
+  with_server(() => {
+    players: List<Text> = ["ann", "bob", "cy", "di"]
+    var heard = Map<Text, Text>()
+    for player in players { say_and_record(edit heard, player, "join {player}") }
+    lines = [
+      "rejoin main guess", "start", "join eve", "look", "odds", "tear A1", "tear F1",
+      "value", "value A1-B2", "bid 101", "bid 1", "pass\npass", "look", "clue",
+    ]
+    for line in lines {
+      for name in players + ["eve"] { say_and_record(edit heard, name, line) }
+    }
+
+    wait(170s)
+    say_and_record(edit heard, "eve", "look")
+    expect heard["ann"].contains("Sold!") and heard["ann"].contains("15s to tear")
+    expect heard.any((_, text) => text.contains("! You've passed on this lot."))
+    for player in players {
+      for secret in [
+        line_with("Your clue: ", heard[player]),
+        line_with("rejoin main ", heard[player]),
+      ] {
+        expect heard.keys().filter(name => heard[name].contains(secret)) == [player]
+      }
+    }
+  })
+}
+
 test "the rules give the catalog's prices" with scenarios {
   with_server(() => {
     rules = say("ann", "rules")

@@ -4,15 +4,25 @@ import ./sheet { Area }
 
 const names: List<Name> = ["ann", "bob", "cy", "di", "ed", "flo"]
 
-// Each seat's client has that seat's number.
-fn room_in_game(players: PlayerCount, deal_seed: Int) -> Room {
-  var rng = random.new(deal_seed)
-  members = List.filled_by(players, seat => {
-    Member { name: names[seat], key: "key{seat}", client: ClientId(seat) }
+const stranger = ClientId(6)
+
+fn deal(players: PlayerCount, seed: Int) -> Game {
+  var rng = random.new(seed)
+  Game(edit rng, players)
+}
+
+// A table with its clock, and all that's been said at it.
+type Sitting { room: Room, now: MonotonicTime, mail: Mail = [] }
+
+// Each seat's client has that seat's number, and its key is that number after `key_start`.
+fn Sitting.new(take game: Game, key_start: Str = "key") -> Sitting {
+  members = List.filled_by(game.market.players, seat => {
+    Member { name: names[seat], key: "{key_start}{seat}", client: ClientId(seat) }
   })
 
-  timer = Timer(Clock.monotonic(), time_to_tear)
-  Room { name: "main", members, game: Game(edit rng, players), timer }
+  var sitting = Sitting { room: Room { name: "main", members }, now: Clock.monotonic() }
+  sitting.room.begin(edit sitting.mail, sitting.now, game)
+  sitting
 }
 
 fn random_stamps(edit rng: Rng, from: [Stamp]) -> List<Stamp> {
@@ -20,61 +30,137 @@ fn random_stamps(edit rng: Rng, from: [Stamp]) -> List<Stamp> {
   from.filter(stamp => area.has(stamp) and rng.below(8) > 0)
 }
 
-// Takes one step, which depends only on `rng` and what's public. Seat 0 never leaves.
-fn Room.step_at_random(edit self, edit mail: Mail, edit rng: Rng) {
-  market = @playing().market
-  seat = rng.below(market.players)
+fn Sitting.wait_for_alarm(edit self) {
+  while @room.alarm(@now) is none { @now += 5s }
+  @room.sound(edit @mail, @now, @room.alarm(@now) else panic("it's due"))
+}
+
+// Only `asker` asks for odds and estimates, since their answers depend on the clue.
+fn Sitting.move_at_random(edit self, edit rng: Rng, seat: Seat, asker: Seat?) {
   client = ClientId(seat)
-  if @members[seat].client is none {
-    _ = @rejoin(edit mail, client, "key{seat}") catch _ { panic("the key is right") }
+  member = @room.members[seat]
+  if member.client is none {
+    _ = @room.rejoin(edit @mail, client, member.key)
     return
   }
 
+  market = @room.playing().market
   source = market.holdings[rng.below(market.holdings.size)].block
-  action: Action = match rng.below(40) {
-    0 => return @sound(edit mail, Clock.monotonic(), :time_up)
-    1 if seat != 0 => return @leave(edit mail, Clock.monotonic(), client)
-    1..=4 => :look
-    5..=9 => :pass
-    10..=19 => :bid(rng.below(130) - 5)
+  action: Action = match rng.below(50) {
+    0 | 1 => return @wait_for_alarm()
+    2 if seat != 0 => return @room.leave(edit @mail, @now, client)
+    3 if seat == asker => :odds
+    4 if seat == asker => :value(random_stamps(edit rng, source.stamps))
+    5 if seat == asker => :value_lot
+    2..=5 => :look
+    6 => :start
+    7..=13 => :pass
+    14..=25 => :bid(rng.below(130) - 5)
+    26..=29 => :tear(
+      random_stamps(edit rng, market.blocks_of(market.seller()).flat_map(each => each.stamps))
+    )
     else => :tear(random_stamps(edit rng, source.stamps))
   }
 
-  @act(edit mail, Clock.monotonic(), client, action) catch Refusal(_) {}
+  @room.act(edit @mail, @now, client, action)
 }
 
-// All that each seat is told before the step that ends the game.
-fn transcripts(take room: Room, move_seed: Int) -> List<Text> {
-  var rng = random.new(move_seed), heard = List.filled(room.members.size, Text())
+fn Sitting.intrude(edit self, edit rng: Rng) {
+  if rng.below(2) == 0 { return @room.join(edit @mail, stranger, "eve") }
+  _ = @room.rejoin(edit @mail, stranger, "guess")
+}
+
+// Takes one step, which depends only on `rng` and what's public. Seat 0 never leaves.
+fn Sitting.step_at_random(edit self, edit rng: Rng, asker: Seat?) {
+  client = if rng.below(50) == 0 { stranger } else { ClientId(rng.below(@room.members.size)) }
+  {
+    if client == stranger {
+      @intrude(edit rng)
+    } else {
+      @move_at_random(edit rng, Int(client), asker)
+    }
+  } catch Refusal(refusal) {
+    @mail.push(Letter { to: client, text: "! {refusal.reason}" })
+  }
+}
+
+// All that each client is told, refusals included, from the deal to just before the game's last
+// step.
+fn transcripts(take sitting: Sitting, move_seed: Int, asker: Seat? = none) -> List<Text> {
+  var rng = random.new(move_seed), heard = List.filled(Int(stranger) + 1, Text())
   for _ in 0..10_000 {
-    var mail: Mail = []
-    room.step_at_random(edit mail, edit rng)
-    if room.game is none { return heard }
-    for letter in mail { heard[Int(letter.to)].add("{letter.text}\n") }
+    for letter in replace(edit sitting.mail, []) { heard[Int(letter.to)].add("{letter.text}\n") }
+    sitting.step_at_random(edit rng, asker)
+    if sitting.room.game is none { return heard }
   }
 
   panic("the game didn't end")
 }
 
-test "but for one's own clue, a game looks the same on any sheet" (
+fn transcripts_without_clues(game: Game, key_start: Str, move_seed: Int) -> List<Text> {
+  var heard = transcripts(Sitting(game, key_start), move_seed)
+  for seat in 0..game.market.players {
+    heard[seat] = heard[seat].replace("Your clue: {game.clue(seat).words()}\n", "")
+  }
+
+  heard
+}
+
+test "but for one's own clue, a game looks the same on any sheet, and with any keys" (
   players: PlayerCount,
   seed: u32,
 ) {
-  rooms = [room_in_game(players, seed), room_in_game(players, Int(seed) + 1)]
-  [first, second] = rooms.map(room => {
-    heard = transcripts(room, seed)
-    List.filled_by(players, seat => {
-      heard[seat].replace("Your clue: {room.playing().clue(seat).words()}\n", "")
-    })
-  }) else panic("there are two rooms")
-
+  first = transcripts_without_clues(deal(players, seed), "key", seed)
   expect first[0].contains("For sale by")
-  expect first == second
+  expect first == transcripts_without_clues(deal(players, Int(seed) + 1), "other", seed)
+}
+
+// Returns what one seat hears, which has to be the same on a second sheet that fits their clue.
+fn heard_on_two_sheets(players: PlayerCount, viewer: Seat, seed: Int) -> Text {
+  var rng = random.new(seed)
+  first = Game(edit rng, players)
+  second = game.lookalike(first, edit rng, viewer)
+  heard = transcripts(Sitting(first), seed, viewer)[viewer]
+  expect heard == transcripts(Sitting(second), seed, viewer)[viewer]
+  heard
+}
+
+test "a player can't tell apart two sheets that fit their clue" (players: PlayerCount, seed: u32) {
+  expect heard_on_two_sheets(players, Int(seed) % players, seed).contains("Your clue: ")
+}
+
+// A leak in a message that the random games never reached would go unnoticed.
+test "the games on two sheets reach every kind of message and refusal" {
+  heard = List.filled_by(6, seed => heard_on_two_sheets(3, seed % 3, seed)).join("")
+  messages = [
+    "A sheet is printed",
+    "chance in 100",
+    "on average",
+    "15s to tear.",
+    "Going, going",
+    "Time is up",
+    "Sold!",
+    "No bids.",
+    "is away",
+    "is back",
+    "! The game has already begun",
+    "! It isn't your turn",
+    "! Some of those stamps aren't",
+    "! Those stamps don't hold",
+    "! Those stamps are in different",
+    "! Nothing is for sale",
+    "! It's your own lot",
+    "! You've passed",
+    "! Yours is already",
+    "! Bid at least",
+    "! You only have",
+  ]
+  expect messages.filter(message => not heard.contains(message)) == []
 }
 
 test "odds and estimates follow the asker's clue, and go to nobody else" {
   seat = each(0..4)
-  var room = room_in_game(4, 1), mail: Mail = []
+  var room = Sitting(deal(4, 1)).room, mail: Mail = []
   room.act(edit mail, Clock.monotonic(), ClientId(seat), :odds)
   room.act(edit mail, Clock.monotonic(), ClientId(seat), :value(helpers.stamps("C2-F4")))
 
