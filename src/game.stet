@@ -1,20 +1,17 @@
-// A game is a market and its secrets. This is the only module that holds the sheet's face, and it
-// gives out nothing of it but the clues until the last lot has gone.
+// A game is a market and its secrets. It gives out nothing of the sheet's face but the clues until
+// the last lot has gone.
 import random { Rng }
 import ./block { Block, has_no_repeats }
 import ./catalog { ErrorCount }
 import ./clue { Clue }
 import ./market { Foul, Market, Sale }
 import ./plate { Plate }
+import ./secrets { Secrets }
 import ./sheet { PlayerCount, Seat, Stamp }
-
-type Secrets { printing: Plate, clues: List<Clue> }
-  claim every told in @clues { told.is_true_of(@printing) }
-  claim clue.are_different(@clues)
 
 pub type Game { pub readonly market: Market, secrets: Secrets }
   // There's one clue for each seat.
-  claim @secrets.clues.size == @market.players
+  claim @secrets.dealt().size == @market.players
 
   // No move changes the sheet, or anyone's clue.
   claim every method { @secrets == old @secrets }
@@ -22,18 +19,15 @@ pub type Game { pub readonly market: Market, secrets: Secrets }
 pub fn Game.new(edit rng: Rng, players: PlayerCount) -> Game {
   claim result.market.players == players
 
-  plates = plate.all(players)
-  printing = plates[rng.below(plates.size)]
-  clues = clue.deal(edit rng, players, plates, printing)
-  Game { market: Market(players), secrets: Secrets { printing, clues } }
+  Game { market: Market(players), secrets: Secrets(edit rng, players) }
 }
 
 pub fn Game.clue(self, seat: Seat) -> Clue {
   require seat < @market.players
   claim never panics
-  claim result.is_true_of(@secrets.printing)
+  claim result.is_true_of(@secrets.face())
 
-  @secrets.clues[seat]
+  @secrets.read_clue(seat)
 }
 
 pub proof fn each_seat_has_its_own_clue(game: Game, seat: Seat, other: Seat) {
@@ -91,11 +85,11 @@ spec fn is_rightly_priced(priced: PricedBlock, printing: Plate) -> Bool {
 spec fn Game.is_fair(self, score: Score) -> Bool {
   owned = @market.holdings.filter(holding => holding.owner == score.seat)
   score.seat < @market.players
-    and score.clue == @secrets.clues[score.seat]
+    and score.clue == @secrets.dealt()[score.seat]
     and score.cash == @market.cash[score.seat]
     and score.blocks.size == owned.size
     and every at, priced in score.blocks {
-      priced.block == owned[at].block and is_rightly_priced(priced, @secrets.printing)
+      priced.block == owned[at].block and is_rightly_priced(priced, @secrets.face())
     }
 }
 
@@ -110,7 +104,7 @@ fn appraise(block: Block, printing: Plate) -> PricedBlock {
 fn Game.score(self, seat: Seat) -> Score {
   claim result.seat == seat and @is_fair(result)
 
-  blocks = @market.blocks_of(seat).map(block => appraise(block, @secrets.printing))
+  blocks = @market.blocks_of(seat).map(block => appraise(block, @secrets.read_face()))
   Score { seat, clue: @clue(seat), cash: @market.cash[seat], blocks }
 }
 
@@ -120,8 +114,8 @@ pub fn Game.turn_over(self) -> Reckoning? {
 
   // The sheet that's turned over is the one that the clues are about.
   claim if result is some(reckoning) {
-    reckoning.printing == @secrets.printing
-      and every told in @secrets.clues { told.is_true_of(reckoning.printing) }
+    reckoning.printing == @secrets.face()
+      and every told in @secrets.dealt() { told.is_true_of(reckoning.printing) }
   }
 
   // Each seat is scored once, and fairly.
@@ -135,5 +129,5 @@ pub fn Game.turn_over(self) -> Reckoning? {
 
   if @market.phase is not :over { return none }
   scores = List.filled_by(@market.players, seat => @score(seat))
-  Reckoning { printing: @secrets.printing, scores: scores.sorted_by(score => -score.total()) }
+  Reckoning { printing: @secrets.read_face(), scores: scores.sorted_by(score => -score.total()) }
 }

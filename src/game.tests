@@ -1,9 +1,7 @@
 import ./helpers { plate_of, stamps }
 
 fn game_on(printing: Plate) -> Game {
-  var rng = random.new(1)
-  clues = clue.deal(edit rng, 3, plate.all(3), printing)
-  Game { market: Market(3), secrets: Secrets { printing, clues } }
+  Game { market: Market(3), secrets: secrets.printed_from(printing, 3) }
 }
 
 // Everyone puts up a whole block that nobody buys, until the game is over.

@@ -6,8 +6,17 @@ import cli
 import net
 import tasks
 import server/listener
+import ./game { Game }
 import ./hall { Shared }
+import ./room { Room }
+import ./secrets { Secrets }
 import ./talk
+
+// The sheet's face is read only to turn it over, which gives nothing until the game ends. Apart
+// from that, a clue is read only to tell its owner. So no refusal, warning or move can look at
+// either.
+claim never uses Secrets.read_face except [Game.turn_over]
+claim never uses Secrets.read_clue except [Game.turn_over, Room.confide]
 
 data Options is cli.Cli {
   listen: net.Address,  // where players connect

@@ -8,6 +8,7 @@ import ./command { Action, Name, Refusal }
 import ./game { Game, Reckoning }
 import ./hunch { Hunch }
 import ./market { Foul }
+import ./secrets { Secrets }
 import ./sheet { PlayerCount, Seat, Stamp }
 import ./timer { Alarm, Timer }
 import ./view
@@ -103,7 +104,11 @@ pub fn Room.rejoin(edit self, edit mail: Mail, client: ClientId, key: Str) -> Cl
 }
 
 fn Room.look(self, edit mail: Mail, seat: Seat) {
-  @tell(edit mail, seat, if @game is none { @roll_call() } else { @briefing(seat) })
+  if @game is none {
+    @tell(edit mail, seat, @roll_call())
+  } else {
+    @confide(edit mail, seat, :briefing)
+  }
 }
 
 pub fn Room.act(edit self, edit mail: Mail, now: MonotonicTime, client: ClientId, action: Action) {
@@ -126,9 +131,15 @@ fn Room.carry_out(edit self, edit mail: Mail, now: MonotonicTime, seat: Seat, ac
     :tear(stamps) => @tear(edit mail, now, seat, stamps)
     :bid(amount) => @bid(edit mail, now, seat, amount)
     :pass => @pass(edit mail, now, seat)
-    :odds => @tell(edit mail, seat, view.odds(@playing().market, @hunch(seat)))
-    :value(stamps) => @value(edit mail, seat, Block.of(stamps) else fail Foul.not_in_one_piece)
-    :value_lot => @value(edit mail, seat, @playing().market.lot() else fail Foul.no_auction)
+    :odds => @confide(edit mail, seat, :odds)
+    :value(stamps) => {
+      block = Block.of(stamps) else fail Foul.not_in_one_piece
+      @confide(edit mail, seat, :estimate(block))
+    }
+    :value_lot => {
+      lot = @playing().market.lot() else fail Foul.no_auction
+      @confide(edit mail, seat, :estimate(lot))
+    }
   }
 }
 
@@ -211,11 +222,11 @@ fn Room.hammer(edit self, edit mail: Mail, now: MonotonicTime) {
   // Only the next seller needs to see the sheet again.
   market = @playing().market
   for seat in 0..market.players {
-    @tell(
-      edit mail,
-      seat,
-      if seat == market.seller() { @briefing(seat) } else { view.prompt(market, @names(), seat) },
-    )
+    if seat == market.seller() {
+      @confide(edit mail, seat, :briefing)
+    } else {
+      @tell(edit mail, seat, view.prompt(market, @names(), seat))
+    }
   }
 }
 
@@ -229,22 +240,32 @@ fn Room.finish(edit self, edit mail: Mail, reckoning: Reckoning) {
 }
 
 fn Room.brief_everyone(self, edit mail: Mail) {
-  for seat in 0..@members.size { @tell(edit mail, seat, @briefing(seat)) }
+  for seat in 0..@members.size { @confide(edit mail, seat, :briefing) }
 }
 
-fn Room.hunch(self, seat: Seat) -> Hunch { Hunch(@playing().market.players, @playing().clue(seat)) }
+type Confidence = briefing | odds | estimate(Block)
 
-fn Room.value(self, edit mail: Mail, seat: Seat, block: Block) {
-  @tell(edit mail, seat, view.estimate(block, @hunch(seat)))
-}
+// This is the only code that may read a clue during a game. It can't change the room or refuse, so
+// a letter is the only way out for what it reads.
+fn Room.confide(self, edit mail: Mail, seat: Seat, confidence: Confidence) fails nothing {
+  // It reads just this seat's clue, and not the sheet's face.
+  claim before Secrets.read_clue(_, whose) { whose == seat }
+  claim never uses Secrets.read_face
 
-// All that one player knows.
-fn Room.briefing(self, seat: Seat) -> Text {
-  game = @playing()
-  lines: List<Text> = [
-    view.overview(game.market, @names()),
-    "Your clue: {game.clue(seat).words()}",
-    view.prompt(game.market, @names(), seat),
-  ]
-  lines.join("\n")
+  // It writes one letter, to whoever has that seat, or none if they're away.
+  claim if @members.get(seat)?.client is some(client) {
+    mail.last() is some(letter) and letter.to == client and mail == old mail + [letter]
+  } else {
+    mail == old mail
+  }
+
+  market = @playing().market
+  told = @playing().clue(seat)
+  text = match confidence {
+    :briefing => view.briefing(market, @names(), seat, told)
+    :odds => view.odds(market, Hunch(market.players, told))
+    :estimate(block) => view.estimate(block, Hunch(market.players, told))
+  }
+
+  @tell(edit mail, seat, text)
 }

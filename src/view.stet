@@ -2,6 +2,7 @@
 import ./block { Block }
 import ./board
 import ./catalog
+import ./clue { Clue }
 import ./game { Reckoning, Score }
 import ./hunch { Estimate, Hunch }
 import ./market { Auction, Foul, Market, Sale }
@@ -29,7 +30,7 @@ fn owner_tag(market: Market, names: [Text], stamp: Stamp) -> Text {
 }
 
 // The sheet with each stamp's owner and the lot, and everyone's cash.
-pub fn overview(market: Market, names: [Text]) -> Text {
+fn overview(market: Market, names: [Text]) -> Text {
   drawing = board.draw(market, stamp => {
     if market.lot() is some(lot) and lot.has(stamp) {
       "###"
@@ -85,6 +86,11 @@ pub fn prompt(market: Market, names: [Text], seat: Seat) -> Text {
     :bidding(auction) => bidding_prompt(market, auction, names, seat)
     :over => "The last lot has gone."
   }
+}
+
+// All that one player knows.
+pub fn briefing(market: Market, names: [Text], seat: Seat, told: Clue) -> Text {
+  "{overview(market, names)}\nYour clue: {told.words()}\n{prompt(market, names, seat)}"
 }
 
 pub fn odds(market: Market, hunch: Hunch) -> Text {

@@ -1,5 +1,4 @@
 import ./game { PricedBlock }
-import ./clue { Clue }
 import ./helpers { block_of, plate_of }
 
 test "names that begin alike get different tags" {
