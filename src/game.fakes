@@ -5,3 +5,5 @@ pub fn lookalike(original: Game, edit rng: Rng, seat: Seat) -> Game {
     secrets: secrets.lookalike(original.secrets, edit rng, seat),
   }
 }
+
+pub fn face_of(game: Game) -> Plate { game.secrets.read_face() }

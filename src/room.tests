@@ -1,6 +1,8 @@
 // These play whole games at random, with bad moves, dropped connections and timeouts among them.
+import clock { FakeRandom }
 import ./helpers
 import ./sheet { Area }
+import ./plate
 
 const names: List<Name> = ["ann", "bob", "cy", "di", "ed", "flo"]
 
@@ -169,4 +171,49 @@ test "odds and estimates follow the asker's clue, and go to nobody else" {
     Letter { to: ClientId(seat), text: view.odds(room.playing().market, hunch) },
     Letter { to: ClientId(seat), text: view.estimate(helpers.block_of("C2-F4"), hunch) },
   ]
+}
+
+// The names, the clients and the time are always the same, so only chance can vary the game.
+fn start_for_three() -> Room {
+  var room = Room("main"), mail: Mail = []
+  for seat in 0..3 { room.join(edit mail, ClientId(seat), names[seat]) }
+  room.act(edit mail, MonotonicTime.distant_past(), ClientId(0), :start)
+  room
+}
+
+test "seats and sheets are drawn evenly, and no game or key repeats"
+    with Random = FakeRandom.new() {
+  rooms = List.filled_by(120, _ => start_for_three())
+
+  // Each of the six orders should come up about 20 times, and each quarter of the plates 30.
+  orders = rooms.group_by(room => room.names())
+  expect orders.size == 6 and orders.all((_, alike) => alike.size >= 10)
+
+  plates = plate.all(3)
+  places = rooms.map(room => plates.find(game.face_of(room.playing())) else panic("no such plate"))
+  for quarter in 0..4 {
+    expect places.count(at => at * 4 / plates.size == quarter) >= 15
+  }
+
+  expect Set.of(places).size >= 100
+
+  expect rooms.all(room => rooms.count(other => other.game == room.game) == 1)
+  expect Set.of(rooms.flat_map(room => room.members.map(member => member.key))).size == 3 * 120
+}
+
+// With few enough seeds, a player could try them all and see which one gives their clue.
+test "each of eight random bytes changes the game, and a key has sixteen" {
+  var room = Room("main"), mail: Mail = []
+  Random.bytes.answer_next(List.filled_by(16, at => u8(at)))
+  for seat in 0..3 { room.join(edit mail, ClientId(seat), names[seat]) }
+  expect room.members[0].key == "000102030405060708090a0b0c0d0e0f"
+
+  games = List.filled_by(9, changed => {
+    var started = copy room, letters: Mail = []
+    Random.bytes.answer_next(List.filled_by(8, at => u8(at == changed)))
+    started.act(edit letters, MonotonicTime.distant_past(), ClientId(0), :start)
+    started.game
+  })
+
+  expect games.all(one => games.count(other => other == one) == 1)
 }

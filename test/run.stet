@@ -30,8 +30,10 @@ fn send_line(edit connection: Connection, line: Str) {
   connection.flush()
 }
 
+data Draw { order: List<Int>, faults: Text }
+
 // Each seller puts up a whole block, and the next player buys it for $10.
-fn play(port: net.Port, table_name: Str) {
+fn play(port: net.Port, table_name: Str) -> Draw {
   sockets = names.map(_ => net.connect("127.0.0.1", port))
   var players = sockets.map(socket => listener.wrap_outgoing(socket.id(), 60s))
   for at, name in names {
@@ -68,9 +70,12 @@ fn play(port: net.Port, table_name: Str) {
     }
   }
 
+  faults = read_past(edit players[0], "Crack: ")
   for edit player in players {
     _ = read_past(edit player, "Type start when everyone is here")
   }
+
+  Draw { order, faults }
 }
 
 fn main() {
@@ -81,10 +86,14 @@ fn main() {
     else panic("the server didn't start")
   if Exec.stream(server, :output)?.next() is none { panic("the server didn't start") }
 
-  _ = tasks.map_index(
+  draws = tasks.map_index(
     table_count,
     at => play(port, "{Char(u8(97 + at / 26))}{Char(u8(97 + at % 26))}"),
   )
+
+  // With 720 orders and more plates than that, a few may repeat by chance, but never half.
+  if Set.of(draws.map(draw => draw.order)).size < table_count / 2 { panic("the seats repeat") }
+  if Set.of(draws.map(draw => draw.faults)).size < table_count / 2 { panic("the sheets repeat") }
 
   // On Windows, :term is a kill.
   stopped = exec.stop(server, :term, 10s)
