@@ -8,6 +8,7 @@ import tasks
 import server/listener
 import ./game { Game }
 import ./hall { Shared }
+import ./market { Market }
 import ./room { Room }
 import ./secrets { Secrets }
 import ./talk
@@ -17,6 +18,11 @@ import ./talk
 // either.
 claim never uses Secrets.read_face except [Game.turn_over]
 claim never uses Secrets.read_clue except [Game.turn_over, Room.confide]
+
+// Only a player's own command bids or passes for them. A timer may put up their lot.
+claim never uses Market.bid except [Room.act]
+claim never uses Market.pass except [Room.act]
+claim never uses Market.tear except [Room.act, Room.sound]
 
 data Options is cli.Cli {
   listen: net.Address,  // where players connect

@@ -7,7 +7,7 @@ import ./block { Block }
 import ./command { Action, Name, Refusal }
 import ./game { Game, Reckoning }
 import ./hunch { Hunch }
-import ./market { Foul }
+import ./market { Foul, Market }
 import ./secrets { Secrets }
 import ./sheet { PlayerCount, Seat, Stamp }
 import ./timer { Alarm, Timer }
@@ -36,6 +36,10 @@ pub fn Room.is_deserted(self) -> Bool { @members.all(member => member.client is 
 
 fn Room.names(self) -> List<Text> { @members.map(member => member.name) }
 
+spec fn Room.is_at(self, client: ClientId, seat: Int) -> Bool {
+  @members.get(seat)?.client == client
+}
+
 fn Room.seat_of(self, client: ClientId) -> Seat {
   @members.find_where(member => member.client == client) else panic("they have a seat")
 }
@@ -63,6 +67,8 @@ fn Room.roll_call(self) -> Text {
 }
 
 pub fn Room.join(edit self, edit mail: Mail, client: ClientId, name: Name) {
+  claim if (old @game) is not none { fails and identical(self, old self) }
+
   if @game is not none {
     fail Refusal { reason: "That table is in a game. Name another." }
   }
@@ -79,6 +85,14 @@ pub fn Room.join(edit self, edit mail: Mail, client: ClientId, name: Name) {
 }
 
 pub fn Room.leave(edit self, edit mail: Mail, now: MonotonicTime, client: ClientId) {
+  // In a game, the seat is kept, and nobody else gets it or loses theirs.
+  claim if @game is not none {
+    any seat, was in old @members {
+      was.client == client
+        and @members == (old @members).with_item_at(seat, Member { ..was, client: none })
+    }
+  }
+
   seat = @seat_of(client)
   name = @members[seat].name
   if @game is none {
@@ -95,6 +109,17 @@ pub const unknown_seat: Refusal = Refusal { reason: "No seat has that key. Its g
 
 // Returns the client that had the seat, since the server may not have noticed that it was cut off.
 pub fn Room.rejoin(edit self, edit mail: Mail, client: ClientId, key: Str) -> ClientId? {
+  // A seat changes hands only for its own key, and that key always gets it back.
+  claim succeeds == (old @members).any(member => member.key == key)
+  claim if fails { identical(self, old self) and mail == old mail }
+  claim if succeeds {
+    any seat, was in old @members {
+      was.key == key
+        and result == was.client
+        and @members == (old @members).with_item_at(seat, Member { ..was, client })
+    }
+  }
+
   seat =
     @members.find_where(member => sha256.constant_time_eq(member.key, key)) else fail unknown_seat
   displaced = replace(edit @members[seat].client, client)
@@ -112,6 +137,20 @@ fn Room.look(self, edit mail: Mail, seat: Seat) {
 }
 
 pub fn Room.act(edit self, edit mail: Mail, now: MonotonicTime, client: ClientId, action: Action) {
+  // A client moves only for their own seat, and only as they asked.
+  claim before Market.tear(_, seat, stamps) {
+    (old self).is_at(client, seat) and action is :tear(named) and named == stamps
+  }
+
+  claim before Market.bid(_, seat, amount) {
+    (old self).is_at(client, seat) and action == :bid(amount)
+  }
+
+  claim before Market.pass(_, seat) { (old self).is_at(client, seat) and action is :pass }
+
+  // No move changes who has which seat, until the game ends.
+  claim if (old @game) is not none and @game is not none { @members == old @members }
+
   if @game is none and action is not (:start | :look) {
     fail Refusal { reason: "The game hasn't begun. Type start when everyone is here." }
   }
@@ -146,6 +185,9 @@ fn Room.carry_out(edit self, edit mail: Mail, now: MonotonicTime, seat: Seat, ac
 pub fn Room.alarm(self, now: MonotonicTime) -> Alarm? { (try @timer).alarm(now) }
 
 pub fn Room.sound(edit self, edit mail: Mail, now: MonotonicTime, alarm: Alarm) {
+  claim before Market.tear(_, _, _) { alarm is :time_up }
+  claim if @game is not none { @members == old @members }
+
   market = @playing().market
   seller = market.seller()
   match (alarm, market.phase is :tearing) {
