@@ -75,11 +75,19 @@ pub type Market {
     }
   }
 
+  // The table never waits for a seller who has nothing to sell.
+  claim if @phase is :tearing { has_stamps(@holdings, @turn % @players) }
+
   // Each auction uses up a turn, so this limits how many there are.
   claim (@phase is :over) == (@turn >= turn_count(@players))
+  claim every method { @progress() >= (old self).progress() }
 
 spec fn times_held(holdings: [Holding], stamp: Stamp) -> Int {
   holdings.sum(holding => copies(holding.block.stamps, stamp))
+}
+
+spec fn has_stamps(holdings: [Holding], seat: Int) -> Bool {
+  any holding in holdings { holding.owner == seat }
 }
 
 // Whether the neighbors in `was` still share a block, unless just one of them is in the lot.
@@ -95,9 +103,21 @@ spec fn stays_joined(was: Block, lot: [Stamp], holdings: [Holding]) -> Bool {
   }
 }
 
+spec fn is_share(holding: Holding, players: PlayerCount, seat: Int) -> Bool {
+  holding.owner == seat
+    and every stamp in holding.block.stamps { sheet.dealt_to(players, stamp) == seat }
+}
+
 pub fn Market.new(players: PlayerCount) -> Market {
+  // Each seat starts with one block, which is its share, and with $100.
+  claim result.players == players and result.turn == 0 and result.phase is :tearing
+  claim result.holdings.size == players and every dollars in result.cash { dollars == 100 }
+  claim every seat, holding in result.holdings { is_share(holding, players, seat) }
+
   var holdings = List<Holding>()
   for owner in 0..players {
+    invariant holdings.size == owner
+    invariant every seat, holding in holdings { is_share(holding, players, seat) }
     invariant every stamp: Stamp {
       times_held(holdings, stamp) == Int(sheet.dealt_to(players, stamp) < owner)
     }
@@ -108,6 +128,9 @@ pub fn Market.new(players: PlayerCount) -> Market {
 
   Market { players, holdings, cash: List.filled(players, starting_cash) }
 }
+
+// Each turn has two steps, the tear and the hammer.
+pub spec fn Market.progress(self) -> Int { 2 * @turn + Int(@phase is :bidding(_)) }
 
 pub fn Market.seller(self) -> Seat { @turn % @players }
 
@@ -283,6 +306,9 @@ pub fn Market.hammer(edit self) -> Sale {
   claim (old @phase) is :bidding(auction) and result.winner == auction.high
   claim result.seller == old @turn % @players and @turn > old @turn
 
+  // Nobody who has stamps misses a turn.
+  claim every skipped in old @turn + 1..@turn { not has_stamps(@holdings, skipped % @players) }
+
   // The winner had the money. They pay just what they bid, to the seller, and get just the lot.
   claim if (old @phase) is :bidding(auction) and result.winner is some(bid) {
     bid.amount <= (old @cash)[bid.bidder]
@@ -321,6 +347,9 @@ fn turn_count(players: PlayerCount) -> Int { players * rounds_for(players) }
 
 // A collector with nothing to sell misses their turn.
 fn next_turn(turn: Size, players: PlayerCount, holdings: [Holding]) -> Size {
+  claim result == turn_count(players) or has_stamps(holdings, result % players)
+  claim every skipped in turn + 1..result { not has_stamps(holdings, skipped % players) }
+
   for next in turn + 1..turn_count(players) {
     if holdings.any(holding => holding.owner == next % players) { return next }
   }

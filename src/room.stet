@@ -27,6 +27,16 @@ data Member { name: Name, key: Text, client: ClientId? }
 
 // In a game, a member's position is their seat.
 pub type Room { name: Name, members: List<Member> = [], game: Game? = none, timer: Timer? = none }
+  // A game is never left without a timer.
+  claim (@game is none) == (@timer is none)
+  claim if @game is some(game) { game.market.players == @members.size }
+
+  // Only a move buys time, so nobody can stall by looking, or by leaving and coming back.
+  claim every method except [begin, playing, running_timer] {
+    if (old @game) is some(was) and @game is some(game) and game.market == was.market {
+      @timer?.deadline == (old @timer)?.deadline
+    }
+  }
 
 pub fn Room.new(name: Name) -> Room { Room { name } }
 
@@ -185,8 +195,14 @@ fn Room.carry_out(edit self, edit mail: Mail, now: MonotonicTime, seat: Seat, ac
 pub fn Room.alarm(self, now: MonotonicTime) -> Alarm? { (try @timer).alarm(now) }
 
 pub fn Room.sound(edit self, edit mail: Mail, now: MonotonicTime, alarm: Alarm) {
+  claim succeeds
   claim before Market.tear(_, _, _) { alarm is :time_up }
   claim if @game is not none { @members == old @members }
+
+  // When time is up the game moves on, with no help from any player.
+  claim if alarm is :time_up and (old @game) is some(was) and @game is some(game) {
+    game.market.progress() > was.market.progress()
+  }
 
   market = @playing().market
   seller = market.seller()
@@ -220,6 +236,8 @@ fn Room.start(edit self, edit mail: Mail, now: MonotonicTime, edit rng: Rng) {
 }
 
 fn Room.begin(edit self, edit mail: Mail, now: MonotonicTime, take game: Game) {
+  proved require game.market.players == @members.size
+
   @game = game
   @timer = Timer(now, time_to_tear)
   @announce(edit mail, "\nA sheet is printed, with 5 upside-down centers, and dealt face down.")

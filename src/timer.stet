@@ -2,7 +2,7 @@
 
 pub const warning_time = 15s
 
-pub type Timer { deadline: MonotonicTime, has_warned: Bool = false }
+pub type Timer { pub readonly deadline: MonotonicTime, has_warned: Bool = false }
 pub type Alarm = warning | time_up
 
 pub fn Timer.new(now: MonotonicTime, allowed: Duration) -> Timer {
@@ -15,6 +15,8 @@ pub fn Timer.extend(edit self, now: MonotonicTime, allowed: Duration) {
 }
 
 pub fn Timer.alarm(self, now: MonotonicTime) -> Alarm? {
+  claim (result == :time_up) == (now >= @deadline)
+
   if now >= @deadline { return :time_up }
   if now + warning_time >= @deadline and not @has_warned { :warning } else { none }
 }
