@@ -27,7 +27,8 @@ SPEC.md is a short brief, so these were decided without the owner.
   owner's first block. Clues are chosen to be about equally strong.
 - `odds` and `value` treat every plate that fits the clue as equally likely, and ignore the bids.
 - An auction is decided once everyone but the leader and the seller has passed, can't afford to
-  raise or is away. The leader can't pass, or raise their own bid.
+  raise or is away. If the whole table is away, that waits until someone is back. The leader can't
+  pass, or raise their own bid.
 - There's a warning 15 seconds before a timer runs out.
 - A player who quits or is cut off in a game keeps their seat, stamps and cash until it ends, and
   can win. Their turns wait for the timer. If they're away at the end, they don't see the result.

@@ -86,7 +86,8 @@ pub fn Hall.rejoin(edit self, edit tx: Tx, client: ClientId, table_name: Name, k
   if not @rooms.has(table_name) { fail room.unknown_seat }
 
   var mail: Mail = []
-  if @rooms.at_to_edit(table_name).rejoin(edit mail, client, key) is some(displaced) {
+  if @rooms.at_to_edit(table_name).rejoin(edit mail, Clock.monotonic(), client, key)
+      is some(displaced) {
     @tell(edit tx, displaced, "! Your seat was taken over by another connection.")
     edit old_client = @clients.at_to_edit(displaced)
     old_client.table_name = none

@@ -1,3 +1,5 @@
+import random { Rng }
+
 test "an outbox stops growing when its client falls too far behind" {
   var hall = Hall {}, tx = Tx.for_test()
   client = hall.connect()
@@ -13,5 +15,87 @@ test "nothing is kept once everyone has left a table, even if a cleanup runs twi
   client = hall.connect()
   hall.join(edit tx, client, "ann", "attic")
   for _ in 0..2 { hall.disconnect(edit tx, client) }
+  expect hall.rooms.is_empty() and hall.clients.is_empty()
+}
+
+const tables: List<Name> = ["attic", "cellar"]
+
+fn Hall.present_at(self, table_name: Name) -> List<ClientId> {
+  room.seats_of(@rooms.get(table_name) else return []).filter_map(((client, _)) => client)
+}
+
+fn Hall.random_action(self, edit rng: Rng, table_name: Name) -> Action {
+  market = room.market_of(@rooms.get(table_name) else return :look) else return :start
+  match rng.below(3) {
+    0 => :tear(market.blocks_of(market.seller())[0].stamps)
+    1 => :bid(rng.below(60))
+    else => :pass
+  }
+}
+
+// Does something at this table, for a client who is either there or at no table.
+fn Hall.step_at_random(edit self, edit rng: Rng, client: ClientId, table_name: Name) {
+  var tx = Tx.for_test()
+  match rng.below(10) {
+    0 | 1 => @disconnect(edit tx, client)
+    2 | 3 => @join(edit tx, client, "{Char(u8(97 + rng.below(8)))}", table_name)
+    4 | 5 => {
+      (_, key) = rng.choice(room.seats_of(@rooms.get(table_name) else return)) else return
+      @rejoin(edit tx, client, table_name, key)
+    }
+    6 => {
+      _ = tasks.sleep(20s)
+      @sound_alarm(edit tx, table_name, Clock.monotonic())
+    }
+    else => @act(edit tx, client, @random_action(edit rng, table_name))
+  }
+}
+
+fn Hall.expect_order(self, clients: [ClientId]) {
+  for table_name in tables {
+    seated = clients.filter(client => @clients.at(client).table_name == table_name)
+    present = @present_at(table_name)
+    expect present.size == seated.size and seated.all(client => present.has(client))
+
+    // An auction is never kept open just for those who are away, unless everyone is.
+    each = @rooms.get(table_name) else continue
+    if room.market_of(each) is some(market) and market.phase is :bidding(_) {
+      seats = room.seats_of(each)
+      expect present.is_empty() or market.undecided().any(seat => seats[seat].0 is not none)
+    }
+  }
+}
+
+test "however clients come and go, each has one seat at most, and hears only its table" (
+  seed: u32,
+) {
+  var rng = random.new(seed), hall = Hall {}, tx = Tx.for_test()
+  var clients = List.filled_by(8, _ => hall.connect())
+  for _ in 0..600 {
+    client = clients[rng.below(clients.size)]
+    table_name = hall.clients.at(client).table_name else tables[rng.below(tables.size)]
+    audience = hall.present_at(table_name) + [client]
+    hall.step_at_random(edit rng, client, table_name) catch Refusal(_) {}
+
+    for edit each in clients {
+      if hall.clients.has(each) {
+        outbox = hall.take_outbox(each)
+        expect outbox.text == "" or audience.has(each)
+        if not outbox.is_last { continue }
+        hall.disconnect(edit tx, each)
+      }
+
+      each = hall.connect()
+    }
+
+    hall.expect_order(clients)
+  }
+
+  // Nothing is kept once everyone has gone, and the timers have run out.
+  for client in clients { hall.disconnect(edit tx, client) }
+  for table_name in tables {
+    hall.sound_alarm(edit tx, table_name, Clock.monotonic() + 3m)
+  }
+
   expect hall.rooms.is_empty() and hall.clients.is_empty()
 }

@@ -357,6 +357,40 @@ test "an auction doesn't wait for those who have dropped out" with scenarios {
   })
 }
 
+// Everyone drops out of an auction that the second seat leads, and the last to go could still bid.
+// Returns the players, each with the line that takes their seat back.
+fn desert_an_auction() -> List<(Text, Text)> {
+  keys =
+    Map.of(["ann", "bob", "cy"], name => (copy name, line_with("type: ", say(name, "join {name}"))))
+  players = start("ann")
+  _ = say(players[0], "tear A1")
+  _ = say(players[1], "bid 3")
+  for player in players {
+    close(player)
+    wait(1s)
+  }
+
+  players.map(player => (player, keys[player]))
+}
+
+test "an auction that everyone has left stays open for a bidder who comes back" with scenarios {
+  with_server(() => {
+    (bidder, rejoin) = desert_an_auction()[2]
+    wait(50s)  // This is past the warning.
+    expect say(bidder, rejoin).ends_with("Bid $4 to $100, or pass.\n")
+    expect say(bidder, "bid 4").contains("Sold! {bidder} pays")
+  })
+}
+
+test "an auction that everyone has left is decided if someone else comes back" with scenarios {
+  seat = each(0, 1)
+  with_server(() => {
+    players = desert_an_auction()
+    (player, rejoin) = players[seat]
+    expect say(player, rejoin).contains("Sold! {players[1].0} pays {players[0].0} $3 for A1.")
+  })
+}
+
 test "a game that everyone has left waits for its timer, and then frees the table" with scenarios {
   with_server(() => {
     rejoin = seat_three()

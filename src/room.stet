@@ -50,6 +50,10 @@ spec fn Room.is_at(self, client: ClientId, seat: Int) -> Bool {
   @members.get(seat)?.client == client
 }
 
+spec fn has_ended(before: Room, after: Room) -> Bool {
+  before.game is not none and after.game is none
+}
+
 fn Room.seat_of(self, client: ClientId) -> Seat {
   @members.find_where(member => member.client == client) else panic("they have a seat")
 }
@@ -118,15 +122,23 @@ pub fn Room.leave(edit self, edit mail: Mail, now: MonotonicTime, client: Client
 pub const unknown_seat: Refusal = Refusal { reason: "No seat has that key. Its game may be over." }
 
 // Returns the client that had the seat, since the server may not have noticed that it was cut off.
-pub fn Room.rejoin(edit self, edit mail: Mail, client: ClientId, key: Str) -> ClientId? {
-  // A seat changes hands only for its own key, and that key always gets it back.
+pub fn Room.rejoin(
+  edit self,
+  edit mail: Mail,
+  now: MonotonicTime,
+  client: ClientId,
+  key: Str,
+) -> ClientId? {
+  // A seat changes hands only for its own key, and that key always gets it back. If that ends the
+  // game, those who are away lose their seats as usual.
   claim succeeds == (old @members).any(member => member.key == key)
   claim if fails { identical(self, old self) and mail == old mail }
   claim if succeeds {
     any seat, was in old @members {
       was.key == key
         and result == was.client
-        and @members == (old @members).with_item_at(seat, Member { ..was, client })
+        and (has_ended(old self, self)
+          or @members == (old @members).with_item_at(seat, Member { ..was, client }))
     }
   }
 
@@ -135,6 +147,9 @@ pub fn Room.rejoin(edit self, edit mail: Mail, client: ClientId, key: Str) -> Cl
   displaced = replace(edit @members[seat].client, client)
   @announce(edit mail, "{@members[seat].name} is back.")
   @look(edit mail, seat)
+
+  // An auction that everyone had left was kept open, though it may have no bidders to wait for.
+  if @game is some(game) and game.market.phase is :bidding(_) { @hammer_if_decided(edit mail, now) }
   displaced
 }
 

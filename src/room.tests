@@ -42,7 +42,7 @@ fn Sitting.move_at_random(edit self, edit rng: Rng, seat: Seat, asker: Seat?) {
   client = ClientId(seat)
   member = @room.members[seat]
   if member.client is none {
-    _ = @room.rejoin(edit @mail, client, member.key)
+    _ = @room.rejoin(edit @mail, @now, client, member.key)
     return
   }
 
@@ -69,7 +69,7 @@ fn Sitting.move_at_random(edit self, edit rng: Rng, seat: Seat, asker: Seat?) {
 
 fn Sitting.intrude(edit self, edit rng: Rng) {
   if rng.below(2) == 0 { return @room.join(edit @mail, stranger, "eve") }
-  _ = @room.rejoin(edit @mail, stranger, "guess")
+  _ = @room.rejoin(edit @mail, @now, stranger, "guess")
 }
 
 // Takes one step, which depends only on `rng` and what's public. Seat 0 never leaves.
