@@ -4,6 +4,7 @@ expect parse("  JOIN Ann ") == :join("ann", "main")
 expect parse("join ann attic") == :join("ann", "attic")
 expect parse("join") fails Refusal { .. }
 expect parse("join ann: attic") fails Refusal { .. }
+expect parse("join {"a".repeat(16)}") == :join("a".repeat(16), "main")
 expect parse("join {"a".repeat(17)}") fails Refusal { .. }
 
 expect parse("tear b2-A1 C1 a1") == :act(:tear(stamps("A1-B2 C1")))

@@ -74,6 +74,8 @@ test "a slip of the keyboard doesn't end the connection" with scenarios {
     expect say("ann", "jion ann") == "! I don't understand that. Type help for the commands.\n"
     expect say("ann", " ") == ""
     expect say("ann", "a".repeat(2000)) == "! That line is too long.\n"
+    expect say("ann", "help".pad_end(513)) == "! That line is too long.\n"
+    expect say("ann", "help".pad_end(512)).starts_with("Commands:")
     expect say("ann", "help").starts_with("Commands:")
   })
 }
@@ -98,7 +100,9 @@ test "only a client without a seat is dropped for being silent" with scenarios {
   with_server(() => {
     _ = hear("lurker")
     _ = say("ann", "join ann")
-    wait(11m)
+    wait(9m + 50s)
+    expect hear("lurker") == ""
+    wait(20s)
     expect hear("lurker") == "! You didn't sit down, so goodbye.\n"
     expect say("ann", "join ann") == "! You already have a seat.\n"
   })
@@ -282,6 +286,38 @@ test "an early bid doesn't shorten the auction" with scenarios {
   })
 }
 
+test "a late pass doesn't lengthen the auction" with scenarios {
+  with_server(() => {
+    [seller, second, _] = begin(["ann", "bob", "cy"]) else panic("three play")
+    _ = say(seller, "tear A1-B2")
+    wait(55s)
+    expect say(second, "pass") == "{second} passes.\n"
+    wait(6s)
+    expect hear(second).starts_with("No bids. {seller} keeps A1-B2, as a block by itself.\n")
+  })
+}
+
+test "a lot that nobody is there to bid for stays with its seller at once" with scenarios {
+  with_server(() => {
+    [seller, second, third] = begin(["ann", "bob", "cy"]) else panic("three play")
+    for player in [second, third] { close(player) }
+    expect say(seller, "tear A1").contains("No bids. {seller} keeps A1,")
+  })
+}
+
+test "each table runs by its own timer" with scenarios {
+  with_server(() => {
+    _ = begin(["ann", "bob", "cy"])
+    wait(1m)
+    for name in ["di", "ed", "flo"] { _ = say(name, "join {name} attic") }
+    _ = start("di")
+    wait(125s, jumps: 125)
+    expect hear("ann").contains("Time is up") and hear("di") == ""
+    wait(1m, jumps: 60)
+    expect hear("di").contains("Time is up")
+  })
+}
+
 test "a seller who stalls has their smallest block put up" with scenarios {
   with_server(() => {
     [first, second, _] = begin(["ann", "bob", "cy"]) else panic("three play")
@@ -396,11 +432,11 @@ test "a game that everyone has left waits for its timer, and then frees the tabl
     rejoin = seat_three()
     _ = start("ann")
     for name in ["ann", "bob", "cy"] { close(name) }
-    wait(2m)
+    wait(170s)  // This is past the warning.
     expect say("ann", rejoin).contains("Round 1 of 4.")
 
     close("ann")
-    wait(61s)
+    wait(11s)
     expect say("ann", rejoin) == "! No seat has that key. Its game may be over.\n"
     expect say("di", "join di").ends_with("At table main: di. A game needs 3 to 6.\n")
   })
