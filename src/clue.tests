@@ -32,3 +32,19 @@ test "each clue says something new about its own share" (players: PlayerCount, s
     expect own.any(stamp => clue.area.has(stamp)) and not own.all(stamp => clue.area.has(stamp))
   }
 }
+
+test "clues are of every kind, and about equally strong" {
+  players = each(3..=6)
+  var rng = random.new(players)
+  plates = plate.all(players)
+  before = plate.odds(plates)
+  clues = List
+    .filled_by(8, _ => deal(edit rng, players, plates, plates[rng.below(plates.size)]))
+    .flat_map(dealt => dealt)
+  expect Subject.all.all(subject => clues.any(clue => clue.subject == subject))
+
+  // All are within a factor of two of the ideal, and most are within a fifth.
+  strengths = clues.map(clue => strength(before, plate.odds(clue.narrow(plates))))
+  expect strengths.all(each => 1250 <= each <= 5000)
+  expect strengths.count(each => 2000 <= each <= 3000) >= strengths.size * 3 / 4
+}
