@@ -16,6 +16,8 @@ pub type Game { pub readonly market: Market, secrets: Secrets }
   // No move changes the sheet, or anyone's clue.
   claim every method { @secrets == old @secrets }
 
+pub spec fn Game.has_secrets_of(self, other: Game) -> Bool { @secrets == other.secrets }
+
 pub fn Game.new(edit rng: Rng, players: PlayerCount) -> Game {
   claim result.market.players == players
 
@@ -35,7 +37,7 @@ pub proof fn each_seat_has_its_own_clue(game: Game, seat: Seat, other: Seat) {
   claim game.clue(seat) != game.clue(other)
 }
 
-// These are the only ways to change a game's market, so nothing can swap it for another.
+// Other modules can change a game's market only by these moves.
 pub fn Game.tear(edit self, seat: Seat, stamps: [Stamp]) fails Foul { @market.tear(seat, stamps) }
 pub fn Game.bid(edit self, seat: Seat, amount: Int) fails Foul { @market.bid(seat, amount) }
 pub fn Game.pass(edit self, seat: Seat) fails Foul { @market.pass(seat) }

@@ -31,6 +31,11 @@ pub type Room { name: Name, members: List<Member> = [], game: Game? = none, time
   claim (@game is none) == (@timer is none)
   claim if @game is some(game) { game.market.players == @members.size }
 
+  // A table keeps its sheet and its clues from the deal to the end.
+  claim every method except [begin, playing, running_timer] {
+    if (old @game) is some(was) and @game is some(game) { game.has_secrets_of(was) }
+  }
+
   // Only a move buys time, so nobody can stall by looking, or by leaving and coming back.
   claim every method except [begin, playing, running_timer] {
     if (old @game) is some(was) and @game is some(game) and game.market == was.market {
