@@ -288,11 +288,15 @@ fn Room.pass(edit self, edit mail: Mail, now: MonotonicTime, seat: Seat) {
 
 // An auction doesn't wait for those who are away, unless everyone is.
 fn Room.hammer_if_decided(edit self, edit mail: Mail, now: MonotonicTime) {
+  claim (old @game) is not none and (@game is none or @members == old @members)
+
   is_decided = @playing().market.undecided().all(seat => @members[seat].client is none)
   if is_decided and not @is_deserted() { @hammer(edit mail, now) }
 }
 
 fn Room.hammer(edit self, edit mail: Mail, now: MonotonicTime) {
+  claim (old @game) is not none and (@game is none or @members == old @members)
+
   sale = @playing().hammer()
   @announce(edit mail, "{view.sale(sale, @names())}\n")
   if @playing().turn_over() is some(reckoning) { return @finish(edit mail, reckoning) }
