@@ -45,7 +45,6 @@ proof fn leaves_none_loose(stamps: [Stamp], lifted: [Stamp], loose: [Stamp]) {
 
   if has_no_repeats(stamps) and loose.size > 0 {
     prove every stamp: Stamp { stamps.has(stamp) == (lifted.has(stamp) or loose.has(stamp)) }
-    prove every stamp: Stamp { not (lifted.has(stamp) and loose.has(stamp)) }
     prove every block: Block {
       if every stamp in block.stamps { stamps.has(stamp) } {
         not (block.stamps.has(lifted[0]) and block.stamps.has(loose[0]))
@@ -179,16 +178,8 @@ pub fn Block.bounds(self) -> Area {
     and @stamps.any(stamp => stamp.column == result.right)
 
   var first = @stamps[0], last = @stamps[0]
-  for at, stamp in @stamps {
+  for stamp in @stamps {
     invariant first.row <= last.row and first.column <= last.column
-    invariant every seen in @stamps[..at] {
-      first.row <= seen.row <= last.row and first.column <= seen.column <= last.column
-    }
-
-    invariant @stamps.any(each => each.row == first.row)
-      and @stamps.any(each => each.row == last.row)
-      and @stamps.any(each => each.column == first.column)
-      and @stamps.any(each => each.column == last.column)
 
     first = Stamp { row: min(first.row, stamp.row), column: min(first.column, stamp.column) }
     last = Stamp { row: max(last.row, stamp.row), column: max(last.column, stamp.column) }

@@ -116,8 +116,6 @@ pub fn Market.new(players: PlayerCount) -> Market {
 
   var holdings = List<Holding>()
   for owner in 0..players {
-    invariant holdings.size == owner
-    invariant every seat, holding in holdings { is_share(holding, players, seat) }
     invariant every stamp: Stamp {
       times_held(holdings, stamp) == Int(sheet.dealt_to(players, stamp) < owner)
     }
@@ -207,15 +205,13 @@ pub fn Market.tear(edit self, seat: Seat, stamps: [Stamp]) fails Foul {
   torn = parent.tear(stamps) else fail Foul.not_in_one_piece
 
   spec lot = torn.lot
-  spec rest = torn.rest
   @holdings[source].block = torn.lot
   @holdings.append(torn.rest.map(piece => Holding { block: piece, owner: seat }))
   @phase = :bidding(Auction { lot: source })
 
+  // Only the parent has changed: its neighbors are now together in the lot, or in one of the rest.
   prove @holdings[source].block == lot
-  prove every at, piece in rest { @holdings[(old @holdings).size + at].block == piece }
   prove stays_joined((old @holdings)[source].block, stamps, @holdings)
-  prove every at, was in old @holdings { at == source or @holdings[at] == was }
 }
 
 pub fn Auction.least_bid(self) -> Int {

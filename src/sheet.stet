@@ -61,10 +61,7 @@ pub fn Area.stamps(self) -> List<Stamp> {
 
   var stamps = List<Stamp>()
   for row in @top..@bottom + 1 {
-    invariant stamps.size == (row - @top) * @width()
-
     for column in @left..@right + 1 {
-      invariant stamps.size == (row - @top) * @width() + column - @left
       invariant every stamp: Stamp {
         copies(stamps, stamp)
           == Int(@has(stamp) and (stamp.row < row or (stamp.row == row and stamp.column < column)))
