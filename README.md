@@ -53,26 +53,73 @@ A line that's refused gets a reply that begins with `!`. An auction looks like t
 
 ## What's proved
 
+The proofs are about one table and its game. They start from a command that has been parsed, stop
+short of what's printed, and cover the calls that return. The rules of stamps and auctions are
+proved of the market, and the scores of the game. That the table hands every command on to those,
+and reports what they answer, is only tested.
+
+**Stamps**
+- Each seat starts with one block, its share, and $100.
 - Every stamp is in exactly one block, and every block is in one connected piece.
 - Torn blocks never rejoin: after any move, each block is all or part of one from before it.
-- Only the seat whose turn it is can tear. The lot is just the stamps named, and they're that seat's
-  own. That a fair tear is accepted is only tested.
+- A tear is accepted exactly when it's that seat's turn to tear, and the stamps are one piece of one
+  of their blocks. The lot is just the stamps named.
+- A tear leaves the other blocks whole, and parts its own only along the lot's edge. So the rest is
+  in as few pieces as it can be.
+
+**Auctions**
 - A bid is accepted exactly when it's at least $1, beats the last one, is within the bidder's cash,
   and comes from someone who isn't selling, isn't leading and hasn't passed.
+- A pass is accepted from just those same people, whatever their cash. It's final for that lot, and
+  for no other.
 - The winner of an auction has the money. They pay the seller what they bid, and get just the lot.
   Nobody is ever in debt, and the total of everyone's cash never changes.
-- Every clue's count is true of the sheet that's turned over at the end, and no two clues have the
-  same subject, area and count. Putting a clue into words is only tested, and so is that two clues
-  don't mean the same.
+
+**Clues and secrets**
+- Each seat has one clue, and a table keeps its sheet and clues from the deal to the end.
+- Every clue's count is true of the sheet that's turned over, and no two clues have the same
+  subject, area and count. Putting a clue into words is only tested, and so is that two don't mean
+  the same.
+- Once it's drawn, the sheet's face is read only by the function that turns it over, which gives
+  nothing until the last lot has gone. Just one other function reads a clue, and it can't refuse or
+  change the table. It reads one seat's clue, and writes only to whoever has that seat. So no
+  refusal, warning or move looks at a secret.
+- That proof limits who calls the two readers in src/secrets.stet. It wouldn't notice a third
+  reader, or code that copied another player's message or drew the sheet again from its seed. So
+  whole games are compared in tests as well.
+
+**Seats and turns**
+- A client tears, bids and passes only for their own seat, and only as they asked. The one move
+  that's made for them is to put up a lot when their time has run out.
+- Nobody joins a game that has begun. A seat in it passes to another client only for its key, and
+  the right key is always accepted.
+- Nobody who has stamps misses a turn, and the table never waits for a seller who has none.
+- A game always has a timer, whose deadline only a move can change. When the table is told that time
+  is up, the game moves on without any player's help, and its turns are limited.
+
+**The end**
+- Each seat is scored once, with its own cash and each of its blocks once.
+- A block's errors are counted from the sheet that's turned over, and its price is the one that the
+  rules give for its size, shape and errors. The winners are just those whom nobody beats.
 
 ## What's only tested
 
-- That nothing secret is shown early, and that each clue goes only to its owner. Random games are
-  played on two different sheets, and have to look the same but for each player's own clue.
-- Which seat a connection acts for, rejoining, and players who act at the same moment.
-- The timers, and that a game ends even if players stall, drop out or stop reading.
-- The pattern of faults, the prices, the scores, the odds and all that's drawn or printed.
+- That a whole game shows nothing secret early. Random games are played on two sheets, with
+  different keys, from the deal to just before the end. All that each client is told, refusals and
+  warnings included, has to be the same but for their own clue. On two sheets that fit one player's
+  clue, so do their odds and estimates. How long a reply takes isn't compared.
+- That seats, sheets and keys are drawn afresh and evenly, and that a key is shown only to its
+  owner.
+- Reading commands, which table and client a connection stands for, delivering each message to the
+  right one, and players who act at the same moment.
+- That the timers run, and for how long. That an auction ends as soon as it's decided, and that a
+  game ends even if players stall, drop out or stop reading.
+- The pattern of faults, the clues' strength, the odds and all that's drawn or printed.
+- That nothing panics, and that choosing the clues comes to an end.
 - The built server, with fifty full tables playing at once.
+
+Indexes, overflow and a few `require` lines are checked as the server runs, where the compiler can't
+rule them out. If one fails, that change is undone, and the connection that asked for it ends.
 
 ## The code
 
@@ -80,7 +127,7 @@ A line that's refused gets a reply that begins with `!`. An auction looks like t
 |-|-|
 | sheet, block, catalog | Stamps, the blocks that they form, and their prices |
 | plate, clue, hunch | The hidden pattern, clues about it, and the odds that a clue gives |
-| market, game | The public state with its moves, and the secrets beside it |
+| market, secrets, game | The public state with its moves, the sheet's face with its clues, and the two together |
 | room, timer, hall | One table and its countdown, and all tables with each client's outbox |
 | command, view, board | What players type, and what they're shown |
 | talk, main | One connection, and the server |
