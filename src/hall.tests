@@ -18,6 +18,20 @@ test "nothing is kept once everyone has left a table, even if a cleanup runs twi
   expect hall.rooms.is_empty() and hall.clients.is_empty()
 }
 
+// A connection may have read a line before it finds its last outbox.
+test "a connection that has lost its seat can't take it back on its way out" {
+  var hall = Hall {}, tx = Tx.for_test()
+  (phone, laptop) = (hall.connect(), hall.connect())
+  hall.join(edit tx, phone, "ann", "attic")
+  (_, key) = room.seats_of(hall.rooms.at("attic"))[0]
+  hall.rejoin(edit tx, laptop, "attic", key)
+  hall.rejoin(edit tx, phone, "attic", key) catch Refusal(_) {}
+
+  expect hall.take_outbox(phone).is_last
+  expect not hall.take_outbox(laptop).is_last
+  expect hall.present_at("attic") == [laptop]
+}
+
 const tables: List<Name> = ["attic", "cellar"]
 
 fn Hall.present_at(self, table_name: Name) -> List<ClientId> {

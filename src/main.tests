@@ -378,6 +378,15 @@ test "of several connections that use one key at once, just one keeps the seat" 
   })
 }
 
+test "of two connections that each send one key twice, one keeps the seat" with scenarios {
+  with_server(() => {
+    rejoin = line_with("type: ", say("ann", "join ann"))
+    connections = ["phone", "laptop"]
+    _ = simulate(only: [], () => tasks.map(connections, each => say(each, "{rejoin}\n{rejoin}")))
+    expect connections.count(each => say(each, "look").contains("At table main: ann.")) == 1
+  })
+}
+
 test "an auction doesn't wait for those who have dropped out" with scenarios {
   with_server(() => {
     [seller, second, third, fourth] = begin(["ann", "bob", "cy", "di"]) else panic("four play")
