@@ -65,11 +65,19 @@ fn Hall.step_at_random(edit self, edit rng: Rng, client: ClientId, table_name: N
   }
 }
 
+// Those who have been told to go, and whose connections haven't noticed yet.
+fn Hall.departing(self) -> List<ClientId> {
+  @clients.keys_where((_, client) => client.outbox.is_last)
+}
+
 fn Hall.expect_order(self, clients: [ClientId]) {
   for table_name in tables {
     seated = clients.filter(client => @clients.at(client).table_name == table_name)
     present = @present_at(table_name)
     expect present.size == seated.size and seated.all(client => present.has(client))
+
+    // Nobody reads slowly here, so a seat is never left with a connection that's about to end.
+    expect not @departing().any(client => present.has(client))
 
     // An auction is never kept open just for those who are away, unless everyone is.
     each = @rooms.get(table_name) else continue
@@ -89,12 +97,15 @@ test "however clients come and go, each has one seat at most, and hears only its
     client = clients[rng.below(clients.size)]
     table_name = hall.clients.at(client).table_name else tables[rng.below(tables.size)]
     audience = hall.present_at(table_name) + [client]
+    goodbyes = hall.departing().map(each => (each, hall.clients.at(each).outbox))
     hall.step_at_random(edit rng, client, table_name) catch Refusal(_) {}
 
     for edit each in clients {
+      // A connection can take a while to notice that it has been told to go.
+      if hall.departing().has(each) and rng.below(10) > 0 { continue }
       if hall.clients.has(each) {
         outbox = hall.take_outbox(each)
-        expect outbox.text == "" or audience.has(each)
+        expect outbox.text == "" or audience.has(each) or goodbyes.has((each, outbox))
         if not outbox.is_last { continue }
         hall.disconnect(edit tx, each)
       }
