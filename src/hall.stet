@@ -7,7 +7,6 @@ import ./room { ClientId, Mail, Room }
 
 const max_outbox_size = 64 << 10  // A client that falls further behind than this is disconnected.
 const mail_arrived = tasks.Notify.new()
-const already_seated: Refusal = Refusal { reason: "You already have a seat." }
 
 pub shared port Shared = SharedState<Hall>
 
@@ -72,8 +71,15 @@ pub fn Hall.disconnect(edit self, edit tx: Tx, client: ClientId) {
   @deliver(edit tx, mail)
 }
 
+fn Hall.check_may_sit(self, client: ClientId) {
+  if @is_seated(client) { fail Refusal { reason: "You already have a seat." } }
+
+  // A connection may read another line before it finds its last outbox.
+  if @clients.at(client).outbox.is_last { fail Refusal { reason: "This connection is ending." } }
+}
+
 pub fn Hall.join(edit self, edit tx: Tx, client: ClientId, name: Name, table_name: Name) {
-  if @is_seated(client) { fail already_seated }
+  @check_may_sit(client)
 
   var mail: Mail = []
   @rooms.get_or_insert(table_name, Room(table_name)).join(edit mail, client, name)
@@ -82,7 +88,7 @@ pub fn Hall.join(edit self, edit tx: Tx, client: ClientId, name: Name, table_nam
 }
 
 pub fn Hall.rejoin(edit self, edit tx: Tx, client: ClientId, table_name: Name, key: Str) {
-  if @is_seated(client) { fail already_seated }
+  @check_may_sit(client)
   if not @rooms.has(table_name) { fail room.unknown_seat }
 
   var mail: Mail = []
