@@ -32,6 +32,24 @@ test "a connection that has lost its seat can't take it back on its way out" {
   expect hall.present_at("attic") == [laptop]
 }
 
+test "a rival who keeps coming and going can't get a slow reader disconnected" {
+  var hall = Hall {}, tx = Tx.for_test()
+  (ann, bob) = (hall.connect(), hall.connect())
+  var rival = hall.connect()
+  hall.join(edit tx, rival, "mallory", "attic")
+  (_, key) = room.seats_of(hall.rooms.at("attic"))[0]
+  hall.join(edit tx, ann, "ann", "attic")
+  hall.join(edit tx, bob, "bob", "attic")
+  hall.act(edit tx, ann, :start)
+  for _ in 0..2000 {
+    hall.disconnect(edit tx, rival)
+    rival = hall.connect()
+    hall.rejoin(edit tx, rival, "attic", key)
+  }
+
+  expect not hall.take_outbox(ann).is_last
+}
+
 const tables: List<Name> = ["attic", "cellar"]
 
 fn Hall.present_at(self, table_name: Name) -> List<ClientId> {
