@@ -142,3 +142,38 @@ test "however clients come and go, each has one seat at most, and hears only its
 
   expect hall.rooms.is_empty() and hall.clients.is_empty()
 }
+
+// Does anything that a client can do at this table without `victim`'s key.
+fn Hall.pester(edit self, edit rng: Rng, client: ClientId, victim: ClientId, may_start: Bool) {
+  var tx = Tx.for_test()
+  match rng.below(4) {
+    0 => @disconnect(edit tx, client)
+    1 => @join(edit tx, client, "{Char(u8(97 + rng.below(8)))}".repeat(16), "attic")
+    2 => {
+      seats = room.seats_of(@rooms.at("attic")).filter(((holder, _)) => holder != victim)
+      (_, key) = rng.choice(seats) else return
+      @rejoin(edit tx, client, "attic", key)
+    }
+    else => {
+      action = @random_action(edit rng, "attic")
+      if may_start or action is not :start { @act(edit tx, client, action) }
+    }
+  }
+}
+
+test "whatever the others do in a moment, it fills only a little of a player's outbox" (
+  seed: u32,
+  may_start: Bool,
+) {
+  var rng = random.new(seed), hall = Hall {}, tx = Tx.for_test()
+  victim = hall.connect()
+  hall.join(edit tx, victim, "ann", "attic")
+  var others = List.filled_by(6, _ => hall.connect())
+  for _ in 0..3000 {
+    edit client = others[rng.below(others.size)]
+    if not hall.clients.has(client) { client = hall.connect() }
+    hall.pester(edit rng, client, victim, may_start) catch Refusal(_) {}
+  }
+
+  expect hall.take_outbox(victim).text.size < max_outbox_size / 4
+}
