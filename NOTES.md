@@ -18,6 +18,7 @@ SPEC.md is a short brief, so these were decided without the owner.
 5. Until the end, I'm shown nothing of the sheet's face but my own clue, and nobody is shown mine.
 6. Nobody else can sell my stamps or spend my money.
 7. A collector who goes quiet or drops out can't stop the others from finishing.
+8. Nobody can flood me with messages, to hide the game from me or get me disconnected.
 
 ## Other rules that a player would notice
 - Seats are shuffled for each game. Three collectors play 4 rounds, four play 3, and five or six
@@ -32,6 +33,8 @@ SPEC.md is a short brief, so these were decided without the owner.
 - There's a warning 15 seconds before a timer runs out.
 - A player who quits or is cut off in a game keeps their seat, stamps and cash until it ends, and
   can win. Their turns wait for the timer. If they're away at the end, they don't see the result.
+- A table is told of at most 30 comings and goings a minute, and then once that there are more.
+  Nobody is kept from joining or rejoining by that.
 - Rejoining ends any other connection that has the seat.
 - A game that everyone has left is dropped when its timer next runs out.
 - After a game, those who are still connected stay seated, and others may join before the next.

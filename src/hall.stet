@@ -82,7 +82,8 @@ pub fn Hall.join(edit self, edit tx: Tx, client: ClientId, name: Name, table_nam
   @check_may_sit(client)
 
   var mail: Mail = []
-  @rooms.get_or_insert(table_name, Room(table_name)).join(edit mail, client, name)
+  @rooms.get_or_insert(table_name, Room(table_name))
+    .join(edit mail, Clock.monotonic(), client, name)
   @clients.at_to_edit(client).table_name = table_name
   @deliver(edit tx, mail)
 }

@@ -387,6 +387,43 @@ test "of two connections that each send one key twice, one keeps the seat" with 
   })
 }
 
+test "a full table hears of everyone who sits down, and is cut off and comes back twice"
+    with scenarios {
+  with_server(() => {
+    names: List<Text> = ["ann", "bob", "cy", "di", "ed", "flo"]
+    rejoins = names.map(name => line_with("type: ", say(name, "join {name}")))
+    _ = start("ann")
+    for _ in 0..2 {
+      for at, name in names {
+        neighbor = names[(at + 1) % 6]
+        _ = hear(neighbor)
+        close(name)
+        _ = say(name, rejoins[at])
+        expect hear(neighbor) == "{name} is away, and may come back.\n{name} is back.\n"
+      }
+    }
+  })
+}
+
+test "a table hears of thirty comings and goings a minute, and the rest still work" with scenarios {
+  with_server(() => {
+    rejoin = seat_three()
+    _ = start("ann")
+    _ = hear("bob")
+    for at in 0..40 {
+      expect say("phone {at}", rejoin).starts_with("ann is back.\n")
+    }
+
+    expect hear("bob")
+      == "ann is back.\n".repeat(27)
+        + "So many are coming and going that you won't be told for a while.\n"
+
+    wait(1m)
+    close("phone 39")
+    expect hear("bob") == "ann is away, and may come back.\n"
+  })
+}
+
 test "an auction doesn't wait for those who have dropped out" with scenarios {
   with_server(() => {
     [seller, second, third, fourth] = begin(["ann", "bob", "cy", "di"]) else panic("four play")

@@ -11,6 +11,7 @@ import ./market { Foul, Market }
 import ./secrets { Secrets }
 import ./sheet { PlayerCount, Seat, Stamp }
 import ./timer { Alarm, Timer }
+import ./traffic { Traffic }
 import ./view
 
 const max_players = 6
@@ -26,7 +27,13 @@ pub type Mail = List<Letter>
 data Member { name: Name, key: Text, client: ClientId? }
 
 // In a game, a member's position is their seat.
-pub type Room { name: Name, members: List<Member> = [], game: Game? = none, timer: Timer? = none }
+pub type Room {
+  name: Name,
+  members: List<Member> = [],
+  game: Game? = none,
+  timer: Timer? = none,
+  traffic: Traffic = Traffic(),
+}
   // A game is never left without a timer.
   claim (@game is none) == (@timer is none)
   claim if @game is some(game) { game.market.players == @members.size }
@@ -75,6 +82,24 @@ fn Room.announce(self, edit mail: Mail, text: Str) {
   for seat in 0..@members.size { @tell(edit mail, seat, text) }
 }
 
+// Says that `mover` has come or gone. If there's too much of that, only they are told.
+fn Room.announce_traffic(
+  edit self,
+  edit mail: Mail,
+  now: MonotonicTime,
+  mover: ClientId,
+  text: Str,
+) {
+  level = @traffic.add(now)
+  for seat, member in @members {
+    if level is :usual or member.client == mover {
+      @tell(edit mail, seat, text)
+    } else if level is :just_too_busy {
+      @tell(edit mail, seat, "So many are coming and going that you won't be told for a while.")
+    }
+  }
+}
+
 fn Room.roll_call(self) -> Text {
   hint = if @members.size < 3 {
     "A game needs 3 to 6."
@@ -85,7 +110,7 @@ fn Room.roll_call(self) -> Text {
   "At table {@name}: {@names().join(", ")}. {hint}"
 }
 
-pub fn Room.join(edit self, edit mail: Mail, client: ClientId, name: Name) {
+pub fn Room.join(edit self, edit mail: Mail, now: MonotonicTime, client: ClientId, name: Name) {
   claim if (old @game) is not none { fails and identical(self, old self) }
 
   if @game is not none {
@@ -100,7 +125,7 @@ pub fn Room.join(edit self, edit mail: Mail, client: ClientId, name: Name) {
   key = codec.hex(Random.bytes(16))
   @members.push(Member { name, key, client })
   mail.push(Letter { to: client, text: "If you're cut off in a game, type: rejoin {@name} {key}" })
-  @announce(edit mail, "{name} sits down. {@roll_call()}")
+  @announce_traffic(edit mail, now, client, "{name} sits down. {@roll_call()}")
 }
 
 pub fn Room.leave(edit self, edit mail: Mail, now: MonotonicTime, client: ClientId) {
@@ -116,11 +141,11 @@ pub fn Room.leave(edit self, edit mail: Mail, now: MonotonicTime, client: Client
   name = @members[seat].name
   if @game is none {
     _ = @members.remove(seat)
-    return @announce(edit mail, "{name} leaves.")
+    return @announce_traffic(edit mail, now, client, "{name} leaves.")
   }
 
   @members[seat].client = none
-  @announce(edit mail, "{name} is away, and may come back.")
+  @announce_traffic(edit mail, now, client, "{name} is away, and may come back.")
   if @playing().market.phase is :bidding(_) { @hammer_if_decided(edit mail, now) }
 }
 
@@ -150,7 +175,7 @@ pub fn Room.rejoin(
   seat =
     @members.find_where(member => sha256.constant_time_eq(member.key, key)) else fail unknown_seat
   displaced = replace(edit @members[seat].client, client)
-  @announce(edit mail, "{@members[seat].name} is back.")
+  @announce_traffic(edit mail, now, client, "{@members[seat].name} is back.")
   @look(edit mail, seat)
 
   // An auction that everyone had left was kept open, though it may have no bidders to wait for.

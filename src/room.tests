@@ -68,7 +68,7 @@ fn Sitting.move_at_random(edit self, edit rng: Rng, seat: Seat, asker: Seat?) {
 }
 
 fn Sitting.intrude(edit self, edit rng: Rng) {
-  if rng.below(2) == 0 { return @room.join(edit @mail, stranger, "eve") }
+  if rng.below(2) == 0 { return @room.join(edit @mail, @now, stranger, "eve") }
   _ = @room.rejoin(edit @mail, @now, stranger, "guess")
 }
 
@@ -176,7 +176,10 @@ test "odds and estimates follow the asker's clue, and go to nobody else" {
 // The names, the clients and the time are always the same, so only chance can vary the game.
 fn start_for_three() -> Room {
   var room = Room("main"), mail: Mail = []
-  for seat in 0..3 { room.join(edit mail, ClientId(seat), names[seat]) }
+  for seat in 0..3 {
+    room.join(edit mail, Clock.monotonic(), ClientId(seat), names[seat])
+  }
+
   room.act(edit mail, MonotonicTime.distant_past(), ClientId(0), :start)
   room
 }
@@ -205,7 +208,10 @@ test "seats and sheets are drawn evenly, and no game or key repeats"
 test "each of eight random bytes changes the game, and a key has sixteen" {
   var room = Room("main"), mail: Mail = []
   Random.bytes.answer_next(List.filled_by(16, at => u8(at)))
-  for seat in 0..3 { room.join(edit mail, ClientId(seat), names[seat]) }
+  for seat in 0..3 {
+    room.join(edit mail, Clock.monotonic(), ClientId(seat), names[seat])
+  }
+
   expect room.members[0].key == "000102030405060708090a0b0c0d0e0f"
 
   games = List.filled_by(9, changed => {
