@@ -80,6 +80,16 @@ test "a slip of the keyboard doesn't end the connection" with scenarios {
   })
 }
 
+test "a player who's partway through a line that's too long still hears the auction"
+    with scenarios {
+  with_server(() => {
+    [seller, second, _] = begin(["ann", "bob", "cy"]) else panic("three play")
+    _ = write_bytes(second, "x".repeat(600), 200ms)
+    _ = say(seller, "tear A1")
+    expect hear(second).ends_with("Bid $1 to $100, or pass.\n")
+  })
+}
+
 test "a web page can't post commands" with scenarios {
   with_server(() => {
     _ = say("ann", "join ann")
