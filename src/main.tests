@@ -90,6 +90,33 @@ test "a player who's partway through a line that's too long still hears the auct
   })
 }
 
+test "however much of a line has come, a client is told the news, and answered once at its end"
+    with scenarios {
+  size = each(1, 509, 510, 512, 513, 514, 1021, 1024, 1025, 20_000)
+  ending = each("\n", "\r\n")
+  with_server(() => {
+    _ = say("ann", "join ann")
+    expect write_bytes("ann", "l".pad_start(size), 200ms).bytes().is_empty()
+    _ = say("bob", "join bob")
+    expect hear("ann").starts_with("bob sits down.")
+
+    // No part of a line that's too long may be taken for a command.
+    roll_call = "At table main: ann, bob. A game needs 3 to 6.\n"
+    answer: Text = if size + 3 <= 512 { roll_call } else { "! That line is too long.\n" }
+    expect write_bytes("ann", "ook{ending}look\n", 200ms).bytes().utf8_lossy() == answer + roll_call
+  })
+}
+
+test "however much of a line has come, a connection ends when its seat is taken" with scenarios {
+  size = each(1, 512, 513, 514, 20_000)
+  with_server(() => {
+    rejoin = line_with("type: ", say("phone", "join ann"))
+    _ = write_bytes("phone", "x".repeat(size), 200ms)
+    _ = say("laptop", rejoin)
+    expect hear("phone") == "! Your seat was taken over by another connection.\n"
+  })
+}
+
 test "a web page can't post commands" with scenarios {
   with_server(() => {
     _ = say("ann", "join ann")
