@@ -125,6 +125,15 @@ test "a web page can't post commands" with scenarios {
   })
 }
 
+test "a web page can't hide its request behind a long URL" with scenarios {
+  with_server(() => {
+    _ = say("ann", "join ann")
+    _ = write_bytes("page", "POST /{"a".repeat(2000)}", 1s)
+    expect write_bytes("page", " HTTP/1.1\r\n\r\njoin eve\n", 1s).is_closed()
+    expect hear("ann") == ""
+  })
+}
+
 test "of eight who join at once, six get a seat" with scenarios {
   with_server(() => {
     names = ["ann", "bob", "cy", "di", "ed", "flo", "gus", "hal"]

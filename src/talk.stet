@@ -39,12 +39,13 @@ fn tell(client: ClientId, text: Str) {
 pub fn handle_connection(edit connection: listener.Connection) {
   visit = Visit { client: shared_state.change(Shared, (state, _) => state.connect()) }
   tell(visit.client, welcome)
+  var is_in_long_line = false
   loop {
     outbox = shared_state.change(Shared, (state, _) => state.take_outbox(visit.client))
     connection.send(outbox.text)
     if outbox.is_last { return }
 
-    line = next_line(edit connection, visit.client) else continue
+    line = next_line(edit connection, edit is_in_long_line, visit.client) else continue
     if line.trim().is_empty() { continue }
     next = carry_out(visit.client, line) catch Refusal(refusal) {
       tell(visit.client, "! {refusal.reason}")
@@ -55,21 +56,31 @@ pub fn handle_connection(edit connection: listener.Connection) {
   }
 }
 
-// Returns none if there's something to send first.
-fn next_line(edit connection: listener.Connection, client: ClientId) -> List<u8>? {
+// Returns none if there may be something to send first. A line that's too long is dropped a piece
+// at a time, so that the client still gets its mail while the rest is awaited.
+fn next_line(
+  edit connection: listener.Connection,
+  edit is_in_long_line: Bool,
+  client: ClientId,
+) -> List<u8>? {
   // A player may wait a long time for friends. TCP keepalive drops one whose machine has gone.
   is_seated = shared_state.read(Shared, state => state.is_seated(client))
   connection.idle_timeout = if is_seated { forever } else { lobby_timeout }
   connection.mark_idle()
-  connection.read_line_or(
+  line = connection.read_line_or(
     max_line_size,
     hall.doorbell(client),
     () => shared_state.read(Shared, state => state.has_mail(client)),
   ) catch :too_long {
-    connection.skip_line()
-    tell(client, "! That line is too long.")
+    connection.skip(max_line_size)
+    is_in_long_line = true
     none
   }
+
+  if line is none or not is_in_long_line { return line }
+  is_in_long_line = false
+  tell(client, "! That line is too long.")
+  none
 }
 
 type Next = carry_on | hang_up
