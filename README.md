@@ -83,7 +83,8 @@ and reports what they answer, is only tested.
 - Once it's drawn, the sheet's face is read only by the function that turns it over, which gives
   nothing until the last lot has gone. Just one other function reads a clue, and it can't refuse or
   change the table. It reads one seat's clue, and writes only to whoever has that seat. So no
-  refusal, warning or move looks at a secret.
+  refusal, warning or move looks at a secret. Neither function can write to the log, and nor can the
+  one that draws the sheet.
 - That proof limits who calls the two readers in src/secrets.stet. It wouldn't notice a third
   reader, or code that copied another player's message or drew the sheet again from its seed. So
   whole games are compared in tests as well.

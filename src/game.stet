@@ -111,7 +111,7 @@ fn Game.score(self, seat: Seat) -> Score {
 }
 
 // Returns none while the game goes on.
-pub fn Game.turn_over(self) -> Reckoning? {
+pub fn Game.turn_over(self) -> Reckoning? uses nothing {
   claim (result is not none) == (@market.phase is :over)
 
   // The sheet that's turned over is the one that the clues are about.

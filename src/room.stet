@@ -354,9 +354,10 @@ fn Room.brief_everyone(self, edit mail: Mail) {
 
 type Confidence = briefing | odds | estimate(Block)
 
-// This is the only code that may read a clue during a game. It can't change the room or refuse, so
-// a letter is the only way out for what it reads.
-fn Room.confide(self, edit mail: Mail, seat: Seat, confidence: Confidence) fails nothing {
+// This is the only code that may read a clue during a game. It can't change the room, refuse or
+// log, so a letter is the only way out for what it reads.
+fn Room.confide(self, edit mail: Mail, seat: Seat, confidence: Confidence) fails nothing
+    uses nothing {
   // It reads just this seat's clue, and not the sheet's face.
   claim before Secrets.read_clue(_, whose) { whose == seat }
   claim never uses Secrets.read_face

@@ -12,7 +12,7 @@ pub type Secrets { printing: Plate, clues: List<Clue> }
 pub spec fn Secrets.face(self) -> Plate { @printing }
 pub spec fn Secrets.dealt(self) -> [Clue] { @clues }
 
-pub fn Secrets.new(edit rng: Rng, players: PlayerCount) -> Secrets {
+pub fn Secrets.new(edit rng: Rng, players: PlayerCount) -> Secrets uses nothing {
   claim result.clues.size == players
 
   plates = plate.all(players)
