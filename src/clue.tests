@@ -48,3 +48,11 @@ test "clues are of every kind, and about equally strong" {
   expect strengths.all(each => 1250 <= each <= 5000)
   expect strengths.count(each => 2000 <= each <= 3000) >= strengths.size * 3 / 4
 }
+
+// Any clue that tells two plates apart is far too strong, so one that doesn't is nearer the ideal.
+test "a clue that says nothing is never dealt, even if it's the nearest to the ideal" {
+  var rng = random.new(1)
+  plates = [plate_of("D2 E3 F4", "E2 F5"), plate_of("A2 A3 A4", "B1 I6")]
+  clue = choose(edit rng, plates, plates[0], sheet.share(3, 0), [])
+  expect clue.narrow(plates) == [plates[0]]
+}

@@ -17,3 +17,10 @@ expect parse("bid 99999999999999999999") fails Refusal { .. }
 test "any bytes are either a command or refused" (line: [u8]) {
   _ = parse(line) catch Refusal(_) { return }
 }
+
+test "every stamp that's named is torn or valued, however many there are" {
+  named = stamps("A1-J6")[..each(1..=60)]
+  words = named.map(stamp => stamp.name()).join(" ")
+  expect parse("tear {words}") == :act(:tear(named))
+  expect parse("value {words}") == :act(:value(named))
+}
