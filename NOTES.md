@@ -9,6 +9,21 @@ SPEC.md is a short brief, so these were decided without the owner.
 - **Can a torn lot that nobody buys go back into its block?** No. The seller keeps it as a block of
   its own.
 - **Does a game outlive the server?** No. Games are short, and are kept in memory alone.
+- **Can a late bid land on the next lot?** Yes. A bid doesn't name its lot, so if the hammer falls
+  and the next seller tears at once, $41 that was meant for a square can buy a single stamp. The
+  alternative is to refuse bids for a lot's first few seconds.
+- **Should an auction wait for a bidder who's cut off?** It doesn't, so one dropped connection can
+  sell a lot for $1. After an outage, a leader who's back first wins the lot. The alternative is to
+  wait for the timer, which slows every auction once someone has left for good.
+- **Who may sit down and start?** Anyone who knows the table's name, and a silent player is never
+  unseated. So a stranger can start a game before one's friends arrive, take several seats and learn
+  their clues, or fill `main` for good. The alternative is a host or a password for each table.
+- **Should a block be able to hold three errors?** It can't, since nobody is dealt more than two and
+  blocks never rejoin. Yet the rules price up to five, and offers quote a price for three. The
+  alternative is to drop those prices, or the limit on the deal.
+- **Should every seat be as good?** They aren't, but they're shuffled. With three players the middle
+  share always has two errors, and averages $165 to the others' $135. The middle is also better with
+  five or six. The alternative is to even that out with the starting cash.
 
 ## Rules that must always hold
 1. Every stamp belongs to exactly one block, and every block is in one connected piece.

@@ -112,9 +112,9 @@ and reports what they answer, is only tested.
 - That seats, sheets and keys are drawn afresh and evenly, and that a key is shown only to its
   owner.
 - Reading commands, which table and client a connection stands for, delivering each message to the
-  right one, and players who act at the same moment.
-- That the timers run, and for how long. That an auction ends as soon as it's decided, and that a
-  game ends even if players stall, drop out or stop reading.
+  right one, and players who act at the same moment. That nobody can flood another player.
+- That the timers run, and for how long. That an auction ends when it's decided, and no sooner.
+  How many rounds there are, and that a game ends even if players stall, drop out or stop reading.
 - The pattern of faults, the clues' strength, the odds and all that's drawn or printed.
 - That nothing panics, and that choosing the clues comes to an end.
 - The built server, with fifty full tables playing at once.
