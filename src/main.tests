@@ -195,6 +195,15 @@ test "each player is shown a share and a clue of their own" with scenarios {
   })
 }
 
+test "the middle of three seats starts with less cash" with scenarios {
+  with_server(() => {
+    [first, second, third] = begin(["ann", "bob", "cy"]) else panic("three play")
+    expect line_with("Cash: ", say(first, "look")) == "{first} $110, {second} $80, {third} $110."
+    _ = say(first, "tear A1-B2")
+    expect say(second, "bid 81") == "! You only have $80.\n"
+  })
+}
+
 test "a lot is torn, bid for and sold" with scenarios {
   with_server(() => {
     [seller, second, third] = begin(["ann", "bob", "cy"]) else panic("three play")
