@@ -35,3 +35,14 @@ test "a tie is shared" {
   var game = game_on(plate_of("C2 C3 C4", "A1 J6"))
   expect finish(edit game).winners() == [0, 1]
 }
+
+test "over all the sheets, every seat starts within a dollar of any other" {
+  players = each(3..=6)
+  (market, plates) = (Market(players), plate.all(players))
+  averages = market.holdings.map(share => {
+    total = plates.sum(printing => appraise(share.block, printing).price)
+    market.cash[share.owner] + total / plates.size
+  })
+
+  expect averages.all(average => averages.all(other => average <= other + 1))
+}
