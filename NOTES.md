@@ -21,9 +21,6 @@ SPEC.md is a short brief, so these were decided without the owner.
 - **Should a block be able to hold three errors?** It can't, since nobody is dealt more than two and
   blocks never rejoin. Yet the rules price up to five, and offers quote a price for three. The
   alternative is to drop those prices, or the limit on the deal.
-- **Should every seat be as good?** They aren't, but they're shuffled. With three players the middle
-  share always has two errors, and averages $165 to the others' $135. The middle is also better with
-  five or six. The alternative is to even that out with the starting cash.
 
 ## Rules that must always hold
 1. Every stamp belongs to exactly one block, and every block is in one connected piece.

@@ -17,6 +17,17 @@ connection isn't encrypted, and anyone who knows a table's name can sit at it be
 
 The full rules are in [src/rules.txt](src/rules.txt), which the `rules` command prints.
 
+The middle shares tend to hold more errors, so they come with less cash:
+
+| Players | Starting cash, in seat order |
+|-|-|
+| 3 | $110, $80, $110 |
+| 4 | $100 each |
+| 5 | $108, $98, $88, $98, $108 |
+| 6 | $104, $104, $92, $92, $104, $104 |
+
+These are the commands:
+
 | Command | What it does |
 |-|-|
 | `join ann`, `join ann attic` | Sits down at the table `main`, or at one that you name |
@@ -59,7 +70,8 @@ proved of the market, and the scores of the game. That the table hands every com
 and reports what they answer, is only tested.
 
 **Stamps**
-- Each seat starts with one block, its share, and $100.
+- Each seat starts with one block, its share, and $80 to $110, which comes to $100 a head. The exact
+  amounts are only tested, and so is that they even out the seats.
 - Every stamp is in exactly one block, and every block is in one connected piece.
 - Torn blocks never rejoin: after any move, each block is all or part of one from before it.
 - A tear is accepted exactly when it's that seat's turn to tear, and the stamps are one piece of one

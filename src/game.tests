@@ -24,15 +24,23 @@ test "a score is cash and the price of each block" {
   _ = game.hammer()
 
   reckoning = finish(edit game)
-  expect reckoning.scores.map(score => (score.seat, score.cash)) == [(1, 100), (2, 70), (0, 130)]
-  expect reckoning.scores[0].total() == 100 + (20 + 35) * 3
-  expect reckoning.scores[1].total() == 70 + (4 + 15) * 4 + (20 + 15) * 3
-  expect reckoning.scores[2].total() == 130 + (16 + 15) * 3
-  expect reckoning.winners() == [1]
+  expect reckoning.scores.map(score => (score.seat, score.cash)) == [(2, 80), (1, 80), (0, 140)]
+  expect reckoning.scores[0].total() == 80 + (4 + 15) * 4 + (20 + 15) * 3
+  expect reckoning.scores[1].total() == 80 + (20 + 35) * 3
+  expect reckoning.scores[2].total() == 140 + (16 + 15) * 3
+  expect reckoning.winners() == [2]
 }
 
 test "a tie is shared" {
   var game = game_on(plate_of("C2 C3 C4", "A1 J6"))
+
+  // The first two seats have two errors each. They swap shares, at prices that leave each with $95.
+  for (share, buyer, amount) in [("A1-J2", 1, 20), ("A3-J4", 0, 35)] {
+    game.tear(game.market.seller(), stamps(share))
+    game.bid(buyer, amount)
+    _ = game.hammer()
+  }
+
   expect finish(edit game).winners() == [0, 1]
 }
 

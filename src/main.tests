@@ -86,7 +86,7 @@ test "a player who's partway through a line that's too long still hears the auct
     [seller, second, _] = begin(["ann", "bob", "cy"]) else panic("three play")
     _ = write_bytes(second, "x".repeat(600), 200ms)
     _ = say(seller, "tear A1")
-    expect hear(second).ends_with("Bid $1 to $100, or pass.\n")
+    expect hear(second).ends_with("Bid $1 to $80, or pass.\n")
   })
 }
 
@@ -217,18 +217,18 @@ test "a lot is torn, bid for and sold" with scenarios {
     expect offer.contains("  1 |### ###|")
     expect offer.contains("For sale by {seller}: A1-B2 (square of 4).\n")
     expect line_with("Worth ", offer) == "$16 with no errors, $76 with 1, $156 with 2, $256 with 3."
-    expect offer.ends_with("Bid $1 to $100, or pass.\n")
+    expect offer.ends_with("Bid $1 to $80, or pass.\n")
 
     expect say(seller, "bid 5") == "! It's your own lot.\n"
-    expect say(second, "bid 101") == "! You only have $100.\n"
+    expect say(second, "bid 81") == "! You only have $80.\n"
     expect say(second, "bid -5") == "! Bid at least $1.\n"
     expect say(second, "bid 20") == "{second} bids $20.\n"
-    expect say(third, "look").ends_with("{second} leads at $20. Bid $21 to $100, or pass.\n")
+    expect say(third, "look").ends_with("{second} leads at $20. Bid $21 to $110, or pass.\n")
     expect say(third, "bid 30") == "{third} bids $30.\n"
 
     sold = say(second, "pass")
     expect sold.starts_with("{second} passes.\nSold! {third} pays {seller} $30 for A1-B2.\n")
-    expect line_with("Cash: ", sold) == "{seller} $130, {second} $100, {third} $70."
+    expect line_with("Cash: ", sold) == "{seller} $140, {second} $80, {third} $80."
     expect sold.ends_with("Your turn to tear. You hold A3-J4.\n")
   })
 }
@@ -248,12 +248,13 @@ test "when five bid all that they have at once, just one pays" with scenarios {
   with_server(() => {
     players = begin(["ann", "bob", "cy", "di", "ed", "flo"])
     _ = say(players[0], "tear A1-B2")
-    _ = simulate(only: [], () => tasks.map(players[1..], player => say(player, "bid 100")))
+    cash = [104, 92, 92, 104, 104]
+    _ = simulate(only: [], () => tasks.map_index(5, at => say(players[at + 1], "bid {cash[at]}")))
     expect hear(players[0]).count("Sold!") == 1
 
     purses = line_with("Cash: ", say(players[0], "look"))
-    expect purses.starts_with("{players[0]} $200,")
-    expect (purses.count("$0"), purses.count("$100")) == (1, 4)
+    expect purses.starts_with("{players[0]} $208,")
+    expect (purses.count("$0"), purses.count("$104"), purses.count("$92")) == (1, 2, 2)
   })
 }
 
@@ -375,9 +376,10 @@ test "each table runs by its own timer" with scenarios {
 
 test "a seller who stalls has their smallest block put up" with scenarios {
   with_server(() => {
-    [first, second, _] = begin(["ann", "bob", "cy"]) else panic("three play")
+    [first, second, third] = begin(["ann", "bob", "cy"]) else panic("three play")
     _ = say(first, "tear J1-J2")
-    expect say(second, "bid 100").contains("Sold!")  // Nobody can afford to raise it.
+    _ = say(third, "pass")
+    expect say(second, "bid 80").contains("Sold!")
     wait(170s)
     expect hear(second) == "{second} has 15s to tear.\n"
     wait(11s)
@@ -514,7 +516,7 @@ test "an auction that everyone has left stays open for a bidder who comes back" 
   with_server(() => {
     (bidder, rejoin) = desert_an_auction()[2]
     wait(50s)  // This is past the warning.
-    expect say(bidder, rejoin).ends_with("Bid $4 to $100, or pass.\n")
+    expect say(bidder, rejoin).ends_with("Bid $4 to $110, or pass.\n")
     expect say(bidder, "bid 4").contains("Sold! {bidder} pays")
   })
 }

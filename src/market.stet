@@ -3,7 +3,15 @@
 import ./block { Block }
 import ./sheet { PlayerCount, Seat, Stamp, copies }
 
-pub const starting_cash = 100
+// In the order of the seats. The middle shares tend to hold more errors, which this makes up for.
+fn starting_cash(players: PlayerCount) -> List<Int> {
+  match players {
+    3 => [110, 80, 110]
+    4 => [100, 100, 100, 100]
+    5 => [108, 98, 88, 98, 108]
+    else => [104, 104, 92, 92, 104, 104]
+  }
+}
 
 // Each game has ten or twelve turns.
 table rounds_for(players: PlayerCount) -> Int {
@@ -109,9 +117,10 @@ spec fn is_share(holding: Holding, players: PlayerCount, seat: Int) -> Bool {
 }
 
 pub fn Market.new(players: PlayerCount) -> Market {
-  // Each seat starts with one block, which is its share, and with $100.
+  // Each seat starts with one block, which is its share, and with $80 to $110.
   claim result.players == players and result.turn == 0 and result.phase is :tearing
-  claim result.holdings.size == players and every dollars in result.cash { dollars == 100 }
+  claim result.holdings.size == players and result.cash == starting_cash(players)
+  claim every dollars in result.cash { 80 <= dollars <= 110 }
   claim every seat, holding in result.holdings { is_share(holding, players, seat) }
 
   var holdings = List<Holding>()
@@ -124,7 +133,7 @@ pub fn Market.new(players: PlayerCount) -> Market {
     holdings.push(Holding { block: share, owner })
   }
 
-  Market { players, holdings, cash: List.filled(players, starting_cash) }
+  Market { players, holdings, cash: starting_cash(players) }
 }
 
 // Each turn has two steps, the tear and the hammer.

@@ -2,6 +2,11 @@ import ./helpers { stamps }
 
 fn Market.names_of(self, seat: Seat) -> List<Text> { @blocks_of(seat).map(each => each.name()) }
 
+expect Market(3).cash == [110, 80, 110]
+expect Market(4).cash == [100, 100, 100, 100]
+expect Market(5).cash == [108, 98, 88, 98, 108]
+expect Market(6).cash == [104, 104, 92, 92, 104, 104]
+
 test "a tear puts up a lot, and the rest falls into pieces" {
   var market = Market(3)
   expect market.names_of(0) == ["A1-J2"]
@@ -47,7 +52,7 @@ test "the highest bidder pays the seller, and gets the lot" {
   expect market.undecided() == []
 
   expect market.hammer().winner == Bid { bidder: 2, amount: 30 }
-  expect market.cash == [130, 100, 70]
+  expect market.cash == [140, 80, 80]
   expect market.names_of(2) == ["A1-B2", "A5-J6"]
   expect market.seller() == 1
 }
@@ -70,11 +75,11 @@ test "a pass outlasts later bids, and ends with its auction" {
 test "a bid may be all of one's cash, and no more" {
   var market = Market(3)
   market.tear(0, stamps("A1-B2"))
-  expect market.bid(1, 101) fails :too_high(100)
-  market.bid(1, 100)
+  expect market.bid(2, 111) fails :too_high(110)
+  market.bid(2, 110)
   expect market.undecided() == []
   _ = market.hammer()
-  expect market.cash == [200, 0, 100]
+  expect market.cash == [220, 80, 0]
 }
 
 test "neighboring blocks stay apart, even with one owner" {

@@ -3,7 +3,9 @@ Two plate faults have printed 5 of them with an upside-down center, or "error":
   the crack  3 neighbors in a straight line: across, down or diagonal
   the twins  2 others that trade places if the sheet is turned half around,
              such as A1 and J6, or C2 and H5
-Nobody is dealt more than 2 errors. You get $100 and a true clue of your own.
+Nobody is dealt more than 2 errors. You get a true clue of your own.
+Everyone gets about $100, but the middle shares get less because they tend to
+hold more errors.
 
 ON YOUR TURN you must tear some stamps, in one piece, from one of your blocks,
 or put up the whole block. The others bid in any order, up to the cash that they

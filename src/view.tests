@@ -4,7 +4,7 @@ import ./helpers { block_of, plate_of, stamps }
 test "names that begin alike get different tags" {
   names: List<Text> = ["anna", "bo", "annette"]
   expect List.filled_by(3, seat => tag(names, seat)) == ["an1", "bo", "an3"]
-  expect purses(Market(3), names) == "Cash: anna (an1) $100, bo $100, annette (an3) $100."
+  expect purses(Market(3), names) == "Cash: anna (an1) $110, bo $80, annette (an3) $110."
 }
 
 test "the ending shows the errors, each block's price and the winners" {
