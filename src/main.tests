@@ -562,6 +562,20 @@ test "odds and estimates go only to the player who asks" with scenarios {
   })
 }
 
+test "nobody is quoted a price for three errors, or for stamps in different blocks" with scenarios {
+  with_server(() => {
+    seller = begin(["ann", "bob", "cy"])[0]
+    prices = "$16 with no errors, $76 with 1, $156 with 2."
+    apart = "! Those stamps are in different blocks, and torn blocks never rejoin.\n"
+    expect line_with("A3-B4 (square of 4) is worth ", say(seller, "value A3-B4")) == prices
+    expect say(seller, "value A2-A3") == apart
+    expect say(seller, "value A1 J6") == "! Those stamps don't hold together in one piece.\n"
+
+    expect line_with("Worth ", say(seller, "tear A1-B2")) == prices
+    expect say(seller, "value B1-C1") == apart
+  })
+}
+
 // Sends a line, and adds what then arrives on each connection to all that it has heard.
 fn say_and_record(edit heard: Map<Text, Text>, player: Str, line: Str) {
   heard.get_or_insert(player, "").add(write_bytes(player, "{line}\n", 200ms).bytes().utf8_lossy())
