@@ -3,9 +3,11 @@
 // Shape multiplies everything, so it pays to tear in straight lines, and most of all to end up with
 // a square around the place where you think an error is.
 import ./block { Block, has_no_repeats, rectangles_fill_their_bounds }
+import ./plate { max_errors_in_share }
 import ./sheet { Area }
 
-pub type ErrorCount = Int where 0 <= it <= 5
+// How many errors one block can hold. Blocks never rejoin, so each is all or part of a share.
+pub type ErrorCount = Int where 0 <= it <= max_errors_in_share
 
 pub table Shape | factor: Int | title: Str {
   single        | 1           | "single stamp"
@@ -17,12 +19,9 @@ pub table Shape | factor: Int | title: Str {
 
 // Errors are worth more together than apart.
 pub table premium(errors: ErrorCount) -> Int {
-  0    => 0
-  1    => 15
-  2    => 35
-  3    => 60
-  4    => 90
-  else => 125
+  0 => 0
+  1 => 15
+  2 => 35
 }
 
 pub fn shape(block: Block) -> Shape {
@@ -45,7 +44,7 @@ spec fn rectangle_factor(area: Area) -> Int {
 
 pub spec fn listed_price(block: Block, errors: ErrorCount) -> Int {
   factor = if block.fills(block.bounds()) { rectangle_factor(block.bounds()) } else { 1 }
-  (block.stamps.size + [0, 15, 35, 60, 90, 125][errors]) * factor
+  (block.stamps.size + [0, 15, 35][errors]) * factor
 }
 
 // In dollars.

@@ -14,11 +14,11 @@ expect price(block_of("A1"), 1) == 16
 expect price(block_of("A1-B2"), 0) == 16
 expect price(block_of("A1-B2"), 1) == 76
 expect price(block_of("A1-B2"), 2) == 156
-expect price(block_of("A1-C1"), 3) == 126
-expect price(block_of("A1-C1 A2-B2"), 4) == 95
-expect price(block_of("A1-J6"), 5) == 555
+expect price(block_of("A1-C1"), 2) == 76
+expect price(block_of("A1-C1 A2-B2"), 2) == 40
+expect price(block_of("A1-J2"), 2) == 165
 
 test "each error adds more than the one before it" {
-  errors = each(1..5)
+  errors = each(1..max_errors_in_share)
   expect premium(errors + 1) - premium(errors) > premium(errors) - premium(errors - 1)
 }

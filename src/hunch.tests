@@ -16,7 +16,7 @@ test "an estimate averages over the plates that fit" {
   hunch = hunch_about_twins()
   expect hunch.estimate(block_of("A1-J1")) == Estimate { percent_with_errors: 0, average_price: 20 }
   expect hunch.estimate(block_of("E2-F2")).percent_with_errors == 100
-  expect hunch.estimate(block_of("A1-J6")).average_price == (60 + 125) * 3
+  expect hunch.estimate(block_of("A3-J4")).average_price == (20 + 35) * 3
 
   either = Hunch {
     plates: [helpers.plate_of("C2 C3 C4", "A1 J6"), helpers.plate_of("C2 C3 C4", "J1 A6")],

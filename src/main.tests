@@ -614,7 +614,8 @@ test "the rules give the catalog's prices" with scenarios {
   with_server(() => {
     rules = say("ann", "rules")
     premiums = line_with("  premium ", rules).words().map(word => copy word)
-    expect premiums == List.filled_by(6, errors => "${catalog.premium(errors)}")
+    expect premiums == List.filled_by(3, errors => "${catalog.premium(errors)}")
+    expect line_with("  errors ", rules).words().list() == ["0", "1", "2"]
     expect catalog.Shape.all.all(shape => rules.contains("{shape.name} x{shape.factor}"))
   })
 }

@@ -5,7 +5,7 @@ import ./block { Block }
 import ./sheet { Area, PlayerCount, Stamp }
 
 // So that the deal doesn't decide the game.
-const max_errors_in_share = 2
+pub const max_errors_in_share = 2
 
 pub data Plate { crack: [Stamp; 3], twins: [Stamp; 2] }
 

@@ -358,6 +358,11 @@ type Confidence = briefing | odds | estimate(Block)
 // log, so a letter is the only way out for what it reads.
 fn Room.confide(self, edit mail: Mail, seat: Seat, confidence: Confidence) fails nothing
     uses nothing {
+  // Only a piece that somebody could own is priced.
+  proved require if confidence is :estimate(block) and @game is some(game) {
+    any holding in game.market.holdings { block.is_within(holding.block) }
+  }
+
   // It reads just this seat's clue, and not the sheet's face.
   claim before Secrets.read_clue(_, whose) { whose == seat }
   claim never uses Secrets.read_face
