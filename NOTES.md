@@ -18,9 +18,6 @@ SPEC.md is a short brief, so these were decided without the owner.
 - **Who may sit down and start?** Anyone who knows the table's name, and a silent player is never
   unseated. So a stranger can start a game before one's friends arrive, take several seats and learn
   their clues, or fill `main` for good. The alternative is a host or a password for each table.
-- **Should a block be able to hold three errors?** It can't, since nobody is dealt more than two and
-  blocks never rejoin. Yet the rules price up to five, and offers quote a price for three. The
-  alternative is to drop those prices, or the limit on the deal.
 
 ## Rules that must always hold
 1. Every stamp belongs to exactly one block, and every block is in one connected piece.
@@ -39,6 +36,8 @@ SPEC.md is a short brief, so these were decided without the owner.
 - A clue counts the errors, the crack's stamps or the twins in a rectangle that cuts through its
   owner's first block. Clues are chosen to be about equally strong.
 - `odds` and `value` treat every plate that fits the clue as equally likely, and ignore the bids.
+- No price is quoted for more than 2 errors, since no block can hold more. `value` refuses stamps
+  that aren't in one piece, and then those that lie in different blocks.
 - An auction is decided once everyone but the leader and the seller has passed, can't afford to
   raise or is away. If the whole table is away, that waits until someone is back. The leader can't
   pass, or raise their own bid.

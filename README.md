@@ -34,7 +34,7 @@ These are the commands:
 | `start` | Begins the game |
 | `look` | Shows the sheet, everyone's cash, your clue and what the table is waiting for |
 | `odds` | Maps each stamp's chance of being an error, by your clue alone |
-| `value`, `value A1-B2` | Estimates the price of the lot, or of any stamps in one piece |
+| `value`, `value A1-B2` | Estimates the price of the lot, or of any one piece of anyone's block |
 | `tear A1-B2 C1` | On your turn, auctions those stamps. `A1-B2` is a rectangle |
 | `bid 25`, `pass` | Raises the bid, or drops out of this auction |
 | `rejoin TABLE KEY` | Takes your seat back, with the key that you were given when you sat down |

@@ -33,7 +33,7 @@ pub const help: Str = """
     start              begin the game, once 3 to 6 have sat down
     look               show the sheet, everyone's cash and your clue
     odds               show how likely each stamp is to be an error, by your clue
-    value [STAMPS]     estimate the lot's price by your clue, or that of any stamps
+    value [STAMPS]     estimate the lot's price by your clue, or that of any part of a block
     tear STAMPS        on your turn, auction part or all of a block, as in: tear A1-B2 C1
     bid DOLLARS        raise the bid
     pass               drop out of this auction

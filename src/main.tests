@@ -216,7 +216,7 @@ test "a lot is torn, bid for and sold" with scenarios {
     offer = hear(second)
     expect offer.contains("  1 |### ###|")
     expect offer.contains("For sale by {seller}: A1-B2 (square of 4).\n")
-    expect line_with("Worth ", offer) == "$16 with no errors, $76 with 1, $156 with 2, $256 with 3."
+    expect line_with("Worth ", offer) == "$16 with no errors, $76 with 1, $156 with 2."
     expect offer.ends_with("Bid $1 to $80, or pass.\n")
 
     expect say(seller, "bid 5") == "! It's your own lot.\n"
@@ -550,7 +550,7 @@ test "odds and estimates go only to the player who asks" with scenarios {
     [seller, second, third] = begin(["ann", "bob", "cy"]) else panic("three play")
     expect say(second, "value") == "! Nothing is for sale yet.\n"
     expect say(second, "value A1 B2") == "! Those stamps don't hold together in one piece.\n"
-    expect say(second, "value A1-J6").ends_with("100% to have an error, and $555 on average.\n")
+    expect say(second, "value A3-J4").ends_with("100% to have an error, and $165 on average.\n")
     expect say(second, "odds") != say(third, "odds")
 
     _ = say(seller, "tear A1-B1")

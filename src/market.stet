@@ -162,6 +162,12 @@ pub fn Market.find_block(self, stamp: Stamp) -> Int {
   @holdings.find_where(holding => holding.block.has(stamp)) else panic("every stamp is in a block")
 }
 
+pub fn Market.is_in_one_block(self, piece: Block) -> Bool {
+  claim result == any holding in @holdings { piece.is_within(holding.block) }
+
+  @holdings.any(holding => piece.stamps.all(stamp => holding.block.has(stamp)))
+}
+
 pub spec fn Market.may_tear(self, seat: Int, stamps: [Stamp]) -> Bool {
   @phase is :tearing
     and seat == @turn % @players

@@ -228,6 +228,7 @@ fn Room.carry_out(edit self, edit mail: Mail, now: MonotonicTime, seat: Seat, ac
     :odds => @confide(edit mail, seat, :odds)
     :value(stamps) => {
       block = Block.of(stamps) else fail Foul.not_in_one_piece
+      if not @playing().market.is_in_one_block(block) { fail Foul.not_from_one_block }
       @confide(edit mail, seat, :estimate(block))
     }
     :value_lot => {

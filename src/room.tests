@@ -164,13 +164,32 @@ test "odds and estimates follow the asker's clue, and go to nobody else" {
   seat = each(0..4)
   var room = Sitting(deal(4, 1)).room, mail: Mail = []
   room.act(edit mail, Clock.monotonic(), ClientId(seat), :odds)
-  room.act(edit mail, Clock.monotonic(), ClientId(seat), :value(helpers.stamps("C2-F4")))
+  room.act(edit mail, Clock.monotonic(), ClientId(seat), :value(helpers.stamps("C2-E3")))
 
   hunch = Hunch(4, room.playing().clue(seat))
   expect mail == [
     Letter { to: ClientId(seat), text: view.odds(room.playing().market, hunch) },
-    Letter { to: ClientId(seat), text: view.estimate(helpers.block_of("C2-F4"), hunch) },
+    Letter { to: ClientId(seat), text: view.estimate(helpers.block_of("C2-E3"), hunch) },
   ]
+}
+
+test "a rectangle is valued just when it lies within one block, whoever holds that" {
+  var sitting = Sitting(deal(4, 1))
+  sitting.room.act(edit sitting.mail, sitting.now, ClientId(0), :tear(helpers.stamps("C1-C3")))
+  blocks = ["A1-B3", "C1-C3", "D1-E3", "F1-J3", "A4-E6", "F4-J6"].map(each => helpers.stamps(each))
+  corner = helpers.stamp(each("B2", "C1", "D3", "F3", "E4"))
+  for opposite in helpers.stamps("A1-J6") {
+    stamps = Area.between(corner, opposite).stamps()
+    var mail: Mail = []
+    if blocks.any(block => block.has(corner) and block.has(opposite)) {
+      sitting.room.act(edit mail, sitting.now, ClientId(1), :value(stamps))
+      expect mail[0].text.contains("with 2.") == (stamps.size > 1)
+    } else {
+      expect sitting.room.act(edit mail, sitting.now, ClientId(1), :value(stamps)) fails Refusal {
+        reason: "Those stamps are in different blocks, and torn blocks never rejoin.",
+      }
+    }
+  }
 }
 
 // The names, the clients and the time are always the same, so only chance can vary the game.

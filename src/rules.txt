@@ -14,8 +14,8 @@ the lot. Torn blocks never rejoin, even if one collector owns them all.
 
 AT THE END each block is turned over and priced, and the richest collector wins.
   price = (stamps + premium) x shape
-  errors    0    1    2    3    4     5
-  premium  $0  $15  $35  $60  $90  $125
+  errors    0    1    2
+  premium  $0  $15  $35
   shape    single x1, ragged x1, strip x2, oblong x3, square x4
 So a square of 4 is worth $16, or $76 with an error in it. Tear so that the
 errors stay with you in neat blocks, and watch who bids for what.

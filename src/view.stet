@@ -6,6 +6,7 @@ import ./clue { Clue }
 import ./game { Reckoning, Score }
 import ./hunch { Estimate, Hunch }
 import ./market { Auction, Foul, Market, Sale }
+import ./plate { max_errors_in_share }
 import ./sheet { Seat, Stamp }
 
 // Three characters for the board. Names have no digits, so one settles any clash.
@@ -50,7 +51,7 @@ fn describe(block: Block) -> Text {
 
 fn price_list(block: Block) -> Text {
   var text = "${catalog.price(block, 0)} with no errors"
-  for errors in 1..=min(block.size(), 3) {
+  for errors in 1..=min(block.size(), max_errors_in_share) {
     text.add(", ${catalog.price(block, errors)} with {errors}")
   }
 

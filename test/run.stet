@@ -41,12 +41,11 @@ fn play(port: net.Port, table_name: Str) -> Draw {
     _ = read_past(edit players[at], "{name} sits down")
   }
 
-  // This is the longest line allowed, and it names the whole sheet 84 times.
-  send_line(edit players[0], "start\n{"value{" A1-J6".repeat(84)}".pad_end(512)}")
+  // This is the longest line allowed, and it names a whole share 84 times.
+  send_line(edit players[0], "start\n{"value{" A1-E2".repeat(84)}".pad_end(512)}")
   purses = read_past(edit players[0], "Cash: ")
-  if not read_past(edit players[0], "By your clue alone: ").contains("$555") {
-    panic("wrong value")
-  }
+  prices = read_past(edit players[0], "A1-E2 (oblong of 10) is worth ")
+  if prices != "$30 with no errors, $75 with 1, $135 with 2." { panic("wrong value") }
 
   order = purses.split(',').map(purse => names.find(purse.trim().cut(' ').0) else panic("no seat"))
 
