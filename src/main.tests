@@ -353,6 +353,51 @@ test "a late pass doesn't lengthen the auction" with scenarios {
   })
 }
 
+const too_late: Str = "! Too late: that lot has gone.\n"
+
+test "a bid that just misses the hammer doesn't land on the next lot" with scenarios {
+  with_server(() => {
+    [first, second, third] = begin(["ann", "bob", "cy"]) else panic("three play")
+    _ = say(first, "tear A1-B2")
+    _ = say(second, "bid 40")
+    _ = scenarios.write_bytes_until(second, "", 62s, reply => reply.bytes().contains("Sold!"))
+
+    _ = say(second, "tear A3")
+    _ = hear(first)
+    wait(300ms)  // That makes about a second since the sale.
+    expect say(third, "bid 41") == too_late
+    expect say(third, "pass") == too_late
+    expect hear(first) == "" and hear(second) == ""
+
+    expect say(first, "bid 2") == "{first} bids $2.\n"
+    wait(4s)
+    expect say(third, "bid 3") == "{third} bids $3.\n"
+  })
+}
+
+test "someone who passed on a lot may bid for the next at once" with scenarios {
+  with_server(() => {
+    [first, second, third] = begin(["ann", "bob", "cy"]) else panic("three play")
+    _ = say(first, "tear A1-B2")
+    _ = say(second, "bid 40")
+    expect say(third, "pass").contains("Sold!")
+    _ = say(second, "tear A3")
+    expect say(third, "bid 1") == "{third} bids $1.\n"
+  })
+}
+
+test "someone who couldn't afford to raise is too late to bid, but may tear" with scenarios {
+  with_server(() => {
+    [first, second, third] = begin(["ann", "bob", "cy"]) else panic("three play")
+    _ = say(first, "tear A1-B2")
+    expect say(third, "bid 80").contains("Sold!")
+    wait(1s)
+    expect say(second, "bid 50") == too_late
+    expect say(second, "bid lots") == "! Bid whole dollars, as in: bid 25\n"
+    expect say(second, "tear A3").contains("For sale by {second}: A3")
+  })
+}
+
 test "a lot that nobody is there to bid for stays with its seller at once" with scenarios {
   with_server(() => {
     [seller, second, third] = begin(["ann", "bob", "cy"]) else panic("three play")
