@@ -242,3 +242,94 @@ test "each of eight random bytes changes the game, and a key has sixteen" {
 
   expect games.all(one => games.count(other => other == one) == 1)
 }
+
+// The rest are about timing. They record games that are played in a hurry, and judge each step by
+// what came before it.
+type Deed = act(Action) | drop | rejoin | wait(Duration)
+
+data Step {
+  seat: Seat,
+  deed: Deed,
+  now: MonotonicTime,
+  before: Room,
+  after: Room,
+  mail: Mail,
+  refusal: Text?,
+}
+
+fn Sitting.choose_deed(self, edit rng: Rng, seat: Seat) -> Deed {
+  if rng.below(4) == 0 { return :wait([500ms, 1s, 1s, 4s, 5s, 20s][rng.below(6)]) }
+  if @room.members[seat].client is none {
+    return if rng.below(5) == 0 { :rejoin } else { :wait(0s) }
+  }
+
+  market = @room.playing().market
+  match rng.below(20) {
+    0 | 1 => :drop
+    2..=5 => :act(:pass)
+    6..=10 => :act(:bid(rng.below(130) - 5))
+    else => :act(:tear(market.blocks_of(market.seller())[0].stamps[..1]))
+  }
+}
+
+fn Sitting.perform(edit self, seat: Seat, deed: Deed) {
+  client = ClientId(seat)
+  match deed {
+    :act(action) => @room.act(edit @mail, @now, client, action)
+    :drop => @room.leave(edit @mail, @now, client)
+    :rejoin => _ = @room.rejoin(edit @mail, @now, client, @room.members[seat].key)
+    :wait(time) => {
+      @now += time
+      if @room.alarm(@now) is some(alarm) { @room.sound(edit @mail, @now, alarm) }
+    }
+  }
+}
+
+fn hurried_game(players: PlayerCount, seed: Int) -> List<Step> {
+  var rng = random.new(seed), sitting = Sitting(deal(players, seed)), steps = List<Step>()
+  while sitting.room.game is not none {
+    seat = rng.below(players)
+    deed = sitting.choose_deed(edit rng, seat)
+    before = sitting.room
+    var refusal: Text? = none
+    sitting.mail.clear()
+    sitting.perform(seat, deed) catch Refusal(refused) { refusal = refused.reason }
+    Sitting { room: after, now, mail } = sitting
+    steps.push(Step { seat, deed, now, before, after, mail, refusal })
+  }
+
+  steps
+}
+
+fn Step.ends_an_auction(self) -> Bool { @after.game?.market.turn != @before.game?.market.turn }
+
+// Whether an auction ended that this seat didn't sell, win or pass on.
+fn Step.surprises(self, seat: Seat) -> Bool {
+  market = @before.playing().market
+  if not @ends_an_auction() or seat == market.seller() { return false }
+
+  // Whoever ends an auction by a bid has won it, and has outbid the leader.
+  if seat == @seat and @deed is :act(:bid(_) | :pass) { return false }
+  :bidding(auction) = market.phase else return true
+  has_won = auction.high?.bidder == seat and @deed is not :act(:bid(_))
+  not has_won and not auction.passed.has(seat)
+}
+
+// How long ago each auction ended that surprised the player who takes this step.
+fn surprises_before(steps: [Step], at: Int) -> List<Duration> {
+  step = steps[at]
+  steps[..at].filter_map(past => if past.surprises(step.seat) { step.now - past.now } else { none })
+}
+
+test "a bid or a pass is too late for just 5 seconds after any auction that surprised its sender" (
+  players: PlayerCount,
+  seed: u32,
+) {
+  steps = hurried_game(players, seed)
+  for at, step in steps {
+    is_late =
+      step.deed is :act(:bid(_) | :pass) and surprises_before(steps, at).any(ago => ago < 5s)
+    expect (step.refusal == "Too late: that lot has gone.") == is_late
+    if is_late { expect step.after == step.before and step.mail.is_empty() }
+  }
+}
