@@ -9,9 +9,6 @@ SPEC.md is a short brief, so these were decided without the owner.
 - **Can a torn lot that nobody buys go back into its block?** No. The seller keeps it as a block of
   its own.
 - **Does a game outlive the server?** No. Games are short, and are kept in memory alone.
-- **Can a late bid land on the next lot?** Yes. A bid doesn't name its lot, so if the hammer falls
-  and the next seller tears at once, $41 that was meant for a square can buy a single stamp. The
-  alternative is to refuse bids for a lot's first few seconds.
 - **Should an auction wait for a bidder who's cut off?** It doesn't, so one dropped connection can
   sell a lot for $1. After an outage, a leader who's back first wins the lot. The alternative is to
   wait for the timer, which slows every auction once someone has left for good.
@@ -28,6 +25,8 @@ SPEC.md is a short brief, so these were decided without the owner.
 6. Nobody else can sell my stamps or spend my money.
 7. A collector who goes quiet or drops out can't stop the others from finishing.
 8. Nobody can flood me with messages, to hide the game from me or get me disconnected.
+9. If an auction ends while I'm still making up my mind, nothing that I send in the next 5 seconds
+   bids or passes on another lot of that game.
 
 ## Other rules that a player would notice
 - Seats are shuffled for each game. Three collectors play 4 rounds, four play 3, and five or six
@@ -41,6 +40,11 @@ SPEC.md is a short brief, so these were decided without the owner.
 - An auction is decided once everyone but the leader and the seller has passed, can't afford to
   raise or is away. If the whole table is away, that waits until someone is back. The leader can't
   pass, or raise their own bid.
+- For 5 seconds after an auction ends, every well-formed `bid` and `pass` from anyone who didn't
+  sell that lot, win it or pass on it gets `! Too late: that lot has gone.`, before any other
+  refusal. That includes someone who was away or couldn't afford to raise, and it lasts even if
+  another auction ends meanwhile. They may tear, and the next auction waits for them. It ends with
+  the game.
 - There's a warning 15 seconds before a timer runs out.
 - A player who quits or is cut off in a game keeps their seat, stamps and cash until it ends, and
   can win. Their turns wait for the timer. If they're away at the end, they don't see the result.

@@ -142,6 +142,7 @@ rule them out. If one fails, that change is undone, and the connection that aske
 | plate, clue, hunch | The hidden pattern, clues about it, and the odds that a clue gives |
 | market, secrets, game | The public state with its moves, the sheet's face with its clues, and the two together |
 | room, timer, traffic | One table, its countdown, and its limit on news of who comes and goes |
+| latecomers | Who has just missed an auction, and can't bid yet |
 | hall | All tables, and each client's outbox |
 | command, view, board | What players type, and what they're shown |
 | talk, main | One connection, and the server |

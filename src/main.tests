@@ -259,9 +259,9 @@ test "when five bid all that they have at once, just one pays" with scenarios {
 }
 
 // Each seller puts up their share, and everyone else passes. Returns what the last pass led to.
-fn play_without_bids(players: [Text], rounds: Int) -> Text {
+fn play_without_bids(players: [Text], turns: Int) -> Text {
   var heard = ""
-  for turn in 0..rounds * players.size {
+  for turn in 0..turns {
     seller = players[turn % players.size]
     share = line_with("You hold ", say(seller, "look")).trim_suffix(".")
     _ = say(seller, "tear {share}")
@@ -299,7 +299,7 @@ test "the sheet that's turned over bears out every clue, and the table can play 
     players = begin(names[..size])
     clues = players.map(player => line_with("Your clue: ", say(player, "look")))
 
-    ending = play_without_bids(players, rounds)
+    ending = play_without_bids(players, rounds * size)
     crack = line_with("Crack: ", ending).cut('.').0
     twins = line_with("Twins: ", ending).cut('.').0
     for seat, clue in clues {
@@ -395,6 +395,21 @@ test "someone who couldn't afford to raise is too late to bid, but may tear" wit
     expect say(second, "bid 50") == too_late
     expect say(second, "bid lots") == "! Bid whole dollars, as in: bid 25\n"
     expect say(second, "tear A3").contains("For sale by {second}: A3")
+  })
+}
+
+test "nobody is too late once the game has ended" with scenarios {
+  with_server(() => {
+    players = begin(["ann", "bob", "cy"])
+    _ = play_without_bids(players, 11)
+    _ = say(players[2], "tear A5")
+    expect say(players[0], "bid 80").contains("Everything is turned over.")
+    expect say(players[1], "bid 1").starts_with("! The game hasn't begun.")
+
+    seller = start("ann")[0]
+    _ = say(seller, "tear A1")
+    answer = if seller == players[1] { "! It's your own lot.\n" } else { "{players[1]} bids $1.\n" }
+    expect say(players[1], "bid 1") == answer
   })
 }
 

@@ -256,6 +256,19 @@ spec fn Market.may_bid(self, seat: Int, amount: Int) -> Bool {
     and if @phase is :bidding(auction) and auction.high is some(high) { amount > high.amount }
 }
 
+// Those who aren't selling, aren't leading and haven't passed, whatever their cash.
+pub fn Market.challengers(self) -> List<Seat> {
+  claim every seat: Seat { result.has(seat) == (seat < @players and @has_a_say(seat)) }
+
+  :bidding(auction) = @phase else return []
+  var seats = List<Seat>()
+  for seat in 0..@players {
+    if @bar(auction, seat) is none { seats.push(seat) }
+  }
+
+  seats
+}
+
 // Those who could still raise the bid.
 pub fn Market.undecided(self) -> List<Seat> {
   claim every seat: Seat {
@@ -263,12 +276,7 @@ pub fn Market.undecided(self) -> List<Seat> {
   }
 
   :bidding(auction) = @phase else return []
-  var seats = List<Seat>()
-  for seat in 0..@players {
-    if @bar(auction, seat) is none and @cash[seat] >= auction.least_bid() { seats.push(seat) }
-  }
-
-  seats
+  @challengers().filter(seat => @cash[seat] >= auction.least_bid())
 }
 
 pub fn Market.bid(edit self, seat: Seat, amount: Int) fails Foul {

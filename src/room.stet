@@ -7,6 +7,7 @@ import ./block { Block }
 import ./command { Action, Name, Refusal }
 import ./game { Game, Reckoning }
 import ./hunch { Hunch }
+import ./latecomers { Latecomers }
 import ./market { Foul, Market }
 import ./secrets { Secrets }
 import ./sheet { PlayerCount, Seat, Stamp }
@@ -33,6 +34,7 @@ pub type Room {
   game: Game? = none,
   timer: Timer? = none,
   traffic: Traffic = Traffic(),
+  latecomers: Latecomers = Latecomers(),
 }
   // A game is never left without a timer.
   claim (@game is none) == (@timer is none)
@@ -210,7 +212,12 @@ pub fn Room.act(edit self, edit mail: Mail, now: MonotonicTime, client: ClientId
     fail Refusal { reason: "The game hasn't begun. Type start when everyone is here." }
   }
 
-  @carry_out(edit mail, now, @seat_of(client), action) catch Foul(foul) {
+  seat = @seat_of(client)
+  if action is (:bid(_) | :pass) and @latecomers.has(now, seat) {
+    fail Refusal { reason: "Too late: that lot has gone." }
+  }
+
+  @carry_out(edit mail, now, seat, action) catch Foul(foul) {
     fail Refusal { reason: view.foul(foul) }
   }
 }
@@ -323,6 +330,7 @@ fn Room.hammer_if_decided(edit self, edit mail: Mail, now: MonotonicTime) {
 fn Room.hammer(edit self, edit mail: Mail, now: MonotonicTime) {
   claim (old @game) is not none and (@game is none or @members == old @members)
 
+  @latecomers.add(now, @playing().market.challengers())
   sale = @playing().hammer()
   @announce(edit mail, "{view.sale(sale, @names())}\n")
   if @playing().turn_over() is some(reckoning) { return @finish(edit mail, reckoning) }
@@ -345,6 +353,7 @@ fn Room.finish(edit self, edit mail: Mail, reckoning: Reckoning) {
   @announce(edit mail, view.ending(@playing().market, reckoning, @names()))
   @game = none
   @timer = none
+  @latecomers = Latecomers()
   @members.retain(member => member.client is not none)
   @announce(edit mail, @roll_call())
 }

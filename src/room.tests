@@ -74,6 +74,7 @@ fn Sitting.intrude(edit self, edit rng: Rng) {
 
 // Takes one step, which depends only on `rng` and what's public. Seat 0 never leaves.
 fn Sitting.step_at_random(edit self, edit rng: Rng, asker: Seat?) {
+  @now += 1s
   client = if rng.below(50) == 0 { stranger } else { ClientId(rng.below(@room.members.size)) }
   {
     if client == stranger {
@@ -156,6 +157,7 @@ test "the games on two sheets reach every kind of message and refusal" {
     "! Yours is already",
     "! Bid at least",
     "! You only have",
+    "! Too late",
   ]
   expect messages.filter(message => not heard.contains(message)) == []
 }
@@ -332,4 +334,20 @@ test "a bid or a pass is too late for just 5 seconds after any auction that surp
     expect (step.refusal == "Too late: that lot has gone.") == is_late
     if is_late { expect step.after == step.before and step.mail.is_empty() }
   }
+}
+
+// ann sells to cy, who outbids all that bob has. bob then sells to ann, and cy puts up a lot.
+test "selling the next lot doesn't end a latecomer's 5 seconds, or add to them" {
+  var sitting = Sitting(deal(3, 1))
+  sitting.perform(0, :act(:tear(helpers.stamps("A1"))))
+  sitting.perform(2, :act(:bid(80)))
+  sitting.perform(1, :wait(1s))
+  sitting.perform(1, :act(:tear(helpers.stamps("A3"))))
+  sitting.perform(0, :act(:bid(30)))
+  sitting.perform(2, :act(:tear(helpers.stamps("A5"))))
+
+  sitting.perform(1, :wait(3999ms))
+  expect sitting.perform(1, :act(:bid(50))) fails Refusal { reason: "Too late: that lot has gone." }
+  sitting.perform(1, :wait(1ms))
+  sitting.perform(1, :act(:bid(50)))
 }

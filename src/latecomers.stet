@@ -1,0 +1,16 @@
+// Those who were still making up their minds when an auction ended. A bid doesn't name its lot, so
+// one that they send just afterwards would be taken for the next.
+import ./sheet { Seat }
+
+const time_to_notice = 5s
+
+// Each seat has its own time, since another auction may end before that's up.
+pub type Latecomers { pub readonly until: [MonotonicTime; 6] }
+
+pub fn Latecomers.new() -> Latecomers { Latecomers { until: [MonotonicTime.distant_past(); 6] } }
+
+pub fn Latecomers.add(edit self, now: MonotonicTime, seats: [Seat]) {
+  for seat in seats { @until[seat] = now + time_to_notice }
+}
+
+pub fn Latecomers.has(self, now: MonotonicTime, seat: Seat) -> Bool { now < @until[seat] }
