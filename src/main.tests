@@ -18,6 +18,8 @@ fn say(player: Str, line: Str) -> Text {
   write_bytes(player, "{line}\n", 200ms).bytes().utf8_lossy()
 }
 
+fn wait_until(time: MonotonicTime) { wait(time - Clock.monotonic()) }
+
 // Returns what follows `label` in the first line that has it.
 fn line_with(label: Str, text: Str) -> Text {
   rest = text.cut_text(label).1 else panic("no line has {label} in {text}")
@@ -556,12 +558,79 @@ test "an auction doesn't wait for those who have dropped out" with scenarios {
   })
 }
 
+// Starts a game for three. Returns them in seat order, and the lines that take their seats back.
+fn begin_with_keys() -> (List<Text>, Map<Text, Text>) {
+  keys =
+    Map.of(["ann", "bob", "cy"], name => (copy name, line_with("type: ", say(name, "join {name}"))))
+  (start("ann"), keys)
+}
+
+test "an auction waits for a bidder who's cut off" with scenarios {
+  with_server(() => {
+    ([first, second, third], keys) = begin_with_keys() else panic("three play")
+    _ = say(first, "tear A1-J2")
+    _ = say(second, "bid 1")
+    close(third)
+    wait(20s)
+    expect hear(second) == "{third} is away, and may come back.\n"
+    _ = say(third, keys[third])
+    expect say(third, "bid 2") == "{third} bids $2.\n"
+  })
+}
+
+test "an auction doesn't wait for a bidder who quits" with scenarios {
+  with_server(() => {
+    [first, second, third] = begin(["ann", "bob", "cy"]) else panic("three play")
+    _ = say(first, "tear A1-J2")
+    _ = say(second, "bid 1")
+    expect say(third, "quit") == "Goodbye.\n"
+    expect hear(second).contains("Sold! {second} pays {first} $1 for A1-J2.")
+  })
+}
+
+test "a new auction waits until a minute after a bidder was cut off, and the next doesn't"
+    with scenarios {
+  with_server(() => {
+    [first, second, third] = begin(["ann", "bob", "cy"]) else panic("three play")
+    close(third)
+    dropped = Clock.monotonic()
+    wait(40s)
+    _ = say(first, "tear A1-B2")
+    expect say(second, "bid 1") == "{second} bids $1.\n"
+    wait_until(dropped + 58s)
+    expect hear(second) == ""
+    wait_until(dropped + 61.5s)
+    expect hear(second).starts_with("Sold! {second} pays {first} $1 for A1-B2.")
+
+    _ = say(second, "tear A3")
+    expect say(first, "bid 1").contains("Sold! {first} pays {second} $1 for A3.")
+  })
+}
+
+test "after an outage, an auction waits for its bidders, but not past its deadline" with scenarios {
+  with_server(() => {
+    ([first, second, third], keys) = begin_with_keys() else panic("three play")
+    _ = say(first, "tear A1-B2")
+    torn = Clock.monotonic()
+    _ = say(second, "bid 1")
+    for player in [first, second, third] { close(player) }
+    wait(10s)
+    expect say(second, keys[second]).ends_with("{second} leads at $1. The others are bidding.\n")
+
+    wait_until(torn + 50s)
+    _ = say(third, keys[third])
+    close(third)
+    wait_until(torn + 59s)
+    expect not hear(second).contains("Sold!")
+    wait_until(torn + 61s)
+    expect hear(second).starts_with("Sold! {second} pays {first} $1 for A1-B2.")
+  })
+}
+
 // Everyone drops out of an auction that the second seat leads, and the last to go could still bid.
 // Returns the players, each with the line that takes their seat back.
 fn desert_an_auction() -> List<(Text, Text)> {
-  keys =
-    Map.of(["ann", "bob", "cy"], name => (copy name, line_with("type: ", say(name, "join {name}"))))
-  players = start("ann")
+  (players, keys) = begin_with_keys()
   _ = say(players[0], "tear A1")
   _ = say(players[1], "bid 3")
   for player in players {
