@@ -351,3 +351,47 @@ test "selling the next lot doesn't end a latecomer's 5 seconds, or add to them" 
   sitting.perform(1, :wait(1ms))
   sitting.perform(1, :act(:bid(50)))
 }
+
+// Follows a recorded game, and works out from the rules alone when each auction should end.
+type Referee { deadline: MonotonicTime, departures: Map<Seat, Step> = Map() }
+
+fn Referee.waits_for(self, seat: Seat, now: MonotonicTime) -> Bool {
+  departure = @departures.get(seat) else return true
+  now - departure.now < 60s
+}
+
+// Returns whether this step should end an auction.
+fn Referee.follow(edit self, step: Step) -> Bool {
+  var market = copy step.before.playing().market
+  if step.refusal is not none { return false }
+  match step.deed {
+    :drop => @departures[step.seat] = step
+    :rejoin => _ = @departures.swap_remove(step.seat)
+    :act(:pass) => market.pass(step.seat)
+    :act(:bid(amount)) => {
+      market.bid(step.seat, amount)
+      @deadline = max(@deadline, step.now + 30s)
+    }
+    else => if market.phase is :tearing and (step.deed is :act(:tear(_)) or step.now >= @deadline) {
+      market.tear(market.seller(), market.blocks_of(market.seller())[0].stamps)  // Any lot will do.
+      @deadline = step.now + 60s
+    }
+  }
+
+  is_decided = not market.undecided().any(seat => @waits_for(seat, step.now))
+    and @departures.size < market.players
+  should_end = market.phase is :bidding(_) and (is_decided or step.now >= @deadline)
+  if should_end { @deadline = step.now + 3m }
+  should_end
+}
+
+test "an auction ends just when its time is up, or nobody who's owed a wait can raise" (
+  players: PlayerCount,
+  seed: u32,
+) {
+  var referee = Referee { deadline: Clock.monotonic() + 3m }
+  for step in hurried_game(players, seed) {
+    expect step.ends_an_auction() == referee.follow(step)
+    if step.after.timer is some(timer) { expect timer.deadline == referee.deadline }
+  }
+}
