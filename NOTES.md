@@ -9,9 +9,6 @@ SPEC.md is a short brief, so these were decided without the owner.
 - **Can a torn lot that nobody buys go back into its block?** No. The seller keeps it as a block of
   its own.
 - **Does a game outlive the server?** No. Games are short, and are kept in memory alone.
-- **Should an auction wait for a bidder who's cut off?** It doesn't, so one dropped connection can
-  sell a lot for $1. After an outage, a leader who's back first wins the lot. The alternative is to
-  wait for the timer, which slows every auction once someone has left for good.
 - **Who may sit down and start?** Anyone who knows the table's name, and a silent player is never
   unseated. So a stranger can start a game before one's friends arrive, take several seats and learn
   their clues, or fill `main` for good. The alternative is a host or a password for each table.
@@ -27,6 +24,9 @@ SPEC.md is a short brief, so these were decided without the owner.
 8. Nobody can flood me with messages, to hide the game from me or get me disconnected.
 9. If an auction ends while I'm still making up my mind, nothing that I send in the next 5 seconds
    bids or passes on another lot of that game.
+10. If I'm cut off, then for 60 seconds no auction ends sooner than it would have with me there and
+    silent.
+11. Nobody can keep an auction open past its deadline by leaving and coming back.
 
 ## Other rules that a player would notice
 - Seats are shuffled for each game. Three collectors play 4 rounds, four play 3, and five or six
@@ -38,8 +38,10 @@ SPEC.md is a short brief, so these were decided without the owner.
 - No price is quoted for more than 2 errors, since no block can hold more. `value` refuses stamps
   that aren't in one piece, and then those that lie in different blocks.
 - An auction is decided once everyone but the leader and the seller has passed, can't afford to
-  raise or is away. If the whole table is away, that waits until someone is back. The leader can't
-  pass, or raise their own bid.
+  raise, has typed `quit` or has been cut off for 60 seconds. That takes no further command. If the
+  whole table is away, it waits until someone is back. The leader can't pass, or raise their own bid.
+- A player is cut off if their connection ends in any way but `quit`, even if the server ends it.
+  Their 60 seconds start afresh each time, and cover any auction that opens in them.
 - For 5 seconds after an auction ends, every well-formed `bid` and `pass` from anyone who didn't
   sell that lot, win it or pass on it gets `! Too late: that lot has gone.`, before any other
   refusal. That includes someone who was away or couldn't afford to raise, and it lasts even if

@@ -3,7 +3,7 @@
 import shared_state { SharedState, Table, Tx, Visitor }
 import tasks
 import ./command { Action, Name, Refusal }
-import ./room { ClientId, Mail, Room }
+import ./room { ClientId, Departure, Mail, Room }
 
 const max_outbox_size = 64 << 10  // A client that falls further behind than this is disconnected.
 const mail_arrived = tasks.Notify.new()
@@ -59,14 +59,14 @@ pub fn Hall.connect(edit self) -> ClientId {
   client
 }
 
-pub fn Hall.disconnect(edit self, edit tx: Tx, client: ClientId) {
-  // A cleanup that's interrupted runs again, so the client may be gone already.
+pub fn Hall.disconnect(edit self, edit tx: Tx, client: ClientId, departure: Departure) {
+  // The client is gone already if they quit, or if an interrupted cleanup is running again.
   table_name = (@clients.get(client) else return).table_name
   @clients.remove(client)
   name = table_name else return
 
   var mail: Mail = []
-  @rooms.at_to_edit(name).leave(edit mail, Clock.monotonic(), client)
+  @rooms.at_to_edit(name).leave(edit mail, Clock.monotonic(), client, departure)
   if @rooms.at(name).is_empty() { @rooms.remove(name) }
   @deliver(edit tx, mail)
 }

@@ -14,7 +14,7 @@ test "nothing is kept once everyone has left a table, even if a cleanup runs twi
   var hall = Hall {}, tx = Tx.for_test()
   client = hall.connect()
   hall.join(edit tx, client, "ann", "attic")
-  for _ in 0..2 { hall.disconnect(edit tx, client) }
+  for _ in 0..2 { hall.disconnect(edit tx, client, :cut_off) }
   expect hall.rooms.is_empty() and hall.clients.is_empty()
 }
 
@@ -42,7 +42,7 @@ test "a rival who keeps coming and going can't get a slow reader disconnected" {
   hall.join(edit tx, bob, "bob", "attic")
   hall.act(edit tx, ann, :start)
   for _ in 0..2000 {
-    hall.disconnect(edit tx, rival)
+    hall.disconnect(edit tx, rival, :cut_off)
     rival = hall.connect()
     hall.rejoin(edit tx, rival, "attic", key)
   }
@@ -69,7 +69,7 @@ fn Hall.random_action(self, edit rng: Rng, table_name: Name) -> Action {
 fn Hall.step_at_random(edit self, edit rng: Rng, client: ClientId, table_name: Name) {
   var tx = Tx.for_test()
   match rng.below(10) {
-    0 | 1 => @disconnect(edit tx, client)
+    0 | 1 => @disconnect(edit tx, client, Departure.all[rng.below(2)])
     2 | 3 => @join(edit tx, client, "{Char(u8(97 + rng.below(8)))}", table_name)
     4 | 5 => {
       (_, key) = rng.choice(room.seats_of(@rooms.get(table_name) else return)) else return
@@ -97,11 +97,14 @@ fn Hall.expect_order(self, clients: [ClientId]) {
     // Nobody reads slowly here, so a seat is never left with a connection that's about to end.
     expect not @departing().any(client => present.has(client))
 
-    // An auction is never kept open just for those who are away, unless everyone is.
+    // An auction is never kept open just for those who quit or were cut off a minute ago, unless
+    // everyone is away, or the next tick will end it.
     each = @rooms.get(table_name) else continue
     if room.market_of(each) is some(market) and market.phase is :bidding(_) {
-      seats = room.seats_of(each)
-      expect present.is_empty() or market.undecided().any(seat => seats[seat].0 is not none)
+      now = Clock.monotonic()
+      expect present.is_empty()
+        or market.undecided().any(seat => room.is_awaited(each, seat, now))
+        or each.alarm(now) is some(:decided | :time_up)
     }
   }
 }
@@ -125,7 +128,7 @@ test "however clients come and go, each has one seat at most, and hears only its
         outbox = hall.take_outbox(each)
         expect outbox.text == "" or audience.has(each) or goodbyes.has((each, outbox))
         if not outbox.is_last { continue }
-        hall.disconnect(edit tx, each)
+        hall.disconnect(edit tx, each, :cut_off)
       }
 
       each = hall.connect()
@@ -135,7 +138,7 @@ test "however clients come and go, each has one seat at most, and hears only its
   }
 
   // Nothing is kept once everyone has gone, and the timers have run out.
-  for client in clients { hall.disconnect(edit tx, client) }
+  for client in clients { hall.disconnect(edit tx, client, :cut_off) }
   for table_name in tables {
     hall.sound_alarm(edit tx, table_name, Clock.monotonic() + 3m)
   }
@@ -147,7 +150,7 @@ test "however clients come and go, each has one seat at most, and hears only its
 fn Hall.pester(edit self, edit rng: Rng, client: ClientId, victim: ClientId, may_start: Bool) {
   var tx = Tx.for_test()
   match rng.below(4) {
-    0 => @disconnect(edit tx, client)
+    0 => @disconnect(edit tx, client, Departure.all[rng.below(2)])
     1 => @join(edit tx, client, "{Char(u8(97 + rng.below(8)))}".repeat(16), "attic")
     2 => {
       seats = room.seats_of(@rooms.at("attic")).filter(((holder, _)) => holder != victim)

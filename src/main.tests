@@ -4,6 +4,7 @@ import tasks
 import server/scenarios { checkpoint, close, send_sigterm, wait, write_bytes }
 import ./catalog
 import ./helpers { stamps }
+import ./room { Departure }
 
 fn with_server(scenario: fn()) {
   scenarios.run(main, settings: ["--listen", "127.0.0.1:8090"], scenario)
@@ -418,7 +419,7 @@ test "nobody is too late once the game has ended" with scenarios {
 test "a lot that nobody is there to bid for stays with its seller at once" with scenarios {
   with_server(() => {
     [seller, second, third] = begin(["ann", "bob", "cy"]) else panic("three play")
-    for player in [second, third] { close(player) }
+    for player in [second, third] { _ = say(player, "quit") }
     expect say(seller, "tear A1").contains("No bids. {seller} keeps A1,")
   })
 }
@@ -543,13 +544,13 @@ test "a table hears of thirty comings and goings a minute, and the rest still wo
   })
 }
 
-test "an auction doesn't wait for those who have dropped out" with scenarios {
+test "an auction doesn't wait for those who have quit" with scenarios {
   with_server(() => {
     [seller, second, third, fourth] = begin(["ann", "bob", "cy", "di"]) else panic("four play")
-    close(third)
+    _ = say(third, "quit")
     _ = say(seller, "tear A1")
     expect say(second, "bid 3") == "{second} bids $3.\n"
-    close(fourth)
+    _ = say(fourth, "quit")
     expect hear(second).contains("Sold! {second} pays {seller} $3 for A1.")
 
     // The game goes on by its timer, and those who are away lose their seats at the end.
@@ -627,13 +628,14 @@ test "after an outage, an auction waits for its bidders, but not past its deadli
   })
 }
 
-// Everyone drops out of an auction that the second seat leads, and the last to go could still bid.
+// Everyone leaves an auction that the second seat leads, and the last to go could still bid.
 // Returns the players, each with the line that takes their seat back.
-fn desert_an_auction() -> List<(Text, Text)> {
+fn desert_an_auction(departure: Departure) -> List<(Text, Text)> {
   (players, keys) = begin_with_keys()
   _ = say(players[0], "tear A1")
   _ = say(players[1], "bid 3")
   for player in players {
+    if departure is :quit { _ = say(player, "quit") }
     close(player)
     wait(1s)
   }
@@ -642,18 +644,21 @@ fn desert_an_auction() -> List<(Text, Text)> {
 }
 
 test "an auction that everyone has left stays open for a bidder who comes back" with scenarios {
+  departure = each(Departure.all)
   with_server(() => {
-    (bidder, rejoin) = desert_an_auction()[2]
+    (bidder, rejoin) = desert_an_auction(departure)[2]
     wait(50s)  // This is past the warning.
     expect say(bidder, rejoin).ends_with("Bid $4 to $110, or pass.\n")
-    expect say(bidder, "bid 4").contains("Sold! {bidder} pays")
+
+    // The leader whom this outbids is still waited for, unless they quit.
+    expect say(bidder, "bid 4").contains("Sold! {bidder} pays") == (departure is :quit)
   })
 }
 
-test "an auction that everyone has left is decided if someone else comes back" with scenarios {
+test "an auction that everyone has quit is decided if someone else comes back" with scenarios {
   seat = each(0, 1)
   with_server(() => {
-    players = desert_an_auction()
+    players = desert_an_auction(:quit)
     (player, rejoin) = players[seat]
     expect say(player, rejoin).contains("Sold! {players[1].0} pays {players[0].0} $3 for A1.")
   })
@@ -671,6 +676,18 @@ test "a game that everyone has left waits for its timer, and then frees the tabl
     wait(11s)
     expect say("ann", rejoin) == "! No seat has that key. Its game may be over.\n"
     expect say("di", "join di").ends_with("At table main: di. A game needs 3 to 6.\n")
+  })
+}
+
+test "a deserted auction is dropped on time, though its bidders were only just cut off"
+    with scenarios {
+  with_server(() => {
+    (players, keys) = begin_with_keys()
+    _ = say(players[0], "tear A1")
+    wait(50s)
+    for player in players { close(player) }
+    wait(11s)
+    expect say("ann", keys["ann"]) == "! No seat has that key. Its game may be over.\n"
   })
 }
 

@@ -19,13 +19,20 @@ const max_players = 6
 const time_to_tear = 3m
 const time_to_bid = 60s
 const time_after_bid = 30s
+const time_to_reconnect = 60s
 
 pub type ClientId = distinct Int
 pub data Letter { to: ClientId, text: Text }
 pub type Mail = List<Letter>
+pub type Departure = quit | cut_off
 
 // A member who drops out of a game has no client, and keeps their seat for whoever has the key.
-data Member { name: Name, key: Text, client: ClientId? }
+data Member { name: Name, key: Text, client: ClientId?, cut_off_at: MonotonicTime? = none }
+
+// Whether an auction waits for them to bid or pass.
+fn Member.is_awaited(self, now: MonotonicTime) -> Bool {
+  @client is not none or (@cut_off_at is some(time) and now - time < time_to_reconnect)
+}
 
 // In a game, a member's position is their seat.
 pub type Room {
@@ -130,12 +137,23 @@ pub fn Room.join(edit self, edit mail: Mail, now: MonotonicTime, client: ClientI
   @announce_traffic(edit mail, now, client, "{name} sits down. {@roll_call()}")
 }
 
-pub fn Room.leave(edit self, edit mail: Mail, now: MonotonicTime, client: ClientId) {
-  // In a game, the seat is kept, and nobody else gets it or loses theirs.
+pub fn Room.leave(
+  edit self,
+  edit mail: Mail,
+  now: MonotonicTime,
+  client: ClientId,
+  departure: Departure,
+) {
+  // In a game, the seat is kept, and nobody else gets it or loses theirs. The time is noted unless
+  // they quit.
   claim if @game is not none {
     any seat, was in old @members {
       was.client == client
-        and @members == (old @members).with_item_at(seat, Member { ..was, client: none })
+        and @members == (old @members).with_item_at(seat, Member {
+          ..was,
+          client: none,
+          cut_off_at: if departure is :quit { none } else { now },
+        })
     }
   }
 
@@ -147,8 +165,9 @@ pub fn Room.leave(edit self, edit mail: Mail, now: MonotonicTime, client: Client
   }
 
   @members[seat].client = none
+  @members[seat].cut_off_at = if departure is :cut_off { now } else { none }
   @announce_traffic(edit mail, now, client, "{name} is away, and may come back.")
-  if @playing().market.phase is :bidding(_) { @hammer_if_decided(edit mail, now) }
+  @hammer_if_decided(edit mail, now)
 }
 
 pub const unknown_seat: Refusal = Refusal { reason: "No seat has that key. Its game may be over." }
@@ -170,18 +189,20 @@ pub fn Room.rejoin(
       was.key == key
         and result == was.client
         and (has_ended(old self, self)
-          or @members == (old @members).with_item_at(seat, Member { ..was, client }))
+          or @members
+            == (old @members).with_item_at(seat, Member { ..was, client, cut_off_at: none }))
     }
   }
 
   seat =
     @members.find_where(member => sha256.constant_time_eq(member.key, key)) else fail unknown_seat
   displaced = replace(edit @members[seat].client, client)
+  @members[seat].cut_off_at = none
   @announce_traffic(edit mail, now, client, "{@members[seat].name} is back.")
   @look(edit mail, seat)
 
   // An auction that everyone had left was kept open, though it may have no bidders to wait for.
-  if @game is some(game) and game.market.phase is :bidding(_) { @hammer_if_decided(edit mail, now) }
+  if @game is not none { @hammer_if_decided(edit mail, now) }
   displaced
 }
 
@@ -245,7 +266,10 @@ fn Room.carry_out(edit self, edit mail: Mail, now: MonotonicTime, seat: Seat, ac
   }
 }
 
-pub fn Room.alarm(self, now: MonotonicTime) -> Alarm? { (try @timer).alarm(now) }
+pub fn Room.alarm(self, now: MonotonicTime) -> Alarm? {
+  alarm = (try @timer).alarm(now)
+  if alarm != :time_up and @is_decided(now) { :decided } else { alarm }
+}
 
 pub fn Room.sound(edit self, edit mail: Mail, now: MonotonicTime, alarm: Alarm) {
   claim succeeds
@@ -271,6 +295,7 @@ pub fn Room.sound(edit self, edit mail: Mail, now: MonotonicTime, alarm: Alarm) 
       @tear(edit mail, now, seller, smallest.stamps)
     }
     (:time_up, false) => @hammer(edit mail, now)
+    (:decided, _) => @hammer_if_decided(edit mail, now)
   }
 }
 
@@ -319,12 +344,18 @@ fn Room.pass(edit self, edit mail: Mail, now: MonotonicTime, seat: Seat) {
   @hammer_if_decided(edit mail, now)
 }
 
-// An auction doesn't wait for those who are away, unless everyone is.
+// Whether there's an auction with nobody left to wait for. It stays open while everyone is away.
+fn Room.is_decided(self, now: MonotonicTime) -> Bool {
+  @game is some(game)
+    and game.market.phase is :bidding(_)
+    and not game.market.undecided().any(seat => @members[seat].is_awaited(now))
+    and not @is_deserted()
+}
+
 fn Room.hammer_if_decided(edit self, edit mail: Mail, now: MonotonicTime) {
   claim (old @game) is not none and (@game is none or @members == old @members)
 
-  is_decided = @playing().market.undecided().all(seat => @members[seat].client is none)
-  if is_decided and not @is_deserted() { @hammer(edit mail, now) }
+  if @is_decided(now) { @hammer(edit mail, now) }
 }
 
 fn Room.hammer(edit self, edit mail: Mail, now: MonotonicTime) {

@@ -50,7 +50,7 @@ fn Sitting.move_at_random(edit self, edit rng: Rng, seat: Seat, asker: Seat?) {
   source = market.holdings[rng.below(market.holdings.size)].block
   action: Action = match rng.below(50) {
     0 | 1 => return @wait_for_alarm()
-    2 if seat != 0 => return @room.leave(edit @mail, @now, client)
+    2 if seat != 0 => return @room.leave(edit @mail, @now, client, Departure.all[rng.below(2)])
     3 if seat == asker => :odds
     4 if seat == asker => :value(random_stamps(edit rng, source.stamps))
     5 if seat == asker => :value_lot
@@ -247,7 +247,7 @@ test "each of eight random bytes changes the game, and a key has sixteen" {
 
 // The rest are about timing. They record games that are played in a hurry, and judge each step by
 // what came before it.
-type Deed = act(Action) | drop | rejoin | wait(Duration)
+type Deed = act(Action) | leave(Departure) | rejoin | wait(Duration)
 
 data Step {
   seat: Seat,
@@ -267,8 +267,9 @@ fn Sitting.choose_deed(self, edit rng: Rng, seat: Seat) -> Deed {
 
   market = @room.playing().market
   match rng.below(20) {
-    0 | 1 => :drop
-    2..=5 => :act(:pass)
+    0 | 1 => :leave(:cut_off)
+    2 => :leave(:quit)
+    3..=5 => :act(:pass)
     6..=10 => :act(:bid(rng.below(130) - 5))
     else => :act(:tear(market.blocks_of(market.seller())[0].stamps[..1]))
   }
@@ -278,7 +279,7 @@ fn Sitting.perform(edit self, seat: Seat, deed: Deed) {
   client = ClientId(seat)
   match deed {
     :act(action) => @room.act(edit @mail, @now, client, action)
-    :drop => @room.leave(edit @mail, @now, client)
+    :leave(departure) => @room.leave(edit @mail, @now, client, departure)
     :rejoin => _ = @room.rejoin(edit @mail, @now, client, @room.members[seat].key)
     :wait(time) => {
       @now += time
@@ -357,7 +358,7 @@ type Referee { deadline: MonotonicTime, departures: Map<Seat, Step> = Map() }
 
 fn Referee.waits_for(self, seat: Seat, now: MonotonicTime) -> Bool {
   departure = @departures.get(seat) else return true
-  now - departure.now < 60s
+  departure.deed is :leave(:cut_off) and now - departure.now < 60s
 }
 
 // Returns whether this step should end an auction.
@@ -365,7 +366,7 @@ fn Referee.follow(edit self, step: Step) -> Bool {
   var market = copy step.before.playing().market
   if step.refusal is not none { return false }
   match step.deed {
-    :drop => @departures[step.seat] = step
+    :leave(_) => @departures[step.seat] = step
     :rejoin => _ = @departures.swap_remove(step.seat)
     :act(:pass) => market.pass(step.seat)
     :act(:bid(amount)) => {

@@ -24,3 +24,5 @@ You have 3 minutes to tear, or your smallest block is put up whole. An auction
 is open for a minute and for 30 seconds after any bid, or until it's decided.
 If it ends while you're still in it but not leading, you can't bid or pass for
 5 seconds, so that a late bid doesn't land on the next lot.
+If you're cut off, auctions wait for you for a minute, but never past their own
+time. They don't wait if you quit.

@@ -6,7 +6,7 @@ import server/config
 import server/listener
 import ./command { Refusal }
 import ./hall { Shared }
-import ./room { ClientId }
+import ./room { ClientId, Departure }
 
 const max_line_size = 512  // There's room to name every stamp on the sheet.
 const lobby_timeout = 10m  // how long a client without a seat may be silent
@@ -26,10 +26,10 @@ pub const options: listener.Options = listener.Options {
 }
 
 // However the connection ends, even in a panic, its Visit is dropped, and that runs the cleanup.
-unique type Visit { client: ClientId } cleanup disconnect(client)
+unique type Visit { client: ClientId } cleanup disconnect(client, :cut_off)
 
-fn disconnect(client: ClientId) {
-  shared_state.change(Shared, (state, tx) => state.disconnect(edit tx, client))
+fn disconnect(client: ClientId, departure: Departure) {
+  shared_state.change(Shared, (state, tx) => state.disconnect(edit tx, client, departure))
 }
 
 fn tell(client: ClientId, text: Str) {
@@ -97,7 +97,10 @@ fn carry_out(client: ClientId, line: [u8]) -> Next {
     :act(action) => shared_state.change(Shared, (state, tx) => state.act(edit tx, client, action))
     :rules => tell(client, rules.trim_end())
     :help => tell(client, command.help)
-    :quit => return :hang_up
+    :quit => {
+      disconnect(client, :quit)
+      return :hang_up
+    }
   }
 
   :carry_on

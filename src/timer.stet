@@ -3,7 +3,9 @@
 pub const warning_time = 15s
 
 pub type Timer { pub readonly deadline: MonotonicTime, has_warned: Bool = false }
-pub type Alarm = warning | time_up
+
+// A room raises `decided` itself, when its wait for a bidder who was cut off has run out.
+pub type Alarm = warning | time_up | decided
 
 pub fn Timer.new(now: MonotonicTime, allowed: Duration) -> Timer {
   Timer { deadline: now + allowed }
