@@ -202,7 +202,7 @@ pub fn Room.rejoin(
   @look(edit mail, seat)
 
   // An auction that everyone had left was kept open, though it may have no bidders to wait for.
-  if @game is not none { @hammer_if_decided(edit mail, now) }
+  @hammer_if_decided(edit mail, now)
   displaced
 }
 
@@ -353,7 +353,8 @@ fn Room.is_decided(self, now: MonotonicTime) -> Bool {
 }
 
 fn Room.hammer_if_decided(edit self, edit mail: Mail, now: MonotonicTime) {
-  claim (old @game) is not none and (@game is none or @members == old @members)
+  claim has_ended(old self, self) or @members == old @members
+  claim if (old @game) is none { @game is none }
 
   if @is_decided(now) { @hammer(edit mail, now) }
 }
