@@ -66,7 +66,7 @@ A line that's refused gets a reply that begins with `!`. An auction looks like t
 
 The proofs are about one table and its game. They start from a command that has been parsed, stop
 short of what's printed, and cover the calls that return. The rules of stamps and auctions are
-proved of the market, and the scores of the game. That the table hands every command on to those,
+proved of the market, and the scores of the game. That the table hands commands on to those,
 and reports what they answer, is only tested.
 
 **Stamps**
@@ -80,10 +80,13 @@ and reports what they answer, is only tested.
   in as few pieces as it can be.
 
 **Auctions**
-- A bid is accepted exactly when it's at least $1, beats the last one, is within the bidder's cash,
-  and comes from someone who isn't selling, isn't leading and hasn't passed.
-- A pass is accepted from just those same people, whatever their cash. It's final for that lot, and
-  for no other.
+- The market takes a bid exactly when it's at least $1, beats the last one, is within the bidder's
+  cash, and comes from someone who isn't selling, isn't leading and hasn't passed.
+- It takes a pass from just those same people, whatever their cash. A pass is final for that lot,
+  and for no other.
+- For 5 seconds after an auction ends, the table lets no bid or pass reach the market from anyone
+  who didn't sell that lot, win it or pass on it. Only the end of the game cuts that short. What
+  they're told, and that they may bid once the 5 seconds are up, is only tested.
 - The winner of an auction has the money. They pay the seller what they bid, and get just the lot.
   Nobody is ever in debt, and the total of everyone's cash never changes.
 

@@ -10,7 +10,12 @@ pub type Latecomers { pub readonly until: [MonotonicTime; 6] }
 pub fn Latecomers.new() -> Latecomers { Latecomers { until: [MonotonicTime.distant_past(); 6] } }
 
 pub fn Latecomers.add(edit self, now: MonotonicTime, seats: [Seat]) {
-  for seat in seats { @until[seat] = now + time_to_notice }
+  claim every seat: Seat {
+    @until[seat]
+      == if seats.has(seat) { max((old @until)[seat], now + 5s) } else { (old @until)[seat] }
+  }
+
+  for seat in seats { @until[seat] = max(@until[seat], now + time_to_notice) }
 }
 
 pub fn Latecomers.has(self, now: MonotonicTime, seat: Seat) -> Bool { now < @until[seat] }

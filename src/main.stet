@@ -24,6 +24,9 @@ claim never uses Market.bid except [Room.act]
 claim never uses Market.pass except [Room.act]
 claim never uses Market.tear except [Room.act, Room.sound]
 
+// Every auction ends in Room.hammer, so its claims cover them all.
+claim never uses Market.hammer except [Room.hammer]
+
 data Options is cli.Cli {
   listen: net.Address,  // where players connect
 }

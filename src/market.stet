@@ -242,7 +242,7 @@ fn Market.bar(self, auction: Auction, seat: Seat) -> Foul? {
 }
 
 // Whether this seat is still in the auction, and isn't winning it.
-spec fn Market.has_a_say(self, seat: Int) -> Bool {
+pub spec fn Market.has_a_say(self, seat: Int) -> Bool {
   @phase is :bidding(auction)
     and seat != @turn % @players
     and not auction.passed.any(each => each == seat)

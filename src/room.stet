@@ -59,6 +59,13 @@ pub type Room {
     }
   }
 
+  // Nothing but the end of the game cuts a latecomer's time short.
+  claim every method except [begin, playing, running_timer] {
+    if (old @game) is not none and @game is not none {
+      every seat: Seat { @latecomers.until[seat] >= (old @latecomers).until[seat] }
+    }
+  }
+
 pub fn Room.new(name: Name) -> Room { Room { name } }
 
 pub fn Room.is_empty(self) -> Bool { @members.is_empty() }
@@ -226,6 +233,10 @@ pub fn Room.act(edit self, edit mail: Mail, now: MonotonicTime, client: ClientId
 
   claim before Market.pass(_, seat) { (old self).is_at(client, seat) and action is :pass }
 
+  // A latecomer neither bids nor passes.
+  claim before Market.bid(_, seat, _) { now >= (old @latecomers).until[seat] }
+  claim before Market.pass(_, seat) { now >= (old @latecomers).until[seat] }
+
   // No move changes who has which seat, until the game ends.
   claim if (old @game) is not none and @game is not none { @members == old @members }
 
@@ -361,6 +372,17 @@ fn Room.hammer_if_decided(edit self, edit mail: Mail, now: MonotonicTime) {
 
 fn Room.hammer(edit self, edit mail: Mail, now: MonotonicTime) {
   claim (old @game) is not none and (@game is none or @members == old @members)
+
+  // All who didn't sell the lot, win it or pass on it are late for 5 seconds, and nobody else is.
+  claim if (old @game) is some(was) and @game is not none {
+    every seat in 0..was.market.players {
+      if was.market.has_a_say(seat) {
+        @latecomers.until[seat] >= now + 5s
+      } else {
+        @latecomers.until[seat] == (old @latecomers).until[seat]
+      }
+    }
+  }
 
   @latecomers.add(now, @playing().market.challengers())
   sale = @playing().hammer()
