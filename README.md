@@ -87,6 +87,9 @@ and reports what they answer, is only tested.
 - For 5 seconds after an auction ends, the table lets no bid or pass reach the market from anyone
   who didn't sell that lot, win it or pass on it. Only the end of the game cuts that short. What
   they're told, and that they may bid once the 5 seconds are up, is only tested.
+- An auction ends before its deadline only if somebody is connected, and all who could raise the bid
+  have quit or were cut off at least 60 seconds ago. Telling a `quit` from any other end of a
+  connection is only tested.
 - The winner of an auction has the money. They pay the seller what they bid, and get just the lot.
   Nobody is ever in debt, and the total of everyone's cash never changes.
 
@@ -110,10 +113,14 @@ and reports what they answer, is only tested.
 - Nobody joins a game that has begun. A seat in it passes to another client only for its key, and
   the right key is always accepted.
 - Nobody who has stamps misses a turn, and the table never waits for a seller who has none.
-- A game always has a timer, whose deadline only a move can change. When the table is told that time
-  is up, the game moves on without any player's help, and its turns are limited.
+- A game always has a timer, whose deadline only a move or the end of an auction can change. So
+  leaving and coming back buys no time. The table says that time is up just when the deadline has
+  come. When that alarm is sounded, the game moves on without any player's help, and its turns are
+  limited.
 
-**The end**
+**Prices and the end**
+- `value` estimates only stamps that lie within one block. That it takes every piece of a block is
+  only tested.
 - Each seat is scored once, with its own cash and each of its blocks once.
 - A block's errors are counted from the sheet that's turned over, and its price is the one that the
   rules give for its size, shape and errors. The winners are just those whom nobody beats.
@@ -128,8 +135,10 @@ and reports what they answer, is only tested.
   owner.
 - Reading commands, which table and client a connection stands for, delivering each message to the
   right one, and players who act at the same moment. That nobody can flood another player.
-- That the timers run, and for how long. That an auction ends when it's decided, and no sooner.
+- That the timers run, and for how long. That an auction ends as soon as it's decided.
   How many rounds there are, and that a game ends even if players stall, drop out or stop reading.
+- That no share, and so no block, has more than 2 errors. Every sheet that can be dealt is tried.
+  That no price is worked out for more is checked on every call.
 - The pattern of faults, the clues' strength, the odds and all that's drawn or printed.
 - That nothing panics, and that choosing the clues comes to an end.
 - The built server, with fifty full tables playing at once.

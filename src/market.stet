@@ -249,7 +249,7 @@ pub spec fn Market.has_a_say(self, seat: Int) -> Bool {
     and if auction.high is some(high) { high.bidder != seat }
 }
 
-spec fn Market.may_bid(self, seat: Int, amount: Int) -> Bool {
+pub spec fn Market.may_bid(self, seat: Int, amount: Int) -> Bool {
   @has_a_say(seat)
     and 0 <= seat < @players
     and 1 <= amount <= @cash[seat]

@@ -82,6 +82,19 @@ spec fn has_ended(before: Room, after: Room) -> Bool {
   before.game is not none and after.game is none
 }
 
+spec fn Room.is_out_of_time(self, now: MonotonicTime) -> Bool {
+  @timer is some(countdown) and now >= countdown.deadline
+}
+
+// Whether all who could raise the bid are away, and none of them was cut off in the last minute.
+spec fn Room.owes_no_wait(self, now: MonotonicTime) -> Bool {
+  @game is some(game) and every seat, member in @members {
+    if game.market.may_bid(seat, game.market.cash[seat]) {
+      member.client is none and if member.cut_off_at is some(time) { now - time >= 60s }
+    }
+  }
+}
+
 fn Room.seat_of(self, client: ClientId) -> Seat {
   @members.find_where(member => member.client == client) else panic("they have a seat")
 }
@@ -278,11 +291,15 @@ fn Room.carry_out(edit self, edit mail: Mail, now: MonotonicTime, seat: Seat, ac
 }
 
 pub fn Room.alarm(self, now: MonotonicTime) -> Alarm? {
+  // Whoever has come or gone, time is up at the deadline.
+  claim (result == :time_up) == @is_out_of_time(now)
+
   alarm = (try @timer).alarm(now)
   if alarm != :time_up and @is_decided(now) { :decided } else { alarm }
 }
 
 pub fn Room.sound(edit self, edit mail: Mail, now: MonotonicTime, alarm: Alarm) {
+  proved require if alarm is :time_up { @is_out_of_time(now) }
   claim succeeds
   claim before Market.tear(_, _, _) { alarm is :time_up }
   claim if @game is not none { @members == old @members }
@@ -371,6 +388,9 @@ fn Room.hammer_if_decided(edit self, edit mail: Mail, now: MonotonicTime) {
 }
 
 fn Room.hammer(edit self, edit mail: Mail, now: MonotonicTime) {
+  // An auction ends early only if somebody is there, and nobody could be robbed of a bid.
+  proved require @is_out_of_time(now) or (@owes_no_wait(now) and not @is_deserted())
+
   claim (old @game) is not none and (@game is none or @members == old @members)
 
   // All who didn't sell the lot, win it or pass on it are late for 5 seconds, and nobody else is.
