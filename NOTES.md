@@ -1,17 +1,7 @@
 # Notes
 
 ## Open questions
-SPEC.md is a short brief, so these were decided without the owner.
-
-- **Who wins?** The collector whose cash and blocks add up to most. A tie is shared.
-- **What kind of auction is it?** An open one with rising bids, since bids can only hint at what
-  people know if they're heard. There's no reserve, and the seller can't bid.
-- **Can a torn lot that nobody buys go back into its block?** No. The seller keeps it as a block of
-  its own.
-- **Does a game outlive the server?** No. Games are short, and are kept in memory alone.
-- **Who may sit down and start?** Anyone who knows the table's name, and a silent player is never
-  unseated. So a stranger can start a game before one's friends arrive, take several seats and learn
-  their clues, or fill `main` for good. The alternative is a host or a password for each table.
+None.
 
 ## Rules that must always hold
 1. Every stamp belongs to exactly one block, and every block is in one connected piece.
@@ -29,6 +19,12 @@ SPEC.md is a short brief, so these were decided without the owner.
 11. Nobody can keep an auction open past its deadline by leaving and coming back.
 
 ## Other rules that a player would notice
+- The winner is the collector whose cash and blocks add up to most. A tie is shared.
+- An auction is open, with rising bids. There's no reserve, and the seller can't bid.
+- The seller keeps a lot that nobody buys, as a block of its own.
+- Games are kept in memory alone, so none outlives the server.
+- Anyone who knows a table's name may sit down and start its game. A silent player isn't unseated.
+- Connections aren't encrypted, so that a plain client works.
 - Seats are shuffled for each game. Three collectors play 4 rounds, four play 3, and five or six
   play 2. A collector with no stamps misses their turn.
 - What's left after a tear becomes one block for each connected piece.

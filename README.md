@@ -13,7 +13,10 @@ at what the others know. At the end everything is turned over and priced, and th
 
 Each player connects, as with `nc 127.0.0.1 9000` or telnet, and types `join` and a name. When
 everyone is there, anyone types `start`. To let other machines in, listen on `0.0.0.0:9000`. The
-connection isn't encrypted, and anyone who knows a table's name can sit at it before its game begins.
+connection isn't encrypted, so that a plain client works.
+
+Anyone who knows a table's name can sit down and start its game. So on a shared server, friends
+should choose a table name that's hard to guess, and give it after their own: `join ann TABLE`.
 
 The full rules are in [src/rules.txt](src/rules.txt), which the `rules` command prints.
 

@@ -401,6 +401,18 @@ test "someone who couldn't afford to raise is too late to bid, but may tear" wit
   })
 }
 
+test "bids that race the hammer and the next tear never land on the next lot" with scenarios {
+  with_server(() => {
+    players = begin(["ann", "bob", "cy", "di"])
+    _ = say(players[0], "tear A1-B2")
+    lines = ["bid 100\ntear F1", "bid 41", "pass"]
+    _ = simulate(only: [], () => tasks.map_index(3, at => say(players[at + 1], lines[at])))
+    expect say(players[0], "look").ends_with(
+      "F1 (single stamp).\nWorth $1 with no errors, $16 with 1.\nBid $1 to $200, or pass.\n"
+    )
+  })
+}
+
 test "nobody is too late once the game has ended" with scenarios {
   with_server(() => {
     players = begin(["ann", "bob", "cy"])

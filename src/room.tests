@@ -260,7 +260,10 @@ data Step {
 }
 
 fn Sitting.choose_deed(self, edit rng: Rng, seat: Seat) -> Deed {
-  if rng.below(4) == 0 { return :wait([500ms, 1s, 1s, 4s, 5s, 20s][rng.below(6)]) }
+  if rng.below(4) == 0 {
+    return :wait([500ms, 1s, 1s, 4s, 4.5s, 5s, 20s][rng.below(7)])
+  }
+
   if @room.members[seat].client is none {
     return if rng.below(5) == 0 { :rejoin } else { :wait(0s) }
   }
@@ -395,4 +398,26 @@ test "an auction ends just when its time is up, or nobody who's owed a wait can 
     expect step.ends_an_auction() == referee.follow(step)
     if step.after.timer is some(timer) { expect timer.deadline == referee.deadline }
   }
+}
+
+// Those two tests would miss a slip in a case that the games never reached.
+test "the hurried games end auctions in every way, and have bids on both sides of 5 seconds" {
+  games = List.filled_by(12, seed => hurried_game(3 + seed % 4, seed))
+  endings = games.flat_map(steps => steps.filter(step => step.ends_an_auction()))
+  expect endings.any(step => step.deed is :act(:tear(_)))
+  expect endings.any(step => step.deed is :act(:bid(_)))
+  expect endings.any(step => step.deed is :act(:pass))
+  expect endings.any(step => step.deed is :leave(:quit))
+  expect endings.any(step => step.deed is :rejoin)
+  expect endings.any(step => step.before.alarm(step.now) == :decided)
+  expect endings.any(step => step.before.alarm(step.now) == :time_up)
+
+  var delays = List<Duration>()
+  for steps in games {
+    for at, step in steps {
+      if step.deed is :act(:bid(_)) { delays += surprises_before(steps, at) }
+    }
+  }
+
+  expect [0s, 4.5s, 5s].filter(delay => not delays.has(delay)) == []
 }
