@@ -35,9 +35,11 @@ None.
   that aren't in one piece, and then those that lie in different blocks.
 - An auction is decided once everyone but the leader and the seller has passed, can't afford to
   raise, has typed `quit` or has been cut off for 60 seconds. That takes no further command. If the
-  whole table is away, it waits until someone is back. The leader can't pass, or raise their own bid.
+  whole table is away, it waits until someone is back. The leader can't pass, or raise their own
+  bid.
 - A player is cut off if their connection ends in any way but `quit`, even if the server ends it.
-  Their 60 seconds start afresh each time, and cover any auction that opens in them.
+  Their 60 seconds start afresh each time, and cover any auction that opens in them. A `quit`
+  doesn't count if the connection is reset before the server has read it.
 - For 5 seconds after an auction ends, every well-formed `bid` and `pass` from anyone who didn't
   sell that lot, win it or pass on it gets `! Too late: that lot has gone.`, before any other
   refusal. That includes someone who was away or couldn't afford to raise, and it lasts even if

@@ -138,8 +138,9 @@ and reports what they answer, is only tested.
   owner.
 - Reading commands, which table and client a connection stands for, delivering each message to the
   right one, and players who act at the same moment. That nobody can flood another player.
-- That the timers run, and for how long. That an auction ends as soon as it's decided.
-  How many rounds there are, and that a game ends even if players stall, drop out or stop reading.
+- That a table is told the right time, that the timers run, and for how long. That an auction ends
+  as soon as it's decided. How many rounds there are, and that a game ends even if players stall,
+  drop out or stop reading.
 - That no share, and so no block, has more than 2 errors. Every sheet that can be dealt is tried.
   That no price is worked out for more is checked on every call.
 - The pattern of faults, the clues' strength, the odds and all that's drawn or printed.
