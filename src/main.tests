@@ -421,10 +421,12 @@ test "nobody is too late once the game has ended" with scenarios {
     expect say(players[0], "bid 80").contains("Everything is turned over.")
     expect say(players[1], "bid 1").starts_with("! The game hasn't begun.")
 
-    seller = start("ann")[0]
-    _ = say(seller, "tear A1")
-    answer = if seller == players[1] { "! It's your own lot.\n" } else { "{players[1]} bids $1.\n" }
-    expect say(players[1], "bid 1") == answer
+    // The seats are shuffled again, so all three are tried.
+    [first, second, third] = start("ann") else panic("three play")
+    _ = say(first, "tear A1")
+    expect say(first, "bid 1") == "! It's your own lot.\n"
+    expect say(second, "bid 1") == "{second} bids $1.\n"
+    expect say(third, "bid 2") == "{third} bids $2.\n"
   })
 }
 
