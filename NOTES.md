@@ -1,7 +1,10 @@
 # Notes
 
 ## Open questions
-None.
+- Do the other computers wait for one that's sitting out its 5 seconds? For now they don't. It may
+  not raise yet, so the move falls to the next that may.
+- Does a computer that missed a hammer sit out its turn to tear too? For now it tears at the usual
+  pace, since a person in its seat could.
 
 ## Rules that must always hold
 1. Every stamp belongs to exactly one block, and every block is in one connected piece.
@@ -17,6 +20,10 @@ None.
 10. If I'm cut off, then for 60 seconds no auction ends sooner than it would have with me there and
     silent.
 11. Nobody can keep an auction open past its deadline by leaving and coming back.
+12. A computer knows no more than I would in its seat. Its moves depend only on its own clue and on
+    what the whole table has seen.
+13. A computer plays only its own seat, by the same rules as I do.
+14. Computers never keep a table going for more than 3 minutes without a person.
 
 ## Other rules that a player would notice
 - The winner is the collector whose cash and blocks add up to most. A tie is shared.
@@ -35,8 +42,8 @@ None.
   that aren't in one piece, and then those that lie in different blocks.
 - An auction is decided once everyone but the leader and the seller has passed, can't afford to
   raise, has typed `quit` or has been cut off for 60 seconds. That takes no further command. If the
-  whole table is away, it waits until someone is back. The leader can't pass, or raise their own
-  bid.
+  whole table is away and it has no computers, it waits until someone is back. The leader can't
+  pass, or raise their own bid.
 - A player is cut off if their connection ends in any way but `quit`, even if the server ends it.
   Their 60 seconds start afresh each time, and cover any auction that opens in them. A `quit`
   doesn't count if the connection is reset before the server has read it.
@@ -51,8 +58,35 @@ None.
 - A table is told of at most 30 comings and goings a minute, and then once that there are more.
   Nobody is kept from joining or rejoining by that.
 - Rejoining ends any other connection that has the seat.
-- A game that everyone has left is dropped when its timer next runs out.
+- A game without computers that everyone has left is dropped when its timer next runs out.
 - After a game, those who are still connected stay seated, and others may join before the next.
 - Names of players and tables are 1 to 16 letters from a to z. Case is ignored in all input.
 - A line is at most 512 bytes. A client is disconnected if it's silent for 10 minutes without a
   seat, falls 64 KB behind, or accepts no output for a minute.
+
+### Computers
+- Between games, anyone seated may type `computer`, which seats the first free name of ada, bea,
+  cal, dot, eli and fay, or `dismiss NAME`. Both count as comings and goings. A lone player who sits
+  down is told about `computer`.
+- Those announcements and the list of who's at the table say `ada (computer)`. Elsewhere it's `ada`.
+- Computers count towards the 3 to 6, and stay for the next game. They're shuffled, dealt, scored
+  and revealed like anyone, can win, and have no key.
+- If a person could join but for the table being full, the computer that's last in the alphabet
+  leaves. That's a going too, and the newcomer is told of it.
+- A block's worth to a computer is the average, in whole dollars, that `value` would show it.
+- Its limit is 90% of the lot's worth, rounded down, or its cash if that's less. It bids $10 over
+  the high bid, or its limit if that's less, and passes if that's no raise. If it can't afford to
+  raise, it stays silent.
+- It puts up the whole block, or the rectangle within one, that gains most: the worth of the pieces
+  left, less that of the block, plus the price that it hopes for. That's 80%, rounded down, of the
+  lot's worth to someone with no clue, or the richest rival's cash if that's less. Ties are broken
+  in a fixed order.
+- Computers move one at a time, 1 to 3 seconds after the latest deal, tear, bid, pass or sale, and
+  nothing else delays them. In an auction the move falls to the first that may raise, in seat order
+  after the leader, or after the seller if there's no bid.
+- Auctions wait for computers as for connected people. One that missed a hammer neither bids nor
+  passes in its 5 seconds, and may take 3 more.
+- Between games, a table with no people closes, even if its game has only just ended.
+- A game with computers plays on while every person is away, with the usual timers and waits. It's
+  dropped 3 minutes after the last person's connection ended, whether or not that one quit, or at
+  once if every person in it has quit.
