@@ -62,7 +62,7 @@ A line that's refused gets a reply that begins with `!`. An auction looks like t
     Cash: ann $100, di $100, bob $100, cy $100.
     Your clue: The crack misses E1-H4.
     For sale by ann: C1-E3 (square of 9).
-    Worth $36 with no errors, $96 with 1, $176 with 2, $276 with 3.
+    Worth $36 with no errors, $96 with 1, $176 with 2.
     Bid $1 to $100, or pass.
 
 ## What's proved

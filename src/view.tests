@@ -83,3 +83,30 @@ test "a sole winner is named alone" {
   reckoning = Reckoning { printing: plate_of("C2 C3 C4", "A1 J6"), scores }
   expect ending(Market(3), reckoning, four[..3]).ends_with("\n\nbob wins!")
 }
+
+test "an auction is shown as in README.md" {
+  var market = Market(4)
+  market.tear(0, stamps("C1-E3"))
+  told = Clue { subject: :crack, area: block_of("E1-H4").bounds(), count: 0 }
+  expect briefing(market, ["ann", "di", "bob", "cy"], 2, told) == """
+          A   B   C   D   E   F   G   H   I   J
+        +-------+-----------+-------------------+
+      1 |ann ann|### ### ###|di  di  di  di  di |
+        |       |           |                   |
+      2 |ann ann|### ### ###|di  di  di  di  di |
+        |       |           |                   |
+      3 |ann ann|### ### ###|di  di  di  di  di |
+        +-------+-----------+-------------------+
+      4 |bob bob bob bob bob|cy  cy  cy  cy  cy |
+        |                   |                   |
+      5 |bob bob bob bob bob|cy  cy  cy  cy  cy |
+        |                   |                   |
+      6 |bob bob bob bob bob|cy  cy  cy  cy  cy |
+        +-------------------+-------------------+
+    Cash: ann $100, di $100, bob $100, cy $100.
+    Your clue: The crack misses E1-H4.
+    For sale by ann: C1-E3 (square of 9).
+    Worth $36 with no errors, $96 with 1, $176 with 2.
+    Bid $1 to $100, or pass.
+    """
+}
