@@ -6,6 +6,8 @@ pub type Name = Text where 1 <= it.size <= 16 and it.bytes.all(byte => byte is '
 
 // What a player can do at a table.
 pub type Action =
+  | seat_computer
+  | dismiss(Text)
   | start
   | look
   | tear(List<Stamp>)
@@ -30,6 +32,8 @@ pub const help: Str = """
   Commands:
     join NAME [TABLE]  sit down at a table, which is "main" unless you name another
     rejoin TABLE KEY   take your seat back after losing the connection
+    computer           seat a computer at your table, between games
+    dismiss NAME       send a computer away, between games
     start              begin the game, once 3 to 6 have sat down
     look               show the sheet, everyone's cash and your clue
     odds               show how likely each stamp is to be an error, by your clue
@@ -69,6 +73,8 @@ pub fn parse(line: [u8]) -> Command {
     ["join", name] => :join(parse_name(name), "main")
     ["join", name, table_name] => :join(parse_name(name), parse_name(table_name))
     ["rejoin", table_name, key] => :rejoin(parse_name(table_name), key)
+    ["computer"] => :act(:seat_computer)
+    ["dismiss", name] => :act(:dismiss(name))
     ["start"] => :act(:start)
     ["look"] => :act(:look)
     ["tear", _, ..] => :act(:tear(parse_stamps(words[1..])))

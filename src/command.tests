@@ -7,6 +7,10 @@ expect parse("join ann: attic") fails Refusal { .. }
 expect parse("join {"a".repeat(16)}") == :join("a".repeat(16), "main")
 expect parse("join {"a".repeat(17)}") fails Refusal { .. }
 
+expect parse("Computer") == :act(:seat_computer)
+expect parse("dismiss ADA") == :act(:dismiss("ada"))
+expect parse("dismiss") fails Refusal { .. }
+
 expect parse("tear b2-A1 C1 a1") == :act(:tear(stamps("A1-B2 C1")))
 expect parse("tear") fails Refusal { .. }
 expect parse("tear A1 K1") fails Refusal { .. }

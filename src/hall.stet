@@ -67,7 +67,7 @@ pub fn Hall.disconnect(edit self, edit tx: Tx, client: ClientId, departure: Depa
 
   var mail: Mail = []
   @rooms.at_to_edit(name).leave(edit mail, Clock.monotonic(), client, departure)
-  if @rooms.at(name).is_empty() { @rooms.remove(name) }
+  if not @rooms.at(name).has_people() { @rooms.remove(name) }
   @deliver(edit tx, mail)
 }
 

@@ -790,3 +790,62 @@ test "a player who stops reading holds nobody up, and is dropped" with scenarios
     expect hear(second).contains("{third} is away")
   })
 }
+
+test "computers are seated and dismissed between games" with scenarios {
+  with_server(() => {
+    expect say("ann", "computer") == "! Sit down first, with join and your name.\n"
+    _ = say("ann", "join ann")
+    expect say("ann", "computer")
+      == "ada (computer) sits down. At table main: ann, ada (computer). A game needs 3 to 6.\n"
+    expect say("ann", "computer").starts_with("bea (computer) sits down.")
+    for name in ["ann", "cal", "r2d2"] {
+      expect say("ann", "dismiss {name}") == "! No computer here has that name.\n"
+    }
+
+    expect say("ann", "dismiss ada") == "ada (computer) leaves.\n"
+    expect say("ann", "computer").starts_with("ada (computer) sits down.")
+    expect say("ann", "look")
+      == "At table main: ann, bea (computer), ada (computer). Type start when everyone is here.\n"
+
+    deal = say("ann", "start")
+    expect line_with("Cash: ", deal).contains("ada $") and not deal.contains("(computer)")
+    for line in ["computer", "dismiss bea", "dismiss ann"] {
+      expect say("ann", line) == "! The game has already begun.\n"
+    }
+  })
+}
+
+test "when three ask for two computers each at once, just three are seated" with scenarios {
+  with_server(() => {
+    names = ["ann", "bob", "cy"]
+    for name in names { _ = say(name, "join {name}") }
+    replies = simulate(only: [], () => tasks.map(names, name => say(name, "computer\ncomputer")))
+    expect replies.sum(reply => reply.count("! This table is full.\n")) == 3
+    expect say("ann", "look").contains("cy, ada (computer), bea (computer), cal (computer). Type")
+  })
+}
+
+test "computers count as comings and goings, and whoever moves them is always told" with scenarios {
+  with_server(() => {
+    for name in ["ann", "bob"] { _ = say(name, "join {name}") }
+    for _ in 0..20 {
+      expect say("ann", "computer").starts_with("ada (computer) sits down.")
+      expect say("ann", "dismiss ada") == "ada (computer) leaves.\n"
+    }
+
+    heard = hear("bob")
+    expect (heard.count("sits down."), heard.count("leaves.")) == (14, 14)
+    expect heard.ends_with("So many are coming and going that you won't be told for a while.\n")
+  })
+}
+
+test "between games, computers go when the last person does" with scenarios {
+  with_server(() => {
+    for line in ["join ann", "computer"] { _ = say("ann", line) }
+    _ = say("bob", "join bob")
+    _ = say("ann", "quit")
+    expect say("bob", "look") == "At table main: ada (computer), bob. A game needs 3 to 6.\n"
+    close("bob")
+    expect say("cy", "join cy").contains("At table main: cy. A game")
+  })
+}

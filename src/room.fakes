@@ -1,6 +1,6 @@
-// Who is connected to each seat, and the key that would take it.
+// Who is connected to each person's seat, and the key that would take it.
 pub fn seats_of(room: Room) -> List<(ClientId?, Text)> {
-  room.members.map(member => (member.client, member.key))
+  room.members.filter_map(member => (member.client, try member.key))
 }
 
 pub fn market_of(room: Room) -> Market? { (try room.game).market }

@@ -1,5 +1,5 @@
-// One table and the people at it. Nothing here waits, reads the clock or touches a socket: what's
-// said to a player goes in `mail`, which the hall delivers.
+// One table, and the people and computers at it. Nothing here waits, reads the clock or touches a
+// socket: what's said to a player goes in `mail`, which the hall delivers.
 import codec
 import random { Rng }
 import sha256
@@ -20,6 +20,7 @@ const time_to_tear = 3m
 const time_to_bid = 60s
 const time_after_bid = 30s
 const time_to_reconnect = 60s
+const computer_names: List<Name> = ["ada", "bea", "cal", "dot", "eli", "fay"]
 
 pub type ClientId = distinct Int
 pub data Letter { to: ClientId, text: Text }
@@ -27,7 +28,16 @@ pub type Mail = List<Letter>
 pub type Departure = quit | cut_off
 
 // A member who drops out of a game has no client, and keeps their seat for whoever has the key.
-data Member { name: Name, key: Text, client: ClientId?, cut_off_at: MonotonicTime? = none }
+// A computer has no key, so no client can ever take its seat.
+data Member { name: Name, key: Text?, client: ClientId?, cut_off_at: MonotonicTime? = none }
+  where key is not none or client is none
+
+fn Member.is_computer(self) -> Bool { @key is none }
+
+// How they're named in the list of who's at the table, and when they come or go.
+fn Member.title(self) -> Text {
+  if @is_computer() { "{@name} (computer)" } else { @name }
+}
 
 // Whether an auction waits for them to bid or pass.
 fn Member.is_awaited(self, now: MonotonicTime) -> Bool {
@@ -68,11 +78,13 @@ pub type Room {
 
 pub fn Room.new(name: Name) -> Room { Room { name } }
 
-pub fn Room.is_empty(self) -> Bool { @members.is_empty() }
+pub fn Room.has_people(self) -> Bool { @members.any(member => not member.is_computer()) }
 
 pub fn Room.is_deserted(self) -> Bool { @members.all(member => member.client is none) }
 
 fn Room.names(self) -> List<Text> { @members.map(member => member.name) }
+
+fn Room.has_name(self, name: Name) -> Bool { @members.any(member => member.name == name) }
 
 spec fn Room.is_at(self, client: ClientId, seat: Int) -> Bool {
   @members.get(seat)?.client == client
@@ -111,7 +123,8 @@ fn Room.announce(self, edit mail: Mail, text: Str) {
   for seat in 0..@members.size { @tell(edit mail, seat, text) }
 }
 
-// Says that `mover` has come or gone. If there's too much of that, only they are told.
+// Says that someone has come or gone. If there's too much of that, only `mover`, who caused it, is
+// told.
 fn Room.announce_traffic(
   edit self,
   edit mail: Mail,
@@ -136,7 +149,7 @@ fn Room.roll_call(self) -> Text {
     "Type start when everyone is here."
   }
 
-  "At table {@name}: {@names().join(", ")}. {hint}"
+  "At table {@name}: {@members.map(member => member.title()).join(", ")}. {hint}"
 }
 
 pub fn Room.join(edit self, edit mail: Mail, now: MonotonicTime, client: ClientId, name: Name) {
@@ -147,7 +160,7 @@ pub fn Room.join(edit self, edit mail: Mail, now: MonotonicTime, client: ClientI
   }
 
   if @members.size >= max_players { fail Refusal { reason: "That table is full. Name another." } }
-  if @members.any(member => member.name == name) {
+  if @has_name(name) {
     fail Refusal { reason: "Someone at that table already has that name." }
   }
 
@@ -155,6 +168,29 @@ pub fn Room.join(edit self, edit mail: Mail, now: MonotonicTime, client: ClientI
   @members.push(Member { name, key, client })
   mail.push(Letter { to: client, text: "If you're cut off in a game, type: rejoin {@name} {key}" })
   @announce_traffic(edit mail, now, client, "{name} sits down. {@roll_call()}")
+}
+
+fn Room.check_between_games(self) {
+  if @game is not none { fail Refusal { reason: "The game has already begun." } }
+}
+
+fn Room.seat_computer(edit self, edit mail: Mail, now: MonotonicTime, client: ClientId) {
+  @check_between_games()
+  if @members.size >= max_players { fail Refusal { reason: "This table is full." } }
+
+  name = computer_names.first_where(each => not @has_name(each)) else panic("each seat has a name")
+  newcomer = Member { name, key: none, client: none }
+  @members.push(newcomer)
+  @announce_traffic(edit mail, now, client, "{newcomer.title()} sits down. {@roll_call()}")
+}
+
+fn Room.dismiss(edit self, edit mail: Mail, now: MonotonicTime, client: ClientId, name: Str) {
+  @check_between_games()
+  seat = @members.find_where(member => member.is_computer() and member.name == name)
+    else fail Refusal { reason: "No computer here has that name." }
+
+  dismissed = @members.remove(seat)
+  @announce_traffic(edit mail, now, client, "{dismissed.title()} leaves.")
 }
 
 pub fn Room.leave(
@@ -214,8 +250,9 @@ pub fn Room.rejoin(
     }
   }
 
-  seat =
-    @members.find_where(member => sha256.constant_time_eq(member.key, key)) else fail unknown_seat
+  seat = @members.find_where(
+    member => member.key is some(own) and sha256.constant_time_eq(own, key)
+  ) else fail unknown_seat
   displaced = replace(edit @members[seat].client, client)
   @members[seat].cut_off_at = none
   @announce_traffic(edit mail, now, client, "{@members[seat].name} is back.")
@@ -253,7 +290,7 @@ pub fn Room.act(edit self, edit mail: Mail, now: MonotonicTime, client: ClientId
   // No move changes who has which seat, until the game ends.
   claim if (old @game) is not none and @game is not none { @members == old @members }
 
-  if @game is none and action is not (:start | :look) {
+  if @game is none and action is not (:seat_computer | :dismiss(_) | :start | :look) {
     fail Refusal { reason: "The game hasn't begun. Type start when everyone is here." }
   }
 
@@ -262,13 +299,22 @@ pub fn Room.act(edit self, edit mail: Mail, now: MonotonicTime, client: ClientId
     fail Refusal { reason: "Too late: that lot has gone." }
   }
 
-  @carry_out(edit mail, now, seat, action) catch Foul(foul) {
+  @carry_out(edit mail, now, client, seat, action) catch Foul(foul) {
     fail Refusal { reason: view.foul(foul) }
   }
 }
 
-fn Room.carry_out(edit self, edit mail: Mail, now: MonotonicTime, seat: Seat, action: Action) {
+fn Room.carry_out(
+  edit self,
+  edit mail: Mail,
+  now: MonotonicTime,
+  client: ClientId,
+  seat: Seat,
+  action: Action,
+) {
   match action {
+    :seat_computer => @seat_computer(edit mail, now, client)
+    :dismiss(name) => @dismiss(edit mail, now, client, name)
     :start => {
       var rng = random.new(Random.bytes(8).load_le64(0))
       @start(edit mail, now, edit rng)
@@ -333,7 +379,7 @@ fn Room.warn(edit self, edit mail: Mail, text: Str) {
 }
 
 fn Room.start(edit self, edit mail: Mail, now: MonotonicTime, edit rng: Rng) {
-  if @game is not none { fail Refusal { reason: "The game has already begun." } }
+  @check_between_games()
   players = PlayerCount.of(@members.size)
     else fail Refusal { reason: "A game needs at least 3 collectors." }
 
@@ -422,13 +468,13 @@ fn Room.hammer(edit self, edit mail: Mail, now: MonotonicTime) {
   }
 }
 
-// Those who are still here stay seated, so that they can play again.
+// The computers and those who are still here stay seated, so that they can play again.
 fn Room.finish(edit self, edit mail: Mail, reckoning: Reckoning) {
   @announce(edit mail, view.ending(@playing().market, reckoning, @names()))
   @game = none
   @timer = none
   @latecomers = Latecomers()
-  @members.retain(member => member.client is not none)
+  @members.retain(member => member.is_computer() or member.client is not none)
   @announce(edit mail, @roll_call())
 }
 

@@ -27,6 +27,8 @@ fn Sitting.new(take game: Game, key_start: Str = "key") -> Sitting {
   sitting
 }
 
+fn Sitting.key_of(self, seat: Seat) -> Text { @room.members[seat].key else panic("it's a person") }
+
 fn random_stamps(edit rng: Rng, from: [Stamp]) -> List<Stamp> {
   area = Area.between(from[rng.below(from.size)], from[rng.below(from.size)])
   from.filter(stamp => area.has(stamp) and rng.below(8) > 0)
@@ -40,9 +42,8 @@ fn Sitting.wait_for_alarm(edit self) {
 // Only `asker` asks for odds and estimates, since their answers depend on the clue.
 fn Sitting.move_at_random(edit self, edit rng: Rng, seat: Seat, asker: Seat?) {
   client = ClientId(seat)
-  member = @room.members[seat]
-  if member.client is none {
-    _ = @room.rejoin(edit @mail, @now, client, member.key)
+  if @room.members[seat].client is none {
+    _ = @room.rejoin(edit @mail, @now, client, @key_of(seat))
     return
   }
 
@@ -283,7 +284,7 @@ fn Sitting.perform(edit self, seat: Seat, deed: Deed) {
   match deed {
     :act(action) => @room.act(edit @mail, @now, client, action)
     :leave(departure) => @room.leave(edit @mail, @now, client, departure)
-    :rejoin => _ = @room.rejoin(edit @mail, @now, client, @room.members[seat].key)
+    :rejoin => _ = @room.rejoin(edit @mail, @now, client, @key_of(seat))
     :wait(time) => {
       @now += time
       if @room.alarm(@now) is some(alarm) { @room.sound(edit @mail, @now, alarm) }
