@@ -849,3 +849,44 @@ test "between games, computers go when the last person does" with scenarios {
     expect say("cy", "join cy").contains("At table main: cy. A game")
   })
 }
+
+test "a computer gives up its seat to a person, but not its name" with scenarios {
+  with_server(() => {
+    _ = say("bea", "join bea")
+    for name in ["ada", "cal", "dot", "eli", "fay"] {
+      expect say("bea", "computer").starts_with("{name} (computer) sits down.")
+    }
+
+    expect say("bea", "computer") == "! This table is full.\n"
+    for name in ["cal", "fay"] {
+      expect say("bob", "join {name}") == "! Someone at that table already has that name.\n"
+    }
+
+    expect hear("bea") == ""
+    news = "fay (computer) leaves.\nbob sits down. At table main: bea, ada (computer), "
+      + "cal (computer), dot (computer), eli (computer), bob. Type start when everyone is here.\n"
+    expect without_key(say("bob", "join bob")) == news
+    expect hear("bea") == news
+
+    for name in ["bea", "bob"] { _ = say(name, "quit") }
+    expect say("cy", "join cy").contains("At table main: cy. A game")
+  })
+}
+
+test "the computer that makes room is the last in the alphabet, and not the last to sit"
+    with scenarios {
+  with_server(() => {
+    _ = say("ann", "join ann\n{"computer\n".repeat(5)}dismiss ada\ncomputer")
+    expect without_key(say("bob", "join bob")).starts_with("eli (computer) leaves.\nbob sits down.")
+  })
+}
+
+test "of seven who join a table of computers at once, five get a seat" with scenarios {
+  with_server(() => {
+    _ = say("ann", "join ann{"\ncomputer".repeat(5)}")
+    names = ["bob", "cy", "di", "ed", "flo", "gus", "hal"]
+    replies = simulate(only: [], () => tasks.map(names, name => say(name, "join {name}")))
+    expect replies.count(reply => reply == "! That table is full. Name another.\n") == 2
+    expect not say("ann", "look").contains("(computer)")
+  })
+}

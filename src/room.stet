@@ -159,7 +159,10 @@ pub fn Room.join(edit self, edit mail: Mail, now: MonotonicTime, client: ClientI
     fail Refusal { reason: "That table is in a game. Name another." }
   }
 
-  if @members.size >= max_players { fail Refusal { reason: "That table is full. Name another." } }
+  if @members.count(member => not member.is_computer()) >= max_players {
+    fail Refusal { reason: "That table is full. Name another." }
+  }
+
   if @has_name(name) {
     fail Refusal { reason: "Someone at that table already has that name." }
   }
@@ -167,7 +170,14 @@ pub fn Room.join(edit self, edit mail: Mail, now: MonotonicTime, client: ClientI
   key = codec.hex(Random.bytes(16))
   @members.push(Member { name, key, client })
   mail.push(Letter { to: client, text: "If you're cut off in a game, type: rejoin {@name} {key}" })
+  if @members.size > max_players { @dismiss(edit mail, now, client, @last_computer()) }
   @announce_traffic(edit mail, now, client, "{name} sits down. {@roll_call()}")
+}
+
+// The name of the computer that's last in the alphabet.
+fn Room.last_computer(self) -> Text {
+  computers = @members.filter(member => member.is_computer())
+  computers.map(member => member.name).max() else panic("a computer is seated")
 }
 
 fn Room.check_between_games(self) {
