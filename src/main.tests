@@ -45,15 +45,17 @@ fn start(player: Str) -> List<Text> {
   purses.split(',').map(purse => copy purse.trim().cut(' ').0)
 }
 
+const lone_hint: Str = "To fill a seat with a computer, type computer.\n"
+
 test "players hear who comes to their own table, and who goes" with scenarios {
   with_server(() => {
     expect hear("ann").starts_with("THE UPSIDE-DOWN STAMP")
     expect without_key(say("ann", "join ann"))
-      == "ann sits down. At table main: ann. A game needs 3 to 6.\n"
+      == "ann sits down. At table main: ann. A game needs 3 to 6.\n{lone_hint}"
     expect without_key(say("bob", "JOIN Bob\r"))
       == "bob sits down. At table main: ann, bob. A game needs 3 to 6.\n"
     expect without_key(say("cy", "join ann attic"))
-      == "ann sits down. At table attic: ann. A game needs 3 to 6.\n"
+      == "ann sits down. At table attic: ann. A game needs 3 to 6.\n{lone_hint}"
     expect say("bob", "quit") == "Goodbye.\n"
     expect hear("ann")
       == "bob sits down. At table main: ann, bob. A game needs 3 to 6.\nbob leaves.\n"
@@ -68,7 +70,7 @@ test "a name is free again once its connection drops" with scenarios {
     expect say("second", "join ann") == "! Someone at that table already has that name.\n"
     close("first")
     expect without_key(say("second", "join ann"))
-      == "ann sits down. At table main: ann. A game needs 3 to 6.\n"
+      == "ann sits down. At table main: ann. A game needs 3 to 6.\n{lone_hint}"
   })
 }
 
@@ -689,7 +691,7 @@ test "a game that everyone has left waits for its timer, and then frees the tabl
     close("ann")
     wait(11s)
     expect say("ann", rejoin) == "! No seat has that key. Its game may be over.\n"
-    expect say("di", "join di").ends_with("At table main: di. A game needs 3 to 6.\n")
+    expect say("di", "join di").ends_with("At table main: di. A game needs 3 to 6.\n{lone_hint}")
   })
 }
 

@@ -172,6 +172,9 @@ pub fn Room.join(edit self, edit mail: Mail, now: MonotonicTime, client: ClientI
   mail.push(Letter { to: client, text: "If you're cut off in a game, type: rejoin {@name} {key}" })
   if @members.size > max_players { @dismiss(edit mail, now, client, @last_computer()) }
   @announce_traffic(edit mail, now, client, "{name} sits down. {@roll_call()}")
+  if @members.size == 1 {
+    @tell(edit mail, 0, "To fill a seat with a computer, type computer.")
+  }
 }
 
 // The name of the computer that's last in the alphabet.
