@@ -188,6 +188,21 @@ pub fn Block.bounds(self) -> Area {
   Area.between(first, last)
 }
 
+// Every rectangle that lies within the block, in the reading order of their corners.
+pub fn Block.rectangles(self) -> List<Area> {
+  corners = @bounds().stamps()
+  var areas = List<Area>()
+  for first in corners {
+    for last in corners {
+      if last.row < first.row or last.column < first.column { continue }
+      area = Area.between(first, last)
+      if @stamps.count(stamp => area.has(stamp)) == area.size() { areas.push(area) }
+    }
+  }
+
+  areas
+}
+
 pub spec fn Block.fills(self, area: Area) -> Bool {
   (every stamp in @stamps { area.has(stamp) }) and every row in area.top..=area.bottom {
     every column in area.left..=area.right { @stamps.has(Stamp { row, column }) }

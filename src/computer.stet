@@ -1,14 +1,26 @@
 // How a computer plays. It's given what a person in its seat would have, the market and one clue,
 // and it remembers nothing from one move to the next.
 import ./block { Block }
+import ./clue { Clue }
 import ./hunch { Hunch }
 import ./market { Auction, Market }
-import ./sheet { Seat }
+import ./sheet { Seat, Stamp }
 
 const bid_step = 10
 const limit_percent = 90
+const hope_percent = 80
 
-pub type Move = bid(Int) | pass
+pub type Move = tear(List<Stamp>) | bid(Int) | pass
+
+// It has to be this seat's turn to tear, or they have to be able to raise the bid.
+pub fn choose(market: Market, seat: Seat, told: Clue) -> Move uses nothing {
+  hunch = Hunch(market.players, told)
+  if market.phase is :bidding(auction) { return bid_or_pass(market, auction, seat, hunch) }
+
+  // Of several that gain as much, this is the first.
+  best = offers(market, seat, hunch).max_by(offer => offer.gain) else panic("a seller has stamps")
+  :tear(best.lot.stamps)
+}
 
 fn worth(block: Block, hunch: Hunch) -> Int { hunch.estimate(block).average_price }
 
@@ -17,4 +29,33 @@ fn bid_or_pass(market: Market, auction: Auction, seat: Seat, hunch: Hunch) -> Mo
   limit = min(worth(lot, hunch) * limit_percent / 100, market.cash[seat])
   high = auction.high?.amount else 0
   if limit > high { :bid(min(high + bid_step, limit)) } else { :pass }
+}
+
+data Offer { lot: Block, gain: Int }
+
+// Each of the seller's blocks whole, followed by every rectangle within it.
+fn offers(market: Market, seat: Seat, hunch: Hunch) -> List<Offer> {
+  clueless = Hunch.without_clue(market.players)
+  most = richest_rivals_cash(market, seat)
+  var found = List<Offer>()
+  for block in market.blocks_of(seat) {
+    before = worth(block, hunch)
+    for stamps in [block.stamps] + block.rectangles().map(area => area.stamps()) {
+      torn = block.tear(stamps) else panic("a block or a rectangle is in one piece")
+      left = torn.rest.sum(piece => worth(piece, hunch))
+      hope = min(worth(torn.lot, clueless) * hope_percent / 100, most)
+      found.push(Offer { lot: torn.lot, gain: left - before + hope })
+    }
+  }
+
+  found
+}
+
+fn richest_rivals_cash(market: Market, seat: Seat) -> Int {
+  var most = 0
+  for rival, cash in market.cash {
+    if rival != seat { most = max(most, cash) }
+  }
+
+  most
 }

@@ -13,6 +13,8 @@ pub fn Hunch.new(players: PlayerCount, told: Clue) -> Hunch {
   Hunch { plates: told.narrow(plate.all(players)) }
 }
 
+pub fn Hunch.without_clue(players: PlayerCount) -> Hunch { Hunch { plates: plate.all(players) } }
+
 pub fn Hunch.odds(self) -> Odds { plate.odds(@plates) }
 
 pub data Estimate { percent_with_errors: Int, average_price: Int }
