@@ -1,12 +1,8 @@
 import random
 import ./catalog
-import ./helpers { block_of, stamps }
+import ./helpers { block_of, errors_in, stamps }
 import ./plate { Plate }
 import ./sheet { Area, PlayerCount }
-
-fn errors_in(area: Str, count: Int) -> Clue {
-  Clue { subject: :any_error, area: block_of(area).bounds(), count }
-}
 
 // ann, ada and bea sit in that order.
 fn clue_of(seat: Seat) -> Clue {

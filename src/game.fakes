@@ -7,3 +7,7 @@ pub fn lookalike(original: Game, edit rng: Rng, seat: Seat) -> Game {
 }
 
 pub fn face_of(game: Game) -> Plate { game.secrets.read_face() }
+
+pub fn rigged(printing: Plate, clues: [Clue]) -> Game {
+  Game { market: Market(clues.size), secrets: secrets.rigged(printing, clues) }
+}

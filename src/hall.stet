@@ -115,28 +115,39 @@ pub fn Hall.act(edit self, edit tx: Tx, client: ClientId, action: Action) {
 }
 
 pub fn Hall.tables_with_alarms(self, now: MonotonicTime) -> List<Name> {
-  @rooms.keys_where((_, each) => each.alarm(now) is not none)
+  @rooms.keys_where(
+    (_, each) => each.alarm(now) is not none or each.computer_to_move(now) is not none
+  )
 }
 
 // Players may have acted since the table was listed, so its timer is read again.
 pub fn Hall.sound_alarm(edit self, edit tx: Tx, table_name: Name, now: MonotonicTime) {
-  alarm = (@rooms.get(table_name) else return).alarm(now) else return
+  alarm = (@rooms.get(table_name) else return).alarm(now)
 
   // A game that everyone has left is only kept until its timer runs out.
   if alarm is :time_up and @rooms.at(table_name).is_deserted() { return @rooms.remove(table_name) }
 
   var mail: Mail = []
-  @rooms.at_to_edit(table_name).sound(edit mail, now, alarm)
+  if alarm is some(due) {
+    @rooms.at_to_edit(table_name).sound(edit mail, now, due)
+  } else {
+    @rooms.at_to_edit(table_name).move_computer(edit mail, now)
+  }
+
   @deliver(edit tx, mail)
 }
 
-// Runs every table's timer, for as long as the server does.
+// Runs every table's timer and its computers, for as long as the server does.
 pub fn keep_time() {
   while tasks.sleep(1s) is :woke {
     now = Clock.monotonic()
     for table_name in shared_state.read(Shared, hall => hall.tables_with_alarms(now)) {
+      // The computers at earlier tables take time to think, so the clock is read again.
       tasks.isolated(() => {
-        shared_state.change(Shared, (hall, tx) => hall.sound_alarm(edit tx, table_name, now))
+        shared_state.change(
+          Shared,
+          (hall, tx) => hall.sound_alarm(edit tx, table_name, Clock.monotonic()),
+        )
       }) catch e {
         Log.line("a table's timer failed: {e}")
       }

@@ -1,4 +1,8 @@
 import random { Rng }
+import ./command
+import ./game
+import ./helpers { errors_in, plate_of }
+import ./plate { Plate }
 
 test "an outbox stops growing when its client falls too far behind" {
   var hall = Hall {}, tx = Tx.for_test()
@@ -179,4 +183,159 @@ test "whatever the others do in a moment, it fills only a little of a player's o
   }
 
   expect hall.take_outbox(victim).text.size < max_outbox_size / 4
+}
+
+// The rest follow computers through games whose seats, sheet and clues are chosen.
+data Remark { line: Text, at: MonotonicTime }
+
+// A hall with one table, and the tears, bids, passes and sales that ann has heard of there. Its
+// clock ticks once a second.
+type Club {
+  hall: Hall = Hall {},
+  clients: Map<Text, ClientId> = Map(),
+  next_tick: MonotonicTime,
+  moves: List<Remark> = [],
+}
+
+fn usual_sheet() -> Plate { plate_of("J3 J4 J5", "A1 J6") }
+
+// The seats are the people's and then the computers'. The first tick comes after `phase`.
+fn Club.new(
+  people: [Name],
+  computers: Int,
+  phase: Duration,
+  printing: Plate = usual_sheet(),
+) -> Club {
+  var club = Club { next_tick: Clock.monotonic() + phase }
+  for name in people { club.say(name, "join {name}") }
+  for _ in 0..computers { club.say(people[0], "computer") }
+
+  clues = [
+    errors_in("A1-B2", 1),
+    errors_in("B4-E6", 0),
+    errors_in("D1-F6", 0),
+    errors_in("F1-G2", 0),
+  ]
+  rigged = game.rigged(printing, clues[..people.size + computers])
+  room.begin_unshuffled(edit club.hall.rooms.at_to_edit("main"), Clock.monotonic(), rigged)
+  club
+}
+
+fn any_phase() -> Duration { each(1ms, 249ms, 250ms, 1s) }
+
+fn Club.say(edit self, name: Str, line: Str) {
+  var tx = Tx.for_test()
+  if not @clients.has(name) { @clients[name] = @hall.connect() }
+  client = @clients[name]
+  match command.parse(line) {
+    :join(player, table_name) => @hall.join(edit tx, client, player, table_name)
+    :act(action) => @hall.act(edit tx, client, action)
+    else => panic("no test types that")
+  }
+
+  if line == "look" { _ = @hall.take_outbox(client) }  // That repeats the lot, which isn't a move.
+  @listen()
+}
+
+fn Club.listen(edit self) {
+  text = @hall.take_outbox(@clients.get("ann") else return).text
+  signs = ["For sale by ", " bids $", " passes.", "Sold! ", "No bids. "]
+  for line in text.lines() {
+    if signs.any(sign => line.contains(sign)) {
+      @moves.push(Remark { line, at: Clock.monotonic() })
+    }
+  }
+}
+
+fn Club.wait(edit self, time: Duration) {
+  var tx = Tx.for_test()
+  end = Clock.monotonic() + time
+  while @next_tick <= end {
+    _ = tasks.sleep(@next_tick - Clock.monotonic())
+    for table_name in @hall.tables_with_alarms(Clock.monotonic()) {
+      @hall.sound_alarm(edit tx, table_name, Clock.monotonic())
+    }
+
+    @listen()
+    @next_tick += 1s
+  }
+
+  _ = tasks.sleep(end - Clock.monotonic())
+}
+
+fn Club.expect_moves(self, lines: [Str]) {
+  expect @moves.first_items(lines.size).map(move => move.line) == lines.map(line => copy line)
+}
+
+test "computers bid in turn, 1 to 3 seconds apart, whatever else ann types" {
+  var club = Club(["ann"], 2, any_phase(), each(usual_sheet(), plate_of("A2 A3 A4", "J2 A5")))
+  club.say("ann", "tear A1-B2")
+  for _ in 0..30 {
+    club.wait(500ms)
+    club.say("ann", "look")
+    club.say("ann", "bid 999") catch Refusal(_) {}
+  }
+
+  club.expect_moves([
+    "For sale by ann: A1-B2 (square of 4).",
+    "ada bids $10.",
+    "bea bids $20.",
+    "ada bids $30.",
+    "bea bids $39.",
+    "ada passes.",
+    "Sold! bea pays ann $39 for A1-B2.",
+    "For sale by ada: C3-D4 (square of 4).",
+  ])
+  moves = club.moves
+  for at in [1, 2, 3, 4, 5, 7] { expect 1s <= moves[at].at - moves[at - 1].at <= 3s }
+}
+
+test "a computer answers a person's bid, and waits afresh after it" {
+  var club = Club(["ann"], 2, any_phase(), each(usual_sheet(), plate_of("A2 A3 A4", "J2 A5")))
+  (amount, answer) = each((26, "bea bids $27."), (27, "bea passes."))
+  club.say("ann", "tear A1-B2")
+  while club.moves.size < 8 { club.wait(100ms) }
+  club.wait(1s)
+  club.say("ann", "bid {amount}")
+  club.wait(3s)
+
+  moves = club.moves
+  expect moves[8].line == "ann bids ${amount}." and moves[9].line == answer
+  expect moves[9].at - moves[8].at >= 1s
+}
+
+test "a computer that can't afford to raise stays silent, and tears without sitting out" {
+  var club = Club(["ann"], 2, any_phase())
+  club.say("ann", "tear A1-J2")
+  club.wait(30s)
+
+  moves = club.moves
+  bids = List.filled_by(8, at => "{["ada", "bea"][at % 2]} bids ${10 * (at + 1)}.")
+  expect moves[1..9].map(move => move.line) == bids
+  expect moves[9] == Remark { line: "Sold! bea pays ann $80 for A1-J2.", at: moves[8].at }
+  expect moves[10].line.starts_with("For sale by ada") and 1s <= moves[10].at - moves[9].at <= 3s
+}
+
+test "a computer buys a single stamp for $1" {
+  var club = Club(["ann"], 2, 1s)
+  club.say("ann", "tear A1")
+  club.wait(6s)
+  club.expect_moves([
+    "For sale by ann: A1 (single stamp).",
+    "ada bids $1.",
+    "bea passes.",
+    "Sold! ada pays ann $1 for A1.",
+  ])
+}
+
+test "a computer that missed a hammer sits out 5 seconds, and bids within 3 more" {
+  var club = Club(["ann", "bob", "cy"], 1, any_phase())
+  club.say("ann", "tear A1-B2")
+  club.say("bob", "bid 100")
+  club.say("bob", "tear F1-G2")
+  club.wait(8s)
+
+  [_, _, sale, _, bid] = club.moves else panic("ada moves once")
+  expect sale.line == "Sold! bob pays ann $100 for A1-B2." and bid.line == "ada bids $10."
+  expect 5s <= bid.at - sale.at <= 8s
 }

@@ -1,4 +1,5 @@
 import ./block { Block }
+import ./clue { Clue }
 import ./plate { Plate }
 import ./sheet { Stamp }
 
@@ -15,4 +16,8 @@ pub fn plate_of(crack: Str, twins: Str) -> Plate {
   [first, middle, last] = stamps(crack) else panic("a crack has three stamps")
   [top, bottom] = stamps(twins) else panic("there are two twins")
   Plate { crack: [first, middle, last], twins: [top, bottom] }
+}
+
+pub fn errors_in(area: Str, count: Int) -> Clue {
+  Clue { subject: :any_error, area: block_of(area).bounds(), count }
 }

@@ -14,15 +14,16 @@ import ./secrets { Secrets }
 import ./talk
 
 // The sheet's face is read only to turn it over, which gives nothing until the game ends. Apart
-// from that, a clue is read only to tell its owner. So no refusal, warning or move can look at
-// either.
+// from that, a clue is read only to tell its owner, or to choose the move of the computer that owns
+// it. So no refusal, warning or other move can look at either.
 claim never uses Secrets.read_face except [Game.turn_over]
-claim never uses Secrets.read_clue except [Game.turn_over, Room.confide]
+claim never uses Secrets.read_clue except [Game.turn_over, Room.confide, Room.consult]
 
-// Only a player's own command bids or passes for them. A timer may put up their lot.
-claim never uses Market.bid except [Room.act]
-claim never uses Market.pass except [Room.act]
-claim never uses Market.tear except [Room.act, Room.sound]
+// Only a person's own command, or a computer's own choice, bids or passes for them. A timer may put
+// up their lot.
+claim never uses Market.bid except [Room.act, Room.move_computer]
+claim never uses Market.pass except [Room.act, Room.move_computer]
+claim never uses Market.tear except [Room.act, Room.move_computer, Room.sound]
 
 // Every auction ends in Room.hammer, so its claims cover them all.
 claim never uses Market.hammer except [Room.hammer]

@@ -8,3 +8,9 @@ pub fn market_of(room: Room) -> Market? { (try room.game).market }
 pub fn is_awaited(room: Room, seat: Seat, now: MonotonicTime) -> Bool {
   room.members[seat].is_awaited(now)
 }
+
+// Begins this game, with everyone in the order that they sat down.
+pub fn begin_unshuffled(edit room: Room, now: MonotonicTime, take game: Game) {
+  var mail: Mail = []
+  room.begin(edit mail, now, game)
+}

@@ -5,6 +5,7 @@ import random { Rng }
 import sha256
 import ./block { Block }
 import ./command { Action, Name, Refusal }
+import ./computer { Move }
 import ./game { Game, Reckoning }
 import ./hunch { Hunch }
 import ./latecomers { Latecomers }
@@ -20,6 +21,10 @@ const time_to_tear = 3m
 const time_to_bid = 60s
 const time_after_bid = 30s
 const time_to_reconnect = 60s
+
+// Tables are looked at once a second, so a computer's move comes up to a second later than this.
+const time_to_follow = 1250ms
+
 const computer_names: List<Name> = ["ada", "bea", "cal", "dot", "eli", "fay"]
 
 pub type ClientId = distinct Int
@@ -41,7 +46,9 @@ fn Member.title(self) -> Text {
 
 // Whether an auction waits for them to bid or pass.
 fn Member.is_awaited(self, now: MonotonicTime) -> Bool {
-  @client is not none or (@cut_off_at is some(time) and now - time < time_to_reconnect)
+  @is_computer()
+    or @client is not none
+    or (@cut_off_at is some(time) and now - time < time_to_reconnect)
 }
 
 // In a game, a member's position is their seat.
@@ -52,6 +59,7 @@ pub type Room {
   timer: Timer? = none,
   traffic: Traffic = Traffic(),
   latecomers: Latecomers = Latecomers(),
+  last_move_at: MonotonicTime = MonotonicTime.distant_past(),  // a deal, tear, bid, pass or sale
 }
   // A game is never left without a timer.
   claim (@game is none) == (@timer is none)
@@ -98,11 +106,14 @@ spec fn Room.is_out_of_time(self, now: MonotonicTime) -> Bool {
   @timer is some(countdown) and now >= countdown.deadline
 }
 
-// Whether all who could raise the bid are away, and none of them was cut off in the last minute.
+// Whether all who could raise the bid are people who are away, and none of them was cut off in the
+// last minute.
 spec fn Room.owes_no_wait(self, now: MonotonicTime) -> Bool {
   @game is some(game) and every seat, member in @members {
     if game.market.may_bid(seat, game.market.cash[seat]) {
-      member.client is none and if member.cut_off_at is some(time) { now - time >= 60s }
+      not member.is_computer()
+        and member.client is none
+        and if member.cut_off_at is some(time) { now - time >= 60s }
     }
   }
 }
@@ -349,6 +360,39 @@ fn Room.carry_out(
   }
 }
 
+// Returns none if no computer has a move to make, or if it's too soon for people to follow one.
+pub fn Room.computer_to_move(self, now: MonotonicTime) -> Seat? {
+  market = (try @game).market
+  if now < @last_move_at + time_to_follow { return none }
+
+  seller = market.seller()
+  match market.phase {
+    :tearing => if @members[seller].is_computer() { seller } else { none }
+    :bidding(auction) => {
+      ready = market.undecided()
+        .filter(seat => @members[seat].is_computer() and not @latecomers.has(now, seat))
+      leader = auction.high?.bidder else seller
+      ready.min_by(seat => (seat - leader).floor_mod(market.players))
+    }
+    :over => none
+  }
+}
+
+pub fn Room.move_computer(edit self, edit mail: Mail, now: MonotonicTime) {
+  seat = @computer_to_move(now) else return
+  match @consult(seat) {
+    :tear(stamps) => @tear(edit mail, now, seat, stamps)
+    :bid(amount) => @bid(edit mail, now, seat, amount)
+    :pass => @pass(edit mail, now, seat)
+  }
+}
+
+// Like confide, this reads a clue, and can't change the room, refuse or log. The move is the only
+// way out for what it reads.
+fn Room.consult(self, seat: Seat) -> Move fails nothing uses nothing {
+  computer.choose(@playing().market, seat, @playing().clue(seat))
+}
+
 pub fn Room.alarm(self, now: MonotonicTime) -> Alarm? {
   // Whoever has come or gone, time is up at the deadline.
   claim (result == :time_up) == @is_out_of_time(now)
@@ -404,6 +448,7 @@ fn Room.begin(edit self, edit mail: Mail, now: MonotonicTime, take game: Game) {
   proved require game.market.players == @members.size
 
   @game = game
+  @last_move_at = now
   @timer = Timer(now, time_to_tear)
   @announce(edit mail, "\nA sheet is printed, with 5 upside-down centers, and dealt face down.")
   @announce(edit mail, "Type odds to see what your clue suggests, or help for the commands.")
@@ -412,6 +457,7 @@ fn Room.begin(edit self, edit mail: Mail, now: MonotonicTime, take game: Game) {
 
 fn Room.tear(edit self, edit mail: Mail, now: MonotonicTime, seat: Seat, stamps: [Stamp]) {
   @playing().tear(seat, stamps)
+  @last_move_at = now
   @timer = Timer(now, time_to_bid)
   @announce(edit mail, "\n{@members[seat].name} puts up a lot, marked ###.")
   @brief_everyone(edit mail)
@@ -420,6 +466,7 @@ fn Room.tear(edit self, edit mail: Mail, now: MonotonicTime, seat: Seat, stamps:
 
 fn Room.bid(edit self, edit mail: Mail, now: MonotonicTime, seat: Seat, amount: Int) {
   @playing().bid(seat, amount)
+  @last_move_at = now
   @running_timer().extend(now, time_after_bid)
   @announce(edit mail, "{@members[seat].name} bids ${amount}.")
   @hammer_if_decided(edit mail, now)
@@ -427,6 +474,7 @@ fn Room.bid(edit self, edit mail: Mail, now: MonotonicTime, seat: Seat, amount: 
 
 fn Room.pass(edit self, edit mail: Mail, now: MonotonicTime, seat: Seat) {
   @playing().pass(seat)
+  @last_move_at = now
   @announce(edit mail, "{@members[seat].name} passes.")
   @hammer_if_decided(edit mail, now)
 }
@@ -465,6 +513,7 @@ fn Room.hammer(edit self, edit mail: Mail, now: MonotonicTime) {
 
   @latecomers.add(now, @playing().market.challengers())
   sale = @playing().hammer()
+  @last_move_at = now
   @announce(edit mail, "{view.sale(sale, @names())}\n")
   if @playing().turn_over() is some(reckoning) { return @finish(edit mail, reckoning) }
 
@@ -497,8 +546,8 @@ fn Room.brief_everyone(self, edit mail: Mail) {
 
 type Confidence = briefing | odds | estimate(Block)
 
-// This is the only code that may read a clue during a game. It can't change the room, refuse or
-// log, so a letter is the only way out for what it reads.
+// This is the only code that may read a person's clue during a game. It can't change the room,
+// refuse or log, so a letter is the only way out for what it reads.
 fn Room.confide(self, edit mail: Mail, seat: Seat, confidence: Confidence) fails nothing
     uses nothing {
   // Only a piece that somebody could own is priced.

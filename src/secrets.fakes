@@ -16,3 +16,9 @@ pub fn lookalike(original: Secrets, edit rng: Rng, seat: Seat) -> Secrets {
     return Secrets { printing, clues }
   }
 }
+
+pub fn rigged(printing: Plate, clues: [Clue]) -> Secrets {
+  require clues.all(told => told.narrow([printing]).size == 1)
+
+  Secrets { printing, clues }
+}
