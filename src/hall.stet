@@ -59,15 +59,21 @@ pub fn Hall.connect(edit self) -> ClientId {
   client
 }
 
+// Whoever comes to a table calls this first, so that none outlasts its time until the next tick.
+fn Hall.close_if_abandoned(edit self, table_name: Name, now: MonotonicTime) {
+  if @rooms.get(table_name) is some(each) and each.is_abandoned(now) { @rooms.remove(table_name) }
+}
+
 pub fn Hall.disconnect(edit self, edit tx: Tx, client: ClientId, departure: Departure) {
   // The client is gone already if they quit, or if an interrupted cleanup is running again.
   table_name = (@clients.get(client) else return).table_name
   @clients.remove(client)
   name = table_name else return
 
+  now = Clock.monotonic()
   var mail: Mail = []
-  @rooms.at_to_edit(name).leave(edit mail, Clock.monotonic(), client, departure)
-  if not @rooms.at(name).has_people() { @rooms.remove(name) }
+  @rooms.at_to_edit(name).leave(edit mail, now, client, departure)
+  @close_if_abandoned(name, now)
   @deliver(edit tx, mail)
 }
 
@@ -80,21 +86,23 @@ fn Hall.check_may_sit(self, client: ClientId) {
 
 pub fn Hall.join(edit self, edit tx: Tx, client: ClientId, name: Name, table_name: Name) {
   @check_may_sit(client)
+  now = Clock.monotonic()
+  @close_if_abandoned(table_name, now)
 
   var mail: Mail = []
-  @rooms.get_or_insert(table_name, Room(table_name))
-    .join(edit mail, Clock.monotonic(), client, name)
+  @rooms.get_or_insert(table_name, Room(table_name)).join(edit mail, now, client, name)
   @clients.at_to_edit(client).table_name = table_name
   @deliver(edit tx, mail)
 }
 
 pub fn Hall.rejoin(edit self, edit tx: Tx, client: ClientId, table_name: Name, key: Str) {
   @check_may_sit(client)
+  now = Clock.monotonic()
+  @close_if_abandoned(table_name, now)
   if not @rooms.has(table_name) { fail room.unknown_seat }
 
   var mail: Mail = []
-  if @rooms.at_to_edit(table_name).rejoin(edit mail, Clock.monotonic(), client, key)
-      is some(displaced) {
+  if @rooms.at_to_edit(table_name).rejoin(edit mail, now, client, key) is some(displaced) {
     @tell(edit tx, displaced, "! Your seat was taken over by another connection.")
     edit old_client = @clients.at_to_edit(displaced)
     old_client.table_name = none
@@ -115,17 +123,18 @@ pub fn Hall.act(edit self, edit tx: Tx, client: ClientId, action: Action) {
 }
 
 pub fn Hall.tables_with_alarms(self, now: MonotonicTime) -> List<Name> {
-  @rooms.keys_where(
-    (_, each) => each.alarm(now) is not none or each.computer_to_move(now) is not none
-  )
+  @rooms.keys_where((_, each) => {
+    each.is_abandoned(now) or each.alarm(now) is not none or each.computer_to_move(now) is not none
+  })
 }
 
 // Players may have acted since the table was listed, so its timer is read again.
 pub fn Hall.sound_alarm(edit self, edit tx: Tx, table_name: Name, now: MonotonicTime) {
+  @close_if_abandoned(table_name, now)
   alarm = (@rooms.get(table_name) else return).alarm(now)
 
-  // A game that everyone has left is only kept until its timer runs out.
-  if alarm is :time_up and @rooms.at(table_name).is_deserted() { return @rooms.remove(table_name) }
+  // A stalled game is only kept until its timer runs out.
+  if alarm is :time_up and @rooms.at(table_name).is_stalled() { return @rooms.remove(table_name) }
 
   var mail: Mail = []
   if alarm is some(due) {
@@ -134,6 +143,7 @@ pub fn Hall.sound_alarm(edit self, edit tx: Tx, table_name: Name, now: Monotonic
     @rooms.at_to_edit(table_name).move_computer(edit mail, now)
   }
 
+  @close_if_abandoned(table_name, now)  // The game may have ended with everyone away.
   @deliver(edit tx, mail)
 }
 

@@ -2,6 +2,7 @@ import random { Rng }
 import ./command
 import ./game
 import ./helpers { errors_in, plate_of }
+import ./market { Bid, Market }
 import ./plate { Plate }
 
 test "an outbox stops growing when its client falls too far behind" {
@@ -229,6 +230,7 @@ fn Club.say(edit self, name: Str, line: Str) {
   client = @clients[name]
   match command.parse(line) {
     :join(player, table_name) => @hall.join(edit tx, client, player, table_name)
+    :rejoin(table_name, key) => @hall.rejoin(edit tx, client, table_name, key)
     :act(action) => @hall.act(edit tx, client, action)
     else => panic("no test types that")
   }
@@ -338,4 +340,97 @@ test "a computer that missed a hammer sits out 5 seconds, and bids within 3 more
   [_, _, sale, _, bid] = club.moves else panic("ada moves once")
   expect sale.line == "Sold! bob pays ann $100 for A1-B2." and bid.line == "ada bids $10."
   expect 5s <= bid.at - sale.at <= 8s
+}
+
+// Returns the line that takes their seat back.
+fn Club.lose(edit self, name: Str, departure: Departure) -> Text {
+  var tx = Tx.for_test()
+  client = @clients.swap_remove(name) else panic("they're connected")
+  seats = room.seats_of(@hall.rooms.at("main"))
+  (_, key) = seats.first_where(((holder, _)) => holder == client) else panic("they have a seat")
+  @hall.disconnect(edit tx, client, departure)
+  "rejoin main {key}"
+}
+
+fn Club.market(self) -> Market {
+  room.market_of(@hall.rooms.at("main")) else panic("a game is on")
+}
+
+test "computers play on while ann is cut off, and wait for her as usual" {
+  var club = Club(["ann"], 2, any_phase())
+  club.say("ann", "tear A1-B2")
+  rejoin = club.lose("ann", :cut_off)
+  club.wait(58s)
+  market = club.market()
+  expect market.cash == [149, 80, 71] and market.lot()?.name() == "C3-D4"
+  expect market.phase is :bidding(auction) and auction.high == Bid { bidder: 2, amount: 10 }
+
+  club.wait(4s)
+  expect club.market().cash == [149, 90, 61]
+
+  club.wait(108s)
+  club.say("ann", rejoin)
+  market_now = club.market()
+  expect market_now.phase is :tearing and market_now.seller() == 0 and market_now.round() == 2
+}
+
+test "a game with computers is dropped just 3 minutes after the last connection ended" {
+  var club = Club(["ann", "bob"], 1, any_phase())
+  rejoin = club.lose("ann", :cut_off)
+  club.wait(100s)
+  _ = club.lose("bob", each(Departure.all))
+  club.wait(3m - 1ms)
+
+  // ann's time to tear ran out along the way, and the game went on.
+  expect club.market().turn >= 1
+  match each(0..4) {
+    0 => club.say("ann", rejoin)
+    1 => {
+      club.wait(1ms)
+      expect club.say("ann", rejoin) fails Refusal {
+        reason: "No seat has that key. Its game may be over.",
+      }
+    }
+    2 => {
+      club.wait(1ms)
+      club.say("cy", "join cy")
+    }
+    else => {
+      club.wait(1001ms)
+      expect club.hall.rooms.is_empty()
+    }
+  }
+}
+
+test "a game with computers is dropped at once when the last of its people quits" {
+  var club = Club(["ann", "bob"], 1, 1s)
+  rejoin = club.lose("ann", :cut_off)
+  club.say("ann", rejoin)
+  _ = club.lose("ann", :quit)
+  expect club.hall.rooms.has("main")
+  _ = club.lose("bob", :quit)
+  expect club.hall.rooms.is_empty()
+}
+
+test "a table closes as soon as its game ends with everyone away" {
+  var club = Club(["ann"], 2, 1s)
+  while club.market().turn < 10 {
+    market = club.market()
+    line = if market.seller() == 0 {
+      "tear {market.blocks_of(0)[0].stamps[0].name()}"
+    } else {
+      "pass"
+    }
+
+    club.say("ann", line) catch Refusal(_) {}
+    club.wait(1s)
+  }
+
+  _ = club.lose("ann", :cut_off)
+  for _ in 0..120 {
+    club.wait(1s)
+    expect room.market_of(club.hall.rooms.get("main") else return) is not none
+  }
+
+  panic("the game didn't end")
 }

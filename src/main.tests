@@ -892,3 +892,29 @@ test "of seven who join a table of computers at once, five get a seat" with scen
     expect not say("ann", "look").contains("(computer)")
   })
 }
+
+// Starts a game for ann and some computers, and returns the line that takes her seat back.
+fn begin_with_computers(count: Int) -> Text {
+  line_with("type: ", say("ann", "join ann{"\ncomputer".repeat(count)}\nstart"))
+}
+
+test "a lone player can come back to a game with computers for 3 minutes" with scenarios {
+  (away, reply) =
+    each((170s, "ann is back."), (185s, "! No seat has that key. Its game may be over."))
+  with_server(() => {
+    rejoin = begin_with_computers(2)
+    close("ann")
+    wait(away, jumps: 200)
+    expect say("ann", rejoin).starts_with(reply)
+  })
+}
+
+test "a lone player who quits an auction ends the game, and frees the table" with scenarios {
+  with_server(() => {
+    rejoin = begin_with_computers(2)
+    while not say("ann", "look\ntear A1").contains("For sale by ") { wait(1s) }
+    expect say("ann", "quit").ends_with("Goodbye.\n")
+    expect say("again", rejoin) == "! No seat has that key. Its game may be over.\n"
+    expect say("again", "join ann").contains("At table main: ann. A game")
+  })
+}

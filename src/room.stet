@@ -21,6 +21,7 @@ const time_to_tear = 3m
 const time_to_bid = 60s
 const time_after_bid = 30s
 const time_to_reconnect = 60s
+const time_without_people = 3m
 
 // Tables are looked at once a second, so a computer's move comes up to a second later than this.
 const time_to_follow = 1250ms
@@ -60,6 +61,7 @@ pub type Room {
   traffic: Traffic = Traffic(),
   latecomers: Latecomers = Latecomers(),
   last_move_at: MonotonicTime = MonotonicTime.distant_past(),  // a deal, tear, bid, pass or sale
+  last_departure_at: MonotonicTime = MonotonicTime.distant_past(),
 }
   // A game is never left without a timer.
   claim (@game is none) == (@timer is none)
@@ -86,9 +88,21 @@ pub type Room {
 
 pub fn Room.new(name: Name) -> Room { Room { name } }
 
-pub fn Room.has_people(self) -> Bool { @members.any(member => not member.is_computer()) }
+fn Room.has_computers(self) -> Bool { @members.any(member => member.is_computer()) }
 
-pub fn Room.is_deserted(self) -> Bool { @members.all(member => member.client is none) }
+fn Room.is_deserted(self) -> Bool { @members.all(member => member.client is none) }
+
+// A game plays on while its people are away only if it has computers.
+pub fn Room.is_stalled(self) -> Bool { @is_deserted() and not @has_computers() }
+
+// Whether the table has to close. A stalled game is left to its timer instead.
+pub fn Room.is_abandoned(self, now: MonotonicTime) -> Bool {
+  if not @is_deserted() { return false }
+  if @game is none { return true }
+
+  have_all_quit = @members.all(member => member.cut_off_at is none)
+  @has_computers() and (have_all_quit or now - @last_departure_at >= time_without_people)
+}
 
 fn Room.names(self) -> List<Text> { @members.map(member => member.name) }
 
@@ -239,6 +253,7 @@ pub fn Room.leave(
 
   seat = @seat_of(client)
   name = @members[seat].name
+  @last_departure_at = now
   if @game is none {
     _ = @members.remove(seat)
     return @announce_traffic(edit mail, now, client, "{name} leaves.")
@@ -479,12 +494,12 @@ fn Room.pass(edit self, edit mail: Mail, now: MonotonicTime, seat: Seat) {
   @hammer_if_decided(edit mail, now)
 }
 
-// Whether there's an auction with nobody left to wait for. It stays open while everyone is away.
+// Whether there's an auction with nobody left to wait for. It stays open while the game is stalled.
 fn Room.is_decided(self, now: MonotonicTime) -> Bool {
   @game is some(game)
     and game.market.phase is :bidding(_)
     and not game.market.undecided().any(seat => @members[seat].is_awaited(now))
-    and not @is_deserted()
+    and not @is_stalled()
 }
 
 fn Room.hammer_if_decided(edit self, edit mail: Mail, now: MonotonicTime) {
@@ -495,8 +510,9 @@ fn Room.hammer_if_decided(edit self, edit mail: Mail, now: MonotonicTime) {
 }
 
 fn Room.hammer(edit self, edit mail: Mail, now: MonotonicTime) {
-  // An auction ends early only if somebody is there, and nobody could be robbed of a bid.
-  proved require @is_out_of_time(now) or (@owes_no_wait(now) and not @is_deserted())
+  // An auction ends early only if a person or a computer is there, and nobody could be robbed of a
+  // bid.
+  proved require @is_out_of_time(now) or (@owes_no_wait(now) and not @is_stalled())
 
   claim (old @game) is not none and (@game is none or @members == old @members)
 
