@@ -62,7 +62,14 @@ fn Hall.present_at(self, table_name: Name) -> List<ClientId> {
 }
 
 fn Hall.random_action(self, edit rng: Rng, table_name: Name) -> Action {
-  market = room.market_of(@rooms.get(table_name) else return :look) else return :start
+  market = room.market_of(@rooms.get(table_name) else return :look) else {
+    return match rng.below(6) {
+      0 | 1 => :seat_computer
+      2 => :dismiss("ada")
+      else => :start
+    }
+  }
+
   match rng.below(3) {
     0 => :tear(market.blocks_of(market.seller())[0].stamps)
     1 => :bid(rng.below(60))

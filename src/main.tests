@@ -918,3 +918,37 @@ test "a lone player who quits an auction ends the game, and frees the table" wit
     expect say("again", "join ann").contains("At table main: ann. A game")
   })
 }
+
+test "a lone player plays a whole game with five computers, who stay for the next" with scenarios {
+  with_server(() => {
+    rejoin = begin_with_computers(5)
+    var heard = "", reply = say("ann", "look")
+    while not heard.contains("Everything is turned over.") {
+      line: Text = if reply.contains("You hold ") {
+        "tear {line_with("You hold ", reply)[..2]}"
+      } else if reply.contains(", or pass.") {
+        "pass"
+      } else {
+        ""
+      }
+
+      reply = write_bytes("ann", "{line}\n", 20s).bytes().utf8_lossy()
+      heard.add(reply)
+    }
+
+    expect not ["\n!", "Going, going", "s to tear"].any(sign => heard.contains(sign))
+    crack = line_with("Crack: ", heard).cut('.').0
+    twins = line_with("Twins: ", heard).cut('.').0
+    expect line_with("At table main: ", heard).count(" (computer)") == 5
+    purses = line_with("Cash: ", say("ann", "start"))
+    for name in ["ann", "ada", "bea", "cal", "dot", "eli"] {
+      score = line_with("\n{name} has $", heard)
+      expect is_true(line_with(", and knew: ", score), crack, twins)
+      expect purses.contains("{name} $")
+    }
+
+    // Only ann was given a key, and nothing else takes a seat.
+    expect say("eve", "rejoin main ada") == "! No seat has that key. Its game may be over.\n"
+    expect say("eve", rejoin).starts_with("ann is back.")
+  })
+}

@@ -16,9 +16,10 @@ fn deal(players: PlayerCount, seed: Int) -> Game {
 // A table with its clock, and all that's been said at it.
 type Sitting { room: Room, now: MonotonicTime, mail: Mail = [] }
 
-// Each seat's client has that seat's number, and its key is that number after `key_start`.
-fn Sitting.new(take game: Game, key_start: Str = "key") -> Sitting {
+// Each person's client has their seat's number, and their key is that number after `key_start`.
+fn Sitting.new(take game: Game, key_start: Str = "key", computers: [Seat] = []) -> Sitting {
   members = List.filled_by(game.market.players, seat => {
+    if computers.has(seat) { return Member { name: names[seat], key: none, client: none } }
     Member { name: names[seat], key: "{key_start}{seat}", client: ClientId(seat) }
   })
 
@@ -41,6 +42,8 @@ fn Sitting.wait_for_alarm(edit self) {
 
 // Only `asker` asks for odds and estimates, since their answers depend on the clue.
 fn Sitting.move_at_random(edit self, edit rng: Rng, seat: Seat, asker: Seat?) {
+  if @room.members[seat].is_computer() { return @room.move_computer(edit @mail, @now) }
+
   client = ClientId(seat)
   if @room.members[seat].client is none {
     _ = @room.rejoin(edit @mail, @now, client, @key_of(seat))
@@ -101,8 +104,13 @@ fn transcripts(take sitting: Sitting, move_seed: Int, asker: Seat? = none) -> Li
   panic("the game didn't end")
 }
 
-fn transcripts_without_clues(game: Game, key_start: Str, move_seed: Int) -> List<Text> {
-  var heard = transcripts(Sitting(game, key_start), move_seed)
+fn transcripts_without_clues(
+  game: Game,
+  key_start: Str,
+  move_seed: Int,
+  computers: [Seat] = [],
+) -> List<Text> {
+  var heard = transcripts(Sitting(game, key_start, computers), move_seed)
   for seat in 0..game.market.players {
     heard[seat] = heard[seat].replace("Your clue: {game.clue(seat).words()}\n", "")
   }
@@ -131,6 +139,19 @@ fn heard_on_two_sheets(players: PlayerCount, viewer: Seat, seed: Int) -> Text {
 
 test "a player can't tell apart two sheets that fit their clue" (players: PlayerCount, seed: u32) {
   expect heard_on_two_sheets(players, Int(seed) % players, seed).contains("Your clue: ")
+}
+
+test "a computer plays the same on any sheet that fits its clue, whatever the others know" (
+  players: PlayerCount,
+  seed: u32,
+) {
+  var rng = random.new(seed)
+  seat: Seat = 1 + rng.below(players - 1)
+  first = Game(edit rng, players)
+  second = game.lookalike(first, edit rng, seat)
+  heard = transcripts_without_clues(first, "key", seed, [seat])
+  expect heard[0].contains("{names[seat]} bids") or heard[0].contains("{names[seat]} passes")
+  expect heard == transcripts_without_clues(second, "other", seed, [seat])
 }
 
 // A leak in a message that the random games never reached would go unnoticed.
@@ -265,6 +286,7 @@ fn Sitting.choose_deed(self, edit rng: Rng, seat: Seat) -> Deed {
     return :wait([500ms, 1s, 1s, 4s, 4.5s, 5s, 20s][rng.below(7)])
   }
 
+  if @room.members[seat].is_computer() { return @computers_deed(seat) }
   if @room.members[seat].client is none {
     return if rng.below(5) == 0 { :rejoin } else { :wait(0s) }
   }
@@ -279,9 +301,20 @@ fn Sitting.choose_deed(self, edit rng: Rng, seat: Seat) -> Deed {
   }
 }
 
+// A computer's move is recorded as the command that a person would have typed for it.
+fn Sitting.computers_deed(self, seat: Seat) -> Deed {
+  if @room.computer_to_move(@now) != seat { return :wait(0s) }
+  match computer.choose(@room.playing().market, seat, @room.playing().clue(seat)) {
+    :tear(stamps) => :act(:tear(stamps))
+    :bid(amount) => :act(:bid(amount))
+    :pass => :act(:pass)
+  }
+}
+
 fn Sitting.perform(edit self, seat: Seat, deed: Deed) {
   client = ClientId(seat)
   match deed {
+    :act(_) if @room.members[seat].is_computer() => @room.move_computer(edit @mail, @now)
     :act(action) => @room.act(edit @mail, @now, client, action)
     :leave(departure) => @room.leave(edit @mail, @now, client, departure)
     :rejoin => _ = @room.rejoin(edit @mail, @now, client, @key_of(seat))
@@ -292,8 +325,9 @@ fn Sitting.perform(edit self, seat: Seat, deed: Deed) {
   }
 }
 
-fn hurried_game(players: PlayerCount, seed: Int) -> List<Step> {
-  var rng = random.new(seed), sitting = Sitting(deal(players, seed)), steps = List<Step>()
+fn hurried_game(players: PlayerCount, seed: Int, computers: [Seat] = []) -> List<Step> {
+  var rng = random.new(seed), steps = List<Step>()
+  var sitting = Sitting(deal(players, seed), computers: computers)
   while sitting.room.game is not none {
     seat = rng.below(players)
     deed = sitting.choose_deed(edit rng, seat)
@@ -421,4 +455,70 @@ test "the hurried games end auctions in every way, and have bids on both sides o
   }
 
   expect [0s, 4.5s, 5s].filter(delay => not delays.has(delay)) == []
+}
+
+// Returns the seats that computers have, and the game. At least one seat is a person's.
+fn mixed_game(players: PlayerCount, seed: Int) -> (List<Seat>, List<Step>) {
+  var rng = random.new(seed), seats: List<Seat> = List.filled_by(players, seat => seat)
+  rng.shuffle(edit seats)
+  seats.truncate(1 + rng.below(players - 1))
+  (seats, hurried_game(players, seed, seats))
+}
+
+test "auctions wait for computers as for people, and end by the same rules" (
+  players: PlayerCount,
+  seed: u32,
+) {
+  var referee = Referee { deadline: Clock.monotonic() + 3m }
+  for step in mixed_game(players, seed).1 {
+    expect step.ends_an_auction() == referee.follow(step)
+    if step.after.timer is some(timer) { expect timer.deadline == referee.deadline }
+  }
+}
+
+// The computer that the move falls to by the rules, where `late` are those who are sitting out.
+fn next_computer(market: Market, computers: [Seat], late: [Seat]) -> Seat? {
+  :bidding(auction) =
+    market.phase else return computers.first_where(seat => seat == market.seller())
+  for ahead in 1..market.players {
+    seat: Seat = ((auction.high?.bidder else market.seller()) + ahead) % market.players
+    var tried = copy market
+    tried.bid(seat, market.cash[seat]) catch _ { continue }
+    if computers.has(seat) and not late.has(seat) { return seat }
+  }
+
+  none
+}
+
+test "a move falls to the right computer, 1 to 2 seconds after the last, and is never refused" (
+  players: PlayerCount,
+  seed: u32,
+) {
+  var moved_at = Clock.monotonic(), surprised_at = Map<Seat, MonotonicTime>()
+  (computers, steps) = mixed_game(players, seed)
+  for step in steps {
+    market = (step.after.game else break).market
+    has_moved = market != step.before.playing().market
+    if has_moved { moved_at = step.now }
+    if computers.has(step.seat) and step.deed is :act(_) { expect has_moved }
+    for seat in computers {
+      if step.surprises(seat) { surprised_at[seat] = step.now }
+    }
+
+    expect step.after.computer_to_move(moved_at + 999ms) is none
+    now = max(step.now, moved_at + 2s)
+    late = surprised_at.filter_map((seat, time) => if now - time < 5s { seat } else { none })
+    expect step.after.computer_to_move(now) == next_computer(market, computers, late)
+  }
+}
+
+// ann sells to bob, and of the two computers only di has passed when he does.
+test "a computer that's sitting out doesn't hold up the next" {
+  var sitting = Sitting(deal(4, 1), computers: [2, 3])
+  sitting.perform(0, :act(:tear(helpers.stamps("A1"))))
+  sitting.room.pass(edit sitting.mail, sitting.now, 3)
+  sitting.perform(1, :act(:bid(100)))
+  sitting.perform(1, :act(:tear(helpers.stamps("F1-G2"))))
+  expect sitting.room.computer_to_move(sitting.now + 4999ms) == 3
+  expect sitting.room.computer_to_move(sitting.now + 5s) == 2
 }
