@@ -15,6 +15,8 @@ Each player connects, as with `nc 127.0.0.1 9000` or telnet, and types `join` an
 everyone is there, anyone types `start`. To let other machines in, listen on `0.0.0.0:9000`. The
 connection isn't encrypted, so that a plain client works.
 
+Computers can fill seats, so you can play alone: type `computer` twice, and then `start`.
+
 Anyone who knows a table's name can sit down and start its game. So on a shared server, friends
 should choose a table name that's hard to guess, and give it after their own: `join ann TABLE`.
 
@@ -34,6 +36,7 @@ These are the commands:
 | Command | What it does |
 |-|-|
 | `join ann`, `join ann attic` | Sits down at the table `main`, or at one that you name |
+| `computer`, `dismiss ada` | Seats a computer, or sends one away, between games |
 | `start` | Begins the game |
 | `look` | Shows the sheet, everyone's cash, your clue and what the table is waiting for |
 | `odds` | Maps each stamp's chance of being an error, by your clue alone |
@@ -64,6 +67,25 @@ A line that's refused gets a reply that begins with `!`. An auction looks like t
     For sale by ann: C1-E3 (square of 9).
     Worth $36 with no errors, $96 with 1, $176 with 2.
     Bid $1 to $100, or pass.
+
+## Computers
+
+Computers are called ada, bea, cal, dot, eli and fay. They count towards the three to six, are dealt
+and scored like anyone, and stay for the next game. If a person comes to a full table, the computer
+that's last in the alphabet leaves.
+
+A computer knows its own clue and what the table has seen. To it, a block is worth the average that
+`value` would show in its seat.
+
+- **It bids** $10 at a time, up to 90% of the lot's worth or all its cash. Then it passes, or stays
+  silent if it can't afford to raise.
+- **It tears** the rectangle, or puts up the whole block, that it expects to gain most by. It hopes
+  for 80% of what the lot would be worth with no clue, if a rival has that much.
+- **It waits** 1 to 3 seconds after each move, so that people can follow. Like anyone who has just
+  missed a hammer, it may have to sit out 5 seconds of the next auction.
+
+If every person is away, a game with computers plays on. It's dropped after 3 minutes, or at once if
+they've all quit. Between games, the computers go when the last person does.
 
 ## What's proved
 
@@ -159,6 +181,7 @@ rule them out. If one fails, that change is undone, and the connection that aske
 | market, secrets, game | The public state with its moves, the sheet's face with its clues, and the two together |
 | room, timer, traffic | One table, its countdown, and its limit on news of who comes and goes |
 | latecomers | Who has just missed an auction, and can't bid yet |
+| computer | How a computer chooses its bids and tears |
 | hall | All tables, and each client's outbox |
 | command, view, board | What players type, and what they're shown |
 | talk, main | One connection, and the server |

@@ -952,3 +952,10 @@ test "a lone player plays a whole game with five computers, who stay for the nex
     expect say("eve", rejoin).starts_with("ann is back.")
   })
 }
+
+test "help and the rules explain computers" with scenarios {
+  with_server(() => {
+    text = say("ann", each("help", "rules"))
+    expect text.contains("computer") and text.contains("dismiss")
+  })
+}

@@ -26,3 +26,10 @@ If it ends while you're still in it but not leading, you can't bid or pass for
 5 seconds, so that a late bid doesn't land on the next lot.
 If you're cut off, auctions wait for you for a minute, but never past their own
 time. They don't wait if you quit.
+
+COMPUTERS can fill seats. Between games, type computer to seat one, or dismiss
+and its name. One leaves if a person needs its seat. A computer knows only its
+own clue and what the table has seen, and plays by these same rules. It bids in
+steps of $10, up to 90% of what value would show it, and tears where it expects
+to gain most. Computers move one at a time, a second or two apart. They play on
+if every person is away, for 3 minutes, unless all those people have quit.
