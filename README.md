@@ -112,9 +112,9 @@ and reports what they answer, is only tested.
 - For 5 seconds after an auction ends, the table lets no bid or pass reach the market from anyone
   who didn't sell that lot, win it or pass on it. Only the end of the game cuts that short. What
   they're told, and that they may bid once the 5 seconds are up, is only tested.
-- An auction ends before its deadline only if somebody is connected, and all who could raise the bid
-  have quit or were cut off at least 60 seconds ago. Telling a `quit` from any other end of a
-  connection is only tested.
+- An auction ends before its deadline only if somebody is connected or the table has computers, and
+  all who could raise the bid are people who have quit or were cut off at least 60 seconds ago.
+  Telling a `quit` from any other end of a connection is only tested.
 - The winner of an auction has the money. They pay the seller what they bid, and get just the lot.
   Nobody is ever in debt, and the total of everyone's cash never changes.
 
@@ -124,10 +124,10 @@ and reports what they answer, is only tested.
   subject, area and count. Putting a clue into words is only tested, and so is that two don't mean
   the same.
 - Once it's drawn, the sheet's face is read only by the function that turns it over, which gives
-  nothing until the last lot has gone. Just one other function reads a clue, and it can't refuse or
-  change the table. It reads one seat's clue, and writes only to whoever has that seat. So no
-  refusal, warning or move looks at a secret. Neither function can write to the log, and nor can the
-  one that draws the sheet.
+  nothing until the last lot has gone. Just two other functions read a clue, and they can't refuse
+  or change the table. One reads a seat's clue, and writes only to whoever has that seat. The other
+  reads a computer's clue, to choose its move. So no refusal, warning or other move looks at a
+  secret. None of the three can write to the log, and nor can the one that draws the sheet.
 - That proof limits who calls the two readers in src/secrets.stet. It wouldn't notice a third
   reader, or code that copied another player's message or drew the sheet again from its seed. So
   whole games are compared in tests as well.
@@ -143,6 +143,17 @@ and reports what they answer, is only tested.
   come. When that alarm is sounded, the game moves on without any player's help, and its turns are
   limited.
 
+**Computers**
+- Which move a computer makes follows from its own clue and the market, which is all public, and
+  from nothing else. That it's the move described above is only tested.
+- A computer tears, bids and passes only for its own seat, which no key can take. The market never
+  refuses its move, and the rules above bind it too, including the 5 seconds.
+- A table with computers counts as abandoned once nobody is connected and 3 minutes have passed
+  since a person last left. The clock's tick closes such a table, and makes no move there. That the
+  tick comes, and that a `join` or a `rejoin` finds the table closed, is only tested.
+- A table never counts as abandoned while a person is connected. Nor does a game that someone is cut
+  off from, until those 3 minutes are up.
+
 **Prices and the end**
 - `value` estimates only stamps that lie within one block. That it takes every piece of a block is
   only tested.
@@ -155,7 +166,10 @@ and reports what they answer, is only tested.
 - That a whole game shows nothing secret early. Random games are played on two sheets, with
   different keys, from the deal to just before the end. All that each client is told, refusals and
   warnings included, has to be the same but for their own clue. On two sheets that fit one player's
-  clue, so do their odds and estimates. How long a reply takes isn't compared.
+  clue, so do their odds and estimates. How long a reply takes isn't compared. A game with a computer
+  has to be the same on two sheets that fit the computer's clue.
+- Seating and dismissing computers, which one moves next and how soon, and what it bids. Its tears
+  are compared with a slow model of the rules.
 - That seats, sheets and keys are drawn afresh and evenly, and that a key is shown only to its
   owner.
 - Reading commands, which table and client a connection stands for, delivering each message to the
@@ -167,7 +181,8 @@ and reports what they answer, is only tested.
   That no price is worked out for more is checked on every call.
 - The pattern of faults, the clues' strength, the odds and all that's drawn or printed.
 - That nothing panics, and that choosing the clues comes to an end.
-- The built server, with fifty full tables playing at once.
+- The built server, with fifty full tables playing at once. slow/computers.stet does the same with
+  five computers at each, and times their moves and `look`. It takes minutes, so it's run by hand.
 
 Indexes, overflow and a few `require` lines are checked as the server runs, where the compiler can't
 rule them out. If one fails, that change is undone, and the connection that asked for it ends.

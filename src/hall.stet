@@ -59,6 +59,10 @@ pub fn Hall.connect(edit self) -> ClientId {
   client
 }
 
+spec fn Hall.has_abandoned(self, table_name: Name, now: MonotonicTime) -> Bool {
+  @rooms.get(table_name) is some(each) and each.is_abandoned(now)
+}
+
 // Whoever comes to a table calls this first, so that none outlasts its time until the next tick.
 fn Hall.close_if_abandoned(edit self, table_name: Name, now: MonotonicTime) {
   if @rooms.get(table_name) is some(each) and each.is_abandoned(now) { @rooms.remove(table_name) }
@@ -130,6 +134,11 @@ pub fn Hall.tables_with_alarms(self, now: MonotonicTime) -> List<Name> {
 
 // Players may have acted since the table was listed, so its timer is read again.
 pub fn Hall.sound_alarm(edit self, edit tx: Tx, table_name: Name, now: MonotonicTime) {
+  // Nothing moves at a table that has to close.
+  claim before Room.move_computer(_, _, _) { not (old self).has_abandoned(table_name, now) }
+  claim before Room.sound(_, _, _, _) { not (old self).has_abandoned(table_name, now) }
+  claim not @has_abandoned(table_name, now)
+
   @close_if_abandoned(table_name, now)
   alarm = (@rooms.get(table_name) else return).alarm(now)
 

@@ -256,6 +256,12 @@ pub spec fn Market.may_bid(self, seat: Int, amount: Int) -> Bool {
     and if @phase is :bidding(auction) and auction.high is some(high) { amount > high.amount }
 }
 
+// Whether it's this seat's turn to tear, or they could raise the bid.
+pub spec fn Market.awaits(self, seat: Seat) -> Bool {
+  seat < @players
+    and if @phase is :tearing { seat == @turn % @players } else { @may_bid(seat, @cash[seat]) }
+}
+
 // Those who aren't selling, aren't leading and haven't passed, whatever their cash.
 pub fn Market.challengers(self) -> List<Seat> {
   claim every seat: Seat { result.has(seat) == (seat < @players and @has_a_say(seat)) }

@@ -86,6 +86,11 @@ pub type Room {
     }
   }
 
+  // Only someone's leaving restarts the time that a table may go without people.
+  claim every method except [leave, playing, running_timer] {
+    @last_departure_at == old @last_departure_at
+  }
+
 pub fn Room.new(name: Name) -> Room { Room { name } }
 
 fn Room.has_computers(self) -> Bool { @members.any(member => member.is_computer()) }
@@ -97,6 +102,17 @@ pub fn Room.is_stalled(self) -> Bool { @is_deserted() and not @has_computers() }
 
 // Whether the table has to close. A stalled game is left to its timer instead.
 pub fn Room.is_abandoned(self, now: MonotonicTime) -> Bool {
+  // Computers never keep a table open for 3 minutes after the last person has gone.
+  claim if @has_no_person_for(3m, now) and any member in @members { member.key is none } { result }
+
+  // Nobody loses a table that they're at, or a game to an outage of less than 3 minutes.
+  claim if result {
+    every member in @members {
+      member.client is none
+        and if @game is not none and member.cut_off_at is not none { @has_no_person_for(3m, now) }
+    }
+  }
+
   if not @is_deserted() { return false }
   if @game is none { return true }
 
@@ -107,6 +123,10 @@ pub fn Room.is_abandoned(self, now: MonotonicTime) -> Bool {
 fn Room.names(self) -> List<Text> { @members.map(member => member.name) }
 
 fn Room.has_name(self, name: Name) -> Bool { @members.any(member => member.name == name) }
+
+spec fn Room.has_no_person_for(self, time: Duration, now: MonotonicTime) -> Bool {
+  now - @last_departure_at >= time and every member in @members { member.client is none }
+}
 
 spec fn Room.is_at(self, client: ClientId, seat: Int) -> Bool {
   @members.get(seat)?.client == client
@@ -238,6 +258,8 @@ pub fn Room.leave(
   client: ClientId,
   departure: Departure,
 ) {
+  claim @last_departure_at == now
+
   // In a game, the seat is kept, and nobody else gets it or loses theirs. The time is noted unless
   // they quit.
   claim if @game is not none {
@@ -377,6 +399,14 @@ fn Room.carry_out(
 
 // Returns none if no computer has a move to make, or if it's too soon for people to follow one.
 pub fn Room.computer_to_move(self, now: MonotonicTime) -> Seat? {
+  claim if result is some(seat) {
+    @members[seat].is_computer()
+      and now >= @last_move_at + 1s
+      and @game is some(game)
+      and game.market.awaits(seat)
+      and (game.market.phase is :tearing or now >= @latecomers.until[seat])
+  }
+
   market = (try @game).market
   if now < @last_move_at + time_to_follow { return none }
 
@@ -394,6 +424,25 @@ pub fn Room.computer_to_move(self, now: MonotonicTime) -> Seat? {
 }
 
 pub fn Room.move_computer(edit self, edit mail: Mail, now: MonotonicTime) {
+  // A computer moves only for its own seat, and only as it chose.
+  claim before Market.tear(_, seat, stamps) {
+    last Room.consult(_, whose) returned :tear(chosen) and whose == seat and chosen == stamps
+  }
+
+  claim before Market.bid(_, seat, amount) {
+    last Room.consult(_, whose) returned :bid(chosen) and whose == seat and chosen == amount
+  }
+
+  claim before Market.pass(_, seat) { last Room.consult(_, whose) returned :pass and whose == seat }
+
+  // It sits out its 5 seconds like any other latecomer.
+  claim before Market.bid(_, seat, _) { now >= (old @latecomers).until[seat] }
+  claim before Market.pass(_, seat) { now >= (old @latecomers).until[seat] }
+
+  // The market never refuses its move, so it can't hold up the table by trying a bad one.
+  claim succeeds
+  claim if @game is not none { @members == old @members }
+
   seat = @computer_to_move(now) else return
   match @consult(seat) {
     :tear(stamps) => @tear(edit mail, now, seat, stamps)
@@ -405,6 +454,13 @@ pub fn Room.move_computer(edit self, edit mail: Mail, now: MonotonicTime) {
 // Like confide, this reads a clue, and can't change the room, refuse or log. The move is the only
 // way out for what it reads.
 fn Room.consult(self, seat: Seat) -> Move fails nothing uses nothing {
+  proved require @game is some(game) and game.market.awaits(seat) and @members[seat].is_computer()
+
+  // The move follows from the market and this seat's clue, and from nothing else.
+  claim @game is some(game) and result == computer.choose(game.market, seat, game.clue(seat))
+  claim before Secrets.read_clue(_, whose) { whose == seat }
+  claim never uses Secrets.read_face
+
   computer.choose(@playing().market, seat, @playing().clue(seat))
 }
 
