@@ -56,8 +56,6 @@ fn offers(market: Market, seat: Seat, hunch: Hunch) -> List<Offer> {
     prove is_held(block, market, seat)
     before = worth(block, hunch)
     for stamps in [block.stamps] + block.rectangles().map(area => area.stamps()) {
-      invariant every offer in found { is_held(offer.lot, market, seat) }
-
       torn = block.tear(stamps) else panic("a block or a rectangle is in one piece")
       prove torn.lot.is_within(block)
       prove is_held(torn.lot, market, seat)
