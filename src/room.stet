@@ -136,6 +136,12 @@ spec fn has_ended(before: Room, after: Room) -> Bool {
   before.game is not none and after.game is none
 }
 
+spec fn has_moved_on(before: Room, after: Room) -> Bool {
+  if before.game is some(was) and after.game is some(game) {
+    game.market.progress() > was.market.progress()
+  }
+}
+
 spec fn Room.is_out_of_time(self, now: MonotonicTime) -> Bool {
   @timer is some(countdown) and now >= countdown.deadline
 }
@@ -527,6 +533,8 @@ fn Room.begin(edit self, edit mail: Mail, now: MonotonicTime, take game: Game) {
 }
 
 fn Room.tear(edit self, edit mail: Mail, now: MonotonicTime, seat: Seat, stamps: [Stamp]) {
+  claim if succeeds { has_moved_on(old self, self) }
+
   @playing().tear(seat, stamps)
   @last_move_at = now
   @timer = Timer(now, time_to_bid)
@@ -571,6 +579,7 @@ fn Room.hammer(edit self, edit mail: Mail, now: MonotonicTime) {
   proved require @is_out_of_time(now) or (@owes_no_wait(now) and not @is_stalled())
 
   claim (old @game) is not none and (@game is none or @members == old @members)
+  claim has_moved_on(old self, self)
 
   // All who didn't sell the lot, win it or pass on it are late for 5 seconds, and nobody else is.
   claim if (old @game) is some(was) and @game is not none {
