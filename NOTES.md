@@ -1,17 +1,18 @@
 # Notes
 
 ## Open questions
-- Do the other computers wait for one that's sitting out its 5 seconds? For now they don't. It may
-  not raise yet, so the move falls to the next that may.
-- Does a computer that missed a hammer sit out its turn to tear too? For now it tears at the usual
-  pace, since a person in its seat could.
+- How much may one player say? The ticket sets no limit, but without one, talk would break rule 8.
+  For now it's 20 short lines at once, and one more every 3 seconds, as under Talk below.
+- Should long runs of spaces in talk be shortened? For now they're kept, as the ticket says. So a
+  speaker who guesses a terminal's width can make `bob says:` begin a wrapped row of their own line.
 
 ## Rules that must always hold
 1. Every stamp belongs to exactly one block, and every block is in one connected piece.
 2. Torn blocks never rejoin, even when one collector owns both.
 3. My clue is true of the sheet that's turned over at the end, and nobody else has the same clue.
 4. Nobody wins an auction with more money than they hold, and no money appears or vanishes.
-5. Until the end, I'm shown nothing of the sheet's face but my own clue, and nobody is shown mine.
+5. Until the end, the server shows me nothing of the sheet's face but my own clue, and shows nobody
+   mine. Players may say what they like about theirs, and it isn't checked.
 6. Nobody else can sell my stamps or spend my money.
 7. A collector who goes quiet or drops out can't stop the others from finishing.
 8. Nobody can flood me with messages, to hide the game from me or get me disconnected.
@@ -24,6 +25,8 @@
     what the whole table has seen.
 13. A computer plays only its own seat, by the same rules as I do.
 14. Computers never keep a table going for more than 3 minutes without a person.
+15. What I say reaches only my own table, and always under my own name.
+16. Talk changes nothing in the game: no stamps, no cash, no timer and no computer's move.
 
 ## Other rules that a player would notice
 - The winner is the collector whose cash and blocks add up to most. A tie is shared.
@@ -60,9 +63,26 @@
 - Rejoining ends any other connection that has the seat.
 - A game without computers that everyone has left is dropped when its timer next runs out.
 - After a game, those who are still connected stay seated, and others may join before the next.
-- Names of players and tables are 1 to 16 letters from a to z. Case is ignored in all input.
+- Names of players and tables are 1 to 16 letters from a to z. Case is ignored in all input but
+  the words that a player says.
 - A line is at most 512 bytes. A client is disconnected if it's silent for 10 minutes without a
   seat, falls 64 KB behind, or accepts no output for a minute.
+
+### Talk
+- Anyone seated may `say` some words at any time, even after passing or in their 5 seconds. Everyone
+  connected at the table, the speaker too, gets `ann says: ` and the words, in the same order.
+- The words are kept as typed, less the spaces at each end. But so that nobody can rewrite their
+  line as another's, a control character, a tab or a mark that changes the direction of text counts
+  as a space. Bytes that aren't UTF-8 are shown as U+FFFD.
+- A `say` with no words gets `! Say something, as in: say hello`, before any other refusal. One
+  that's refused reaches nobody else.
+- Talk isn't kept for anyone who's away or sits down later. Computers neither talk nor listen.
+- Each person has an allowance of 20 lines, and regains one every 3 seconds. A `say` takes one for
+  every 80 bytes, or part of 80, that it prints. If too few are left, it takes none, and gets
+  `! You're talking too fast. Wait a little.` Nobody else can use up a seated player's allowance,
+  and it limits nothing but talk.
+- Leaving and coming back doesn't refill an allowance. A table keeps those of six names, and after
+  that a new name takes over the fullest one whose owner has gone.
 
 ### Computers
 - Between games, anyone seated may type `computer`, which seats the first free name of ada, bea,
@@ -85,7 +105,8 @@
   nothing else delays them. In an auction the move falls to the first that may raise, in seat order
   after the leader, or after the seller if there's no bid.
 - Auctions wait for computers as for connected people. One that missed a hammer neither bids nor
-  passes in its 5 seconds, and may take 3 more.
+  passes in its 5 seconds, and may take 3 more. The other computers don't wait for it, and those
+  seconds don't delay its tear.
 - Between games, a table with no people closes, even if its game has only just ended.
 - A game with computers plays on while every person is away, with the usual timers and waits. It's
   dropped 3 minutes after the last person's connection ended, whether or not that one quit, or at
