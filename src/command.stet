@@ -1,4 +1,5 @@
 // Reads the lines that players type.
+import unicode
 import ./sheet { Stamp }
 
 // Everyone at a table sees its names, so one mustn't be able to pass for a message.
@@ -21,6 +22,7 @@ pub type Command =
   | join(name: Name, table_name: Name)
   | rejoin(table_name: Name, key: Text)
   | act(Action)
+  | say(Text)
   | rules
   | help
   | quit
@@ -41,6 +43,7 @@ pub const help: Str = """
     tear STAMPS        on your turn, auction part or all of a block, as in: tear A1-B2 C1
     bid DOLLARS        raise the bid
     pass               drop out of this auction
+    say WORDS          talk to everyone at your table
     rules              explain the game
     help               show this list
     quit               leave
@@ -66,8 +69,15 @@ fn parse_dollars(word: Str) -> Int {
   word.trim_prefix("$").to_int() else fail Refusal { reason: "Bid whole dollars, as in: bid 25" }
 }
 
+fn parse_speech(typed: Str) -> Text {
+  speech = unicode.trim(typed)
+  if speech.is_empty() { fail Refusal { reason: "Say something, as in: say hello" } }
+  speech
+}
+
 pub fn parse(line: [u8]) -> Command {
-  text = line.utf8_lossy().lower_ascii()
+  typed = line.utf8_lossy()
+  text = typed.lower_ascii()
   words = text.words().list()
   match words {
     ["join", name] => :join(parse_name(name), "main")
@@ -83,6 +93,7 @@ pub fn parse(line: [u8]) -> Command {
     ["odds"] => :act(:odds)
     ["value"] => :act(:value_lot)
     ["value", ..] => :act(:value(parse_stamps(words[1..])))
+    ["say", ..] => :say(parse_speech(typed.trim_start()["say".size..]))
     ["rules"] => :rules
     ["help"] => :help
     ["quit"] => :quit

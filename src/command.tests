@@ -18,6 +18,10 @@ expect parse("bid $25") == :act(:bid(25))
 expect parse("bid 2.50") fails Refusal { .. }
 expect parse("bid 99999999999999999999") fails Refusal { .. }
 
+expect parse(" \tSaY  Bid  50 ") == :say("Bid  50")
+expect parse("say say") == :say("say")
+expect parse("say \u{a0}") fails Refusal { reason: "Say something, as in: say hello" }
+
 test "any bytes are either a command or refused" (line: [u8]) {
   _ = parse(line) catch Refusal(_) { return }
 }

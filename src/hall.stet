@@ -117,12 +117,22 @@ pub fn Hall.rejoin(edit self, edit tx: Tx, client: ClientId, table_name: Name, k
   @deliver(edit tx, mail)
 }
 
-pub fn Hall.act(edit self, edit tx: Tx, client: ClientId, action: Action) {
-  table_name = @clients.at(client).table_name
+fn Hall.table_of(self, client: ClientId) -> Name {
+  @clients.at(client).table_name
     else fail Refusal { reason: "Sit down first, with join and your name." }
+}
 
+pub fn Hall.act(edit self, edit tx: Tx, client: ClientId, action: Action) {
+  table_name = @table_of(client)
   var mail: Mail = []
   @rooms.at_to_edit(table_name).act(edit mail, Clock.monotonic(), client, action)
+  @deliver(edit tx, mail)
+}
+
+pub fn Hall.say(edit self, edit tx: Tx, client: ClientId, speech: Str) {
+  table_name = @table_of(client)
+  var mail: Mail = []
+  @rooms.at(table_name).say(edit mail, client, speech)
   @deliver(edit tx, mail)
 }
 

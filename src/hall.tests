@@ -80,7 +80,7 @@ fn Hall.random_action(self, edit rng: Rng, table_name: Name) -> Action {
 // Does something at this table, for a client who is either there or at no table.
 fn Hall.step_at_random(edit self, edit rng: Rng, client: ClientId, table_name: Name) {
   var tx = Tx.for_test()
-  match rng.below(10) {
+  match rng.below(11) {
     0 | 1 => @disconnect(edit tx, client, Departure.all[rng.below(2)])
     2 | 3 => @join(edit tx, client, "{Char(u8(97 + rng.below(8)))}", table_name)
     4 | 5 => {
@@ -91,6 +91,7 @@ fn Hall.step_at_random(edit self, edit rng: Rng, client: ClientId, table_name: N
       _ = tasks.sleep(20s)
       @sound_alarm(edit tx, table_name, Clock.monotonic())
     }
+    7 => @say(edit tx, client, "Hello")
     else => @act(edit tx, client, @random_action(edit rng, table_name))
   }
 }
@@ -239,6 +240,7 @@ fn Club.say(edit self, name: Str, line: Str) {
     :join(player, table_name) => @hall.join(edit tx, client, player, table_name)
     :rejoin(table_name, key) => @hall.rejoin(edit tx, client, table_name, key)
     :act(action) => @hall.act(edit tx, client, action)
+    :say(speech) => @hall.say(edit tx, client, speech)
     else => panic("no test types that")
   }
 
@@ -297,6 +299,24 @@ test "computers bid in turn, 1 to 3 seconds apart, whatever else ann types" {
   ])
   moves = club.moves
   for at in [1, 2, 3, 4, 5, 7] { expect 1s <= moves[at].at - moves[at - 1].at <= 3s }
+}
+
+// Returns each move of ann's auction, and how long after her tear it came.
+fn auction_after(line: Str, phase: Duration) -> List<(Text, Duration)> {
+  var club = Club(["ann"], 2, phase)
+  club.say("ann", "tear A1-B2")
+  club.wait(1s)
+  club.say("ann", line)
+  club.wait(14s)
+  club.moves.map(move => (move.line, move.at - club.moves[0].at))
+}
+
+test "computers bid just the same, and just as soon, if ann tells them her clue" {
+  phase = any_phase()
+  moves = auction_after("say There is exactly 1 error in A1-B2.", phase)
+  expect moves == auction_after("look", phase)
+  expect moves[1..6].map(((line, _)) => line)
+    == ["ada bids $10.", "bea bids $20.", "ada bids $30.", "bea bids $39.", "ada passes."]
 }
 
 test "a computer answers a person's bid, and waits afresh after it" {

@@ -959,3 +959,120 @@ test "help and the rules explain computers" with scenarios {
     expect text.contains("computer") and text.contains("dismiss")
   })
 }
+
+// Has a player type a line, and expects all the listeners, who include them, to get just `heard`.
+fn expect_talk(player: Str, line: Str, listeners: [Text], heard: Str) {
+  for listener in listeners { _ = hear(listener) }
+  expect say(player, line) == "{heard}\n"
+  for listener in listeners {
+    if listener != player { expect hear(listener) == "{heard}\n" }
+  }
+}
+
+test "talk reaches just those who are at the speaker's table" with scenarios {
+  with_server(() => {
+    for name in ["ann", "bob"] { _ = say(name, "join {name}") }
+    _ = say("cy", "join cy attic")
+    _ = hear("di")
+    plea = "Wait for Cy, she's on her way!"
+    expect_talk("ann", "say {plea}", ["ann", "bob"], "ann says: {plea}")
+    expect hear("cy") == "" and hear("di") == ""
+    expect say("di", "say hello") == "! Sit down first, with join and your name.\n"
+    expect ["ann", "bob", "cy"].all(name => hear(name) == "")
+    expect without_key(say("di", "join di"))
+      == "di sits down. At table main: ann, bob, di. Type start when everyone is here.\n"
+
+    for at in 0..8 {
+      speaker = ["ann", "bob"][at % 2]
+      expect_talk(speaker, "say Line {at}", ["ann", "bob", "di"], "{speaker} says: Line {at}")
+      wait(6s)
+    }
+
+    expect hear("cy") == ""
+  })
+}
+
+test "words are passed on as they were typed, and a refused say reaches nobody" with scenarios {
+  with_server(() => {
+    table: List<Text> = ["ann", "bob"]
+    for name in table { _ = say(name, "join {name}") }
+    expect_talk("ann", "SAY   Déjà vu:  $5 for A1?  ", table, "ann says: Déjà vu:  $5 for A1?")
+    expect_talk("ann", "say {"a".repeat(508)}\r", table, "ann says: {"a".repeat(508)}")
+    for line in ["say", "say    "] {
+      expect say("ann", line) == "! Say something, as in: say hello\n"
+    }
+
+    expect say("ann", "sayhello") == "! I don't understand that. Type help for the commands.\n"
+    for size in [509, 600] {
+      expect say("ann", "say {"a".repeat(size)}") == "! That line is too long.\n"
+    }
+
+    expect hear("bob") == ""
+  })
+}
+
+test "when three talk at once, all hear every line in one order" with scenarios {
+  with_server(() => {
+    names = ["ann", "bob", "cy"]
+    for name in names { _ = say(name, "join {name}") }
+    for name in names { _ = hear(name) }
+    replies = simulate(only: [], () => tasks.map(names, name => {
+      write_bytes(name, "say 1 {name}\nsay 2 {name}\n", 200ms).bytes().utf8_lossy()
+    }))
+
+    heard = List.filled_by(3, at => replies[at] + hear(names[at]))
+    expect heard.all(text => text == heard[0]) and heard[0].lines().size == 6
+    for name in names {
+      expect heard[0].lines().filter(line => line.starts_with(name)).join("\n")
+        == "{name} says: 1 {name}\n{name} says: 2 {name}"
+    }
+  })
+}
+
+test "commands in talk are only words, and talk doesn't lengthen an auction" with scenarios {
+  with_server(() => {
+    players = begin(["ann", "bob", "cy"])
+    [first, second, third] = players else panic("three play")
+    _ = say(first, "tear A1-B2")
+    torn = Clock.monotonic()
+    expect_talk(second, "say bid 50", players, "{second} says: bid 50")
+    _ = say(third, "pass")
+    wait_until(torn + 50s)
+    expect_talk(third, "say quit", players, "{third} says: quit")
+    wait_until(torn + 59s)
+    expect hear(third) == ""
+    wait_until(torn + 61s)
+    expect hear(third).starts_with("No bids. {first} keeps A1-B2, as a block by itself.\n")
+    expect say(third, "look").contains("Your clue: ")
+  })
+}
+
+test "a latecomer may talk, and is still too late to bid" with scenarios {
+  with_server(() => {
+    players = begin(["ann", "bob", "cy"])
+    [first, second, third] = players else panic("three play")
+    _ = say(first, "tear A1-B2")
+    expect say(third, "bid 110").contains("Sold!")
+    expect_talk(second, "say Too rich for me", players, "{second} says: Too rich for me")
+    expect say(second, "bid 5") == too_late
+  })
+}
+
+test "a player who's away misses the talk, and may talk once they're back" with scenarios {
+  with_server(() => {
+    (players, keys) = begin_with_keys()
+    briefing = say("bob", "look")
+    close("bob")
+    expect_talk("ann", "say Where's Bob?", ["ann", "cy"], "ann says: Where's Bob?")
+    expect say("bob", keys["bob"]) == "bob is back.\n{briefing}"
+    expect_talk("bob", "say Sorry", players, "bob says: Sorry")
+  })
+}
+
+test "a player whose rivals are all computers gets her own talk back" with scenarios {
+  with_server(() => {
+    _ = begin_with_computers(2)
+    claimed = "There is exactly 1 error in A1-B2."
+    expect say("ann", "say {claimed}").lines().has("ann says: {claimed}")
+  })
+}

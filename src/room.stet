@@ -338,6 +338,11 @@ fn Room.look(self, edit mail: Mail, seat: Seat) {
   }
 }
 
+// Talk isn't a move, so it doesn't go through `act`.
+pub fn Room.say(self, edit mail: Mail, client: ClientId, speech: Str) {
+  @announce(edit mail, "{@members[@seat_of(client)].name} says: {speech}")
+}
+
 pub fn Room.act(edit self, edit mail: Mail, now: MonotonicTime, client: ClientId, action: Action) {
   // A client moves only for their own seat, and only as they asked.
   claim before Market.tear(_, seat, stamps) {

@@ -95,6 +95,7 @@ fn carry_out(client: ClientId, line: [u8]) -> Next {
     :rejoin(table_name, key) =>
       shared_state.change(Shared, (state, tx) => state.rejoin(edit tx, client, table_name, key))
     :act(action) => shared_state.change(Shared, (state, tx) => state.act(edit tx, client, action))
+    :say(speech) => shared_state.change(Shared, (state, tx) => state.say(edit tx, client, speech))
     :rules => tell(client, rules.trim_end())
     :help => tell(client, command.help)
     :quit => {
