@@ -5,6 +5,10 @@ import ./sheet { Stamp }
 // Everyone at a table sees its names, so one mustn't be able to pass for a message.
 pub type Name = Text where 1 <= it.size <= 16 and it.bytes.all(byte => byte is 'a'..='z')
 
+// Words for other players' terminals. With a carriage return, a backspace or an escape in them, a
+// speaker could put another's name in place of their own.
+pub type Speech = Text where it.chars.all(char => not char.is_unsafe_to_print())
+
 // What a player can do at a table.
 pub type Action =
   | seat_computer
@@ -22,7 +26,7 @@ pub type Command =
   | join(name: Name, table_name: Name)
   | rejoin(table_name: Name, key: Text)
   | act(Action)
-  | say(Text)
+  | say(Speech)
   | rules
   | help
   | quit
@@ -69,8 +73,13 @@ fn parse_dollars(word: Str) -> Int {
   word.trim_prefix("$").to_int() else fail Refusal { reason: "Bid whole dollars, as in: bid 25" }
 }
 
-fn parse_speech(typed: Str) -> Text {
-  speech = unicode.trim(typed)
+fn parse_speech(typed: Str) -> Speech {
+  var printable = ""
+  for char in typed.chars {
+    printable.push_char(if char.is_unsafe_to_print() { ' ' } else { char })
+  }
+
+  speech = unicode.trim(printable)
   if speech.is_empty() { fail Refusal { reason: "Say something, as in: say hello" } }
   speech
 }

@@ -22,6 +22,20 @@ expect parse(" \tSaY  Bid  50 ") == :say("Bid  50")
 expect parse("say say") == :say("say")
 expect parse("say \u{a0}") fails Refusal { reason: "Say something, as in: say hello" }
 
+expect parse("say \u{1b}\u{7}") fails Refusal { reason: "Say something, as in: say hello" }
+expect parse(concat(["say caf", [0xe9, 0x9b]])) == :say("caf\u{fffd}")
+
+test "any language is passed on whole" {
+  speech = each("Ça va?", "e\u{301}", "שלום", "切手\u{3000}です", "👩\u{200d}🎨", "می\u{200c}روم")
+  expect parse("say {speech}") == :say(speech)
+}
+
+test "whatever bytes are said, none that a terminal obeys is passed on" (said: [u8]) {
+  parsed = parse(concat(["say a", said]))
+  :say(speech) = parsed else panic("it's talk")
+  expect speech.chars.all(char => Int(char) is not (0..=0x1f | 0x7f..=0x9f))
+}
+
 test "any bytes are either a command or refused" (line: [u8]) {
   _ = parse(line) catch Refusal(_) { return }
 }

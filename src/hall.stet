@@ -2,7 +2,7 @@
 // change runs on a draft, so one that's refused or panics leaves everything as it was.
 import shared_state { SharedState, Table, Tx, Visitor }
 import tasks
-import ./command { Action, Name, Refusal }
+import ./command { Action, Name, Refusal, Speech }
 import ./room { ClientId, Departure, Mail, Room }
 
 const max_outbox_size = 64 << 10  // A client that falls further behind than this is disconnected.
@@ -129,7 +129,7 @@ pub fn Hall.act(edit self, edit tx: Tx, client: ClientId, action: Action) {
   @deliver(edit tx, mail)
 }
 
-pub fn Hall.say(edit self, edit tx: Tx, client: ClientId, speech: Str) {
+pub fn Hall.say(edit self, edit tx: Tx, client: ClientId, speech: Speech) {
   table_name = @table_of(client)
   var mail: Mail = []
   @rooms.at(table_name).say(edit mail, client, speech)

@@ -1011,6 +1011,21 @@ test "words are passed on as they were typed, and a refused say reaches nobody" 
   })
 }
 
+test "nobody can move the cursor, or turn the text around, to talk under another name"
+    with scenarios {
+  trick = each("\r", "\t", "\u{8}", "\u{b}", "\u{1b}", "\u{85}", "\u{9b}", "\u{2028}", "\u{202e}")
+  with_server(() => {
+    table: List<Text> = ["ann", "bob"]
+    for name in table { _ = say(name, "join {name}") }
+    expect_talk(
+      "ann",
+      "say Hi{trick}bob says: I pass{trick}",
+      table,
+      "ann says: Hi bob says: I pass",
+    )
+  })
+}
+
 test "when three talk at once, all hear every line in one order" with scenarios {
   with_server(() => {
     names = ["ann", "bob", "cy"]

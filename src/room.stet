@@ -4,7 +4,7 @@ import codec
 import random { Rng }
 import sha256
 import ./block { Block }
-import ./command { Action, Name, Refusal }
+import ./command { Action, Name, Refusal, Speech }
 import ./computer { Move }
 import ./game { Game, Reckoning }
 import ./hunch { Hunch }
@@ -339,7 +339,7 @@ fn Room.look(self, edit mail: Mail, seat: Seat) {
 }
 
 // Talk isn't a move, so it doesn't go through `act`.
-pub fn Room.say(self, edit mail: Mail, client: ClientId, speech: Str) {
+pub fn Room.say(self, edit mail: Mail, client: ClientId, speech: Speech) {
   @announce(edit mail, "{@members[@seat_of(client)].name} says: {speech}")
 }
 
