@@ -132,7 +132,7 @@ pub fn Hall.act(edit self, edit tx: Tx, client: ClientId, action: Action) {
 pub fn Hall.say(edit self, edit tx: Tx, client: ClientId, speech: Speech) {
   table_name = @table_of(client)
   var mail: Mail = []
-  @rooms.at(table_name).say(edit mail, client, speech)
+  @rooms.at_to_edit(table_name).say(edit mail, Clock.monotonic(), client, speech)
   @deliver(edit tx, mail)
 }
 

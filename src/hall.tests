@@ -162,7 +162,7 @@ test "however clients come and go, each has one seat at most, and hears only its
 // Does anything that a client can do at this table without `victim`'s key.
 fn Hall.pester(edit self, edit rng: Rng, client: ClientId, victim: ClientId, may_start: Bool) {
   var tx = Tx.for_test()
-  match rng.below(4) {
+  match rng.below(5) {
     0 => @disconnect(edit tx, client, Departure.all[rng.below(2)])
     1 => @join(edit tx, client, "{Char(u8(97 + rng.below(8)))}".repeat(16), "attic")
     2 => {
@@ -170,6 +170,7 @@ fn Hall.pester(edit self, edit rng: Rng, client: ClientId, victim: ClientId, may
       (_, key) = rng.choice(seats) else return
       @rejoin(edit tx, client, "attic", key)
     }
+    3 => @say(edit tx, client, "x".repeat([1, 57, 508][rng.below(3)]))
     else => {
       action = @random_action(edit rng, "attic")
       if may_start or action is not :start { @act(edit tx, client, action) }
@@ -192,6 +193,26 @@ test "whatever the others do in a moment, it fills only a little of a player's o
   }
 
   expect hall.take_outbox(victim).text.size < max_outbox_size / 4
+}
+
+// A client that accepts no output for a minute is disconnected in any case.
+test "a minute of the others' talk and traffic fills under half of a player's outbox" (seed: u32) {
+  var rng = random.new(seed), hall = Hall {}, tx = Tx.for_test()
+  victim = hall.connect()
+  hall.join(edit tx, victim, "ann", "attic")
+  var others = List.filled_by(6, _ => hall.connect())
+  for _ in 0..3000 {
+    edit client = others[rng.below(others.size)]
+    if not hall.clients.has(client) { client = hall.connect() }
+    hall.pester(edit rng, client, victim, false) catch Refusal(_) {}
+    _ = tasks.sleep(20ms)
+  }
+
+  heard = hall.take_outbox(victim).text
+  expect heard.contains(" says: ") and heard.size < max_outbox_size / 2
+
+  // She has lost none of her own allowance.
+  for _ in 0..20 { hall.say(edit tx, victim, "Hush") }
 }
 
 // The rest follow computers through games whose seats, sheet and clues are chosen.

@@ -1091,3 +1091,48 @@ test "a player whose rivals are all computers gets her own talk back" with scena
     expect say("ann", "say {claimed}").lines().has("ann says: {claimed}")
   })
 }
+
+const too_fast: Str = "! You're talking too fast. Wait a little.\n"
+
+test "a flood of talk neither hides an auction nor cuts off someone who isn't reading"
+    with scenarios {
+  with_server(() => {
+    players = begin(["ann", "bob", "cy"])
+    [first, second, third] = players else panic("three play")
+    _ = say(first, "tear A1-B2")
+    _ = hear(third)
+    speech = "a".repeat(508)
+    line = "{second} says: {speech}\n"
+    expect say(second, "say {speech}\n".repeat(400)) == line.repeat(2) + too_fast.repeat(398)
+
+    // The flooder may still bid, and the others may still talk.
+    expect say(second, "bid 5") == "{second} bids $5.\n"
+    expect say(first, "say Hush") == "{first} says: Hush\n"
+    expect hear(third) == line.repeat(2) + "{second} bids $5.\n{first} says: Hush\n"
+
+    wait(3s)
+    expect_talk(second, "say {speech}", players, line.trim_end())
+  })
+}
+
+test "an allowance isn't refilled by coming back, or by a new game" with scenarios {
+  way = each(0..3)
+  with_server(() => {
+    rejoin = seat_three()
+    if way == 0 { _ = start("ann") }
+    long_line = "say {"a".repeat(508)}"
+    expect say("ann", "{long_line}\n{long_line}\n{"say Hi\n".repeat(7)}").count(too_fast) == 1
+    if way < 2 { close("ann") }
+    _ = say("ann", [rejoin, "join ann", "start"][way])
+    expect say("ann", long_line) == too_fast
+  })
+}
+
+test "a full allowance covers the longest line that can be printed" with scenarios {
+  with_server(() => {
+    name = "a".repeat(16)
+    _ = say("ann", "join {name}")
+    reply = write_bytes("ann", concat(["say ", List.filled(508, u8(0xff)), "\n"]), 200ms)
+    expect reply.bytes().utf8_lossy() == "{name} says: {"\u{fffd}".repeat(508)}\n"
+  })
+}

@@ -4,6 +4,7 @@ import codec
 import random { Rng }
 import sha256
 import ./block { Block }
+import ./chatter { Chatter }
 import ./command { Action, Name, Refusal, Speech }
 import ./computer { Move }
 import ./game { Game, Reckoning }
@@ -59,6 +60,7 @@ pub type Room {
   game: Game? = none,
   timer: Timer? = none,
   traffic: Traffic = Traffic(),
+  chatter: Chatter = Chatter(),
   latecomers: Latecomers = Latecomers(),
   last_move_at: MonotonicTime = MonotonicTime.distant_past(),  // a deal, tear, bid, pass or sale
   last_departure_at: MonotonicTime = MonotonicTime.distant_past(),
@@ -210,14 +212,14 @@ pub fn Room.join(edit self, edit mail: Mail, now: MonotonicTime, client: ClientI
     fail Refusal { reason: "That table is in a game. Name another." }
   }
 
-  if @members.count(member => not member.is_computer()) >= max_players {
-    fail Refusal { reason: "That table is full. Name another." }
-  }
+  people = @members.filter(member => not member.is_computer()).map(member => member.name)
+  if people.size >= max_players { fail Refusal { reason: "That table is full. Name another." } }
 
   if @has_name(name) {
     fail Refusal { reason: "Someone at that table already has that name." }
   }
 
+  @chatter.admit(now, name, people)
   key = codec.hex(Random.bytes(16))
   @members.push(Member { name, key, client })
   mail.push(Letter { to: client, text: "If you're cut off in a game, type: rejoin {@name} {key}" })
@@ -339,8 +341,14 @@ fn Room.look(self, edit mail: Mail, seat: Seat) {
 }
 
 // Talk isn't a move, so it doesn't go through `act`.
-pub fn Room.say(self, edit mail: Mail, client: ClientId, speech: Speech) {
-  @announce(edit mail, "{@members[@seat_of(client)].name} says: {speech}")
+pub fn Room.say(edit self, edit mail: Mail, now: MonotonicTime, client: ClientId, speech: Speech) {
+  name = @members[@seat_of(client)].name
+  text = "{name} says: {speech}"
+  if not @chatter.spend(now, name, text) {
+    fail Refusal { reason: "You're talking too fast. Wait a little." }
+  }
+
+  @announce(edit mail, text)
 }
 
 pub fn Room.act(edit self, edit mail: Mail, now: MonotonicTime, client: ClientId, action: Action) {

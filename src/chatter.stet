@@ -1,0 +1,37 @@
+// How much each person at a table may still say. Nothing in the game limits talk, so without this,
+// one player could scroll the game off the others' screens, and get them disconnected.
+import ./command { Name }
+
+// An allowance is counted in lines of this many bytes. The longest `say` prints 20 of them, if it's
+// all bytes that aren't UTF-8.
+const line_size = 80
+const max_lines = 20
+const time_per_line = 3s
+
+// There's one for each seat, so nobody's talk can silence anyone else. They outlast their owners,
+// or a flooder could get a new one by leaving and coming back.
+const max_allowances = 6
+
+// Each allowance is kept as the time when it will be full again.
+pub type Chatter { full_at: Map<Name, MonotonicTime> = Map() }
+
+pub fn Chatter.new() -> Chatter { Chatter {} }
+
+// Finds an allowance for someone who's sitting down with at most five other people.
+pub fn Chatter.admit(edit self, now: MonotonicTime, name: Name, others: [Name]) {
+  if @full_at.has(name) { return }
+  if @full_at.size < max_allowances { return @full_at.put(name, now) }
+
+  gone = @full_at.keys().filter(owner => not others.has(owner))
+  fullest = gone.min_by(owner => @full_at[owner]) else panic("a seat is free")
+  inherited = @full_at.swap_remove(fullest) else panic("it was just found")
+  @full_at.put(name, inherited)
+}
+
+// Returns false, and spends nothing, if they have too little left to print this.
+pub fn Chatter.spend(edit self, now: MonotonicTime, name: Name, text: Str) -> Bool {
+  full_at = max(@full_at[name], now) + time_per_line * text.size.ceil_div(line_size)
+  if full_at > now + time_per_line * max_lines { return false }
+  @full_at[name] = full_at
+  true
+}
