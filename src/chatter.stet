@@ -19,6 +19,11 @@ pub fn Chatter.new() -> Chatter { Chatter {} }
 
 // Finds an allowance for someone who's sitting down with at most five other people.
 pub fn Chatter.admit(edit self, now: MonotonicTime, name: Name, others: [Name]) {
+  claim @full_at.has(name)
+  claim every other in others {
+    if other != name { @full_at.get(other) == (old @full_at).get(other) }
+  }
+
   if @full_at.has(name) { return }
   if @full_at.size < max_allowances { return @full_at.put(name, now) }
 
@@ -30,6 +35,13 @@ pub fn Chatter.admit(edit self, now: MonotonicTime, name: Name, others: [Name]) 
 
 // Returns false, and spends nothing, if they have too little left to print this.
 pub fn Chatter.spend(edit self, now: MonotonicTime, name: Name, text: Str) -> Bool {
+  // Nobody spends another's allowance.
+  claim every other: Name {
+    if other != name { @full_at.get(other) == (old @full_at).get(other) }
+  }
+
+  claim if not result { identical(self, old self) }
+
   full_at = max(@full_at[name], now) + time_per_line * text.size.ceil_div(line_size)
   if full_at > now + time_per_line * max_lines { return false }
   @full_at[name] = full_at

@@ -160,6 +160,14 @@ spec fn Room.owes_no_wait(self, now: MonotonicTime) -> Bool {
   }
 }
 
+// Whether all that was added to the mail is this text, once for each member who's connected.
+spec fn was_sent_to(members: [Member], text: Str, before: [Letter], after: [Letter]) -> Bool {
+  after.size >= before.size
+    and after[..before.size] == before
+    and after[before.size..].map(letter => letter.to) == members.filter_map(member => member.client)
+    and every letter in after[before.size..] { letter.text == text }
+}
+
 fn Room.seat_of(self, client: ClientId) -> Seat {
   @members.find_where(member => member.client == client) else panic("they have a seat")
 }
@@ -173,7 +181,13 @@ fn Room.tell(self, edit mail: Mail, seat: Seat, text: Str) {
 }
 
 fn Room.announce(self, edit mail: Mail, text: Str) {
-  for seat in 0..@members.size { @tell(edit mail, seat, text) }
+  claim was_sent_to(@members, text, old mail, mail)
+
+  for seat in 0..@members.size {
+    invariant was_sent_to(@members[..seat], text, old mail, mail)
+
+    @tell(edit mail, seat, text)
+  }
 }
 
 // Says that someone has come or gone. If there's too much of that, only `mover`, who caused it, is
@@ -342,6 +356,18 @@ fn Room.look(self, edit mail: Mail, seat: Seat) {
 
 // Talk isn't a move, so it doesn't go through `act`.
 pub fn Room.say(edit self, edit mail: Mail, now: MonotonicTime, client: ClientId, speech: Speech) {
+  // Talk changes nothing but the speaker's allowance, and a refusal not even that.
+  claim identical(self, Room { ..old self, chatter: @chatter })
+  claim if fails { identical(self, old self) and mail == old mail }
+
+  // The one line goes to each person who's connected at this table, under the speaker's name.
+  claim if succeeds {
+    any speaker in @members {
+      speaker.client == client
+        and was_sent_to(@members, "{speaker.name} says: {speech}", old mail, mail)
+    }
+  }
+
   name = @members[@seat_of(client)].name
   text = "{name} says: {speech}"
   if not @chatter.spend(now, name, text) {
