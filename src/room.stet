@@ -183,11 +183,7 @@ fn Room.tell(self, edit mail: Mail, seat: Seat, text: Str) {
 fn Room.announce(self, edit mail: Mail, text: Str) {
   claim was_sent_to(@members, text, old mail, mail)
 
-  for seat in 0..@members.size {
-    invariant was_sent_to(@members[..seat], text, old mail, mail)
-
-    @tell(edit mail, seat, text)
-  }
+  for seat in 0..@members.size { @tell(edit mail, seat, text) }
 }
 
 // Says that someone has come or gone. If there's too much of that, only `mover`, who caused it, is
