@@ -1,5 +1,5 @@
-// Plays full tables side by side against the built server, over real sockets. Tests of behavior,
-// races and failures are in src/main.tests.
+// Floods a table of the built server with talk, and plays full tables side by side, over real
+// sockets. Tests of behavior, races and failures are in src/main.tests.
 import exec
 import net
 import settings
@@ -28,6 +28,30 @@ fn read_past(edit connection: Connection, label: Str) -> Text {
 fn send_line(edit connection: Connection, line: Str) {
   connection.send("{line}\n")
   connection.flush()
+}
+
+// One player sends far more of the longest line than an outbox holds, while the other isn't
+// reading.
+fn flood(port: net.Port) {
+  sockets = List.filled_by(2, _ => net.connect("127.0.0.1", port))
+  var players = sockets.map(socket => listener.wrap_outgoing(socket.id(), 60s))
+  for at, edit player in players {
+    send_line(edit player, "join {names[at]} noisy")
+    _ = read_past(edit player, "{names[at]} sits down")
+  }
+
+  speech = "a".repeat(508)
+  began = Clock.monotonic()
+  for _ in 0..2000 { send_line(edit players[0], "say {speech}") }
+
+  send_line(edit players[0], "quit")
+  while players[0].read_line(1000).utf8_lossy() != "Goodbye." {}
+
+  // Each of these lines takes 7 of the 20 that she's allowed, and those come back in 21 seconds.
+  allowed = (Clock.monotonic() - began + 60s).ms() / 21_000
+  var heard = 0
+  while read_past(edit players[1], "ann ") == "says: {speech}" { heard += 1 }
+  if not (2 <= heard <= allowed) { panic("{heard} lines of a flood got through") }
 }
 
 data Draw { order: List<Int>, faults: Text }
@@ -85,6 +109,7 @@ fn main() {
     else panic("the server didn't start")
   if Exec.stream(server, :output)?.next() is none { panic("the server didn't start") }
 
+  flood(port)
   draws = tasks.map_index(
     table_count,
     at => play(port, "{Char(u8(97 + at / 26))}{Char(u8(97 + at % 26))}"),
