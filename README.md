@@ -43,6 +43,7 @@ These are the commands:
 | `value`, `value A1-B2` | Estimates the price of the lot, or of any one piece of anyone's block |
 | `tear A1-B2 C1` | On your turn, auctions those stamps. `A1-B2` is a rectangle |
 | `bid 25`, `pass` | Raises the bid, or drops out of this auction |
+| `say Wait for Cy!` | Talks to everyone at your table, between games or in one |
 | `rejoin TABLE KEY` | Takes your seat back, with the key that you were given when you sat down |
 | `rules`, `help`, `quit` | |
 
@@ -67,6 +68,16 @@ A line that's refused gets a reply that begins with `!`. An auction looks like t
     For sale by ann: C1-E3 (square of 9).
     Worth $36 with no errors, $96 with 1, $176 with 2.
     Bid $1 to $100, or pass.
+
+## Talk
+
+Anyone seated may type `say` and some words. Everyone connected at that table gets a line such as
+`ann says: Wait for Cy!` Talk isn't a move, and nobody checks it, so bluff as you like. It isn't
+kept for those who are away, and computers neither talk nor listen.
+
+So that nobody can flood a table, each person may say 20 short lines at once, and after that one
+every 3 seconds. A long line counts once for every 80 bytes. So that nobody can pass for someone
+else, control characters are turned into spaces.
 
 ## Computers
 
@@ -154,6 +165,14 @@ and reports what they answer, is only tested.
 - A table never counts as abandoned while a person is connected. Nor does a game that someone is cut
   off from, until those 3 minutes are up.
 
+**Talk**
+- Talk changes nothing at a table but allowances of talk. So it touches no stamps, cash or timer,
+  and nothing that decides a computer's move or when it comes.
+- A `say` that's accepted sends one line to each person who's connected at that table, and to nobody
+  else. That line is the speaker's own name, `says:` and their words. One that's refused sends
+  nothing. When it's accepted is only tested, and so is finding the speaker's table.
+- That the words have no control characters is checked on every call.
+
 **Prices and the end**
 - `value` estimates only stamps that lie within one block. That it takes every piece of a block is
   only tested.
@@ -173,7 +192,8 @@ and reports what they answer, is only tested.
 - That seats, sheets and keys are drawn afresh and evenly, and that a key is shown only to its
   owner.
 - Reading commands, which table and client a connection stands for, delivering each message to the
-  right one, and players who act at the same moment. That nobody can flood another player.
+  right one, and players who act at the same moment. That nobody can flood another player,
+  by talk or by coming and going, or use up their allowance of talk.
 - That a table is told the right time, that the timers run, and for how long. That an auction ends
   as soon as it's decided. How many rounds there are, and that a game ends even if players stall,
   drop out or stop reading.
@@ -181,8 +201,9 @@ and reports what they answer, is only tested.
   That no price is worked out for more is checked on every call.
 - The pattern of faults, the clues' strength, the odds and all that's drawn or printed.
 - That nothing panics, and that choosing the clues comes to an end.
-- The built server, with fifty full tables playing at once. slow/computers.stet does the same with
-  five computers at each, and times their moves and `look`. It takes minutes, so it's run by hand.
+- The built server, with a flood of talk, and with fifty full tables playing at once.
+  slow/computers.stet plays fifty with five computers at each, and times their moves and `look`. It
+  takes minutes, so it's run by hand.
 
 Indexes, overflow and a few `require` lines are checked as the server runs, where the compiler can't
 rule them out. If one fails, that change is undone, and the connection that asked for it ends.
@@ -195,6 +216,7 @@ rule them out. If one fails, that change is undone, and the connection that aske
 | plate, clue, hunch | The hidden pattern, clues about it, and the odds that a clue gives |
 | market, secrets, game | The public state with its moves, the sheet's face with its clues, and the two together |
 | room, timer, traffic | One table, its countdown, and its limit on news of who comes and goes |
+| chatter | How much each person at a table may still say |
 | latecomers | Who has just missed an auction, and can't bid yet |
 | computer | How a computer chooses its bids and tears |
 | hall | All tables, and each client's outbox |

@@ -1136,3 +1136,8 @@ test "a full allowance covers the longest line that can be printed" with scenari
     expect reply.bytes().utf8_lossy() == "{name} says: {"\u{fffd}".repeat(508)}\n"
   })
 }
+
+test "help and the rules explain talk" with scenarios {
+  (line, words) = each(("help", "\n  say WORDS "), ("rules", " typing say and some words."))
+  with_server(() => { expect say("ann", line).contains(words) })
+}

@@ -27,6 +27,11 @@ If it ends while you're still in it but not leading, you can't bid or pass for
 If you're cut off, auctions wait for you for a minute, but never past their own
 time. They don't wait if you quit.
 
+TALK to your table at any time by typing say and some words. It isn't a move,
+and nobody checks what you tell of your clue, so bluff if you like. Those who
+are away miss it, and computers don't listen. You may say 20 short lines at
+once, and after that one every 3 seconds.
+
 COMPUTERS can fill seats. Between games, type computer to seat one, or dismiss
 and its name. One leaves if a person needs its seat. A computer knows only its
 own clue and what the table has seen, and plays by these same rules. It bids in
