@@ -6,6 +6,7 @@ import cli
 import net
 import tasks
 import server/listener
+import ./chatter { Chatter }
 import ./game { Game }
 import ./hall { Shared }
 import ./market { Market }
@@ -27,6 +28,9 @@ claim never uses Market.tear except [Room.act, Room.move_computer, Room.sound]
 
 // Every auction ends in Room.hammer, so its claims cover them all.
 claim never uses Market.hammer except [Room.hammer]
+
+// An allowance of talk is all that talk changes, and it limits nothing else.
+claim never uses Chatter.spend except [Room.say]
 
 data Options is cli.Cli {
   listen: net.Address,  // where players connect
