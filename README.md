@@ -100,10 +100,12 @@ they've all quit. Between games, the computers go when the last person does.
 
 ## What's proved
 
-The proofs are about one table and its game. They start from a command that has been parsed, stop
-short of what's printed, and cover the calls that return. The rules of stamps and auctions are
-proved of the market, and the scores of the game. That the table hands commands on to those,
-and reports what they answer, is only tested.
+The proofs are about one table and its game, and they all leave out the same things:
+- Reading what you type, and printing and delivering the reply, are only tested. So is passing moves
+  and their results between the table and the code that keeps the stamps, auctions and scores.
+- They don't rule out a panic, or a command that never finishes.
+- They don't promise that a game is played to its end. In particular, a game without computers is
+  dropped if its timer runs out while everyone is away, even if they were cut off a second before.
 
 **Stamps**
 - Each seat starts with one block, its share, and $80 to $110, which comes to $100 a head. The exact
@@ -116,13 +118,13 @@ and reports what they answer, is only tested.
   in as few pieces as it can be.
 
 **Auctions**
-- The market takes a bid exactly when it's at least $1, beats the last one, is within the bidder's
-  cash, and comes from someone who isn't selling, isn't leading and hasn't passed.
-- It takes a pass from just those same people, whatever their cash. A pass is final for that lot,
-  and for no other.
-- For 5 seconds after an auction ends, the table lets no bid or pass reach the market from anyone
-  who didn't sell that lot, win it or pass on it. Only the end of the game cuts that short. What
-  they're told, and that they may bid once the 5 seconds are up, is only tested.
+- For 5 seconds after an auction ends, no bid or pass is accepted from anyone who didn't sell that
+  lot, win it or pass on it. Only the end of the game cuts that short. That they may bid once the
+  5 seconds are up is only tested.
+- Otherwise, a bid is accepted exactly when it's at least $1, beats the last one, is within the
+  bidder's cash, and comes from someone who isn't selling, isn't leading and hasn't passed.
+- Just those same people may pass, whatever their cash. A pass is final for that lot, and for no
+  other.
 - An auction ends before its deadline only if somebody is connected or the table has computers, and
   all who could raise the bid are people who have quit or were cut off at least 60 seconds ago.
   Telling a `quit` from any other end of a connection is only tested.
@@ -134,43 +136,43 @@ and reports what they answer, is only tested.
 - Every clue's count is true of the sheet that's turned over, and no two clues have the same
   subject, area and count. Putting a clue into words is only tested, and so is that two don't mean
   the same.
-- Once it's drawn, the sheet's face is read only by the function that turns it over, which gives
-  nothing until the last lot has gone. Just two other functions read a clue, and they can't refuse
-  or change the table. One reads a seat's clue, and writes only to whoever has that seat. The other
-  reads a computer's clue, to choose its move. So no refusal, warning or other move looks at a
-  secret. None of the three can write to the log, and nor can the one that draws the sheet.
-- That proof limits who calls the two readers in src/secrets.stet. It wouldn't notice a third
-  reader, or code that copied another player's message or drew the sheet again from its seed. So
-  whole games are compared in tests as well.
+- Once the sheet is dealt, its face is read only to turn it over, and that shows nothing until the
+  last lot has gone.
+- Until then, a clue is read only to answer whoever has its seat, or to choose the move of the
+  computer that owns it. No refusal, warning or other move looks at a secret, and the code that
+  draws or reads one can't write to the log.
+- The last two rules are proved by limiting who calls the two readers in src/secrets.stet. That
+  wouldn't notice a third reader, or code that copied another player's message or drew the sheet
+  again from its seed. So whole games are compared in tests as well.
 
 **Seats and turns**
-- A client tears, bids and passes only for their own seat, and only as they asked. The one move
+- A player tears, bids and passes only for their own seat, and only as they asked. The one move
   that's made for them is to put up a lot when their time has run out.
-- Nobody joins a game that has begun. A seat in it passes to another client only for its key, and
-  the right key is always accepted.
+- Nobody joins a game that has begun. A seat in it passes to another connection only for its key,
+  and the right key is always accepted.
 - Nobody who has stamps misses a turn, and the table never waits for a seller who has none.
 - A game always has a timer, whose deadline only a move or the end of an auction can change. So
-  leaving and coming back buys no time. The table says that time is up just when the deadline has
-  come. When that alarm is sounded, the game moves on without any player's help, and its turns are
-  limited.
+  leaving and coming back buys no time.
+- Time is up at the deadline, and no sooner. Unless the game is dropped, its timer then moves it on
+  without any player's help. Its turns are limited.
 
 **Computers**
-- Which move a computer makes follows from its own clue and the market, which is all public, and
-  from nothing else. That it's the move described above is only tested.
-- A computer tears, bids and passes only for its own seat, which no key can take. The market never
-  refuses its move, and the rules above bind it too, including the 5 seconds.
-- A table with computers counts as abandoned once nobody is connected and 3 minutes have passed
-  since a person last left. The clock's tick closes such a table, and makes no move there. That the
-  tick comes, and that a `join` or a `rejoin` finds the table closed, is only tested.
-- A table never counts as abandoned while a person is connected. Nor does a game that someone is cut
-  off from, until those 3 minutes are up.
+- Which move a computer makes follows from its own clue and what the whole table can see, and from
+  nothing else. That it's the move described above is only tested.
+- A computer tears, bids and passes only for its own seat, which no key can take. Its move is never
+  refused, and the rules above bind it too, including the 5 seconds.
+- Once nobody is connected and 3 minutes have passed since a person last left, a table with
+  computers is closed the next time that the clock checks it, with no further move. That the check
+  comes, and that a `join` or a `rejoin` finds the table closed, is only tested.
+- That rule never closes a table while a person is connected. If someone was cut off from a game
+  with computers, it doesn't close that game until the 3 minutes are up.
 
 **Talk**
 - Talk changes nothing at a table but allowances of talk. So it touches no stamps, cash or timer,
   and nothing that decides a computer's move or when it comes.
 - A `say` that's accepted sends one line to each person who's connected at that table, and to nobody
-  else. That line is the speaker's own name, `says:` and their words. One that's refused sends
-  nothing. When it's accepted is only tested, and so is finding the speaker's table.
+  else. That line is the speaker's own name, `says:` and their words. One that's refused reaches
+  nobody else. When it's accepted is only tested, and so is finding the speaker's table.
 - That the words have no control characters is checked on every call.
 
 **Prices and the end**
