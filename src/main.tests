@@ -707,6 +707,38 @@ test "a deserted auction is dropped on time, though its bidders were only just c
   })
 }
 
+const no_seat: Str = "! No seat has that key. Its game may be over.\n"
+
+test "a game plays on through an outage, and is kept for 3 minutes" with scenarios {
+  away = each(5s, 175s, 185s)
+  with_server(() => {
+    ([first, second, third], keys) = begin_with_keys() else panic("three play")
+    _ = say(first, "tear A1-B2")
+    torn = Clock.monotonic()
+    _ = say(second, "bid 10")
+    wait_until(torn + 57s)
+    for player in [first, second, third] { close(player) }
+    wait(away, jumps: 200)
+
+    reply = say(first, keys[first])
+    if away < 3m {
+      expect reply.contains("Cash: {first} $120, {second} $70, {third} $110.\n")
+      expect reply.ends_with("Round 1 of 4. {second} is choosing where to tear.\n")
+    } else {
+      expect reply == no_seat
+    }
+  })
+}
+
+test "a game that everyone has quit frees its table at once" with scenarios {
+  with_server(() => {
+    (players, keys) = begin_with_keys()
+    for player in players { _ = say(player, "quit") }
+    expect say("di", "join di").ends_with("At table main: di. A game needs 3 to 6.\n{lone_hint}")
+    expect say("again", keys["ann"]) == no_seat
+  })
+}
+
 test "odds and estimates go only to the player who asks" with scenarios {
   with_server(() => {
     [seller, second, third] = begin(["ann", "bob", "cy"]) else panic("three play")
