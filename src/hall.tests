@@ -1,3 +1,4 @@
+import clock { FakeRandom }
 import random { Rng }
 import ./command
 import ./game
@@ -481,4 +482,131 @@ test "a table closes as soon as its game ends with everyone away" {
   }
 
   panic("the game didn't end")
+}
+
+// The rest follow people who come and go through games, and work out from the rules alone what each
+// of their keys should get.
+data Absence { departure: Departure, since: MonotonicTime }
+data Guest { name: Text, rejoin: Text, has_seat: Bool = true, absence: Absence? = none }
+
+type Evening { club: Club, guests: List<Guest> = [], is_playing: Bool = false }
+
+// Returns all that they've been sent since this was last asked.
+fn Club.hear(edit self, name: Str) -> Text { @hall.take_outbox(@clients[name]).text }
+
+// Returns what a new connection would get for this line, and leaves the club as it is.
+fn Club.try_line(self, line: Str) -> Text {
+  var tried = copy self
+  tried.say("visitor", line) catch Refusal(refusal) { return "! {refusal.reason}\n" }
+  tried.hear("visitor")
+}
+
+fn Club.game(self) -> Market? { room.market_of(try @hall.rooms.get("main")) }
+
+fn Evening.seated(self) -> List<Guest> { @guests.filter(guest => guest.has_seat) }
+
+fn Evening.welcome(edit self) {
+  name = "g{Char(u8(97 + @guests.size / 26))}{Char(u8(97 + @guests.size % 26))}"
+  @club.say(name, "join {name}")
+  rejoin = @club.hear(name).cut_text("type: ").1 else panic("they're given a key")
+  @guests.push(Guest { name, rejoin: rejoin.cut('\n').0 })
+}
+
+fn Evening.lose(edit self, at: Int, departure: Departure) {
+  edit guest = @guests[at]
+  _ = @club.lose(guest.name, departure)
+  guest.absence = Absence { departure, since: Clock.monotonic() }
+  guest.has_seat = @is_playing
+}
+
+// It stops early at a new turn, so that the end of a game is noticed as it happens.
+fn Evening.wait(edit self, edit rng: Rng) {
+  turn = @club.game()?.turn
+  for _ in 0..[1, 5, 5, 57, 179, 180][rng.below(6)] {
+    @club.wait(1s)
+    if @club.game()?.turn != turn { return }
+  }
+}
+
+fn Evening.prepare(edit self, edit rng: Rng, host: Str) {
+  if rng.below(8) == 0 { return @club.say(host, "computer") }
+  if rng.below(2) == 0 and @seated().size < 3 { return @welcome() }
+  @club.say(host, "start")
+  @is_playing = true
+}
+
+// Those who are there pass, and tear one stamp at a time, so that games often reach their end.
+fn Evening.play(edit self, name: Str) {
+  market = @club.market()
+  stamp = market.blocks_of(market.seller())[0].stamps[0]
+  @club.say(name, if market.phase is :tearing { "tear {stamp.name()}" } else { "pass" })
+}
+
+fn Evening.step_at_random(edit self, edit rng: Rng) {
+  name = rng.choice(@seated())?.name else return @welcome()
+  at = @guests.find_where(guest => guest.name == name) else panic("they were just chosen")
+  if rng.below(12) == 0 { return @wait(edit rng) }
+  if @guests[at].absence is not none {
+    if rng.below(2) == 0 { return @wait(edit rng) }
+    @club.say(name, @guests[at].rejoin)
+    @guests[at].absence = none
+    return
+  }
+
+  departure: Departure = if rng.below(3) == 0 { :quit } else { :cut_off }
+  match rng.below(30) {
+    0 => {
+      for each in 0..@guests.size {
+        if @guests[each].absence is none { @lose(each, departure) }
+      }
+
+      if rng.below(4) > 0 { @wait(edit rng) }
+    }
+    1 | 2 => @lose(at, departure)
+    else => if @is_playing { @play(name) } else { @prepare(edit rng, name) }
+  }
+}
+
+fn Evening.is_due_to_drop(self) -> Bool {
+  absences = @seated().filter_map(guest => guest.absence)
+  @is_playing
+    and absences.size == @seated().size
+    and (absences.all(absence => absence.departure is :quit)
+      or absences.all(absence => Clock.monotonic() - absence.since >= 3m))
+}
+
+// Notes who has lost their seat, if the last step should have dropped the game, or has ended it.
+fn Evening.follow(edit self, before: Market?) {
+  if not @is_playing { return }
+  if not @is_due_to_drop() {
+    if @club.game() is not none { return }
+    expect before is some(market) and market.round() == market.rounds()
+  }
+
+  @is_playing = false
+  for edit guest in @guests { guest.has_seat = guest.absence is none }
+}
+
+fn Evening.expect_key_to_work(self, guest: Guest) {
+  reply = @club.try_line(guest.rejoin)
+  if guest.has_seat {
+    expect reply.starts_with("{guest.name} is back.\n")
+    expect reply.contains("Your clue: ") == @is_playing
+  } else {
+    expect reply == "! No seat has that key. Its game may be over.\n"
+  }
+}
+
+test "a seat is kept until its game ends, all have quit, or all have been away for 3 minutes" (
+  seed: u32,
+) with Random = FakeRandom.new() {
+  var rng = random.new(seed), evening = Evening { club: Club { next_tick: Clock.monotonic() + 1s } }
+  for _ in 0..300 {
+    before = evening.club.game()
+    evening.step_at_random(edit rng) catch Refusal(_) {}
+    evening.follow(before)
+    for name in evening.club.clients.keys() { _ = evening.club.hear(name) }
+    for guest in evening.guests.last_items(4) { evening.expect_key_to_work(guest) }
+    evening.expect_key_to_work(rng.choice(evening.guests) else panic("the first step seats one"))
+  }
 }

@@ -104,8 +104,11 @@ pub fn Room.is_stalled(self) -> Bool { @is_deserted() and not @has_computers() }
 
 // Whether the table has to close. A stalled game is left to its timer instead.
 pub fn Room.is_abandoned(self, now: MonotonicTime) -> Bool {
-  // Computers never keep a table open for 3 minutes after the last person has gone.
-  claim if @has_no_person_for(3m, now) and any member in @members { member.key is none } { result }
+  // No table stays open for 3 minutes after the last person has gone, or once they've all quit.
+  claim if @has_no_person_for(3m, now) { result }
+  claim if every member in @members { member.client is none and member.cut_off_at is none } {
+    result
+  }
 
   // Nobody loses a table that they're at, or a game to an outage of less than 3 minutes.
   claim if result {
