@@ -44,9 +44,8 @@
 - No price is quoted for more than 2 errors, since no block can hold more. `value` refuses stamps
   that aren't in one piece, and then those that lie in different blocks.
 - An auction is decided once everyone but the leader and the seller has passed, can't afford to
-  raise, has typed `quit` or has been cut off for 60 seconds. That takes no further command. If the
-  whole table is away and it has no computers, it waits until someone is back. The leader can't
-  pass, or raise their own bid.
+  raise, has typed `quit` or has been cut off for 60 seconds. That takes no further command. The
+  leader can't pass, or raise their own bid.
 - A player is cut off if their connection ends in any way but `quit`, even if the server ends it.
   Their 60 seconds start afresh each time, and cover any auction that opens in them. A `quit`
   doesn't count if the connection is reset before the server has read it.
@@ -61,7 +60,9 @@
 - A table is told of at most 30 comings and goings a minute, and then once that there are more.
   Nobody is kept from joining or rejoining by that.
 - Rejoining ends any other connection that has the seat.
-- A game without computers that everyone has left is dropped when its timer next runs out.
+- A game plays on while every person is away, with the usual timers and waits. It's dropped 3
+  minutes after the last person's connection ended, whether or not that one quit, or at once if
+  every person in it has quit.
 - After a game, those who are still connected stay seated, and others may join before the next.
 - Names of players and tables are 1 to 16 letters from a to z. Case is ignored in all input but
   the words that a player says.
@@ -108,6 +109,3 @@
   passes in its 5 seconds, and may take 3 more. The other computers don't wait for it, and those
   seconds don't delay its tear.
 - Between games, a table with no people closes, even if its game has only just ended.
-- A game with computers plays on while every person is away, with the usual timers and waits. It's
-  dropped 3 minutes after the last person's connection ended, whether or not that one quit, or at
-  once if every person in it has quit.

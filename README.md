@@ -69,6 +69,11 @@ A line that's refused gets a reply that begins with `!`. An auction looks like t
     Worth $36 with no errors, $96 with 1, $176 with 2.
     Bid $1 to $100, or pass.
 
+## Being away
+
+If every person is away, a game plays on with the usual timers and waits. It's dropped 3 minutes
+after the last connection ended, or at once if they've all quit.
+
 ## Talk
 
 Anyone seated may type `say` and some words. Everyone connected at that table gets a line such as
@@ -95,8 +100,7 @@ A computer knows its own clue and what the table has seen. To it, a block is wor
 - **It waits** 1 to 3 seconds after each move, so that people can follow. Like anyone who has just
   missed a hammer, it may have to sit out 5 seconds of the next auction.
 
-If every person is away, a game with computers plays on. It's dropped after 3 minutes, or at once if
-they've all quit. Between games, the computers go when the last person does.
+Between games, the computers go when the last person does.
 
 ## What's proved
 
@@ -104,8 +108,7 @@ The proofs are about one table and its game, and they all leave out the same thi
 - Reading what you type, and printing and delivering the reply, are only tested. So is passing moves
   and their results between the table and the code that keeps the stamps, auctions and scores.
 - They don't rule out a panic, or a command that never finishes.
-- They don't promise that a game is played to its end. In particular, a game without computers is
-  dropped if its timer runs out while everyone is away, even if they were cut off a second before.
+- They don't promise that a game is played to its end, since one that everyone has left is dropped.
 
 **Stamps**
 - Each seat starts with one block, its share, and $80 to $110, which comes to $100 a head. The exact
@@ -125,9 +128,9 @@ The proofs are about one table and its game, and they all leave out the same thi
   bidder's cash, and comes from someone who isn't selling, isn't leading and hasn't passed.
 - Just those same people may pass, whatever their cash. A pass is final for that lot, and for no
   other.
-- An auction ends before its deadline only if somebody is connected or the table has computers, and
-  all who could raise the bid are people who have quit or were cut off at least 60 seconds ago.
-  Telling a `quit` from any other end of a connection is only tested.
+- An auction ends before its deadline only if all who could raise the bid are people who have quit
+  or were cut off at least 60 seconds ago. Telling a `quit` from any other end of a connection is
+  only tested.
 - The winner of an auction has the money. They pay the seller what they bid, and get just the lot.
   Nobody is ever in debt, and the total of everyone's cash never changes.
 
@@ -155,17 +158,17 @@ The proofs are about one table and its game, and they all leave out the same thi
   leaving and coming back buys no time.
 - Time is up at the deadline, and no sooner. Unless the game is dropped, its timer then moves it on
   without any player's help. Its turns are limited.
+- Once nobody is connected, and either all have quit or 3 minutes have passed since a person last
+  left, a table is closed the next time that the clock checks it, with no further move. That the
+  check comes, and that a `join`, a `rejoin` or the last `quit` closes it too, is only tested.
+- That rule never closes a table while a person is connected. If someone was cut off from a game, it
+  doesn't close that game until the 3 minutes are up. That nothing else closes one is only tested.
 
 **Computers**
 - Which move a computer makes follows from its own clue and what the whole table can see, and from
   nothing else. That it's the move described above is only tested.
 - A computer tears, bids and passes only for its own seat, which no key can take. Its move is never
   refused, and the rules above bind it too, including the 5 seconds.
-- Once nobody is connected and 3 minutes have passed since a person last left, a table with
-  computers is closed the next time that the clock checks it, with no further move. That the check
-  comes, and that a `join` or a `rejoin` finds the table closed, is only tested.
-- That rule never closes a table while a person is connected. If someone was cut off from a game
-  with computers, it doesn't close that game until the 3 minutes are up.
 
 **Talk**
 - Talk changes nothing at a table but allowances of talk. So it touches no stamps, cash or timer,

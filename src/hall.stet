@@ -152,9 +152,6 @@ pub fn Hall.sound_alarm(edit self, edit tx: Tx, table_name: Name, now: Monotonic
   @close_if_abandoned(table_name, now)
   alarm = (@rooms.get(table_name) else return).alarm(now)
 
-  // A stalled game is only kept until its timer runs out.
-  if alarm is :time_up and @rooms.at(table_name).is_stalled() { return @rooms.remove(table_name) }
-
   var mail: Mail = []
   if alarm is some(due) {
     @rooms.at_to_edit(table_name).sound(edit mail, now, due)

@@ -483,6 +483,8 @@ fn seat_three() -> Text {
   rejoin
 }
 
+const no_seat: Str = "! No seat has that key. Its game may be over.\n"
+
 test "a seat is kept for its key, and for nothing else" with scenarios {
   with_server(() => {
     rejoin = seat_three()
@@ -659,55 +661,41 @@ fn desert_an_auction(departure: Departure) -> List<(Text, Text)> {
   players.map(player => (player, keys[player]))
 }
 
-test "an auction that everyone has left stays open for a bidder who comes back" with scenarios {
-  departure = each(Departure.all)
+test "an auction that everyone is cut off from stays open for a bidder who comes back"
+    with scenarios {
   with_server(() => {
-    (bidder, rejoin) = desert_an_auction(departure)[2]
+    (bidder, rejoin) = desert_an_auction(:cut_off)[2]
     wait(50s)  // This is past the warning.
     expect say(bidder, rejoin).ends_with("Bid $4 to $110, or pass.\n")
 
-    // The leader whom this outbids is still waited for, unless they quit.
-    expect say(bidder, "bid 4").contains("Sold! {bidder} pays") == (departure is :quit)
+    // The leader whom this outbids is still waited for.
+    expect say(bidder, "bid 4") == "{bidder} bids $4.\n"
   })
 }
 
-test "an auction that everyone has quit is decided if someone else comes back" with scenarios {
-  seat = each(0, 1)
+test "an auction that everyone has quit is dropped" with scenarios {
   with_server(() => {
-    players = desert_an_auction(:quit)
-    (player, rejoin) = players[seat]
-    expect say(player, rejoin).contains("Sold! {players[1].0} pays {players[0].0} $3 for A1.")
+    for (player, rejoin) in desert_an_auction(:quit) { expect say(player, rejoin) == no_seat }
   })
 }
 
-test "a game that everyone has left waits for its timer, and then frees the table" with scenarios {
+test "a game that everyone leaves again gets 3 more minutes, and then frees the table"
+    with scenarios {
   with_server(() => {
     rejoin = seat_three()
     _ = start("ann")
     for name in ["ann", "bob", "cy"] { close(name) }
-    wait(170s)  // This is past the warning.
-    expect say("ann", rejoin).contains("Round 1 of 4.")
+    for _ in 0..2 {
+      wait(170s, jumps: 170)
+      expect say("ann", rejoin).contains("Your clue: ")
+      close("ann")
+    }
 
-    close("ann")
-    wait(11s)
-    expect say("ann", rejoin) == "! No seat has that key. Its game may be over.\n"
+    wait(181s, jumps: 181)
+    expect say("ann", rejoin) == no_seat
     expect say("di", "join di").ends_with("At table main: di. A game needs 3 to 6.\n{lone_hint}")
   })
 }
-
-test "a deserted auction is dropped on time, though its bidders were only just cut off"
-    with scenarios {
-  with_server(() => {
-    (players, keys) = begin_with_keys()
-    _ = say(players[0], "tear A1")
-    wait(50s)
-    for player in players { close(player) }
-    wait(11s)
-    expect say("ann", keys["ann"]) == "! No seat has that key. Its game may be over.\n"
-  })
-}
-
-const no_seat: Str = "! No seat has that key. Its game may be over.\n"
 
 test "a game plays on through an outage, and is kept for 3 minutes" with scenarios {
   away = each(5s, 175s, 185s)

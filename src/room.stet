@@ -95,14 +95,7 @@ pub type Room {
 
 pub fn Room.new(name: Name) -> Room { Room { name } }
 
-fn Room.has_computers(self) -> Bool { @members.any(member => member.is_computer()) }
-
-fn Room.is_deserted(self) -> Bool { @members.all(member => member.client is none) }
-
-// A game plays on while its people are away only if it has computers.
-pub fn Room.is_stalled(self) -> Bool { @is_deserted() and not @has_computers() }
-
-// Whether the table has to close. A stalled game is left to its timer instead.
+// Whether the table has to close.
 pub fn Room.is_abandoned(self, now: MonotonicTime) -> Bool {
   // No table stays open for 3 minutes after the last person has gone, or once they've all quit.
   claim if @has_no_person_for(3m, now) { result }
@@ -118,11 +111,11 @@ pub fn Room.is_abandoned(self, now: MonotonicTime) -> Bool {
     }
   }
 
-  if not @is_deserted() { return false }
+  if @members.any(member => member.client is not none) { return false }
   if @game is none { return true }
 
   have_all_quit = @members.all(member => member.cut_off_at is none)
-  @has_computers() and (have_all_quit or now - @last_departure_at >= time_without_people)
+  have_all_quit or now - @last_departure_at >= time_without_people
 }
 
 fn Room.names(self) -> List<Text> { @members.map(member => member.name) }
@@ -318,17 +311,15 @@ pub fn Room.rejoin(
   client: ClientId,
   key: Str,
 ) -> ClientId? {
-  // A seat changes hands only for its own key, and that key always gets it back. If that ends the
-  // game, those who are away lose their seats as usual.
+  // A seat changes hands only for its own key, and that key always gets it back.
   claim succeeds == (old @members).any(member => member.key == key)
   claim if fails { identical(self, old self) and mail == old mail }
   claim if succeeds {
     any seat, was in old @members {
       was.key == key
         and result == was.client
-        and (has_ended(old self, self)
-          or @members
-            == (old @members).with_item_at(seat, Member { ..was, client, cut_off_at: none }))
+        and @members
+          == (old @members).with_item_at(seat, Member { ..was, client, cut_off_at: none })
     }
   }
 
@@ -339,9 +330,6 @@ pub fn Room.rejoin(
   @members[seat].cut_off_at = none
   @announce_traffic(edit mail, now, client, "{@members[seat].name} is back.")
   @look(edit mail, seat)
-
-  // An auction that everyone had left was kept open, though it may have no bidders to wait for.
-  @hammer_if_decided(edit mail, now)
   displaced
 }
 
@@ -596,12 +584,11 @@ fn Room.pass(edit self, edit mail: Mail, now: MonotonicTime, seat: Seat) {
   @hammer_if_decided(edit mail, now)
 }
 
-// Whether there's an auction with nobody left to wait for. It stays open while the game is stalled.
+// Whether there's an auction with nobody left to wait for.
 fn Room.is_decided(self, now: MonotonicTime) -> Bool {
   @game is some(game)
     and game.market.phase is :bidding(_)
     and not game.market.undecided().any(seat => @members[seat].is_awaited(now))
-    and not @is_stalled()
 }
 
 fn Room.hammer_if_decided(edit self, edit mail: Mail, now: MonotonicTime) {
@@ -612,9 +599,8 @@ fn Room.hammer_if_decided(edit self, edit mail: Mail, now: MonotonicTime) {
 }
 
 fn Room.hammer(edit self, edit mail: Mail, now: MonotonicTime) {
-  // An auction ends early only if a person or a computer is there, and nobody could be robbed of a
-  // bid.
-  proved require @is_out_of_time(now) or (@owes_no_wait(now) and not @is_stalled())
+  // An auction ends early only if nobody could be robbed of a bid.
+  proved require @is_out_of_time(now) or @owes_no_wait(now)
 
   claim (old @game) is not none and (@game is none or @members == old @members)
   claim has_moved_on(old self, self)

@@ -418,7 +418,6 @@ fn Referee.follow(edit self, step: Step) -> Bool {
   }
 
   is_decided = not market.undecided().any(seat => @waits_for(seat, step.now))
-    and @departures.size < market.players
   should_end = market.phase is :bidding(_) and (is_decided or step.now >= @deadline)
   if should_end { @deadline = step.now + 3m }
   should_end
@@ -443,7 +442,6 @@ test "the hurried games end auctions in every way, and have bids on both sides o
   expect endings.any(step => step.deed is :act(:bid(_)))
   expect endings.any(step => step.deed is :act(:pass))
   expect endings.any(step => step.deed is :leave(:quit))
-  expect endings.any(step => step.deed is :rejoin)
   expect endings.any(step => step.before.alarm(step.now) == :decided)
   expect endings.any(step => step.before.alarm(step.now) == :time_up)
 

@@ -25,7 +25,8 @@ is open for a minute and for 30 seconds after any bid, or until it's decided.
 If it ends while you're still in it but not leading, you can't bid or pass for
 5 seconds, so that a late bid doesn't land on the next lot.
 If you're cut off, auctions wait for you for a minute, but never past their own
-time. They don't wait if you quit.
+time. They don't wait if you quit. If every person is away, the game plays on
+for 3 minutes, unless they've all quit.
 
 TALK to your table at any time by typing say and some words. It isn't a move,
 and nobody checks what you tell of your clue, so bluff if you like. Those who
@@ -36,5 +37,4 @@ COMPUTERS can fill seats. Between games, type computer to seat one, or dismiss
 and its name. One leaves if a person needs its seat. A computer knows only its
 own clue and what the table has seen, and plays by these same rules. It bids in
 steps of $10, up to 90% of what value would show it, and tears where it expects
-to gain most. Computers move one at a time, a second or two apart. They play on
-if every person is away, for 3 minutes, unless all those people have quit.
+to gain most. Computers move one at a time, a second or two apart.
