@@ -1157,6 +1157,58 @@ test "a full allowance covers the longest line that can be printed" with scenari
   })
 }
 
+// What the table gets when ann says these lines.
+fn from_ann(lines: [Text]) -> Text { lines.map(line => "ann says: {line}\n").join("") }
+
+test "talk is broken into lines of 80 bytes, so that none can pass for the server" with scenarios {
+  x70 = "x".repeat(70)
+  cases: List<(Text, List<Text>)> = [
+    ("hm{" ".repeat(68)}bob bids $60.", ["hm", "bob bids $60."]),
+    ("hm{".".repeat(68)}bob bids $60.", ["hm{".".repeat(68)}", "bob bids $60."]),
+    (x70, [x70]),
+    ("{x70}x", [x70, "x"]),
+    ("é".repeat(36), ["é".repeat(35), "é"]),
+    ("hi {x70}x", ["hi", x70, "x"]),
+    ("Déjà vu:  $5 for A1?", ["Déjà vu:  $5 for A1?"]),
+  ]
+  with_server(() => {
+    for name in ["ann", "bob"] { _ = say(name, "join {name}") }
+    for (speech, lines) in cases {
+      expect say("ann", "say {speech}") == from_ann(lines)
+      expect hear("bob") == from_ann(lines)
+    }
+  })
+}
+
+test "each line of talk costs one, and a say is accepted or refused whole" with scenarios {
+  with_server(() => {
+    for name in ["ann", "bob"] { _ = say(name, "join {name}") }
+    accepted = from_ann(["one"]) + from_ann(["x".repeat(70), "x"]).repeat(9)
+    expect say("ann", "say one\n{"say {"x".repeat(71)}\n".repeat(10)}say hi")
+      == accepted + too_fast + from_ann(["hi"])
+    expect hear("bob") == accepted + from_ann(["hi"])
+  })
+}
+
+// Says a word of this many bytes that aren't UTF-8. Each is printed as three.
+fn babble(player: Str, size: Size) -> Text {
+  _ = hear(player)
+  write_bytes(player, concat(["say ", List.filled(size, u8(0xff)), "\n"]), 200ms)
+    .bytes()
+    .utf8_lossy()
+}
+
+test "a say may make 20 lines, and one that would make more costs nothing" with scenarios {
+  with_server(() => {
+    for name in ["ann", "bob"] { _ = say(name, "join {name}") }
+    longest = from_ann(["\u{fffd}".repeat(23)]).repeat(20)
+    expect babble("ann", 461) == "! That line is too long.\n"
+    expect babble("ann", 460) == longest
+    expect babble("ann", 461) == "! That line is too long.\n"
+    expect hear("bob") == longest
+  })
+}
+
 test "help and the rules explain talk" with scenarios {
   (line, words) = each(("help", "\n  say WORDS "), ("rules", " typing say and some words."))
   with_server(() => { expect say("ann", line).contains(words) })
