@@ -1,10 +1,7 @@
 # Notes
 
 ## Open questions
-- How much may one player say? The ticket sets no limit, but without one, talk would break rule 8.
-  For now it's 20 short lines at once, and one more every 3 seconds, as under Talk below.
-- Should long runs of spaces in talk be shortened? For now they're kept, as the ticket says. So a
-  speaker who guesses a terminal's width can make `bob says:` begin a wrapped row of their own line.
+None.
 
 ## Rules that must always hold
 1. Every stamp belongs to exactly one block, and every block is in one connected piece.
@@ -27,6 +24,7 @@
 14. Computers never keep a table going for more than 3 minutes without a person.
 15. What I say reaches only my own table, and always under my own name.
 16. Talk changes nothing in the game: no stamps, no cash, no timer and no computer's move.
+17. On 80 columns, every row of talk begins with its speaker's name.
 
 ## Other rules that a player would notice
 - The winner is the collector whose cash and blocks add up to most. A tie is shared.
@@ -75,13 +73,17 @@
 - The words are kept as typed, less the spaces at each end. But so that nobody can rewrite their
   line as another's, a control character, a tab or a mark that changes the direction of text counts
   as a space. Bytes that aren't UTF-8 are shown as U+FFFD.
+- Talk is broken into lines of at most 80 bytes, counting the `ann says: ` that begins each, and
+  they arrive together. A line takes as many whole words as fit, and the spaces at a break are
+  dropped. Only a plain space parts words. One that's too long for any line starts a new one, and is
+  cut after the last whole character that fits, where an accent typed apart is a character too.
 - A `say` with no words gets `! Say something, as in: say hello`, before any other refusal. One
   that's refused reaches nobody else.
 - Talk isn't kept for anyone who's away or sits down later. Computers neither talk nor listen.
 - Each person has an allowance of 20 lines, and regains one every 3 seconds. A `say` takes one for
-  every 80 bytes, or part of 80, that it prints. If too few are left, it takes none, and gets
-  `! You're talking too fast. Wait a little.` Nobody else can use up a seated player's allowance,
-  and it limits nothing but talk.
+  each line that it makes, or none if it's refused. It gets `! That line is too long.` if it would
+  make more than 20, and otherwise `! You're talking too fast. Wait a little.` if too few are left.
+  Nobody else can use up a seated player's allowance, and it limits nothing but talk.
 - Leaving and coming back doesn't refill an allowance. A table keeps those of six names, and after
   that a new name takes over the fullest one whose owner has gone.
 

@@ -80,9 +80,13 @@ Anyone seated may type `say` and some words. Everyone connected at that table ge
 `ann says: Wait for Cy!` Talk isn't a move, and nobody checks it, so bluff as you like. It isn't
 kept for those who are away, and computers neither talk nor listen.
 
-So that nobody can flood a table, each person may say 20 short lines at once, and after that one
-every 3 seconds. A long line counts once for every 80 bytes. So that nobody can pass for someone
-else, control characters are turned into spaces.
+So that nobody can pass for the server or for someone else, control characters are turned into
+spaces, and talk is broken into lines of at most 80 bytes, each of which begins with the speaker's
+name. Screens narrower than 80 columns aren't protected: there a line can still wrap, and the rest
+of it is a row with no name.
+
+So that nobody can flood a table, each person may say 20 of those lines at once, and after that one
+every 3 seconds. A `say` is accepted or refused whole.
 
 ## Computers
 
@@ -173,9 +177,11 @@ The proofs are about one table and its game, and they all leave out the same thi
 **Talk**
 - Talk changes nothing at a table but allowances of talk. So it touches no stamps, cash or timer,
   and nothing that decides a computer's move or when it comes.
-- A `say` that's accepted sends one line to each person who's connected at that table, and to nobody
-  else. That line is the speaker's own name, `says:` and their words. One that's refused reaches
-  nobody else. When it's accepted is only tested, and so is finding the speaker's table.
+- A `say` that's accepted sends the same lines to each person who's connected at that table, and to
+  nobody else. One that's refused reaches nobody else. When it's accepted is only tested, and so is
+  finding the speaker's table.
+- Each of those lines is at most 80 bytes, and begins with the speaker's own name and `says:`. That
+  the rest is their words, and where those are broken, is only tested.
 - That the words have no control characters is checked on every call.
 
 **Prices and the end**
@@ -221,7 +227,7 @@ rule them out. If one fails, that change is undone, and the connection that aske
 | plate, clue, hunch | The hidden pattern, clues about it, and the odds that a clue gives |
 | market, secrets, game | The public state with its moves, the sheet's face with its clues, and the two together |
 | room, timer, traffic | One table, its countdown, and its limit on news of who comes and goes |
-| chatter | How much each person at a table may still say |
+| chatter, quote | How much each person at a table may still say, and how talk is broken into lines |
 | latecomers | Who has just missed an auction, and can't bid yet |
 | computer | How a computer chooses its bids and tears |
 | hall | All tables, and each client's outbox |

@@ -2,10 +2,7 @@
 // one player could scroll the game off the others' screens, and get them disconnected.
 import ./command { Name }
 
-// An allowance is counted in lines of this many bytes. The longest `say` prints 20 of them, if it's
-// all bytes that aren't UTF-8.
-const line_size = 80
-const max_lines = 20
+pub const max_lines = 20
 const time_per_line = 3s
 
 // There's one for each seat, so nobody's talk can silence anyone else. They outlast their owners,
@@ -33,8 +30,8 @@ pub fn Chatter.admit(edit self, now: MonotonicTime, name: Name, others: [Name]) 
   @full_at.put(name, inherited)
 }
 
-// Returns false, and spends nothing, if they have too little left to print this.
-pub fn Chatter.spend(edit self, now: MonotonicTime, name: Name, text: Str) -> Bool {
+// Returns false, and spends nothing, if they have fewer than this many lines left.
+pub fn Chatter.spend(edit self, now: MonotonicTime, name: Name, lines: Size) -> Bool {
   // Nobody spends another's allowance.
   claim every other: Name {
     if other != name { @full_at.get(other) == (old @full_at).get(other) }
@@ -42,7 +39,7 @@ pub fn Chatter.spend(edit self, now: MonotonicTime, name: Name, text: Str) -> Bo
 
   claim if not result { identical(self, old self) }
 
-  full_at = max(@full_at[name], now) + time_per_line * text.size.ceil_div(line_size)
+  full_at = max(@full_at[name], now) + time_per_line * lines
   if full_at > now + time_per_line * max_lines { return false }
   @full_at[name] = full_at
   true

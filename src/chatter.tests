@@ -1,16 +1,16 @@
-// Returns how many times they could print this before they were refused.
-fn Chatter.exhaust(edit self, now: MonotonicTime, name: Name, text: Str = "Hi") -> Int {
+// Returns how many times they could say this many lines before they were refused.
+fn Chatter.exhaust(edit self, now: MonotonicTime, name: Name, lines: Size = 1) -> Int {
   var count = 0
-  while @spend(now, name, text) { count += 1 }
+  while @spend(now, name, lines) { count += 1 }
   count
 }
 
-test "an allowance is 20 lines of 80 bytes, and one comes back every 3 seconds" {
-  (size, count) = each((1, 20), (80, 20), (81, 10), (400, 4), (1600, 1))
+test "an allowance is 20 lines, and one comes back every 3 seconds" {
+  (lines, count) = each((1, 20), (2, 10), (5, 4), (20, 1))
   var chatter = Chatter()
   now = Clock.monotonic()
   chatter.admit(now, "ann", [])
-  expect chatter.exhaust(now, "ann", "a".repeat(size)) == count
+  expect chatter.exhaust(now, "ann", lines) == count
   expect chatter.exhaust(now + 2999ms, "ann") == 0
   expect chatter.exhaust(now + 3s, "ann") == 1
   expect chatter.exhaust(now + 1h, "ann") == 20
@@ -20,7 +20,7 @@ test "a line that's refused costs nothing" {
   var chatter = Chatter()
   now = Clock.monotonic()
   chatter.admit(now, "ann", [])
-  expect chatter.exhaust(now, "ann", "a".repeat(531)) == 2
+  expect chatter.exhaust(now, "ann", 7) == 2
   expect chatter.exhaust(now, "ann") == 6
 }
 

@@ -1012,12 +1012,18 @@ test "talk reaches just those who are at the speaker's table" with scenarios {
   })
 }
 
+// What the table gets when a player says 508 of the letter a, which is the most that can be typed.
+fn longest_say(player: Str) -> Text {
+  room = 80 - "{player} says: ".size
+  "{player} says: {"a".repeat(room)}\n".repeat(7) + "{player} says: {"a".repeat(508 - 7 * room)}"
+}
+
 test "words are passed on as they were typed, and a refused say reaches nobody" with scenarios {
   with_server(() => {
     table: List<Text> = ["ann", "bob"]
     for name in table { _ = say(name, "join {name}") }
     expect_talk("ann", "SAY   Déjà vu:  $5 for A1?  ", table, "ann says: Déjà vu:  $5 for A1?")
-    expect_talk("ann", "say {"a".repeat(508)}\r", table, "ann says: {"a".repeat(508)}")
+    expect_talk("ann", "say {"a".repeat(508)}\r", table, longest_say("ann"))
     for line in ["say", "say    "] {
       expect say("ann", line) == "! Say something, as in: say hello\n"
     }
@@ -1122,7 +1128,7 @@ test "a flood of talk neither hides an auction nor cuts off someone who isn't re
     _ = say(first, "tear A1-B2")
     _ = hear(third)
     speech = "a".repeat(508)
-    line = "{second} says: {speech}\n"
+    line = "{longest_say(second)}\n"
     expect say(second, "say {speech}\n".repeat(400)) == line.repeat(2) + too_fast.repeat(398)
 
     // The flooder may still bid, and the others may still talk.
@@ -1130,7 +1136,7 @@ test "a flood of talk neither hides an auction nor cuts off someone who isn't re
     expect say(first, "say Hush") == "{first} says: Hush\n"
     expect hear(third) == line.repeat(2) + "{second} bids $5.\n{first} says: Hush\n"
 
-    wait(3s)
+    wait(12s)
     expect_talk(second, "say {speech}", players, line.trim_end())
   })
 }
@@ -1141,19 +1147,10 @@ test "an allowance isn't refilled by coming back, or by a new game" with scenari
     rejoin = seat_three()
     if way == 0 { _ = start("ann") }
     long_line = "say {"a".repeat(508)}"
-    expect say("ann", "{long_line}\n{long_line}\n{"say Hi\n".repeat(7)}").count(too_fast) == 1
+    expect say("ann", "{long_line}\n{long_line}\n{"say Hi\n".repeat(5)}").count(too_fast) == 1
     if way < 2 { close("ann") }
     _ = say("ann", [rejoin, "join ann", "start"][way])
     expect say("ann", long_line) == too_fast
-  })
-}
-
-test "a full allowance covers the longest line that can be printed" with scenarios {
-  with_server(() => {
-    name = "a".repeat(16)
-    _ = say("ann", "join {name}")
-    reply = write_bytes("ann", concat(["say ", List.filled(508, u8(0xff)), "\n"]), 200ms)
-    expect reply.bytes().utf8_lossy() == "{name} says: {"\u{fffd}".repeat(508)}\n"
   })
 }
 
@@ -1206,6 +1203,15 @@ test "a say may make 20 lines, and one that would make more costs nothing" with 
     expect babble("ann", 460) == longest
     expect babble("ann", 461) == "! That line is too long.\n"
     expect hear("bob") == longest
+  })
+}
+
+test "a longer name leaves less room on each line" with scenarios {
+  with_server(() => {
+    name = "a".repeat(16)
+    _ = say("ann", "join {name}")
+    expect babble("ann", 508) == "! That line is too long.\n"
+    expect babble("ann", 380) == "{name} says: {"\u{fffd}".repeat(19)}\n".repeat(20)
   })
 }
 

@@ -11,6 +11,7 @@ import ./game { Game, Reckoning }
 import ./hunch { Hunch }
 import ./latecomers { Latecomers }
 import ./market { Foul, Market }
+import ./quote
 import ./secrets { Secrets }
 import ./sheet { PlayerCount, Seat, Stamp }
 import ./timer { Alarm, Timer }
@@ -347,21 +348,22 @@ pub fn Room.say(edit self, edit mail: Mail, now: MonotonicTime, client: ClientId
   claim identical(self, Room { ..old self, chatter: @chatter })
   claim if fails { identical(self, old self) and mail == old mail }
 
-  // The one line goes to each person who's connected at this table, under the speaker's name.
+  // The same lines go to each person who's connected at this table, under the speaker's name.
   claim if succeeds {
     any speaker in @members {
       speaker.client == client
-        and was_sent_to(@members, "{speaker.name} says: {speech}", old mail, mail)
+        and was_sent_to(@members, quote.lines(speaker.name, speech).join("\n"), old mail, mail)
     }
   }
 
   name = @members[@seat_of(client)].name
-  text = "{name} says: {speech}"
-  if not @chatter.spend(now, name, text) {
+  lines = quote.lines(name, speech)
+  if lines.size > chatter.max_lines { fail Refusal { reason: "That line is too long." } }
+  if not @chatter.spend(now, name, lines.size) {
     fail Refusal { reason: "You're talking too fast. Wait a little." }
   }
 
-  @announce(edit mail, text)
+  @announce(edit mail, lines.join("\n"))
 }
 
 pub fn Room.act(edit self, edit mail: Mail, now: MonotonicTime, client: ClientId, action: Action) {

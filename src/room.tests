@@ -304,7 +304,7 @@ test "on 80 columns, every row of talk begins with its speaker's name, and is as
   var rng = random.new(seed)
   for _ in 0..20 {
     name: Name = "z".repeat(1 + rng.below(16))
-    phrases = List.filled_by(1 + rng.below(6), _ => random_phrase(edit rng))
+    phrases = List.filled_by(1 + rng.below(24), _ => random_phrase(edit rng))
     typed = phrases.map(phrase => phrase.word + " ".repeat(phrase.gap)).join("")
     expected = rows_by_the_rules("{name} says: ", phrases)
 

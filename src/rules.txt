@@ -30,8 +30,9 @@ for 3 minutes, unless they've all quit.
 
 TALK to your table at any time by typing say and some words. It isn't a move,
 and nobody checks what you tell of your clue, so bluff if you like. Those who
-are away miss it, and computers don't listen. You may say 20 short lines at
-once, and after that one every 3 seconds.
+are away miss it, and computers don't listen. Long talk is broken into lines of
+80 bytes, each with your name. You may say 20 lines at once, and after that one
+every 3 seconds.
 
 COMPUTERS can fill seats. Between games, type computer to seat one, or dismiss
 and its name. One leaves if a person needs its seat. A computer knows only its

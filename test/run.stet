@@ -47,11 +47,17 @@ fn flood(port: net.Port) {
   send_line(edit players[0], "quit")
   while players[0].read_line(1000).utf8_lossy() != "Goodbye." {}
 
-  // Each of these lines takes 7 of the 20 that she's allowed, and those come back in 21 seconds.
-  allowed = (Clock.monotonic() - began + 60s).ms() / 21_000
-  var heard = 0
-  while read_past(edit players[1], "ann ") == "says: {speech}" { heard += 1 }
-  if not (2 <= heard <= allowed) { panic("{heard} lines of a flood got through") }
+  // Each of these makes 8 lines of the 20 that she's allowed, and those come back in 24 seconds.
+  allowed = (Clock.monotonic() - began + 60s).ms() / 24_000
+  var heard = ""
+  while read_past(edit players[1], "ann ").strip_prefix("says: ") is some(words) {
+    if words.size > 70 { panic("a line of talk is wider than 80 columns") }
+    heard.add(words)
+  }
+
+  if heard.size % speech.size != 0 or not (2 <= heard.size / speech.size <= allowed) {
+    panic("{heard.size} bytes of a flood got through")
+  }
 }
 
 data Draw { order: List<Int>, faults: Text }
