@@ -727,6 +727,103 @@ test "a game that everyone has quit frees its table at once" with scenarios {
   })
 }
 
+fn sold_while_away(seller: Str) -> Text {
+  "{seller} is away, so {seller}'s smallest block is sold whole.\n\n{seller} puts up a lot"
+}
+
+test "a turn doesn't wait for a seller who has quit" with scenarios {
+  with_server(() => {
+    [first, second, third] = begin(["ann", "bob", "cy"]) else panic("three play")
+    _ = say(second, "quit")
+    _ = say(first, "tear A1")
+    passed = say(third, "pass")
+    wait(2500ms)
+    for heard in [hear(first), passed + hear(third)] {
+      expect heard.contains(sold_while_away(second))
+      expect heard.contains("For sale by {second}: A3-J4 ")
+    }
+
+    wait(55s)
+    expect not hear(first).contains("No bids.")
+    wait(5s)
+    expect hear(first).starts_with("No bids. {second} keeps A3-J4,")
+  })
+}
+
+test "a seller who quit and came back has the usual time, unless they quit again" with scenarios {
+  quits_again = each(false, true)
+  with_server(() => {
+    ([first, second, third], keys) = begin_with_keys() else panic("three play")
+    _ = say(second, "quit")
+    _ = say(first, "tear A1")
+    _ = say("phone", keys[second])
+    _ = say("phone", "pass")
+    _ = say(third, "pass")
+    began = Clock.monotonic()
+    _ = hear(third)
+    wait_until(began + 100s)
+    expect hear(third) == ""
+    if quits_again {
+      _ = say("phone", "quit")
+      wait(2500ms)
+      expect hear(third).contains(sold_while_away(second))
+    } else {
+      wait_until(began + 178s)
+      expect hear(third) == "{second} has 15s to tear.\n"
+      wait_until(began + 181s)
+      expect hear(third).contains("Time is up, so {second}'s smallest block is sold whole.")
+    }
+  })
+}
+
+// The second seat is cut off as the game begins, and its turn comes 100 seconds later. Returns the
+// players, the line that takes that seat back, and when it was cut off.
+fn reach_turn_of_absentee() -> (List<Text>, Text, MonotonicTime) {
+  (players, keys) = begin_with_keys()
+  close(players[1])
+  dropped = Clock.monotonic()
+  wait(100s)
+  _ = say(players[0], "tear A1")
+  expect say(players[2], "pass").contains("No bids.")
+  (players, keys[players[1]], dropped)
+}
+
+test "a turn waits until 3 minutes after its seller was cut off, and the next ones don't"
+    with scenarios {
+  with_server(() => {
+    ([first, second, third], _, dropped) = reach_turn_of_absentee() else panic("three play")
+    wait_until(dropped + 179s)
+    expect hear(third) == ""
+    wait_until(dropped + 182500ms)
+    heard = hear(third)
+    expect heard.starts_with(sold_while_away(second))
+    expect heard.contains("For sale by {second}: A3-J4 ")
+
+    for column in ["B", "C", "D"] {
+      _ = say(first, "pass")
+      _ = say(third, "pass")
+      _ = say(third, "tear {column}5")
+      _ = say(first, "pass")
+      _ = say(first, "tear {column}1")
+      passed = say(third, "pass")
+      wait(2500ms)
+      expect (passed + hear(third)).contains(sold_while_away(second))
+    }
+  })
+}
+
+test "a seller who comes back in time has the rest of their turn, and no more" with scenarios {
+  with_server(() => {
+    ([_, second, third], rejoin, dropped) = reach_turn_of_absentee() else panic("three play")
+    wait_until(dropped + 170s)
+    _ = say(second, rejoin)
+    wait_until(dropped + 279s)
+    expect hear(third) == "{second} is back.\n{second} has 15s to tear.\n"
+    wait_until(dropped + 282s)
+    expect hear(third).starts_with("Time is up, so {second}'s smallest block is sold whole.\n")
+  })
+}
+
 test "odds and estimates go only to the player who asks" with scenarios {
   with_server(() => {
     [seller, second, third] = begin(["ann", "bob", "cy"]) else panic("three play")
