@@ -157,6 +157,16 @@ spec fn Room.owes_no_wait(self, now: MonotonicTime) -> Bool {
   }
 }
 
+// Whether it's the turn to tear of a person who has quit, or was cut off at least 3 minutes ago.
+spec fn Room.has_lost_its_seller(self, now: MonotonicTime) -> Bool {
+  @game is some(game)
+    and game.market.phase is :tearing
+    and @members.get(game.market.turn % game.market.players) is some(seller)
+    and seller.key is not none
+    and seller.client is none
+    and if seller.cut_off_at is some(time) { now - time >= 3m }
+}
+
 // Whether all that was added to the mail is this text, once for each member who's connected.
 spec fn was_sent_to(members: [Member], text: Str, before: [Letter], after: [Letter]) -> Bool {
   after.size >= before.size
@@ -501,6 +511,9 @@ fn Room.consult(self, seat: Seat) -> Move fails nothing uses nothing {
 pub fn Room.alarm(self, now: MonotonicTime) -> Alarm? {
   // Whoever has come or gone, time is up at the deadline.
   claim (result == :time_up) == @is_out_of_time(now)
+
+  // A table doesn't wait for a seller who has gone, even to warn them.
+  claim if @has_lost_its_seller(now) { result is some(due) and due is not (:warning | :decided) }
 
   alarm = (try @timer).alarm(now)
   if alarm != :time_up and @is_decided(now) { :decided } else { alarm }

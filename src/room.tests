@@ -446,18 +446,20 @@ test "selling the next lot doesn't end a latecomer's 5 seconds, or add to them" 
   sitting.perform(1, :act(:bid(50)))
 }
 
-// Follows a recorded game, and works out from the rules alone when each auction should end.
+// Follows a recorded game, and works out from the rules alone when each auction should end,
+// and when a lot should be put up for its seller.
 type Referee { deadline: MonotonicTime, departures: Map<Seat, Step> = Map() }
 
-fn Referee.waits_for(self, seat: Seat, now: MonotonicTime) -> Bool {
+fn Referee.waits_for(self, seat: Seat, now: MonotonicTime, patience: Duration) -> Bool {
   departure = @departures.get(seat) else return true
-  departure.deed is :leave(:cut_off) and now - departure.now < 60s
+  departure.deed is :leave(:cut_off) and now - departure.now < patience
 }
 
 // Returns whether this step should end an auction.
 fn Referee.follow(edit self, step: Step) -> Bool {
   var market = copy step.before.playing().market
   if step.refusal is not none { return false }
+  is_turn_over = step.now >= @deadline or not @waits_for(market.seller(), step.now, 3m)
   match step.deed {
     :leave(_) => @departures[step.seat] = step
     :rejoin => _ = @departures.swap_remove(step.seat)
@@ -466,19 +468,19 @@ fn Referee.follow(edit self, step: Step) -> Bool {
       market.bid(step.seat, amount)
       @deadline = max(@deadline, step.now + 30s)
     }
-    else => if market.phase is :tearing and (step.deed is :act(:tear(_)) or step.now >= @deadline) {
+    else => if market.phase is :tearing and (step.deed is :act(:tear(_)) or is_turn_over) {
       market.tear(market.seller(), market.blocks_of(market.seller())[0].stamps)  // Any lot will do.
       @deadline = step.now + 60s
     }
   }
 
-  is_decided = not market.undecided().any(seat => @waits_for(seat, step.now))
+  is_decided = not market.undecided().any(seat => @waits_for(seat, step.now, 60s))
   should_end = market.phase is :bidding(_) and (is_decided or step.now >= @deadline)
   if should_end { @deadline = step.now + 3m }
   should_end
 }
 
-test "an auction ends just when its time is up, or nobody who's owed a wait can raise" (
+test "a turn or an auction ends just when its time is up, or it has nobody who's owed a wait" (
   players: PlayerCount,
   seed: u32,
 ) {
@@ -518,7 +520,7 @@ fn mixed_game(players: PlayerCount, seed: Int) -> (List<Seat>, List<Step>) {
   (seats, hurried_game(players, seed, seats))
 }
 
-test "auctions wait for computers as for people, and end by the same rules" (
+test "turns and auctions wait for computers as for people, and end by the same rules" (
   players: PlayerCount,
   seed: u32,
 ) {
