@@ -25,6 +25,7 @@ None.
 15. What I say reaches only my own table, and always under my own name.
 16. Talk changes nothing in the game: no stamps, no cash, no timer and no computer's move.
 17. On 80 columns, every row of talk begins with its speaker's name.
+18. My turn is never cut short unless I've quit or been cut off for 3 minutes.
 
 ## Other rules that a player would notice
 - The winner is the collector whose cash and blocks add up to most. A tie is shared.
@@ -54,7 +55,11 @@ None.
   the game.
 - There's a warning 15 seconds before a timer runs out.
 - A player who quits or is cut off in a game keeps their seat, stamps and cash until it ends, and
-  can win. Their turns wait for the timer. If they're away at the end, they don't see the result.
+  can win. If they're away at the end, they don't see the result.
+- A turn doesn't wait for someone who has quit, or has been cut off for 3 minutes. Within 3 seconds,
+  and with no warning, the table gets `bob is away, so bob's smallest block is sold whole.`, and the
+  lot goes up as when time runs out. If their time ran out first, it says `Time is up` as usual.
+  Coming back restores the usual wait, but never extends a turn.
 - A table is told of at most 30 comings and goings a minute, and then once that there are more.
   Nobody is kept from joining or rejoining by that.
 - Rejoining ends any other connection that has the seat.

@@ -71,6 +71,10 @@ A line that's refused gets a reply that begins with `!`. An auction looks like t
 
 ## Being away
 
+If you're cut off, auctions wait for you for a minute, and your turn to tear for 3 minutes, but
+neither waits past its own time. Nothing waits for someone who has quit. When a turn stops waiting,
+the seller's smallest block is sold whole.
+
 If every person is away, a game plays on with the usual timers and waits. It's dropped 3 minutes
 after the last connection ended, or at once if they've all quit.
 
@@ -154,14 +158,16 @@ The proofs are about one table and its game, and they all leave out the same thi
 
 **Seats and turns**
 - A player tears, bids and passes only for their own seat, and only as they asked. The one move
-  that's made for them is to put up a lot when their time has run out.
+  that's made for them is to put up a lot, and only when their time has run out, or they've quit or
+  been cut off for 3 minutes.
 - Nobody joins a game that has begun. A seat in it passes to another connection only for its key,
   and the right key is always accepted.
 - Nobody who has stamps misses a turn, and the table never waits for a seller who has none.
 - A game always has a timer, whose deadline only a move or the end of an auction can change. So
   leaving and coming back buys no time.
-- Time is up at the deadline, and no sooner. Unless the game is dropped, its timer then moves it on
-  without any player's help. Its turns are limited.
+- Time is up at the deadline, and no sooner. Then, or as soon as the seller has quit or been cut off
+  for 3 minutes, the clock's next check moves the game on without any player's help, unless it's
+  dropped. Its turns are limited.
 - Once nobody is connected, and either all have quit or 3 minutes have passed since a person last
   left, a table is closed the next time that the clock checks it, with no further move. That the
   check comes, and that a `join`, a `rejoin` or the last `quit` closes it too, is only tested.

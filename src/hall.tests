@@ -426,7 +426,7 @@ test "computers play on while ann is cut off, and wait for her as usual" {
 test "a game with computers is dropped just 3 minutes after the last connection ended" {
   var club = Club(["ann", "bob"], 1, any_phase())
   rejoin = club.lose("ann", :cut_off)
-  club.wait(100s)
+  club.wait(5s)  // Once ann has gone for 3 minutes, the rest of the game takes only seconds.
   _ = club.lose("bob", each(Departure.all))
   club.wait(3m - 1ms)
 

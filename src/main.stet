@@ -20,8 +20,8 @@ import ./talk
 claim never uses Secrets.read_face except [Game.turn_over]
 claim never uses Secrets.read_clue except [Game.turn_over, Room.confide, Room.consult]
 
-// Only a person's own command, or a computer's own choice, bids or passes for them. A timer may put
-// up their lot.
+// Only a person's own command, or a computer's own choice, bids or passes for them. An alarm may
+// put up their lot.
 claim never uses Market.bid except [Room.act, Room.move_computer]
 claim never uses Market.pass except [Room.act, Room.move_computer]
 claim never uses Market.tear except [Room.act, Room.move_computer, Room.sound]

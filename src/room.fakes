@@ -6,7 +6,7 @@ pub fn seats_of(room: Room) -> List<(ClientId?, Text)> {
 pub fn market_of(room: Room) -> Market? { (try room.game).market }
 
 pub fn is_awaited(room: Room, seat: Seat, now: MonotonicTime) -> Bool {
-  room.members[seat].is_awaited(now)
+  room.members[seat].is_awaited(now, bidders_time_away)
 }
 
 // Begins this game, with everyone in the order that they sat down.

@@ -22,7 +22,8 @@ const max_players = 6
 const time_to_tear = 3m
 const time_to_bid = 60s
 const time_after_bid = 30s
-const time_to_reconnect = 60s
+const bidders_time_away = 60s
+const sellers_time_away = 3m
 const time_without_people = 3m
 
 // Tables are looked at once a second, so a computer's move comes up to a second later than this.
@@ -47,11 +48,9 @@ fn Member.title(self) -> Text {
   if @is_computer() { "{@name} (computer)" } else { @name }
 }
 
-// Whether an auction waits for them to bid or pass.
-fn Member.is_awaited(self, now: MonotonicTime) -> Bool {
-  @is_computer()
-    or @client is not none
-    or (@cut_off_at is some(time) and now - time < time_to_reconnect)
+// Whether the game waits for their move, if someone who's cut off is given this long to come back.
+fn Member.is_awaited(self, now: MonotonicTime, time_away: Duration) -> Bool {
+  @is_computer() or @client is not none or (@cut_off_at is some(time) and now - time < time_away)
 }
 
 // In a game, a member's position is their seat.
@@ -512,40 +511,59 @@ pub fn Room.alarm(self, now: MonotonicTime) -> Alarm? {
   // Whoever has come or gone, time is up at the deadline.
   claim (result == :time_up) == @is_out_of_time(now)
 
-  // A table doesn't wait for a seller who has gone, even to warn them.
-  claim if @has_lost_its_seller(now) { result is some(due) and due is not (:warning | :decided) }
+  // Until then, a turn is cut short just when its seller has gone, and with no warning.
+  claim (result == :seller_gone) == (@has_lost_its_seller(now) and not @is_out_of_time(now))
 
   alarm = (try @timer).alarm(now)
-  if alarm != :time_up and @is_decided(now) { :decided } else { alarm }
+  if alarm == :time_up { return alarm }
+  if @is_seller_gone(now) { return :seller_gone }
+  if @is_decided(now) { :decided } else { alarm }
 }
 
 pub fn Room.sound(edit self, edit mail: Mail, now: MonotonicTime, alarm: Alarm) {
   proved require if alarm is :time_up { @is_out_of_time(now) }
+  proved require if alarm is :seller_gone { @has_lost_its_seller(now) }
   claim succeeds
-  claim before Market.tear(_, _, _) { alarm is :time_up }
   claim if @game is not none { @members == old @members }
 
-  // When time is up the game moves on, with no help from any player.
-  claim if alarm is :time_up and (old @game) is some(was) and @game is some(game) {
-    game.market.progress() > was.market.progress()
+  // Nobody's turn is cut short unless they've quit or been cut off for 3 minutes.
+  claim before Market.tear(_, _, _) {
+    (old self).is_out_of_time(now) or (old self).has_lost_its_seller(now)
   }
 
+  // When time is up or the seller has gone, the game moves on with no help from any player.
+  claim if alarm is (:time_up | :seller_gone) { has_moved_on(old self, self) }
+
   market = @playing().market
-  seller = market.seller()
   match (alarm, market.phase is :tearing) {
     (:warning, true) =>
-      @warn(edit mail, "{@members[seller].name} has {timer.warning_time} to tear.")
+      @warn(edit mail, "{@members[market.seller()].name} has {timer.warning_time} to tear.")
     (:warning, false) => @warn(edit mail, "Going, going... {timer.warning_time} left to bid.")
-    (:time_up, true) => {
-      // Missing the turn would reward stalling, since a sale is compulsory.
-      smallest =
-        market.blocks_of(seller).min_by(block => block.size()) else panic("a seller has stamps")
-      @announce(edit mail, "Time is up, so {@members[seller].name}'s smallest block is sold whole.")
-      @tear(edit mail, now, seller, smallest.stamps)
-    }
+    (:time_up, true) | (:seller_gone, _) => @sell_smallest_block(edit mail, now)
     (:time_up, false) => @hammer(edit mail, now)
     (:decided, _) => @hammer_if_decided(edit mail, now)
   }
+}
+
+fn Room.is_seller_gone(self, now: MonotonicTime) -> Bool {
+  @game is some(game)
+    and game.market.phase is :tearing
+    and not @members[game.market.seller()].is_awaited(now, sellers_time_away)
+}
+
+// Missing the turn would reward stalling, since a sale is compulsory.
+fn Room.sell_smallest_block(edit self, edit mail: Mail, now: MonotonicTime) {
+  market = @playing().market
+  seller = market.seller()
+  name = @members[seller].name
+  smallest =
+    market.blocks_of(seller).min_by(block => block.size()) else panic("a seller has stamps")
+
+  // If both have come about since the table was last looked at, it's told which came first.
+  is_gone = @is_seller_gone(min(now, @running_timer().deadline))
+  reason: Text = if is_gone { "{name} is away" } else { "Time is up" }
+  @announce(edit mail, "{reason}, so {name}'s smallest block is sold whole.")
+  @tear(edit mail, now, seller, smallest.stamps)
 }
 
 fn Room.warn(edit self, edit mail: Mail, text: Str) {
@@ -603,7 +621,7 @@ fn Room.pass(edit self, edit mail: Mail, now: MonotonicTime, seat: Seat) {
 fn Room.is_decided(self, now: MonotonicTime) -> Bool {
   @game is some(game)
     and game.market.phase is :bidding(_)
-    and not game.market.undecided().any(seat => @members[seat].is_awaited(now))
+    and not game.market.undecided().any(seat => @members[seat].is_awaited(now, bidders_time_away))
 }
 
 fn Room.hammer_if_decided(edit self, edit mail: Mail, now: MonotonicTime) {

@@ -79,6 +79,8 @@ fn Sitting.intrude(edit self, edit rng: Rng) {
 // Takes one step, which depends only on `rng` and what's public. Seat 0 never leaves.
 fn Sitting.step_at_random(edit self, edit rng: Rng, asker: Seat?) {
   @now += 1s
+  if @room.alarm(@now) == :seller_gone { return @wait_for_alarm() }
+
   client = if rng.below(50) == 0 { stranger } else { ClientId(rng.below(@room.members.size)) }
   {
     if client == stranger {
@@ -164,6 +166,7 @@ test "the games on two sheets reach every kind of message and refusal" {
     "15s to tear.",
     "Going, going",
     "Time is up",
+    "is away, so",
     "Sold!",
     "No bids.",
     "is away",
@@ -510,6 +513,29 @@ test "the hurried games end auctions in every way, and have bids on both sides o
   }
 
   expect [0s, 4.5s, 5s].filter(delay => not delays.has(delay)) == []
+}
+
+test "a seller who's cut off twice has 3 minutes from the second time, or until the deadline" {
+  var sitting = Sitting(deal(3, 1))
+  sitting.perform(0, :leave(:cut_off))
+  sitting.perform(0, :wait(500ms))
+  sitting.perform(0, :rejoin)
+  sitting.perform(0, :leave(:cut_off))
+  sitting.perform(0, :wait(179.4s))
+  expect sitting.room.playing().market.phase is :tearing
+
+  sitting.mail.clear()
+  sitting.perform(0, :wait(1s))
+  expect sitting.mail[0].text == "Time is up, so ann's smallest block is sold whole."
+}
+
+test "a seller who quits just before the deadline is said to be away" {
+  var sitting = Sitting(deal(3, 1))
+  sitting.perform(0, :wait(179.9s))
+  sitting.perform(0, :leave(:quit))
+  sitting.mail.clear()
+  sitting.perform(0, :wait(1s))
+  expect sitting.mail[0].text == "ann is away, so ann's smallest block is sold whole."
 }
 
 // Returns the seats that computers have, and the game. At least one seat is a person's.

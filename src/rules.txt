@@ -24,9 +24,9 @@ You have 3 minutes to tear, or your smallest block is put up whole. An auction
 is open for a minute and for 30 seconds after any bid, or until it's decided.
 If it ends while you're still in it but not leading, you can't bid or pass for
 5 seconds, so that a late bid doesn't land on the next lot.
-If you're cut off, auctions wait for you for a minute, but never past their own
-time. They don't wait if you quit. If every person is away, the game plays on
-for 3 minutes, unless they've all quit.
+If you're cut off, auctions wait for you for a minute, and your turn for 3
+minutes, but never past their own time. Neither waits if you quit. If every
+person is away, the game plays on for 3 minutes, unless they've all quit.
 
 TALK to your table at any time by typing say and some words. It isn't a move,
 and nobody checks what you tell of your clue, so bluff if you like. Those who

@@ -4,8 +4,8 @@ pub const warning_time = 15s
 
 pub type Timer { pub readonly deadline: MonotonicTime, has_warned: Bool = false }
 
-// A room raises `decided` itself, when its wait for a bidder who was cut off has run out.
-pub type Alarm = warning | time_up | decided
+// A room raises the last two itself, when it has no bidder or no seller left to wait for.
+pub type Alarm = warning | time_up | decided | seller_gone
 
 pub fn Timer.new(now: MonotonicTime, allowed: Duration) -> Timer {
   Timer { deadline: now + allowed }
