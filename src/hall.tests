@@ -461,7 +461,7 @@ test "a game with computers is dropped at once when the last of its people quits
   expect club.hall.rooms.is_empty()
 }
 
-test "a table closes as soon as its game ends with everyone away" {
+test "a table closes as soon as its game ends with everyone away, who can still see how it ended" {
   var club = Club(["ann"], 2, 1s)
   while club.market().turn < 10 {
     market = club.market()
@@ -475,13 +475,19 @@ test "a table closes as soon as its game ends with everyone away" {
     club.wait(1s)
   }
 
-  _ = club.lose("ann", :cut_off)
+  rejoin = club.lose("ann", :cut_off)
   for _ in 0..120 {
     club.wait(1s)
-    expect room.market_of(club.hall.rooms.get("main") else return) is not none
+    expect room.market_of(club.hall.rooms.get("main") else break) is not none
   }
 
-  panic("the game didn't end")
+  expect club.hall.rooms.is_empty()
+  club.wait(3m - 1ms)
+  reply = club.try_line(rejoin)
+  expect reply.starts_with("Everything is turned over.") and reply.contains("\nann has $")
+  expect reply.ends_with("!\nThat game is over. Type join and your name to sit down.\n")
+  club.wait(1ms)
+  expect club.try_line(rejoin) == "! No seat has that key. Its game may be over.\n"
 }
 
 // The rest follow people who come and go through games, and work out from the rules alone what each

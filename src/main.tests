@@ -824,6 +824,104 @@ test "a seller who comes back in time has the rest of their turn, and no more" w
   })
 }
 
+const game_over: Str = "That game is over. Type join and your name to sit down.\n"
+
+// The part of what a player heard that runs from the turning over to the winners.
+fn ending_in(heard: Str) -> Text {
+  start = "Everything is turned over."
+  rest = heard.cut_text(start).1 else panic("the game didn't end in {heard}")
+  "{start}{rest.cut_text("At table").0}"
+}
+
+// The third seat puts up the last lot and is cut off, and the others pass. Returns the players, the
+// lines that take their seats back, and the ending that the table saw.
+fn miss_the_ending() -> (List<Text>, Map<Text, Text>, Text) {
+  (players, keys) = begin_with_keys()
+  _ = play_without_bids(players, 11)
+  _ = say(players[2], "tear A5")
+  close(players[2])
+  _ = say(players[0], "pass")
+  (players, keys, ending_in(say(players[1], "pass")))
+}
+
+test "someone who was cut off at the end is shown it, and gets no seat" with scenarios {
+  with_server(() => {
+    ([first, second, third], keys, ending) = miss_the_ending() else panic("three play")
+    expect ending.ends_with(" wins!\n") or ending.ends_with(" share the win!\n")
+    _ = hear(first)
+    expect say(third, keys[third]) == ending + game_over
+    expect say(third, "look") == "! Sit down first, with join and your name.\n"
+    for line in ["rejoin main {"0".repeat(32)}", keys[third].replace("main", "attic")] {
+      expect say(third, line) == no_seat
+    }
+
+    expect hear(first) == "" and hear(second) == ""
+    expect say(third, "join {third}").contains("{third} sits down.")
+  })
+}
+
+test "an ending is kept for 3 minutes, whatever becomes of its table" with scenarios {
+  plays_again = each(false, true)
+  with_server(() => {
+    ([first, second, third], keys, ending) = miss_the_ending() else panic("three play")
+    ended = Clock.monotonic()
+    if plays_again {
+      expect say(first, "computer\nstart").contains("A sheet is printed")
+    } else {
+      for player in [first, second] { _ = say(player, "quit") }
+    }
+
+    wait_until(ended + 175s)
+    expect say(third, keys[third]) == ending + game_over
+    wait_until(ended + 185s)
+    expect say(third, keys[third]) == no_seat
+  })
+}
+
+test "a key that still has a seat gets the ending, and then the seat" with scenarios {
+  with_server(() => {
+    ([first, second, _], keys, ending) = miss_the_ending() else panic("three play")
+    wait(1m)
+    _ = hear(first)
+    expect say("laptop", keys[first])
+      == "{ending}{first} is back.\nAt table main: {first}, {second}. A game needs 3 to 6.\n"
+    expect hear(first) == "! Your seat was taken over by another connection.\n"
+    expect hear(second) == "{first} is back.\n"
+  })
+}
+
+test "a key that's been in a newer game shows only that game, even if it was dropped"
+    with scenarios {
+  with_server(() => {
+    ([first, second, third], keys, ending) = miss_the_ending() else panic("three play")
+    _ = say(first, "computer\nstart")
+    expect say("laptop", keys[first]).starts_with("{first} is back.\n")
+    for player in ["laptop", second] { _ = say(player, "quit") }
+    expect say("phone", keys[first]) == no_seat
+    expect say("phone", keys[third]) == ending + game_over
+  })
+}
+
+test "a table keeps the endings of two games, each for its own keys" with scenarios {
+  with_server(() => {
+    ([first, _, third], keys, ending) = miss_the_ending() else panic("three play")
+    _ = say("di", "join di")
+    newer = ending_in(play_without_bids(start(first), 12))
+    expect say(third, keys[third]) == ending + game_over
+    expect say("laptop", keys[first]).starts_with("{newer}{first} is back.\n")
+  })
+}
+
+test "a game that everyone quits during the last lot has no ending" with scenarios {
+  with_server(() => {
+    (players, keys) = begin_with_keys()
+    _ = play_without_bids(players, 11)
+    _ = say(players[2], "tear A5")
+    for player in players.reversed() { _ = say(player, "quit") }
+    for player in players { expect say("phone", keys[player]) == no_seat }
+  })
+}
+
 test "odds and estimates go only to the player who asks" with scenarios {
   with_server(() => {
     [seller, second, third] = begin(["ann", "bob", "cy"]) else panic("three play")
