@@ -492,8 +492,15 @@ test "a table closes as soon as its game ends with everyone away, who can still 
 
 // The rest follow people who come and go through games, and work out from the rules alone what each
 // of their keys should get.
-data Absence { departure: Departure, since: MonotonicTime }
-data Guest { name: Text, rejoin: Text, has_seat: Bool = true, absence: Absence? = none }
+data Absence { departure: Departure, since: MonotonicTime, is_from_game: Bool }
+
+data Guest {
+  name: Text,
+  rejoin: Text,
+  has_seat: Bool = true,
+  absence: Absence? = none,
+  ending: Remark? = none,  // of the latest game that they were dealt into
+}
 
 type Evening { club: Club, guests: List<Guest> = [], is_playing: Bool = false }
 
@@ -521,8 +528,9 @@ fn Evening.welcome(edit self) {
 fn Evening.lose(edit self, at: Int, departure: Departure) {
   edit guest = @guests[at]
   _ = @club.lose(guest.name, departure)
-  guest.absence = Absence { departure, since: Clock.monotonic() }
+  guest.absence = Absence { departure, since: Clock.monotonic(), is_from_game: @is_playing }
   guest.has_seat = @is_playing
+  @follow()
 }
 
 // It stops early at a new turn, so that the end of a game is noticed as it happens.
@@ -539,6 +547,9 @@ fn Evening.prepare(edit self, edit rng: Rng, host: Str) {
   if rng.below(2) == 0 and @seated().size < 3 { return @welcome() }
   @club.say(host, "start")
   @is_playing = true
+  for edit guest in @guests {
+    if guest.has_seat { guest.ending = none }
+  }
 }
 
 // Those who are there pass, and tear one stamp at a time, so that games often reach their end.
@@ -581,36 +592,64 @@ fn Evening.is_due_to_drop(self) -> Bool {
       or absences.all(absence => Clock.monotonic() - absence.since >= 3m))
 }
 
-// Notes who has lost their seat, if the last step should have dropped the game, or has ended it.
-fn Evening.follow(edit self, before: Market?) {
-  if not @is_playing { return }
-  if not @is_due_to_drop() {
-    if @club.game() is not none { return }
-    expect before is some(market) and market.round() == market.rounds()
+// The ending as the table saw it, or if nobody was there, as the first of them is shown it.
+fn Evening.read_ending(edit self) -> Remark {
+  players = @seated()
+  heard = if players.first_where(guest => guest.absence is none) is some(witness) {
+    @club.hear(witness.name)
+  } else {
+    @club.try_line(players[0].rejoin)
   }
 
+  start = "Everything is turned over."
+  expect heard.contains(start)
+  line = "{start}{(heard.cut_text(start).1 else "").cut_text("!\n").0}!\n"
+  expect players.all(guest => line.contains("\n{guest.name} has $"))
+  Remark { line, at: Clock.monotonic() }
+}
+
+// Notes what's left to each player, if the last step should have dropped the game, or has ended it.
+fn Evening.follow(edit self) {
+  is_dropped = @is_due_to_drop()
+  if not @is_playing or (not is_dropped and @club.game() is not none) { return }
+
+  ending: Remark? = if is_dropped { none } else { @read_ending() }
   @is_playing = false
-  for edit guest in @guests { guest.has_seat = guest.absence is none }
+  for edit guest in @guests {
+    if guest.has_seat { guest.ending = ending }
+    guest.has_seat = guest.absence is none
+  }
 }
 
 fn Evening.expect_key_to_work(self, guest: Guest) {
   reply = @club.try_line(guest.rejoin)
+  ending: Text = if guest.ending is some(seen) and Clock.monotonic() - seen.at < 3m {
+    seen.line
+  } else {
+    ""
+  }
+
   if guest.has_seat {
-    expect reply.starts_with("{guest.name} is back.\n")
+    expect reply.starts_with("{ending}{guest.name} is back.\n")
     expect reply.contains("Your clue: ") == @is_playing
+  } else if ending != "" {
+    expect reply == "{ending}That game is over. Type join and your name to sit down.\n"
   } else {
     expect reply == "! No seat has that key. Its game may be over.\n"
   }
+
+  // Whatever the rules above say, an outage mustn't leave a player with nothing.
+  if guest.absence is some(absence) and absence.is_from_game and absence.departure is :cut_off {
+    expect Clock.monotonic() - absence.since >= 3m or not reply.starts_with("!")
+  }
 }
 
-test "a seat is kept until its game ends, all have quit, or all have been away for 3 minutes" (
-  seed: u32,
-) with Random = FakeRandom.new() {
+test "whoever comes and goes, each key gets just the seat and the ending that it's owed" (seed: u32)
+    with Random = FakeRandom.new() {
   var rng = random.new(seed), evening = Evening { club: Club { next_tick: Clock.monotonic() + 1s } }
   for _ in 0..300 {
-    before = evening.club.game()
     evening.step_at_random(edit rng) catch Refusal(_) {}
-    evening.follow(before)
+    evening.follow()
     for name in evening.club.clients.keys() { _ = evening.club.hear(name) }
     for guest in evening.guests.last_items(4) { evening.expect_key_to_work(guest) }
     evening.expect_key_to_work(rng.choice(evening.guests) else panic("the first step seats one"))
