@@ -26,6 +26,7 @@ None.
 16. Talk changes nothing in the game: no stamps, no cash, no timer and no computer's move.
 17. On 80 columns, every row of talk begins with its speaker's name.
 18. My turn is never cut short unless I've quit or been cut off for 3 minutes.
+19. For 3 minutes after I'm cut off from a game, my key gets me my seat or the ending.
 
 ## Other rules that a player would notice
 - The winner is the collector whose cash and blocks add up to most. A tie is shared.
@@ -55,7 +56,7 @@ None.
   the game.
 - There's a warning 15 seconds before a timer runs out.
 - A player who quits or is cut off in a game keeps their seat, stamps and cash until it ends, and
-  can win. If they're away at the end, they don't see the result.
+  can win.
 - A turn doesn't wait for someone who has quit, or has been cut off for 3 minutes. Within 3 seconds,
   and with no warning, the table gets `bob is away, so bob's smallest block is sold whole.`, and the
   lot goes up as when time runs out. If their time ran out first, it says `Time is up` as usual.
@@ -66,6 +67,12 @@ None.
 - A game plays on while every person is away, with the usual timers and waits. It's dropped 3
   minutes after the last person's connection ended, whether or not that one quit, or at once if
   every person in it has quit.
+- For 3 minutes after a game ends, `rejoin` with its table's name and any of its players' keys shows
+  the ending as the table saw it, even if the table has closed or begun another game. If the key
+  still has a seat, that's then taken back. If not, `That game is over. Type join and your name to
+  sit down.` follows, and nobody else is told.
+- A key that's been in a newer game shows only that game. A dropped game has no ending, even if the
+  `quit` that dropped it would have decided the last lot.
 - After a game, those who are still connected stay seated, and others may join before the next.
 - Names of players and tables are 1 to 16 letters from a to z. Case is ignored in all input but
   the words that a player says.

@@ -44,7 +44,7 @@ These are the commands:
 | `tear A1-B2 C1` | On your turn, auctions those stamps. `A1-B2` is a rectangle |
 | `bid 25`, `pass` | Raises the bid, or drops out of this auction |
 | `say Wait for Cy!` | Talks to everyone at your table, between games or in one |
-| `rejoin TABLE KEY` | Takes your seat back, with the key that you were given when you sat down |
+| `rejoin TABLE KEY` | Takes your seat back, with the key that you were given when you sat down, or shows how your game ended |
 | `rules`, `help`, `quit` | |
 
 A line that's refused gets a reply that begins with `!`. An auction looks like this:
@@ -77,6 +77,9 @@ the seller's smallest block is sold whole.
 
 If every person is away, a game plays on with the usual timers and waits. It's dropped 3 minutes
 after the last connection ended, or at once if they've all quit.
+
+If you miss the end of a game, `rejoin` shows it to you for 3 minutes, even if the table has closed
+or begun another game without you. A game that was dropped has no ending.
 
 ## Talk
 
@@ -196,6 +199,8 @@ The proofs are about one table and its game, and they all leave out the same thi
 - Each seat is scored once, with its own cash and each of its blocks once.
 - A block's errors are counted from the sheet that's turned over, and its price is the one that the
   rules give for its size, shape and errors. The winners are just those whom nobody beats.
+- However a game ends, its table sets an ending aside for the key of each of its people. What that
+  says, keeping it for 3 minutes and showing it to those keys alone are only tested.
 
 ## What's only tested
 
@@ -236,6 +241,6 @@ rule them out. If one fails, that change is undone, and the connection that aske
 | chatter, quote | How much each person at a table may still say, and how talk is broken into lines |
 | latecomers | Who has just missed an auction, and can't bid yet |
 | computer | How a computer chooses its bids and tears |
-| hall | All tables, and each client's outbox |
+| hall, endings | All tables, each client's outbox, and how recent games ended |
 | command, view, board | What players type, and what they're shown |
 | talk, main | One connection, and the server |

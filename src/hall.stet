@@ -1,8 +1,10 @@
-// The state that all connections share: the tables, and what each client has yet to be sent. A
-// change runs on a draft, so one that's refused or panics leaves everything as it was.
+// The state that all connections share: the tables, how their games ended, and what each client has
+// yet to be sent. A change runs on a draft, so one that's refused or panics leaves everything as it
+// was.
 import shared_state { SharedState, Table, Tx, Visitor }
 import tasks
 import ./command { Action, Name, Refusal, Speech }
+import ./endings { Endings }
 import ./room { ClientId, Departure, Mail, Room }
 
 const max_outbox_size = 64 << 10  // A client that falls further behind than this is disconnected.
@@ -18,12 +20,14 @@ data Client { outbox: Outbox = Outbox {}, table_name: Name? = none }
 pub type Hall {
   clients: Table<ClientId, Client> = Table(),
   rooms: Table<Name, Room> = Table(),
+  endings: Endings = Endings(),
   connection_count: Int = 0,
 }
 
 fn Hall.visit_tables(edit self, edit visitor: Visitor) {
   @clients.visit(edit visitor)
   @rooms.visit(edit visitor)
+  @endings.visit_tables(edit visitor)
 }
 
 pub fn new() -> SharedState<Hall> { shared_state.new(Hall {}, Hall.visit_tables) }
@@ -68,6 +72,15 @@ fn Hall.close_if_abandoned(edit self, table_name: Name, now: MonotonicTime) {
   if @rooms.get(table_name) is some(each) and each.is_abandoned(now) { @rooms.remove(table_name) }
 }
 
+// Follows anything that may end a game. If everyone was away, its table then has to close.
+fn Hall.wind_up(edit self, table_name: Name, now: MonotonicTime) {
+  if @rooms.at_to_edit(table_name).take_ending() is some(ending) {
+    @endings.add(now, table_name, ending)
+  }
+
+  @close_if_abandoned(table_name, now)
+}
+
 pub fn Hall.disconnect(edit self, edit tx: Tx, client: ClientId, departure: Departure) {
   // The client is gone already if they quit, or if an interrupted cleanup is running again.
   table_name = (@clients.get(client) else return).table_name
@@ -77,7 +90,7 @@ pub fn Hall.disconnect(edit self, edit tx: Tx, client: ClientId, departure: Depa
   now = Clock.monotonic()
   var mail: Mail = []
   @rooms.at_to_edit(name).leave(edit mail, now, client, departure)
-  @close_if_abandoned(name, now)
+  @wind_up(name, now)
   @deliver(edit tx, mail)
 }
 
@@ -103,7 +116,12 @@ pub fn Hall.rejoin(edit self, edit tx: Tx, client: ClientId, table_name: Name, k
   @check_may_sit(client)
   now = Clock.monotonic()
   @close_if_abandoned(table_name, now)
-  if not @rooms.has(table_name) { fail room.unknown_seat }
+  ending = @endings.find(now, table_name, key)
+  if ending is some(text) { @tell(edit tx, client, text) }
+  if @rooms.get(table_name)?.has_key(key) != true {
+    if ending is none { fail room.unknown_seat }
+    return @tell(edit tx, client, "That game is over. Type join and your name to sit down.")
+  }
 
   var mail: Mail = []
   if @rooms.at_to_edit(table_name).rejoin(edit mail, now, client, key) is some(displaced) {
@@ -124,8 +142,13 @@ fn Hall.table_of(self, client: ClientId) -> Name {
 
 pub fn Hall.act(edit self, edit tx: Tx, client: ClientId, action: Action) {
   table_name = @table_of(client)
+  now = Clock.monotonic()
   var mail: Mail = []
-  @rooms.at_to_edit(table_name).act(edit mail, Clock.monotonic(), client, action)
+  @rooms.at_to_edit(table_name).act(edit mail, now, client, action)
+
+  // A key that's been in a newer game shows only that game.
+  if action is :start { @endings.forget(table_name, @rooms.at(table_name).keys()) }
+  @wind_up(table_name, now)
   @deliver(edit tx, mail)
 }
 
@@ -159,7 +182,7 @@ pub fn Hall.sound_alarm(edit self, edit tx: Tx, table_name: Name, now: Monotonic
     @rooms.at_to_edit(table_name).move_computer(edit mail, now)
   }
 
-  @close_if_abandoned(table_name, now)  // The game may have ended with everyone away.
+  @wind_up(table_name, now)
   @deliver(edit tx, mail)
 }
 
@@ -167,6 +190,7 @@ pub fn Hall.sound_alarm(edit self, edit tx: Tx, table_name: Name, now: Monotonic
 pub fn keep_time() {
   while tasks.sleep(1s) is :woke {
     now = Clock.monotonic()
+    shared_state.change(Shared, (hall, _) => hall.endings.forget_expired(now))
     for table_name in shared_state.read(Shared, hall => hall.tables_with_alarms(now)) {
       // The computers at earlier tables take time to think, so the clock is read again.
       tasks.isolated(() => {

@@ -7,6 +7,7 @@ import ./block { Block }
 import ./chatter { Chatter }
 import ./command { Action, Name, Refusal, Speech }
 import ./computer { Move }
+import ./endings { Ending }
 import ./game { Game, Reckoning }
 import ./hunch { Hunch }
 import ./latecomers { Latecomers }
@@ -59,6 +60,7 @@ pub type Room {
   members: List<Member> = [],
   game: Game? = none,
   timer: Timer? = none,
+  ending: Ending? = none,  // from the end of a game until the hall takes it
   traffic: Traffic = Traffic(),
   chatter: Chatter = Chatter(),
   latecomers: Latecomers = Latecomers(),
@@ -85,6 +87,15 @@ pub type Room {
   claim every method except [begin, playing, running_timer] {
     if (old @game) is not none and @game is not none {
       every seat: Seat { @latecomers.until[seat] >= (old @latecomers).until[seat] }
+    }
+  }
+
+  // However a game ends, it leaves an ending for the key of each of its people.
+  claim every method except [playing, running_timer] {
+    if (old @game) is not none and @game is none {
+      @ending is some(ending) and every member in old @members {
+        if member.key is some(key) { ending.keys.has(key) }
+      }
     }
   }
 
@@ -119,6 +130,10 @@ pub fn Room.is_abandoned(self, now: MonotonicTime) -> Bool {
 }
 
 fn Room.names(self) -> List<Text> { @members.map(member => member.name) }
+
+pub fn Room.keys(self) -> List<Text> { @members.filter_map(member => member.key) }
+
+pub fn Room.take_ending(edit self) -> Ending? { @ending.take() }
 
 fn Room.has_name(self, name: Name) -> Bool { @members.any(member => member.name == name) }
 
@@ -308,8 +323,16 @@ pub fn Room.leave(
   @members[seat].client = none
   @members[seat].cut_off_at = if departure is :cut_off { now } else { none }
   @announce_traffic(edit mail, now, client, "{name} is away, and may come back.")
-  @hammer_if_decided(edit mail, now)
+
+  // A game that everyone has quit is dropped, so it mustn't reach its end.
+  if not @is_abandoned(now) { @hammer_if_decided(edit mail, now) }
 }
+
+fn Room.seat_with(self, key: Str) -> Seat? {
+  @members.find_where(member => member.key is some(own) and sha256.constant_time_eq(own, key))
+}
+
+pub fn Room.has_key(self, key: Str) -> Bool { @seat_with(key) is not none }
 
 pub const unknown_seat: Refusal = Refusal { reason: "No seat has that key. Its game may be over." }
 
@@ -333,9 +356,7 @@ pub fn Room.rejoin(
     }
   }
 
-  seat = @members.find_where(
-    member => member.key is some(own) and sha256.constant_time_eq(own, key)
-  ) else fail unknown_seat
+  seat = @seat_with(key) else fail unknown_seat
   displaced = replace(edit @members[seat].client, client)
   @members[seat].cut_off_at = none
   @announce_traffic(edit mail, now, client, "{@members[seat].name} is back.")
@@ -670,7 +691,9 @@ fn Room.hammer(edit self, edit mail: Mail, now: MonotonicTime) {
 
 // The computers and those who are still here stay seated, so that they can play again.
 fn Room.finish(edit self, edit mail: Mail, reckoning: Reckoning) {
-  @announce(edit mail, view.ending(@playing().market, reckoning, @names()))
+  text = view.ending(@playing().market, reckoning, @names())
+  @announce(edit mail, text)
+  @ending = Ending { text, keys: @keys() }
   @game = none
   @timer = none
   @latecomers = Latecomers()

@@ -339,6 +339,13 @@ data Step {
   refusal: Text?,
 }
 
+// The hall drops a game that everyone has quit, so these games never go on after that.
+fn Sitting.is_last_to_quit(self, seat: Seat) -> Bool {
+  @room.members.all(member => {
+    member.client == ClientId(seat) or (member.client is none and member.cut_off_at is none)
+  })
+}
+
 fn Sitting.choose_deed(self, edit rng: Rng, seat: Seat) -> Deed {
   if rng.below(4) == 0 {
     return :wait([500ms, 1s, 1s, 4s, 4.5s, 5s, 20s][rng.below(7)])
@@ -352,7 +359,7 @@ fn Sitting.choose_deed(self, edit rng: Rng, seat: Seat) -> Deed {
   market = @room.playing().market
   match rng.below(20) {
     0 | 1 => :leave(:cut_off)
-    2 => :leave(:quit)
+    2 => :leave(if @is_last_to_quit(seat) { :cut_off } else { :quit })
     3..=5 => :act(:pass)
     6..=10 => :act(:bid(rng.below(130) - 5))
     else => :act(:tear(market.blocks_of(market.seller())[0].stamps[..1]))

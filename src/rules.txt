@@ -27,6 +27,7 @@ If it ends while you're still in it but not leading, you can't bid or pass for
 If you're cut off, auctions wait for you for a minute, and your turn for 3
 minutes, but never past their own time. Neither waits if you quit. If every
 person is away, the game plays on for 3 minutes, unless they've all quit.
+If you miss the end of a game, rejoin shows it to you for 3 minutes.
 
 TALK to your table at any time by typing say and some words. It isn't a move,
 and nobody checks what you tell of your clue, so bluff if you like. Those who
