@@ -1410,6 +1410,58 @@ test "a longer name leaves less room on each line" with scenarios {
   })
 }
 
+// ann and bob sit down, and eve comes and goes until the table is no longer told. She then takes
+// bob's name as he's cut off. Returns the line that takes that seat back.
+fn slip_in_as_bob() -> Text {
+  for name in ["ann", "bob"] { _ = say(name, "join {name}") }
+  for at in 0..15 { _ = say("eve {at}", "join eve\nquit") }
+  _ = hear("ann")
+  close("bob")
+  rejoin = line_with("type: ", say("eve", "join bob"))
+  expect hear("ann") == ""
+  rejoin
+}
+
+const unannounced: Str = "bob sat down unannounced.\n"
+
+test "someone who sat down unannounced is announced before they first talk" with scenarios {
+  with_server(() => {
+    _ = slip_in_as_bob()
+    expect say("eve", "say It is me") == "bob says: It is me\n"
+    expect hear("ann") == "{unannounced}bob says: It is me\n"
+    expect_talk("eve", "say Truly", ["ann", "eve"], "bob says: Truly")
+    expect_talk("ann", "say Is it?", ["ann", "eve"], "ann says: Is it?")
+  })
+}
+
+test "neither time, a rejoin nor a new game gets a stranger past that notice" with scenarios {
+  with_server(() => {
+    rejoin = slip_in_as_bob()
+    wait(2m)
+    _ = say("ann", "computer\nstart")
+    _ = say("phone", rejoin)
+    _ = hear("ann")
+    _ = say("phone", "say It is me")
+    expect hear("ann").contains("{unannounced}bob says: It is me\n")
+  })
+}
+
+test "that notice costs a line, and a refused say doesn't use it up" with scenarios {
+  with_server(() => {
+    _ = slip_in_as_bob()
+    expect say("eve", "say") == "! Say something, as in: say hello\n"
+
+    // With the notice, these 20 lines would be 21, and no wait would make up for that.
+    expect babble("eve", 460) == "! That line is too long.\n"
+    expect hear("ann") == ""
+
+    lines = "bob says: {"\u{fffd}".repeat(23)}\n".repeat(19)
+    expect babble("eve", 437) == lines
+    expect say("eve", "say Hi") == too_fast
+    expect hear("ann") == unannounced + lines
+  })
+}
+
 test "help and the rules explain talk" with scenarios {
   (line, words) = each(("help", "\n  say WORDS "), ("rules", " typing say and some words."))
   with_server(() => { expect say("ann", line).contains(words) })
