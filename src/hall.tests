@@ -216,6 +216,47 @@ test "a minute of the others' talk and traffic fills under half of a player's ou
   for _ in 0..20 { hall.say(edit tx, victim, "Hush") }
 }
 
+// ann sits first and never leaves, so she should learn of each connection before it talks.
+test "however busy a table is, nobody is heard before they're announced, or announced twice" (
+  seed: u32,
+) {
+  var rng = random.new(seed), hall = Hall {}, tx = Tx.for_test()
+  ann = hall.connect()
+  hall.join(edit tx, ann, "ann", "attic")
+  var others = List.filled_by(6, _ => hall.connect()), known = Set<ClientId>()
+  for _ in 0..1000 {
+    at = rng.below(others.size)
+    client = others[at]
+    name: Name = "{Char(u8(97 + at))}"
+    for each in others + [ann] { _ = hall.take_outbox(each) }
+    match rng.below(7) {
+      0 | 1 => {
+        hall.disconnect(edit tx, client, Departure.all[rng.below(2)])
+        others[at] = hall.connect()
+      }
+      2 | 3 => {
+        hall.join(edit tx, client, name, "attic") catch Refusal(_) { continue }
+        if hall.take_outbox(ann).text.contains("{name} sits down.") { known.add(client) }
+      }
+      4 => hall.act(edit tx, client, :seat_computer) catch Refusal(_) {}
+      5 => _ = tasks.sleep(1s)
+      else => {
+        hall.say(edit tx, client, "Hi") catch Refusal(_) { continue }
+        is_stranger = known.add(client)
+        for listener in hall.present_at("attic") {
+          notice: Text = if is_stranger and listener != client {
+            "{name} sat down unannounced.\n"
+          } else {
+            ""
+          }
+
+          expect hall.take_outbox(listener).text == "{notice}{name} says: Hi\n"
+        }
+      }
+    }
+  }
+}
+
 // The rest follow computers through games whose seats, sheet and clues are chosen.
 data Remark { line: Text, at: MonotonicTime }
 
