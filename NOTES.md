@@ -1,7 +1,9 @@
 # Notes
 
 ## Open questions
-None.
+- What should a first `say` of exactly 20 lines get, from someone who sat down unannounced? With the
+  notice it costs 21, which no allowance holds. For now it gets `! That line is too long.`, since
+  `Wait a little.` would never come true.
 
 ## Rules that must always hold
 1. Every stamp belongs to exactly one block, and every block is in one connected piece.
@@ -96,6 +98,9 @@ None.
   each line that it makes, or none if it's refused. It gets `! That line is too long.` if it would
   make more than 20, and otherwise `! You're talking too fast. Wait a little.` if too few are left.
   Nobody else can use up a seated player's allowance, and it limits nothing but talk.
+- If someone's sitting down wasn't announced, everyone else gets `bob sat down unannounced.` just
+  before that person's first accepted `say`, however busy the table is. It counts as one more line
+  of that `say`.
 - Leaving and coming back doesn't refill an allowance. A table keeps those of six names, and after
   that a new name takes over the fullest one whose owner has gone.
 

@@ -95,6 +95,10 @@ of it is a row with no name.
 So that nobody can flood a table, each person may say 20 of those lines at once, and after that one
 every 3 seconds. A `say` is accepted or refused whole.
 
+A very busy table isn't told of everyone who comes and goes. So if someone's sitting down wasn't
+announced, the others get `bob sat down unannounced.` just before that person first talks. It costs
+the speaker one more line.
+
 ## Computers
 
 Computers are called ada, bea, cal, dot, eli and fay. They count towards the three to six, are dealt
@@ -184,11 +188,14 @@ The proofs are about one table and its game, and they all leave out the same thi
   refused, and the rules above bind it too, including the 5 seconds.
 
 **Talk**
-- Talk changes nothing at a table but allowances of talk. So it touches no stamps, cash or timer,
-  and nothing that decides a computer's move or when it comes.
+- Talk changes nothing at a table but allowances of talk, and whether the speaker has been
+  announced. So it touches no stamps, cash or timer, and nothing that decides which move a computer
+  makes. That the move comes just as soon is only tested.
 - A `say` that's accepted sends the same lines to each person who's connected at that table, and to
   nobody else. One that's refused reaches nobody else. When it's accepted is only tested, and so is
   finding the speaker's table.
+- If the speaker is noted as unannounced, the others get the notice first, and the note is cleared.
+  That just the right people are noted, and stay so until they talk, is only tested.
 - Each of those lines is at most 80 bytes, and begins with the speaker's own name and `says:`. That
   the rest is their words, and where those are broken, is only tested.
 - That the words have no control characters is checked on every call.

@@ -39,8 +39,13 @@ pub type Departure = quit | cut_off
 
 // A member who drops out of a game has no client, and keeps their seat for whoever has the key.
 // A computer has no key, so no client can ever take its seat.
-data Member { name: Name, key: Text?, client: ClientId?, cut_off_at: MonotonicTime? = none }
-  where key is not none or client is none
+data Member {
+  name: Name,
+  key: Text?,
+  client: ClientId?,
+  cut_off_at: MonotonicTime? = none,
+  is_announced: Bool = true,  // whether the table has been told that they sat down
+} where key is not none or client is none
 
 fn Member.is_computer(self) -> Bool { @key is none }
 
@@ -189,6 +194,24 @@ spec fn was_sent_to(members: [Member], text: Str, before: [Letter], after: [Lett
     and every letter in after[before.size..] { letter.text == text }
 }
 
+// Whether all that was added to the mail is this talk, for each member who's connected, and before
+// it a notice for the others if the speaker hadn't been announced.
+spec fn was_said(
+  members: [Member],
+  speaker: Member,
+  talk: Str,
+  before: [Letter],
+  after: [Letter],
+) -> Bool {
+  if speaker.is_announced { return was_sent_to(members, talk, before, after) }
+
+  others = members.filter(member => member.client != speaker.client)
+  any at in 0..=after.size {
+    was_sent_to(others, "{speaker.name} sat down unannounced.", before, after[..at])
+      and was_sent_to(members, talk, after[..at], after)
+  }
+}
+
 fn Room.seat_of(self, client: ClientId) -> Seat {
   @members.find_where(member => member.client == client) else panic("they have a seat")
 }
@@ -201,11 +224,15 @@ fn Room.tell(self, edit mail: Mail, seat: Seat, text: Str) {
   if @members[seat].client is some(client) { mail.push(Letter { to: client, text }) }
 }
 
-fn Room.announce(self, edit mail: Mail, text: Str) {
-  claim was_sent_to(@members, text, old mail, mail)
+fn tell_each(edit mail: Mail, members: [Member], text: Str) {
+  claim was_sent_to(members, text, old mail, mail)
 
-  for seat in 0..@members.size { @tell(edit mail, seat, text) }
+  for member in members {
+    if member.client is some(client) { mail.push(Letter { to: client, text }) }
+  }
 }
+
+fn Room.announce(self, edit mail: Mail, text: Str) { tell_each(edit mail, @members, text) }
 
 // Says that someone has come or gone. If there's too much of that, only `mover`, who caused it, is
 // told.
@@ -256,6 +283,7 @@ pub fn Room.join(edit self, edit mail: Mail, now: MonotonicTime, client: ClientI
   mail.push(Letter { to: client, text: "If you're cut off in a game, type: rejoin {@name} {key}" })
   if @members.size > max_players { @dismiss(edit mail, now, client, @last_computer()) }
   @announce_traffic(edit mail, now, client, "{name} sits down. {@roll_call()}")
+  @members[@members.size - 1].is_announced = @traffic.is_usual()
   if @members.size == 1 {
     @tell(edit mail, 0, "To fill a seat with a computer, type computer.")
   }
@@ -374,26 +402,47 @@ fn Room.look(self, edit mail: Mail, seat: Seat) {
 
 // Talk isn't a move, so it doesn't go through `act`.
 pub fn Room.say(edit self, edit mail: Mail, now: MonotonicTime, client: ClientId, speech: Speech) {
-  // Talk changes nothing but the speaker's allowance, and a refusal not even that.
-  claim identical(self, Room { ..old self, chatter: @chatter })
+  // Talk changes nothing but the speaker's allowance and whether they've been announced, and a
+  // refusal not even those.
+  claim identical(self, Room { ..old self, chatter: @chatter, members: @members })
   claim if fails { identical(self, old self) and mail == old mail }
-
-  // The same lines go to each person who's connected at this table, under the speaker's name.
   claim if succeeds {
-    any speaker in @members {
-      speaker.client == client
-        and was_sent_to(@members, quote.lines(speaker.name, speech).join("\n"), old mail, mail)
+    any seat, was in old @members {
+      was.client == client
+        and @members == (old @members).with_item_at(seat, Member { ..was, is_announced: true })
     }
   }
 
-  name = @members[@seat_of(client)].name
+  // The same lines go to each person who's connected at this table, under the speaker's name.
+  claim if succeeds {
+    any speaker in old @members {
+      speaker.client == client
+        and was_said(
+          old @members,
+          speaker,
+          quote.lines(speaker.name, speech).join("\n"),
+          old mail,
+          mail,
+        )
+    }
+  }
+
+  seat = @seat_of(client)
+  Member { name, is_announced, .. } = @members[seat]
   lines = quote.lines(name, speech)
-  if lines.size > chatter.max_lines { fail Refusal { reason: "That line is too long." } }
-  if not @chatter.spend(now, name, lines.size) {
+  cost = lines.size + Int(not is_announced)
+  if cost > chatter.max_lines { fail Refusal { reason: "That line is too long." } }
+  if not @chatter.spend(now, name, cost) {
     fail Refusal { reason: "You're talking too fast. Wait a little." }
   }
 
+  if not is_announced {
+    others = @members.filter(member => member.client != client)
+    tell_each(edit mail, others, "{name} sat down unannounced.")
+  }
+
   @announce(edit mail, lines.join("\n"))
+  @members[seat].is_announced = true
 }
 
 pub fn Room.act(edit self, edit mail: Mail, now: MonotonicTime, client: ClientId, action: Action) {

@@ -33,7 +33,8 @@ TALK to your table at any time by typing say and some words. It isn't a move,
 and nobody checks what you tell of your clue, so bluff if you like. Those who
 are away miss it, and computers don't listen. Long talk is broken into lines of
 80 bytes, each with your name. You may say 20 lines at once, and after that one
-every 3 seconds.
+every 3 seconds. If the table was too busy to be told that you sat down, it's
+told before you first talk, and that costs you a line.
 
 COMPUTERS can fill seats. Between games, type computer to seat one, or dismiss
 and its name. One leaves if a person needs its seat. A computer knows only its
