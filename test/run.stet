@@ -66,8 +66,10 @@ data Draw { order: List<Int>, faults: Text }
 fn play(port: net.Port, table_name: Str) -> Draw {
   sockets = names.map(_ => net.connect("127.0.0.1", port))
   var players = sockets.map(socket => listener.wrap_outgoing(socket.id(), 60s))
+  var rejoins = List<Text>()
   for at, name in names {
     send_line(edit players[at], "join {name} {table_name}")
+    rejoins.push(read_past(edit players[at], "type: "))
     _ = read_past(edit players[at], "{name} sits down")
   }
 
@@ -102,6 +104,17 @@ fn play(port: net.Port, table_name: Str) -> Draw {
   faults = read_past(edit players[0], "Crack: ")
   for edit player in players {
     _ = read_past(edit player, "Type start when everyone is here")
+  }
+
+  // Each key still shows the ending once its owner has gone, and the last after the table has.
+  socket = net.connect("127.0.0.1", port)
+  var visitor = listener.wrap_outgoing(socket.id(), 60s)
+  for at, edit player in players {
+    send_line(edit player, "quit")
+    _ = read_past(edit player, "Goodbye.")
+    send_line(edit visitor, rejoins[at])
+    if read_past(edit visitor, "Crack: ") != faults { panic("wrong ending") }
+    _ = read_past(edit visitor, "That game is over.")
   }
 
   Draw { order, faults }
