@@ -44,7 +44,7 @@ These are the commands:
 | `tear A1-B2 C1` | On your turn, auctions those stamps. `A1-B2` is a rectangle |
 | `bid 25`, `pass` | Raises the bid, or drops out of this auction |
 | `say Wait for Cy!` | Talks to everyone at your table, between games or in one |
-| `rejoin TABLE KEY` | Takes your seat back, with the key that you were given when you sat down, or shows how your game ended |
+| `rejoin TABLE KEY` | Takes your seat back, or shows the ending, with the key that you got when you sat down |
 | `rules`, `help`, `quit` | |
 
 A line that's refused gets a reply that begins with `!`. An auction looks like this:
@@ -194,11 +194,11 @@ The proofs are about one table and its game, and they all leave out the same thi
 - A `say` that's accepted sends the same lines to each person who's connected at that table, and to
   nobody else. One that's refused reaches nobody else. When it's accepted is only tested, and so is
   finding the speaker's table.
-- If the speaker is noted as unannounced, the others get the notice first, and the note is cleared.
-  That just the right people are noted, and stay so until they talk, is only tested.
 - Each of those lines is at most 80 bytes, and begins with the speaker's own name and `says:`. That
   the rest is their words, and where those are broken, is only tested.
 - That the words have no control characters is checked on every call.
+- If the speaker is noted as unannounced, the others get the notice first, and the note is cleared.
+  That just the right people are noted, and stay so until they talk, is only tested.
 
 **Prices and the end**
 - `value` estimates only stamps that lie within one block. That it takes every piece of a block is
@@ -226,6 +226,8 @@ The proofs are about one table and its game, and they all leave out the same thi
 - That a table is told the right time, that the timers run, and for how long. That an auction ends
   as soon as it's decided. How many rounds there are, and that a game ends even if players stall,
   drop out or stop reading.
+- That for 3 minutes after you're cut off from a game, your key gets your seat or the ending. Random
+  runs of games, outages and quits are compared with a model of the rules.
 - That no share, and so no block, has more than 2 errors. Every sheet that can be dealt is tried.
   That no price is worked out for more is checked on every call.
 - The pattern of faults, the clues' strength, the odds and all that's drawn or printed.
