@@ -1,10 +1,5 @@
 # Notes
 
-## Open questions
-- What should a first `say` of exactly 20 lines get, from someone who sat down unannounced? With the
-  notice it costs 21, which no allowance holds. For now it gets `! That line is too long.`, since
-  `Wait a little.` would never come true.
-
 ## Rules that must always hold
 1. Every stamp belongs to exactly one block, and every block is in one connected piece.
 2. Torn blocks never rejoin, even when one collector owns both.
@@ -100,7 +95,7 @@
   Nobody else can use up a seated player's allowance, and it limits nothing but talk.
 - If someone's sitting down wasn't announced, everyone else gets `bob sat down unannounced.` just
   before that person's first accepted `say`, however busy the table is. It counts as one more line
-  of that `say`.
+  of that `say`, so one that would cost 21 with it gets `! That line is too long.`
 - Leaving and coming back doesn't refill an allowance. A table keeps those of six names, and after
   that a new name takes over the fullest one whose owner has gone.
 

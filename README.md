@@ -117,6 +117,15 @@ A computer knows its own clue and what the table has seen. To it, a block is wor
 
 Between games, the computers go when the last person does.
 
+## Limits
+
+- One address can fill every connection, and then a player who was cut off can't rejoin.
+- Someone who changes names can use five allowances of talk, and a newcomer who inherits a spent one
+  has to wait 3 seconds to talk.
+- A stranger who knows a table's name can start its game.
+- Bids of $1 at a time can scroll the lot off a screen. `look` shows it again.
+- Thousands of computers that move together can delay the timers by some seconds.
+
 ## What's proved
 
 The proofs are about one table and its game, and they all leave out the same things:
