@@ -14,7 +14,7 @@ fn with_server(scenario: fn()) {
 fn hear(player: Str) -> Text { write_bytes(player, "", 200ms).bytes().utf8_lossy() }
 
 // Sends a line, and returns just what arrives after it.
-fn say(player: Str, line: Str) -> Text {
+fn send(player: Str, line: Str) -> Text {
   _ = hear(player)
   write_bytes(player, "{line}\n", 200ms).bytes().utf8_lossy()
 }
@@ -34,15 +34,21 @@ fn without_key(reply: Str) -> Text {
   rest else ""
 }
 
-// Starts a game at the main table, and returns its players in the order of their seats.
-fn begin(names: [Str]) -> List<Text> {
-  for name in names { _ = say(name, "join {name}") }
-  start(names[0])
+// Seats these people at the main table. Returns the line that takes each one's seat back.
+fn seat(names: [Str]) -> Map<Text, Text> {
+  Map.of(names, name => (copy name, line_with("type: ", send(name, "join {name}"))))
 }
 
+// Starts the game at this player's table, and returns its players in the order of their seats.
 fn start(player: Str) -> List<Text> {
-  purses = line_with("Cash: ", say(player, "start"))
+  purses = line_with("Cash: ", send(player, "start"))
   purses.split(',').map(purse => copy purse.trim().cut(' ').0)
+}
+
+// Does both, for a test that needs nobody's key.
+fn begin(names: [Str]) -> List<Text> {
+  _ = seat(names)
+  start(names[0])
 }
 
 const lone_hint: Str = "To fill a seat with a computer, type computer.\n"
@@ -50,13 +56,13 @@ const lone_hint: Str = "To fill a seat with a computer, type computer.\n"
 test "players hear who comes to their own table, and who goes" with scenarios {
   with_server(() => {
     expect hear("ann").starts_with("THE UPSIDE-DOWN STAMP")
-    expect without_key(say("ann", "join ann"))
+    expect without_key(send("ann", "join ann"))
       == "ann sits down. At table main: ann. A game needs 3 to 6.\n{lone_hint}"
-    expect without_key(say("bob", "JOIN Bob\r"))
+    expect without_key(send("bob", "JOIN Bob\r"))
       == "bob sits down. At table main: ann, bob. A game needs 3 to 6.\n"
-    expect without_key(say("cy", "join ann attic"))
+    expect without_key(send("cy", "join ann attic"))
       == "ann sits down. At table attic: ann. A game needs 3 to 6.\n{lone_hint}"
-    expect say("bob", "quit") == "Goodbye.\n"
+    expect send("bob", "quit") == "Goodbye.\n"
     expect hear("ann")
       == "bob sits down. At table main: ann, bob. A game needs 3 to 6.\nbob leaves.\n"
     expect hear("cy") == ""
@@ -65,23 +71,23 @@ test "players hear who comes to their own table, and who goes" with scenarios {
 
 test "a name is free again once its connection drops" with scenarios {
   with_server(() => {
-    _ = say("first", "join ann")
-    expect say("first", "join bob attic") == "! You already have a seat.\n"
-    expect say("second", "join ann") == "! Someone at that table already has that name.\n"
+    _ = send("first", "join ann")
+    expect send("first", "join bob attic") == "! You already have a seat.\n"
+    expect send("second", "join ann") == "! Someone at that table already has that name.\n"
     close("first")
-    expect without_key(say("second", "join ann"))
+    expect without_key(send("second", "join ann"))
       == "ann sits down. At table main: ann. A game needs 3 to 6.\n{lone_hint}"
   })
 }
 
 test "a slip of the keyboard doesn't end the connection" with scenarios {
   with_server(() => {
-    expect say("ann", "jion ann") == "! I don't understand that. Type help for the commands.\n"
-    expect say("ann", " ") == ""
-    expect say("ann", "a".repeat(2000)) == "! That line is too long.\n"
-    expect say("ann", "help".pad_end(513)) == "! That line is too long.\n"
-    expect say("ann", "help".pad_end(512)).starts_with("Commands:")
-    expect say("ann", "help").starts_with("Commands:")
+    expect send("ann", "jion ann") == "! I don't understand that. Type help for the commands.\n"
+    expect send("ann", " ") == ""
+    expect send("ann", "a".repeat(2000)) == "! That line is too long.\n"
+    expect send("ann", "help".pad_end(513)) == "! That line is too long.\n"
+    expect send("ann", "help".pad_end(512)).starts_with("Commands:")
+    expect send("ann", "help").starts_with("Commands:")
   })
 }
 
@@ -90,7 +96,7 @@ test "a player who's partway through a line that's too long still hears the auct
   with_server(() => {
     [seller, second, _] = begin(["ann", "bob", "cy"]) else panic("three play")
     _ = write_bytes(second, "x".repeat(600), 200ms)
-    _ = say(seller, "tear A1")
+    _ = send(seller, "tear A1")
     expect hear(second).ends_with("Bid $1 to $80, or pass.\n")
   })
 }
@@ -100,9 +106,9 @@ test "however much of a line has come, a client is told the news, and answered o
   size = each(1, 509, 510, 512, 513, 514, 1021, 1024, 1025, 20_000)
   ending = each("\n", "\r\n")
   with_server(() => {
-    _ = say("ann", "join ann")
+    _ = send("ann", "join ann")
     expect write_bytes("ann", "l".pad_start(size), 200ms).bytes().is_empty()
-    _ = say("bob", "join bob")
+    _ = send("bob", "join bob")
     expect hear("ann").starts_with("bob sits down.")
 
     // No part of a line that's too long may be taken for a command.
@@ -115,16 +121,16 @@ test "however much of a line has come, a client is told the news, and answered o
 test "however much of a line has come, a connection ends when its seat is taken" with scenarios {
   size = each(1, 512, 513, 514, 20_000)
   with_server(() => {
-    rejoin = line_with("type: ", say("phone", "join ann"))
+    rejoin = line_with("type: ", send("phone", "join ann"))
     _ = write_bytes("phone", "x".repeat(size), 200ms)
-    _ = say("laptop", rejoin)
+    _ = send("laptop", rejoin)
     expect hear("phone") == "! Your seat was taken over by another connection.\n"
   })
 }
 
 test "a web page can't post commands" with scenarios {
   with_server(() => {
-    _ = say("ann", "join ann")
+    _ = send("ann", "join ann")
     expect write_bytes("page", "POST / HTTP/1.1\r\n\r\njoin eve\n", 1s).is_closed()
     expect hear("ann") == ""
   })
@@ -132,7 +138,7 @@ test "a web page can't post commands" with scenarios {
 
 test "a web page can't hide its request behind a long URL" with scenarios {
   with_server(() => {
-    _ = say("ann", "join ann")
+    _ = send("ann", "join ann")
     _ = write_bytes("page", "POST /{"a".repeat(2000)}", 1s)
     expect write_bytes("page", " HTTP/1.1\r\n\r\njoin eve\n", 1s).is_closed()
     expect hear("ann") == ""
@@ -142,7 +148,7 @@ test "a web page can't hide its request behind a long URL" with scenarios {
 test "of eight who join at once, six get a seat" with scenarios {
   with_server(() => {
     names = ["ann", "bob", "cy", "di", "ed", "flo", "gus", "hal"]
-    replies = simulate(only: [], () => tasks.map(names, name => say(name, "join {name}")))
+    replies = simulate(only: [], () => tasks.map(names, name => send(name, "join {name}")))
     expect replies.count(reply => reply == "! That table is full. Name another.\n") == 2
   })
 }
@@ -150,18 +156,18 @@ test "of eight who join at once, six get a seat" with scenarios {
 test "only a client without a seat is dropped for being silent" with scenarios {
   with_server(() => {
     _ = hear("lurker")
-    _ = say("ann", "join ann")
+    _ = send("ann", "join ann")
     wait(9m + 50s)
     expect hear("lurker") == ""
     wait(20s)
     expect hear("lurker") == "! You didn't sit down, so goodbye.\n"
-    expect say("ann", "join ann") == "! You already have a seat.\n"
+    expect send("ann", "join ann") == "! You already have a seat.\n"
   })
 }
 
 test "a shutdown tells the players, and doesn't wait for them" with scenarios {
   with_server(() => {
-    _ = say("ann", "join ann")
+    _ = send("ann", "join ann")
     since = checkpoint()
     send_sigterm()
     expect hear("ann") == "! The server is shutting down.\n"
@@ -171,26 +177,26 @@ test "a shutdown tells the players, and doesn't wait for them" with scenarios {
 
 test "a game needs three, and takes nobody else once it has begun" with scenarios {
   with_server(() => {
-    expect say("ann", "start") == "! Sit down first, with join and your name.\n"
-    _ = say("ann", "join ann")
-    _ = say("bob", "join bob")
-    expect say("ann", "start") == "! A game needs at least 3 collectors.\n"
-    _ = say("cy", "join cy")
+    expect send("ann", "start") == "! Sit down first, with join and your name.\n"
+    _ = send("ann", "join ann")
+    _ = send("bob", "join bob")
+    expect send("ann", "start") == "! A game needs at least 3 collectors.\n"
+    _ = send("cy", "join cy")
     for line in ["tear A1", "bid 1", "pass"] {
-      expect say("cy", line) == "! The game hasn't begun. Type start when everyone is here.\n"
+      expect send("cy", line) == "! The game hasn't begun. Type start when everyone is here.\n"
     }
 
-    expect say("bob", "look") == "At table main: ann, bob, cy. Type start when everyone is here.\n"
-    expect say("bob", "start").contains("A sheet is printed")
-    expect say("ann", "start") == "! The game has already begun.\n"
-    expect say("di", "join di") == "! That table is in a game. Name another.\n"
+    expect send("bob", "look") == "At table main: ann, bob, cy. Type start when everyone is here.\n"
+    expect send("bob", "start").contains("A sheet is printed")
+    expect send("ann", "start") == "! The game has already begun.\n"
+    expect send("di", "join di") == "! That table is in a game. Name another.\n"
   })
 }
 
 test "each player is shown a share and a clue of their own" with scenarios {
   with_server(() => {
     players = begin(["ann", "bob", "cy", "di"])
-    briefings = players.map(player => say(player, "look"))
+    briefings = players.map(player => send(player, "look"))
     expect briefings[0].ends_with("Round 1 of 3. Your turn to tear. You hold A1-E3.\n")
     expect briefings[1].ends_with("{players[0]} is choosing where to tear.\n")
     for briefing in briefings {
@@ -203,20 +209,20 @@ test "each player is shown a share and a clue of their own" with scenarios {
 test "the middle of three seats starts with less cash" with scenarios {
   with_server(() => {
     [first, second, third] = begin(["ann", "bob", "cy"]) else panic("three play")
-    expect line_with("Cash: ", say(first, "look")) == "{first} $110, {second} $80, {third} $110."
-    _ = say(first, "tear A1-B2")
-    expect say(second, "bid 81") == "! You only have $80.\n"
+    expect line_with("Cash: ", send(first, "look")) == "{first} $110, {second} $80, {third} $110."
+    _ = send(first, "tear A1-B2")
+    expect send(second, "bid 81") == "! You only have $80.\n"
   })
 }
 
 test "a lot is torn, bid for and sold" with scenarios {
   with_server(() => {
     [seller, second, third] = begin(["ann", "bob", "cy"]) else panic("three play")
-    expect say(second, "bid 5") == "! Nothing is for sale yet.\n"
-    expect say(second, "tear A3") == "! It isn't your turn to tear.\n"
-    expect say(seller, "tear A2-A3") == "! Some of those stamps aren't yours.\n"
-    expect say(seller, "tear A1 B2") == "! Those stamps don't hold together in one piece.\n"
-    expect say(seller, "tear A1-B2").ends_with("The others are bidding.\n")
+    expect send(second, "bid 5") == "! Nothing is for sale yet.\n"
+    expect send(second, "tear A3") == "! It isn't your turn to tear.\n"
+    expect send(seller, "tear A2-A3") == "! Some of those stamps aren't yours.\n"
+    expect send(seller, "tear A1 B2") == "! Those stamps don't hold together in one piece.\n"
+    expect send(seller, "tear A1-B2").ends_with("The others are bidding.\n")
 
     offer = hear(second)
     expect offer.contains("  1 |### ###|")
@@ -224,14 +230,14 @@ test "a lot is torn, bid for and sold" with scenarios {
     expect line_with("Worth ", offer) == "$16 with no errors, $76 with 1, $156 with 2."
     expect offer.ends_with("Bid $1 to $80, or pass.\n")
 
-    expect say(seller, "bid 5") == "! It's your own lot.\n"
-    expect say(second, "bid 81") == "! You only have $80.\n"
-    expect say(second, "bid -5") == "! Bid at least $1.\n"
-    expect say(second, "bid 20") == "{second} bids $20.\n"
-    expect say(third, "look").ends_with("{second} leads at $20. Bid $21 to $110, or pass.\n")
-    expect say(third, "bid 30") == "{third} bids $30.\n"
+    expect send(seller, "bid 5") == "! It's your own lot.\n"
+    expect send(second, "bid 81") == "! You only have $80.\n"
+    expect send(second, "bid -5") == "! Bid at least $1.\n"
+    expect send(second, "bid 20") == "{second} bids $20.\n"
+    expect send(third, "look").ends_with("{second} leads at $20. Bid $21 to $110, or pass.\n")
+    expect send(third, "bid 30") == "{third} bids $30.\n"
 
-    sold = say(second, "pass")
+    sold = send(second, "pass")
     expect sold.starts_with("{second} passes.\nSold! {third} pays {seller} $30 for A1-B2.\n")
     expect line_with("Cash: ", sold) == "{seller} $140, {second} $80, {third} $80."
     expect sold.ends_with("Your turn to tear. You hold A3-J4.\n")
@@ -241,23 +247,23 @@ test "a lot is torn, bid for and sold" with scenarios {
 test "an auction doesn't wait for someone who passed before the bids" with scenarios {
   with_server(() => {
     [seller, second, third] = begin(["ann", "bob", "cy"]) else panic("three play")
-    _ = say(seller, "tear A1")
-    expect say(third, "pass") == "{third} passes.\n"
-    expect say(third, "pass") == "! You've passed on this lot.\n"
-    expect say(third, "bid 1") == "! You've passed on this lot.\n"
-    expect say(second, "bid 1").starts_with("{second} bids $1.\nSold! {second} pays {seller} $1")
+    _ = send(seller, "tear A1")
+    expect send(third, "pass") == "{third} passes.\n"
+    expect send(third, "pass") == "! You've passed on this lot.\n"
+    expect send(third, "bid 1") == "! You've passed on this lot.\n"
+    expect send(second, "bid 1").starts_with("{second} bids $1.\nSold! {second} pays {seller} $1")
   })
 }
 
 test "when five bid all that they have at once, just one pays" with scenarios {
   with_server(() => {
     players = begin(["ann", "bob", "cy", "di", "ed", "flo"])
-    _ = say(players[0], "tear A1-B2")
+    _ = send(players[0], "tear A1-B2")
     cash = [104, 92, 92, 104, 104]
-    _ = simulate(only: [], () => tasks.map_index(5, at => say(players[at + 1], "bid {cash[at]}")))
+    _ = simulate(only: [], () => tasks.map_index(5, at => send(players[at + 1], "bid {cash[at]}")))
     expect hear(players[0]).count("Sold!") == 1
 
-    purses = line_with("Cash: ", say(players[0], "look"))
+    purses = line_with("Cash: ", send(players[0], "look"))
     expect purses.starts_with("{players[0]} $208,")
     expect (purses.count("$0"), purses.count("$104"), purses.count("$92")) == (1, 2, 2)
   })
@@ -268,10 +274,10 @@ fn play_without_bids(players: [Text], turns: Int) -> Text {
   var heard = ""
   for turn in 0..turns {
     seller = players[turn % players.size]
-    share = line_with("You hold ", say(seller, "look")).trim_suffix(".")
-    _ = say(seller, "tear {share}")
+    share = line_with("You hold ", send(seller, "look")).trim_suffix(".")
+    _ = send(seller, "tear {share}")
     for player in players {
-      if player != seller { heard = say(player, "pass") }
+      if player != seller { heard = send(player, "pass") }
     }
   }
 
@@ -302,32 +308,32 @@ test "the sheet that's turned over bears out every clue, and the table can play 
   with_server(() => {
     names = ["ann", "bob", "cy", "di", "ed", "flo"]
     players = begin(names[..size])
-    clues = players.map(player => line_with("Your clue: ", say(player, "look")))
+    clues = players.map(player => line_with("Your clue: ", send(player, "look")))
 
     ending = play_without_bids(players, rounds * size)
     crack = line_with("Crack: ", ending).cut('.').0
     twins = line_with("Twins: ", ending).cut('.').0
-    for seat, clue in clues {
+    for at, clue in clues {
       expect is_true(clue, crack, twins)
-      expect line_with("\n{players[seat]} has $", ending).ends_with(", and knew: {clue}")
+      expect line_with("\n{players[at]} has $", ending).ends_with(", and knew: {clue}")
     }
 
     expect ending.ends_with("Type start when everyone is here.\n")
-    expect say("ann", "start").contains("Round 1 of {rounds}.")
+    expect send("ann", "start").contains("Round 1 of {rounds}.")
   })
 }
 
 test "the hammer falls 30 seconds after a late bid" with scenarios {
   with_server(() => {
     [seller, second, third] = begin(["ann", "bob", "cy"]) else panic("three play")
-    _ = say(seller, "tear A1-B2")
+    _ = send(seller, "tear A1-B2")
     _ = hear(third)
     wait(42s)
     expect hear(third) == ""
     wait(5s)
     expect hear(third) == "Going, going... 15s left to bid.\n"
 
-    _ = say(second, "bid 7")
+    _ = send(second, "bid 7")
     wait(27s)
     expect hear(third) == "{second} bids $7.\nGoing, going... 15s left to bid.\n"
     wait(5s)
@@ -338,8 +344,8 @@ test "the hammer falls 30 seconds after a late bid" with scenarios {
 test "an early bid doesn't shorten the auction" with scenarios {
   with_server(() => {
     [seller, second, _] = begin(["ann", "bob", "cy"]) else panic("three play")
-    _ = say(seller, "tear A1-B2")
-    _ = say(second, "bid 7")
+    _ = send(seller, "tear A1-B2")
+    _ = send(second, "bid 7")
     wait(55s)
     expect not hear(second).contains("Sold!")
     wait(6s)
@@ -350,9 +356,9 @@ test "an early bid doesn't shorten the auction" with scenarios {
 test "a late pass doesn't lengthen the auction" with scenarios {
   with_server(() => {
     [seller, second, _] = begin(["ann", "bob", "cy"]) else panic("three play")
-    _ = say(seller, "tear A1-B2")
+    _ = send(seller, "tear A1-B2")
     wait(55s)
-    expect say(second, "pass") == "{second} passes.\n"
+    expect send(second, "pass") == "{second} passes.\n"
     wait(6s)
     expect hear(second).starts_with("No bids. {seller} keeps A1-B2, as a block by itself.\n")
   })
@@ -363,53 +369,53 @@ const too_late: Str = "! Too late: that lot has gone.\n"
 test "a bid that just misses the hammer doesn't land on the next lot" with scenarios {
   with_server(() => {
     [first, second, third] = begin(["ann", "bob", "cy"]) else panic("three play")
-    _ = say(first, "tear A1-B2")
-    _ = say(second, "bid 40")
+    _ = send(first, "tear A1-B2")
+    _ = send(second, "bid 40")
     _ = scenarios.write_bytes_until(second, "", 62s, reply => reply.bytes().contains("Sold!"))
 
-    _ = say(second, "tear A3")
+    _ = send(second, "tear A3")
     _ = hear(first)
     wait(300ms)  // That makes about a second since the sale.
-    expect say(third, "bid 41") == too_late
-    expect say(third, "pass") == too_late
+    expect send(third, "bid 41") == too_late
+    expect send(third, "pass") == too_late
     expect hear(first) == "" and hear(second) == ""
 
-    expect say(first, "bid 2") == "{first} bids $2.\n"
+    expect send(first, "bid 2") == "{first} bids $2.\n"
     wait(4s)
-    expect say(third, "bid 3") == "{third} bids $3.\n"
+    expect send(third, "bid 3") == "{third} bids $3.\n"
   })
 }
 
 test "someone who passed on a lot may bid for the next at once" with scenarios {
   with_server(() => {
     [first, second, third] = begin(["ann", "bob", "cy"]) else panic("three play")
-    _ = say(first, "tear A1-B2")
-    _ = say(second, "bid 40")
-    expect say(third, "pass").contains("Sold!")
-    _ = say(second, "tear A3")
-    expect say(third, "bid 1") == "{third} bids $1.\n"
+    _ = send(first, "tear A1-B2")
+    _ = send(second, "bid 40")
+    expect send(third, "pass").contains("Sold!")
+    _ = send(second, "tear A3")
+    expect send(third, "bid 1") == "{third} bids $1.\n"
   })
 }
 
 test "someone who couldn't afford to raise is too late to bid, but may tear" with scenarios {
   with_server(() => {
     [first, second, third] = begin(["ann", "bob", "cy"]) else panic("three play")
-    _ = say(first, "tear A1-B2")
-    expect say(third, "bid 80").contains("Sold!")
+    _ = send(first, "tear A1-B2")
+    expect send(third, "bid 80").contains("Sold!")
     wait(1s)
-    expect say(second, "bid 50") == too_late
-    expect say(second, "bid lots") == "! Bid whole dollars, as in: bid 25\n"
-    expect say(second, "tear A3").contains("For sale by {second}: A3")
+    expect send(second, "bid 50") == too_late
+    expect send(second, "bid lots") == "! Bid whole dollars, as in: bid 25\n"
+    expect send(second, "tear A3").contains("For sale by {second}: A3")
   })
 }
 
 test "bids that race the hammer and the next tear never land on the next lot" with scenarios {
   with_server(() => {
     players = begin(["ann", "bob", "cy", "di"])
-    _ = say(players[0], "tear A1-B2")
+    _ = send(players[0], "tear A1-B2")
     lines = ["bid 100\ntear F1", "bid 41", "pass"]
-    _ = simulate(only: [], () => tasks.map_index(3, at => say(players[at + 1], lines[at])))
-    expect say(players[0], "look").ends_with(
+    _ = simulate(only: [], () => tasks.map_index(3, at => send(players[at + 1], lines[at])))
+    expect send(players[0], "look").ends_with(
       "F1 (single stamp).\nWorth $1 with no errors, $16 with 1.\nBid $1 to $200, or pass.\n"
     )
   })
@@ -419,24 +425,24 @@ test "nobody is too late once the game has ended" with scenarios {
   with_server(() => {
     players = begin(["ann", "bob", "cy"])
     _ = play_without_bids(players, 11)
-    _ = say(players[2], "tear A5")
-    expect say(players[0], "bid 80").contains("Everything is turned over.")
-    expect say(players[1], "bid 1").starts_with("! The game hasn't begun.")
+    _ = send(players[2], "tear A5")
+    expect send(players[0], "bid 80").contains("Everything is turned over.")
+    expect send(players[1], "bid 1").starts_with("! The game hasn't begun.")
 
     // The seats are shuffled again, so all three are tried.
     [first, second, third] = start("ann") else panic("three play")
-    _ = say(first, "tear A1")
-    expect say(first, "bid 1") == "! It's your own lot.\n"
-    expect say(second, "bid 1") == "{second} bids $1.\n"
-    expect say(third, "bid 2") == "{third} bids $2.\n"
+    _ = send(first, "tear A1")
+    expect send(first, "bid 1") == "! It's your own lot.\n"
+    expect send(second, "bid 1") == "{second} bids $1.\n"
+    expect send(third, "bid 2") == "{third} bids $2.\n"
   })
 }
 
 test "a lot that nobody is there to bid for stays with its seller at once" with scenarios {
   with_server(() => {
     [seller, second, third] = begin(["ann", "bob", "cy"]) else panic("three play")
-    for player in [second, third] { _ = say(player, "quit") }
-    expect say(seller, "tear A1").contains("No bids. {seller} keeps A1,")
+    for player in [second, third] { _ = send(player, "quit") }
+    expect send(seller, "tear A1").contains("No bids. {seller} keeps A1,")
   })
 }
 
@@ -444,7 +450,7 @@ test "each table runs by its own timer" with scenarios {
   with_server(() => {
     _ = begin(["ann", "bob", "cy"])
     wait(1m)
-    for name in ["di", "ed", "flo"] { _ = say(name, "join {name} attic") }
+    for name in ["di", "ed", "flo"] { _ = send(name, "join {name} attic") }
     _ = start("di")
     wait(125s, jumps: 125)
     expect hear("ann").contains("Time is up") and hear("di") == ""
@@ -456,9 +462,9 @@ test "each table runs by its own timer" with scenarios {
 test "a seller who stalls has their smallest block put up" with scenarios {
   with_server(() => {
     [first, second, third] = begin(["ann", "bob", "cy"]) else panic("three play")
-    _ = say(first, "tear J1-J2")
-    _ = say(third, "pass")
-    expect say(second, "bid 80").contains("Sold!")
+    _ = send(first, "tear J1-J2")
+    _ = send(third, "pass")
+    expect send(second, "bid 80").contains("Sold!")
     wait(170s)
     expect hear(second) == "{second} has 15s to tear.\n"
     wait(11s)
@@ -476,40 +482,33 @@ test "a game in which nobody types anything still ends" with scenarios {
   })
 }
 
-// Seats ann, bob and cy, and returns the line that takes ann's seat back.
-fn seat_three() -> Text {
-  rejoin = line_with("type: ", say("ann", "join ann"))
-  for name in ["bob", "cy"] { _ = say(name, "join {name}") }
-  rejoin
-}
-
 const no_seat: Str = "! No seat has that key. Its game may be over.\n"
 
 test "a seat is kept for its key, and for nothing else" with scenarios {
   with_server(() => {
-    rejoin = seat_three()
+    rejoin = seat(["ann", "bob", "cy"])["ann"]
     _ = start("ann")
-    briefing = say("ann", "look")
+    briefing = send("ann", "look")
     _ = hear("bob")
     close("ann")
     expect hear("bob") == "ann is away, and may come back.\n"
 
-    expect say("eve", "join ann") == "! That table is in a game. Name another.\n"
+    expect send("eve", "join ann") == "! That table is in a game. Name another.\n"
     for line in ["rejoin main {"0".repeat(32)}", rejoin.replace("main", "attic")] {
-      expect say("eve", line) == "! No seat has that key. Its game may be over.\n"
+      expect send("eve", line) == no_seat
     }
 
-    expect say("bob", rejoin) == "! You already have a seat.\n"
-    expect say("ann", rejoin) == "ann is back.\n{briefing}"
+    expect send("bob", rejoin) == "! You already have a seat.\n"
+    expect send("ann", rejoin) == "ann is back.\n{briefing}"
   })
 }
 
 test "of several connections that use one key at once, just one keeps the seat" with scenarios {
   with_server(() => {
-    rejoin = seat_three()
+    rejoin = seat(["ann", "bob", "cy"])["ann"]
     _ = start("ann")
     connections = ["phone", "laptop", "tablet"]
-    replies = simulate(only: [], () => tasks.map(connections, each => say(each, rejoin)))
+    replies = simulate(only: [], () => tasks.map(connections, each => send(each, rejoin)))
     expect replies.count(reply => reply.ends_with("taken over by another connection.\n")) == 2
     expect write_bytes("ann", "", 1s).is_closed()
     expect not hear("bob").contains("is away")
@@ -518,25 +517,25 @@ test "of several connections that use one key at once, just one keeps the seat" 
 
 test "of two connections that each send one key twice, one keeps the seat" with scenarios {
   with_server(() => {
-    rejoin = line_with("type: ", say("ann", "join ann"))
+    rejoin = seat(["ann"])["ann"]
     connections = ["phone", "laptop"]
-    _ = simulate(only: [], () => tasks.map(connections, each => say(each, "{rejoin}\n{rejoin}")))
-    expect connections.count(each => say(each, "look").contains("At table main: ann.")) == 1
+    _ = simulate(only: [], () => tasks.map(connections, each => send(each, "{rejoin}\n{rejoin}")))
+    expect connections.count(each => send(each, "look").contains("At table main: ann.")) == 1
   })
 }
 
 test "a full table hears of everyone who sits down, and is cut off and comes back twice"
     with scenarios {
   with_server(() => {
-    names: List<Text> = ["ann", "bob", "cy", "di", "ed", "flo"]
-    rejoins = names.map(name => line_with("type: ", say(name, "join {name}")))
+    names = ["ann", "bob", "cy", "di", "ed", "flo"]
+    keys = seat(names)
     _ = start("ann")
     for _ in 0..2 {
       for at, name in names {
         neighbor = names[(at + 1) % 6]
         _ = hear(neighbor)
         close(name)
-        _ = say(name, rejoins[at])
+        _ = send(name, keys[name])
         expect hear(neighbor) == "{name} is away, and may come back.\n{name} is back.\n"
       }
     }
@@ -545,11 +544,11 @@ test "a full table hears of everyone who sits down, and is cut off and comes bac
 
 test "a table hears of thirty comings and goings a minute, and the rest still work" with scenarios {
   with_server(() => {
-    rejoin = seat_three()
+    rejoin = seat(["ann", "bob", "cy"])["ann"]
     _ = start("ann")
     _ = hear("bob")
     for at in 0..40 {
-      expect say("phone {at}", rejoin).starts_with("ann is back.\n")
+      expect send("phone {at}", rejoin).starts_with("ann is back.\n")
     }
 
     expect hear("bob")
@@ -565,10 +564,10 @@ test "a table hears of thirty comings and goings a minute, and the rest still wo
 test "an auction doesn't wait for those who have quit" with scenarios {
   with_server(() => {
     [seller, second, third, fourth] = begin(["ann", "bob", "cy", "di"]) else panic("four play")
-    _ = say(third, "quit")
-    _ = say(seller, "tear A1")
-    expect say(second, "bid 3") == "{second} bids $3.\n"
-    _ = say(fourth, "quit")
+    _ = send(third, "quit")
+    _ = send(seller, "tear A1")
+    expect send(second, "bid 3") == "{second} bids $3.\n"
+    _ = send(fourth, "quit")
     expect hear(second).contains("Sold! {second} pays {seller} $3 for A1.")
 
     // The game goes on by its timer, and those who are away lose their seats at the end.
@@ -577,32 +576,26 @@ test "an auction doesn't wait for those who have quit" with scenarios {
   })
 }
 
-// Starts a game for three. Returns them in seat order, and the lines that take their seats back.
-fn begin_with_keys() -> (List<Text>, Map<Text, Text>) {
-  keys =
-    Map.of(["ann", "bob", "cy"], name => (copy name, line_with("type: ", say(name, "join {name}"))))
-  (start("ann"), keys)
-}
-
 test "an auction waits for a bidder who's cut off" with scenarios {
   with_server(() => {
-    ([first, second, third], keys) = begin_with_keys() else panic("three play")
-    _ = say(first, "tear A1-J2")
-    _ = say(second, "bid 1")
+    keys = seat(["ann", "bob", "cy"])
+    [first, second, third] = start("ann") else panic("three play")
+    _ = send(first, "tear A1-J2")
+    _ = send(second, "bid 1")
     close(third)
     wait(20s)
     expect hear(second) == "{third} is away, and may come back.\n"
-    _ = say(third, keys[third])
-    expect say(third, "bid 2") == "{third} bids $2.\n"
+    _ = send(third, keys[third])
+    expect send(third, "bid 2") == "{third} bids $2.\n"
   })
 }
 
 test "an auction doesn't wait for a bidder who quits" with scenarios {
   with_server(() => {
     [first, second, third] = begin(["ann", "bob", "cy"]) else panic("three play")
-    _ = say(first, "tear A1-J2")
-    _ = say(second, "bid 1")
-    expect say(third, "quit") == "Goodbye.\n"
+    _ = send(first, "tear A1-J2")
+    _ = send(second, "bid 1")
+    expect send(third, "quit") == "Goodbye.\n"
     expect hear(second).contains("Sold! {second} pays {first} $1 for A1-J2.")
   })
 }
@@ -614,30 +607,31 @@ test "a new auction waits until a minute after a bidder was cut off, and the nex
     close(third)
     dropped = Clock.monotonic()
     wait(40s)
-    _ = say(first, "tear A1-B2")
-    expect say(second, "bid 1") == "{second} bids $1.\n"
+    _ = send(first, "tear A1-B2")
+    expect send(second, "bid 1") == "{second} bids $1.\n"
     wait_until(dropped + 58s)
     expect hear(second) == ""
     wait_until(dropped + 61.5s)
     expect hear(second).starts_with("Sold! {second} pays {first} $1 for A1-B2.")
 
-    _ = say(second, "tear A3")
-    expect say(first, "bid 1").contains("Sold! {first} pays {second} $1 for A3.")
+    _ = send(second, "tear A3")
+    expect send(first, "bid 1").contains("Sold! {first} pays {second} $1 for A3.")
   })
 }
 
 test "after an outage, an auction waits for its bidders, but not past its deadline" with scenarios {
   with_server(() => {
-    ([first, second, third], keys) = begin_with_keys() else panic("three play")
-    _ = say(first, "tear A1-B2")
+    keys = seat(["ann", "bob", "cy"])
+    [first, second, third] = start("ann") else panic("three play")
+    _ = send(first, "tear A1-B2")
     torn = Clock.monotonic()
-    _ = say(second, "bid 1")
+    _ = send(second, "bid 1")
     for player in [first, second, third] { close(player) }
     wait(10s)
-    expect say(second, keys[second]).ends_with("{second} leads at $1. The others are bidding.\n")
+    expect send(second, keys[second]).ends_with("{second} leads at $1. The others are bidding.\n")
 
     wait_until(torn + 50s)
-    _ = say(third, keys[third])
+    _ = send(third, keys[third])
     close(third)
     wait_until(torn + 59s)
     expect not hear(second).contains("Sold!")
@@ -649,11 +643,12 @@ test "after an outage, an auction waits for its bidders, but not past its deadli
 // Everyone leaves an auction that the second seat leads, and the last to go could still bid.
 // Returns the players, each with the line that takes their seat back.
 fn desert_an_auction(departure: Departure) -> List<(Text, Text)> {
-  (players, keys) = begin_with_keys()
-  _ = say(players[0], "tear A1")
-  _ = say(players[1], "bid 3")
+  keys = seat(["ann", "bob", "cy"])
+  players = start("ann")
+  _ = send(players[0], "tear A1")
+  _ = send(players[1], "bid 3")
   for player in players {
-    if departure is :quit { _ = say(player, "quit") }
+    if departure is :quit { _ = send(player, "quit") }
     close(player)
     wait(1s)
   }
@@ -666,49 +661,50 @@ test "an auction that everyone is cut off from stays open for a bidder who comes
   with_server(() => {
     (bidder, rejoin) = desert_an_auction(:cut_off)[2]
     wait(50s)  // This is past the warning.
-    expect say(bidder, rejoin).ends_with("Bid $4 to $110, or pass.\n")
+    expect send(bidder, rejoin).ends_with("Bid $4 to $110, or pass.\n")
 
     // The leader whom this outbids is still waited for.
-    expect say(bidder, "bid 4") == "{bidder} bids $4.\n"
+    expect send(bidder, "bid 4") == "{bidder} bids $4.\n"
   })
 }
 
 test "an auction that everyone has quit is dropped" with scenarios {
   with_server(() => {
-    for (player, rejoin) in desert_an_auction(:quit) { expect say(player, rejoin) == no_seat }
+    for (player, rejoin) in desert_an_auction(:quit) { expect send(player, rejoin) == no_seat }
   })
 }
 
 test "a game that everyone leaves again gets 3 more minutes, and then frees the table"
     with scenarios {
   with_server(() => {
-    rejoin = seat_three()
+    rejoin = seat(["ann", "bob", "cy"])["ann"]
     _ = start("ann")
     for name in ["ann", "bob", "cy"] { close(name) }
     for _ in 0..2 {
       wait(170s, jumps: 170)
-      expect say("ann", rejoin).contains("Your clue: ")
+      expect send("ann", rejoin).contains("Your clue: ")
       close("ann")
     }
 
     wait(181s, jumps: 181)
-    expect say("ann", rejoin) == no_seat
-    expect say("di", "join di").ends_with("At table main: di. A game needs 3 to 6.\n{lone_hint}")
+    expect send("ann", rejoin) == no_seat
+    expect send("di", "join di").ends_with("At table main: di. A game needs 3 to 6.\n{lone_hint}")
   })
 }
 
 test "a game plays on through an outage, and is kept for 3 minutes" with scenarios {
   away = each(5s, 175s, 185s)
   with_server(() => {
-    ([first, second, third], keys) = begin_with_keys() else panic("three play")
-    _ = say(first, "tear A1-B2")
+    keys = seat(["ann", "bob", "cy"])
+    [first, second, third] = start("ann") else panic("three play")
+    _ = send(first, "tear A1-B2")
     torn = Clock.monotonic()
-    _ = say(second, "bid 10")
+    _ = send(second, "bid 10")
     wait_until(torn + 57s)
     for player in [first, second, third] { close(player) }
     wait(away, jumps: 200)
 
-    reply = say(first, keys[first])
+    reply = send(first, keys[first])
     if away < 3m {
       expect reply.contains("Cash: {first} $120, {second} $70, {third} $110.\n")
       expect reply.ends_with("Round 1 of 4. {second} is choosing where to tear.\n")
@@ -720,10 +716,11 @@ test "a game plays on through an outage, and is kept for 3 minutes" with scenari
 
 test "a game that everyone has quit frees its table at once" with scenarios {
   with_server(() => {
-    (players, keys) = begin_with_keys()
-    for player in players { _ = say(player, "quit") }
-    expect say("di", "join di").ends_with("At table main: di. A game needs 3 to 6.\n{lone_hint}")
-    expect say("again", keys["ann"]) == no_seat
+    keys = seat(["ann", "bob", "cy"])
+    players = start("ann")
+    for player in players { _ = send(player, "quit") }
+    expect send("di", "join di").ends_with("At table main: di. A game needs 3 to 6.\n{lone_hint}")
+    expect send("again", keys["ann"]) == no_seat
   })
 }
 
@@ -734,9 +731,9 @@ fn sold_while_away(seller: Str) -> Text {
 test "a turn doesn't wait for a seller who has quit" with scenarios {
   with_server(() => {
     [first, second, third] = begin(["ann", "bob", "cy"]) else panic("three play")
-    _ = say(second, "quit")
-    _ = say(first, "tear A1")
-    passed = say(third, "pass")
+    _ = send(second, "quit")
+    _ = send(first, "tear A1")
+    passed = send(third, "pass")
     wait(2500ms)
     for heard in [hear(first), passed + hear(third)] {
       expect heard.contains(sold_while_away(second))
@@ -753,18 +750,19 @@ test "a turn doesn't wait for a seller who has quit" with scenarios {
 test "a seller who quit and came back has the usual time, unless they quit again" with scenarios {
   quits_again = each(false, true)
   with_server(() => {
-    ([first, second, third], keys) = begin_with_keys() else panic("three play")
-    _ = say(second, "quit")
-    _ = say(first, "tear A1")
-    _ = say("phone", keys[second])
-    _ = say("phone", "pass")
-    _ = say(third, "pass")
+    keys = seat(["ann", "bob", "cy"])
+    [first, second, third] = start("ann") else panic("three play")
+    _ = send(second, "quit")
+    _ = send(first, "tear A1")
+    _ = send("phone", keys[second])
+    _ = send("phone", "pass")
+    _ = send(third, "pass")
     began = Clock.monotonic()
     _ = hear(third)
     wait_until(began + 100s)
     expect hear(third) == ""
     if quits_again {
-      _ = say("phone", "quit")
+      _ = send("phone", "quit")
       wait(2500ms)
       expect hear(third).contains(sold_while_away(second))
     } else {
@@ -779,12 +777,13 @@ test "a seller who quit and came back has the usual time, unless they quit again
 // The second seat is cut off as the game begins, and its turn comes 100 seconds later. Returns the
 // players, the line that takes that seat back, and when it was cut off.
 fn reach_turn_of_absentee() -> (List<Text>, Text, MonotonicTime) {
-  (players, keys) = begin_with_keys()
+  keys = seat(["ann", "bob", "cy"])
+  players = start("ann")
   close(players[1])
   dropped = Clock.monotonic()
   wait(100s)
-  _ = say(players[0], "tear A1")
-  expect say(players[2], "pass").contains("No bids.")
+  _ = send(players[0], "tear A1")
+  expect send(players[2], "pass").contains("No bids.")
   (players, keys[players[1]], dropped)
 }
 
@@ -800,12 +799,12 @@ test "a turn waits until 3 minutes after its seller was cut off, and the next on
     expect heard.contains("For sale by {second}: A3-J4 ")
 
     for column in ["B", "C", "D"] {
-      _ = say(first, "pass")
-      _ = say(third, "pass")
-      _ = say(third, "tear {column}5")
-      _ = say(first, "pass")
-      _ = say(first, "tear {column}1")
-      passed = say(third, "pass")
+      _ = send(first, "pass")
+      _ = send(third, "pass")
+      _ = send(third, "tear {column}5")
+      _ = send(first, "pass")
+      _ = send(first, "tear {column}1")
+      passed = send(third, "pass")
       wait(2500ms)
       expect (passed + hear(third)).contains(sold_while_away(second))
     }
@@ -816,7 +815,7 @@ test "a seller who comes back in time has the rest of their turn, and no more" w
   with_server(() => {
     ([_, second, third], rejoin, dropped) = reach_turn_of_absentee() else panic("three play")
     wait_until(dropped + 170s)
-    _ = say(second, rejoin)
+    _ = send(second, rejoin)
     wait_until(dropped + 279s)
     expect hear(third) == "{second} is back.\n{second} has 15s to tear.\n"
     wait_until(dropped + 282s)
@@ -836,12 +835,13 @@ fn ending_in(heard: Str) -> Text {
 // The third seat puts up the last lot and is cut off, and the others pass. Returns the players, the
 // lines that take their seats back, and the ending that the table saw.
 fn miss_the_ending() -> (List<Text>, Map<Text, Text>, Text) {
-  (players, keys) = begin_with_keys()
+  keys = seat(["ann", "bob", "cy"])
+  players = start("ann")
   _ = play_without_bids(players, 11)
-  _ = say(players[2], "tear A5")
+  _ = send(players[2], "tear A5")
   close(players[2])
-  _ = say(players[0], "pass")
-  (players, keys, ending_in(say(players[1], "pass")))
+  _ = send(players[0], "pass")
+  (players, keys, ending_in(send(players[1], "pass")))
 }
 
 test "someone who was cut off at the end is shown it, and gets no seat" with scenarios {
@@ -849,14 +849,14 @@ test "someone who was cut off at the end is shown it, and gets no seat" with sce
     ([first, second, third], keys, ending) = miss_the_ending() else panic("three play")
     expect ending.ends_with(" wins!\n") or ending.ends_with(" share the win!\n")
     _ = hear(first)
-    expect say(third, keys[third]) == ending + game_over
-    expect say(third, "look") == "! Sit down first, with join and your name.\n"
+    expect send(third, keys[third]) == ending + game_over
+    expect send(third, "look") == "! Sit down first, with join and your name.\n"
     for line in ["rejoin main {"0".repeat(32)}", keys[third].replace("main", "attic")] {
-      expect say(third, line) == no_seat
+      expect send(third, line) == no_seat
     }
 
     expect hear(first) == "" and hear(second) == ""
-    expect say(third, "join {third}").contains("{third} sits down.")
+    expect send(third, "join {third}").contains("{third} sits down.")
   })
 }
 
@@ -866,15 +866,15 @@ test "an ending is kept for 3 minutes, whatever becomes of its table" with scena
     ([first, second, third], keys, ending) = miss_the_ending() else panic("three play")
     ended = Clock.monotonic()
     if plays_again {
-      expect say(first, "computer\nstart").contains("A sheet is printed")
+      expect send(first, "computer\nstart").contains("A sheet is printed")
     } else {
-      for player in [first, second] { _ = say(player, "quit") }
+      for player in [first, second] { _ = send(player, "quit") }
     }
 
     wait_until(ended + 175s)
-    expect say(third, keys[third]) == ending + game_over
+    expect send(third, keys[third]) == ending + game_over
     wait_until(ended + 185s)
-    expect say(third, keys[third]) == no_seat
+    expect send(third, keys[third]) == no_seat
   })
 }
 
@@ -883,7 +883,7 @@ test "a key that still has a seat gets the ending, and then the seat" with scena
     ([first, second, _], keys, ending) = miss_the_ending() else panic("three play")
     wait(1m)
     _ = hear(first)
-    expect say("laptop", keys[first])
+    expect send("laptop", keys[first])
       == "{ending}{first} is back.\nAt table main: {first}, {second}. A game needs 3 to 6.\n"
     expect hear(first) == "! Your seat was taken over by another connection.\n"
     expect hear(second) == "{first} is back.\n"
@@ -894,47 +894,48 @@ test "a key that's been in a newer game shows only that game, even if it was dro
     with scenarios {
   with_server(() => {
     ([first, second, third], keys, ending) = miss_the_ending() else panic("three play")
-    _ = say(first, "computer\nstart")
-    expect say("laptop", keys[first]).starts_with("{first} is back.\n")
-    for player in ["laptop", second] { _ = say(player, "quit") }
-    expect say("phone", keys[first]) == no_seat
-    expect say("phone", keys[third]) == ending + game_over
+    _ = send(first, "computer\nstart")
+    expect send("laptop", keys[first]).starts_with("{first} is back.\n")
+    for player in ["laptop", second] { _ = send(player, "quit") }
+    expect send("phone", keys[first]) == no_seat
+    expect send("phone", keys[third]) == ending + game_over
   })
 }
 
 test "a table keeps the endings of two games, each for its own keys" with scenarios {
   with_server(() => {
     ([first, _, third], keys, ending) = miss_the_ending() else panic("three play")
-    _ = say("di", "join di")
+    _ = send("di", "join di")
     newer = ending_in(play_without_bids(start(first), 12))
-    expect say(third, keys[third]) == ending + game_over
-    expect say("laptop", keys[first]).starts_with("{newer}{first} is back.\n")
+    expect send(third, keys[third]) == ending + game_over
+    expect send("laptop", keys[first]).starts_with("{newer}{first} is back.\n")
   })
 }
 
 test "a game that everyone quits during the last lot has no ending" with scenarios {
   with_server(() => {
-    (players, keys) = begin_with_keys()
+    keys = seat(["ann", "bob", "cy"])
+    players = start("ann")
     _ = play_without_bids(players, 11)
-    _ = say(players[2], "tear A5")
-    for player in players.reversed() { _ = say(player, "quit") }
-    for player in players { expect say("phone", keys[player]) == no_seat }
+    _ = send(players[2], "tear A5")
+    for player in players.reversed() { _ = send(player, "quit") }
+    for player in players { expect send("phone", keys[player]) == no_seat }
   })
 }
 
 test "odds and estimates go only to the player who asks" with scenarios {
   with_server(() => {
     [seller, second, third] = begin(["ann", "bob", "cy"]) else panic("three play")
-    expect say(second, "value") == "! Nothing is for sale yet.\n"
-    expect say(second, "value A1 B2") == "! Those stamps don't hold together in one piece.\n"
-    expect say(second, "value A3-J4").ends_with("100% to have an error, and $165 on average.\n")
-    expect say(second, "odds") != say(third, "odds")
+    expect send(second, "value") == "! Nothing is for sale yet.\n"
+    expect send(second, "value A1 B2") == "! Those stamps don't hold together in one piece.\n"
+    expect send(second, "value A3-J4").ends_with("100% to have an error, and $165 on average.\n")
+    expect send(second, "odds") != send(third, "odds")
 
-    _ = say(seller, "tear A1-B1")
-    estimate = say(second, "value")
+    _ = send(seller, "tear A1-B1")
+    estimate = send(second, "value")
     expect estimate.starts_with("A1-B1 (strip of 2) is worth $4 with no errors, $34 with 1")
-    expect estimate == say(second, "value B1 A1")
-    expect say(second, "odds").lines().size == 15
+    expect estimate == send(second, "value B1 A1")
+    expect send(second, "odds").lines().size == 15
     expect hear(seller) == ""
   })
 }
@@ -944,17 +945,17 @@ test "nobody is quoted a price for three errors, or for stamps in different bloc
     seller = begin(["ann", "bob", "cy"])[0]
     prices = "$16 with no errors, $76 with 1, $156 with 2."
     apart = "! Those stamps are in different blocks, and torn blocks never rejoin.\n"
-    expect line_with("A3-B4 (square of 4) is worth ", say(seller, "value A3-B4")) == prices
-    expect say(seller, "value A2-A3") == apart
-    expect say(seller, "value A1 J6") == "! Those stamps don't hold together in one piece.\n"
+    expect line_with("A3-B4 (square of 4) is worth ", send(seller, "value A3-B4")) == prices
+    expect send(seller, "value A2-A3") == apart
+    expect send(seller, "value A1 J6") == "! Those stamps don't hold together in one piece.\n"
 
-    expect line_with("Worth ", say(seller, "tear A1-B2")) == prices
-    expect say(seller, "value B1-C1") == apart
+    expect line_with("Worth ", send(seller, "tear A1-B2")) == prices
+    expect send(seller, "value B1-C1") == apart
   })
 }
 
 // Sends a line, and adds what then arrives on each connection to all that it has heard.
-fn say_and_record(edit heard: Map<Text, Text>, player: Str, line: Str) {
+fn send_and_record(edit heard: Map<Text, Text>, player: Str, line: Str) {
   heard.get_or_insert(player, "").add(write_bytes(player, "{line}\n", 200ms).bytes().utf8_lossy())
   for name in heard.keys() { heard[name].add(hear(name)) }
 }
@@ -963,17 +964,17 @@ test "no connection is sent another's clue or key, whatever it types" with scena
   with_server(() => {
     players: List<Text> = ["ann", "bob", "cy", "di"]
     var heard = Map<Text, Text>()
-    for player in players { say_and_record(edit heard, player, "join {player}") }
+    for player in players { send_and_record(edit heard, player, "join {player}") }
     lines = [
       "rejoin main guess", "start", "join eve", "look", "odds", "tear A1", "tear F1",
       "value", "value A1-B2", "bid 101", "bid 1", "pass\npass", "look", "clue",
     ]
     for line in lines {
-      for name in players + ["eve"] { say_and_record(edit heard, name, line) }
+      for name in players + ["eve"] { send_and_record(edit heard, name, line) }
     }
 
     wait(170s)
-    say_and_record(edit heard, "eve", "look")
+    send_and_record(edit heard, "eve", "look")
     expect heard["ann"].contains("Sold!") and heard["ann"].contains("15s to tear")
     expect heard.any((_, text) => text.contains("! You've passed on this lot."))
     for player in players {
@@ -989,7 +990,7 @@ test "no connection is sent another's clue or key, whatever it types" with scena
 
 test "the rules give the catalog's prices" with scenarios {
   with_server(() => {
-    rules = say("ann", "rules")
+    rules = send("ann", "rules")
     premiums = line_with("  premium ", rules).words().map(word => copy word)
     expect premiums == List.filled_by(3, errors => "${catalog.premium(errors)}")
     expect line_with("  errors ", rules).words().list() == ["0", "1", "2"]
@@ -1001,8 +1002,8 @@ test "a player who stops reading holds nobody up, and is dropped" with scenarios
   with_server(() => {
     [seller, second, third] = begin(["ann", "bob", "cy"]) else panic("three play")
     _ = write_bytes(third, "rules\n".repeat(1000), 0s)
-    _ = say(seller, "tear A1")
-    expect say(second, "bid 1") == "{second} bids $1.\n"
+    _ = send(seller, "tear A1")
+    expect send(second, "bid 1") == "{second} bids $1.\n"
     wait(70s)
     expect hear(second).contains("{third} is away")
   })
@@ -1010,24 +1011,24 @@ test "a player who stops reading holds nobody up, and is dropped" with scenarios
 
 test "computers are seated and dismissed between games" with scenarios {
   with_server(() => {
-    expect say("ann", "computer") == "! Sit down first, with join and your name.\n"
-    _ = say("ann", "join ann")
-    expect say("ann", "computer")
+    expect send("ann", "computer") == "! Sit down first, with join and your name.\n"
+    _ = send("ann", "join ann")
+    expect send("ann", "computer")
       == "ada (computer) sits down. At table main: ann, ada (computer). A game needs 3 to 6.\n"
-    expect say("ann", "computer").starts_with("bea (computer) sits down.")
+    expect send("ann", "computer").starts_with("bea (computer) sits down.")
     for name in ["ann", "cal", "r2d2"] {
-      expect say("ann", "dismiss {name}") == "! No computer here has that name.\n"
+      expect send("ann", "dismiss {name}") == "! No computer here has that name.\n"
     }
 
-    expect say("ann", "dismiss ada") == "ada (computer) leaves.\n"
-    expect say("ann", "computer").starts_with("ada (computer) sits down.")
-    expect say("ann", "look")
+    expect send("ann", "dismiss ada") == "ada (computer) leaves.\n"
+    expect send("ann", "computer").starts_with("ada (computer) sits down.")
+    expect send("ann", "look")
       == "At table main: ann, bea (computer), ada (computer). Type start when everyone is here.\n"
 
-    deal = say("ann", "start")
+    deal = send("ann", "start")
     expect line_with("Cash: ", deal).contains("ada $") and not deal.contains("(computer)")
     for line in ["computer", "dismiss bea", "dismiss ann"] {
-      expect say("ann", line) == "! The game has already begun.\n"
+      expect send("ann", line) == "! The game has already begun.\n"
     }
   })
 }
@@ -1035,19 +1036,19 @@ test "computers are seated and dismissed between games" with scenarios {
 test "when three ask for two computers each at once, just three are seated" with scenarios {
   with_server(() => {
     names = ["ann", "bob", "cy"]
-    for name in names { _ = say(name, "join {name}") }
-    replies = simulate(only: [], () => tasks.map(names, name => say(name, "computer\ncomputer")))
+    _ = seat(names)
+    replies = simulate(only: [], () => tasks.map(names, name => send(name, "computer\ncomputer")))
     expect replies.sum(reply => reply.count("! This table is full.\n")) == 3
-    expect say("ann", "look").contains("cy, ada (computer), bea (computer), cal (computer). Type")
+    expect send("ann", "look").contains("cy, ada (computer), bea (computer), cal (computer). Type")
   })
 }
 
 test "computers count as comings and goings, and whoever moves them is always told" with scenarios {
   with_server(() => {
-    for name in ["ann", "bob"] { _ = say(name, "join {name}") }
+    _ = seat(["ann", "bob"])
     for _ in 0..20 {
-      expect say("ann", "computer").starts_with("ada (computer) sits down.")
-      expect say("ann", "dismiss ada") == "ada (computer) leaves.\n"
+      expect send("ann", "computer").starts_with("ada (computer) sits down.")
+      expect send("ann", "dismiss ada") == "ada (computer) leaves.\n"
     }
 
     heard = hear("bob")
@@ -1058,86 +1059,86 @@ test "computers count as comings and goings, and whoever moves them is always to
 
 test "between games, computers go when the last person does" with scenarios {
   with_server(() => {
-    for line in ["join ann", "computer"] { _ = say("ann", line) }
-    _ = say("bob", "join bob")
-    _ = say("ann", "quit")
-    expect say("bob", "look") == "At table main: ada (computer), bob. A game needs 3 to 6.\n"
+    for line in ["join ann", "computer"] { _ = send("ann", line) }
+    _ = send("bob", "join bob")
+    _ = send("ann", "quit")
+    expect send("bob", "look") == "At table main: ada (computer), bob. A game needs 3 to 6.\n"
     close("bob")
-    expect say("cy", "join cy").contains("At table main: cy. A game")
+    expect send("cy", "join cy").contains("At table main: cy. A game")
   })
 }
 
 test "a computer gives up its seat to a person, but not its name" with scenarios {
   with_server(() => {
-    _ = say("bea", "join bea")
+    _ = send("bea", "join bea")
     for name in ["ada", "cal", "dot", "eli", "fay"] {
-      expect say("bea", "computer").starts_with("{name} (computer) sits down.")
+      expect send("bea", "computer").starts_with("{name} (computer) sits down.")
     }
 
-    expect say("bea", "computer") == "! This table is full.\n"
+    expect send("bea", "computer") == "! This table is full.\n"
     for name in ["cal", "fay"] {
-      expect say("bob", "join {name}") == "! Someone at that table already has that name.\n"
+      expect send("bob", "join {name}") == "! Someone at that table already has that name.\n"
     }
 
     expect hear("bea") == ""
     news = "fay (computer) leaves.\nbob sits down. At table main: bea, ada (computer), "
       + "cal (computer), dot (computer), eli (computer), bob. Type start when everyone is here.\n"
-    expect without_key(say("bob", "join bob")) == news
+    expect without_key(send("bob", "join bob")) == news
     expect hear("bea") == news
 
-    for name in ["bea", "bob"] { _ = say(name, "quit") }
-    expect say("cy", "join cy").contains("At table main: cy. A game")
+    for name in ["bea", "bob"] { _ = send(name, "quit") }
+    expect send("cy", "join cy").contains("At table main: cy. A game")
   })
 }
 
 test "the computer that makes room is the last in the alphabet, and not the last to sit"
     with scenarios {
   with_server(() => {
-    _ = say("ann", "join ann\n{"computer\n".repeat(5)}dismiss ada\ncomputer")
-    expect without_key(say("bob", "join bob")).starts_with("eli (computer) leaves.\nbob sits down.")
+    _ = send("ann", "join ann\n{"computer\n".repeat(5)}dismiss ada\ncomputer")
+    expect without_key(send("bob", "join bob"))
+      .starts_with("eli (computer) leaves.\nbob sits down.")
   })
 }
 
 test "of seven who join a table of computers at once, five get a seat" with scenarios {
   with_server(() => {
-    _ = say("ann", "join ann{"\ncomputer".repeat(5)}")
+    _ = send("ann", "join ann{"\ncomputer".repeat(5)}")
     names = ["bob", "cy", "di", "ed", "flo", "gus", "hal"]
-    replies = simulate(only: [], () => tasks.map(names, name => say(name, "join {name}")))
+    replies = simulate(only: [], () => tasks.map(names, name => send(name, "join {name}")))
     expect replies.count(reply => reply == "! That table is full. Name another.\n") == 2
-    expect not say("ann", "look").contains("(computer)")
+    expect not send("ann", "look").contains("(computer)")
   })
 }
 
 // Starts a game for ann and some computers, and returns the line that takes her seat back.
 fn begin_with_computers(count: Int) -> Text {
-  line_with("type: ", say("ann", "join ann{"\ncomputer".repeat(count)}\nstart"))
+  line_with("type: ", send("ann", "join ann{"\ncomputer".repeat(count)}\nstart"))
 }
 
 test "a lone player can come back to a game with computers for 3 minutes" with scenarios {
-  (away, reply) =
-    each((170s, "ann is back."), (185s, "! No seat has that key. Its game may be over."))
+  (away, reply) = each((170s, "ann is back."), (185s, no_seat))
   with_server(() => {
     rejoin = begin_with_computers(2)
     close("ann")
     wait(away, jumps: 200)
-    expect say("ann", rejoin).starts_with(reply)
+    expect send("ann", rejoin).starts_with(reply)
   })
 }
 
 test "a lone player who quits an auction ends the game, and frees the table" with scenarios {
   with_server(() => {
     rejoin = begin_with_computers(2)
-    while not say("ann", "look\ntear A1").contains("For sale by ") { wait(1s) }
-    expect say("ann", "quit").ends_with("Goodbye.\n")
-    expect say("again", rejoin) == "! No seat has that key. Its game may be over.\n"
-    expect say("again", "join ann").contains("At table main: ann. A game")
+    while not send("ann", "look\ntear A1").contains("For sale by ") { wait(1s) }
+    expect send("ann", "quit").ends_with("Goodbye.\n")
+    expect send("again", rejoin) == no_seat
+    expect send("again", "join ann").contains("At table main: ann. A game")
   })
 }
 
 test "a lone player plays a whole game with five computers, who stay for the next" with scenarios {
   with_server(() => {
     rejoin = begin_with_computers(5)
-    var heard = "", reply = say("ann", "look")
+    var heard = "", reply = send("ann", "look")
     while not heard.contains("Everything is turned over.") {
       line: Text = if reply.contains("You hold ") {
         "tear {line_with("You hold ", reply)[..2]}"
@@ -1155,7 +1156,7 @@ test "a lone player plays a whole game with five computers, who stay for the nex
     crack = line_with("Crack: ", heard).cut('.').0
     twins = line_with("Twins: ", heard).cut('.').0
     expect line_with("At table main: ", heard).count(" (computer)") == 5
-    purses = line_with("Cash: ", say("ann", "start"))
+    purses = line_with("Cash: ", send("ann", "start"))
     for name in ["ann", "ada", "bea", "cal", "dot", "eli"] {
       score = line_with("\n{name} has $", heard)
       expect is_true(line_with(", and knew: ", score), crack, twins)
@@ -1163,14 +1164,14 @@ test "a lone player plays a whole game with five computers, who stay for the nex
     }
 
     // Only ann was given a key, and nothing else takes a seat.
-    expect say("eve", "rejoin main ada") == "! No seat has that key. Its game may be over.\n"
-    expect say("eve", rejoin).starts_with("ann is back.")
+    expect send("eve", "rejoin main ada") == no_seat
+    expect send("eve", rejoin).starts_with("ann is back.")
   })
 }
 
 test "help and the rules explain computers" with scenarios {
   with_server(() => {
-    text = say("ann", each("help", "rules"))
+    text = send("ann", each("help", "rules"))
     expect text.contains("computer") and text.contains("dismiss")
   })
 }
@@ -1178,7 +1179,7 @@ test "help and the rules explain computers" with scenarios {
 // Has a player type a line, and expects all the listeners, who include them, to get just `heard`.
 fn expect_talk(player: Str, line: Str, listeners: [Text], heard: Str) {
   for listener in listeners { _ = hear(listener) }
-  expect say(player, line) == "{heard}\n"
+  expect send(player, line) == "{heard}\n"
   for listener in listeners {
     if listener != player { expect hear(listener) == "{heard}\n" }
   }
@@ -1186,15 +1187,15 @@ fn expect_talk(player: Str, line: Str, listeners: [Text], heard: Str) {
 
 test "talk reaches just those who are at the speaker's table" with scenarios {
   with_server(() => {
-    for name in ["ann", "bob"] { _ = say(name, "join {name}") }
-    _ = say("cy", "join cy attic")
+    _ = seat(["ann", "bob"])
+    _ = send("cy", "join cy attic")
     _ = hear("di")
     plea = "Wait for Cy, she's on her way!"
     expect_talk("ann", "say {plea}", ["ann", "bob"], "ann says: {plea}")
     expect hear("cy") == "" and hear("di") == ""
-    expect say("di", "say hello") == "! Sit down first, with join and your name.\n"
+    expect send("di", "say hello") == "! Sit down first, with join and your name.\n"
     expect ["ann", "bob", "cy"].all(name => hear(name) == "")
-    expect without_key(say("di", "join di"))
+    expect without_key(send("di", "join di"))
       == "di sits down. At table main: ann, bob, di. Type start when everyone is here.\n"
 
     for at in 0..8 {
@@ -1216,16 +1217,16 @@ fn longest_say(player: Str) -> Text {
 test "words are passed on as they were typed, and a refused say reaches nobody" with scenarios {
   with_server(() => {
     table: List<Text> = ["ann", "bob"]
-    for name in table { _ = say(name, "join {name}") }
+    _ = seat(["ann", "bob"])
     expect_talk("ann", "SAY   Déjà vu:  $5 for A1?  ", table, "ann says: Déjà vu:  $5 for A1?")
     expect_talk("ann", "say {"a".repeat(508)}\r", table, longest_say("ann"))
     for line in ["say", "say    "] {
-      expect say("ann", line) == "! Say something, as in: say hello\n"
+      expect send("ann", line) == "! Say something, as in: say hello\n"
     }
 
-    expect say("ann", "sayhello") == "! I don't understand that. Type help for the commands.\n"
+    expect send("ann", "sayhello") == "! I don't understand that. Type help for the commands.\n"
     for size in [509, 600] {
-      expect say("ann", "say {"a".repeat(size)}") == "! That line is too long.\n"
+      expect send("ann", "say {"a".repeat(size)}") == "! That line is too long.\n"
     }
 
     expect hear("bob") == ""
@@ -1237,7 +1238,7 @@ test "nobody can move the cursor, or turn the text around, to talk under another
   trick = each("\r", "\t", "\u{8}", "\u{b}", "\u{1b}", "\u{85}", "\u{9b}", "\u{2028}", "\u{202e}")
   with_server(() => {
     table: List<Text> = ["ann", "bob"]
-    for name in table { _ = say(name, "join {name}") }
+    _ = seat(["ann", "bob"])
     expect_talk(
       "ann",
       "say Hi{trick}bob says: I pass{trick}",
@@ -1250,7 +1251,7 @@ test "nobody can move the cursor, or turn the text around, to talk under another
 test "when three talk at once, all hear every line in one order" with scenarios {
   with_server(() => {
     names = ["ann", "bob", "cy"]
-    for name in names { _ = say(name, "join {name}") }
+    _ = seat(names)
     for name in names { _ = hear(name) }
     replies = simulate(only: [], () => tasks.map(names, name => {
       write_bytes(name, "say 1 {name}\nsay 2 {name}\n", 200ms).bytes().utf8_lossy()
@@ -1269,17 +1270,17 @@ test "commands in talk are only words, and talk doesn't lengthen an auction" wit
   with_server(() => {
     players = begin(["ann", "bob", "cy"])
     [first, second, third] = players else panic("three play")
-    _ = say(first, "tear A1-B2")
+    _ = send(first, "tear A1-B2")
     torn = Clock.monotonic()
     expect_talk(second, "say bid 50", players, "{second} says: bid 50")
-    _ = say(third, "pass")
+    _ = send(third, "pass")
     wait_until(torn + 50s)
     expect_talk(third, "say quit", players, "{third} says: quit")
     wait_until(torn + 59s)
     expect hear(third) == ""
     wait_until(torn + 61s)
     expect hear(third).starts_with("No bids. {first} keeps A1-B2, as a block by itself.\n")
-    expect say(third, "look").contains("Your clue: ")
+    expect send(third, "look").contains("Your clue: ")
   })
 }
 
@@ -1287,20 +1288,21 @@ test "a latecomer may talk, and is still too late to bid" with scenarios {
   with_server(() => {
     players = begin(["ann", "bob", "cy"])
     [first, second, third] = players else panic("three play")
-    _ = say(first, "tear A1-B2")
-    expect say(third, "bid 110").contains("Sold!")
+    _ = send(first, "tear A1-B2")
+    expect send(third, "bid 110").contains("Sold!")
     expect_talk(second, "say Too rich for me", players, "{second} says: Too rich for me")
-    expect say(second, "bid 5") == too_late
+    expect send(second, "bid 5") == too_late
   })
 }
 
 test "a player who's away misses the talk, and may talk once they're back" with scenarios {
   with_server(() => {
-    (players, keys) = begin_with_keys()
-    briefing = say("bob", "look")
+    keys = seat(["ann", "bob", "cy"])
+    players = start("ann")
+    briefing = send("bob", "look")
     close("bob")
     expect_talk("ann", "say Where's Bob?", ["ann", "cy"], "ann says: Where's Bob?")
-    expect say("bob", keys["bob"]) == "bob is back.\n{briefing}"
+    expect send("bob", keys["bob"]) == "bob is back.\n{briefing}"
     expect_talk("bob", "say Sorry", players, "bob says: Sorry")
   })
 }
@@ -1309,7 +1311,7 @@ test "a player whose rivals are all computers gets her own talk back" with scena
   with_server(() => {
     _ = begin_with_computers(2)
     claimed = "There is exactly 1 error in A1-B2."
-    expect say("ann", "say {claimed}").lines().has("ann says: {claimed}")
+    expect send("ann", "say {claimed}").lines().has("ann says: {claimed}")
   })
 }
 
@@ -1320,15 +1322,15 @@ test "a flood of talk neither hides an auction nor cuts off someone who isn't re
   with_server(() => {
     players = begin(["ann", "bob", "cy"])
     [first, second, third] = players else panic("three play")
-    _ = say(first, "tear A1-B2")
+    _ = send(first, "tear A1-B2")
     _ = hear(third)
     speech = "a".repeat(508)
     line = "{longest_say(second)}\n"
-    expect say(second, "say {speech}\n".repeat(400)) == line.repeat(2) + too_fast.repeat(398)
+    expect send(second, "say {speech}\n".repeat(400)) == line.repeat(2) + too_fast.repeat(398)
 
     // The flooder may still bid, and the others may still talk.
-    expect say(second, "bid 5") == "{second} bids $5.\n"
-    expect say(first, "say Hush") == "{first} says: Hush\n"
+    expect send(second, "bid 5") == "{second} bids $5.\n"
+    expect send(first, "say Hush") == "{first} says: Hush\n"
     expect hear(third) == line.repeat(2) + "{second} bids $5.\n{first} says: Hush\n"
 
     wait(12s)
@@ -1339,13 +1341,13 @@ test "a flood of talk neither hides an auction nor cuts off someone who isn't re
 test "an allowance isn't refilled by coming back, or by a new game" with scenarios {
   way = each(0..3)
   with_server(() => {
-    rejoin = seat_three()
+    rejoin = seat(["ann", "bob", "cy"])["ann"]
     if way == 0 { _ = start("ann") }
     long_line = "say {"a".repeat(508)}"
-    expect say("ann", "{long_line}\n{long_line}\n{"say Hi\n".repeat(5)}").count(too_fast) == 1
+    expect send("ann", "{long_line}\n{long_line}\n{"say Hi\n".repeat(5)}").count(too_fast) == 1
     if way < 2 { close("ann") }
-    _ = say("ann", [rejoin, "join ann", "start"][way])
-    expect say("ann", long_line) == too_fast
+    _ = send("ann", [rejoin, "join ann", "start"][way])
+    expect send("ann", long_line) == too_fast
   })
 }
 
@@ -1364,9 +1366,9 @@ test "talk is broken into lines of 80 bytes, so that none can pass for the serve
     ("Déjà vu:  $5 for A1?", ["Déjà vu:  $5 for A1?"]),
   ]
   with_server(() => {
-    for name in ["ann", "bob"] { _ = say(name, "join {name}") }
+    _ = seat(["ann", "bob"])
     for (speech, lines) in cases {
-      expect say("ann", "say {speech}") == from_ann(lines)
+      expect send("ann", "say {speech}") == from_ann(lines)
       expect hear("bob") == from_ann(lines)
     }
   })
@@ -1374,9 +1376,9 @@ test "talk is broken into lines of 80 bytes, so that none can pass for the serve
 
 test "each line of talk costs one, and a say is accepted or refused whole" with scenarios {
   with_server(() => {
-    for name in ["ann", "bob"] { _ = say(name, "join {name}") }
+    _ = seat(["ann", "bob"])
     accepted = from_ann(["one"]) + from_ann(["x".repeat(70), "x"]).repeat(9)
-    expect say("ann", "say one\n{"say {"x".repeat(71)}\n".repeat(10)}say hi")
+    expect send("ann", "say one\n{"say {"x".repeat(71)}\n".repeat(10)}say hi")
       == accepted + too_fast + from_ann(["hi"])
     expect hear("bob") == accepted + from_ann(["hi"])
   })
@@ -1392,7 +1394,7 @@ fn babble(player: Str, size: Size) -> Text {
 
 test "a say may make 20 lines, and one that would make more costs nothing" with scenarios {
   with_server(() => {
-    for name in ["ann", "bob"] { _ = say(name, "join {name}") }
+    _ = seat(["ann", "bob"])
     longest = from_ann(["\u{fffd}".repeat(23)]).repeat(20)
     expect babble("ann", 461) == "! That line is too long.\n"
     expect babble("ann", 460) == longest
@@ -1404,7 +1406,7 @@ test "a say may make 20 lines, and one that would make more costs nothing" with 
 test "a longer name leaves less room on each line" with scenarios {
   with_server(() => {
     name = "a".repeat(16)
-    _ = say("ann", "join {name}")
+    _ = send("ann", "join {name}")
     expect babble("ann", 508) == "! That line is too long.\n"
     expect babble("ann", 380) == "{name} says: {"\u{fffd}".repeat(19)}\n".repeat(20)
   })
@@ -1413,11 +1415,11 @@ test "a longer name leaves less room on each line" with scenarios {
 // ann and bob sit down, and eve comes and goes until the table is no longer told. She then takes
 // bob's name as he's cut off. Returns the line that takes that seat back.
 fn slip_in_as_bob() -> Text {
-  for name in ["ann", "bob"] { _ = say(name, "join {name}") }
-  for at in 0..15 { _ = say("eve {at}", "join eve\nquit") }
+  _ = seat(["ann", "bob"])
+  for at in 0..15 { _ = send("eve {at}", "join eve\nquit") }
   _ = hear("ann")
   close("bob")
-  rejoin = line_with("type: ", say("eve", "join bob"))
+  rejoin = line_with("type: ", send("eve", "join bob"))
   expect hear("ann") == ""
   rejoin
 }
@@ -1427,7 +1429,7 @@ const unannounced: Str = "bob sat down unannounced.\n"
 test "someone who sat down unannounced is announced before they first talk" with scenarios {
   with_server(() => {
     _ = slip_in_as_bob()
-    expect say("eve", "say It is me") == "bob says: It is me\n"
+    expect send("eve", "say It is me") == "bob says: It is me\n"
     expect hear("ann") == "{unannounced}bob says: It is me\n"
     expect_talk("eve", "say Truly", ["ann", "eve"], "bob says: Truly")
     expect_talk("ann", "say Is it?", ["ann", "eve"], "ann says: Is it?")
@@ -1438,10 +1440,10 @@ test "neither time, a rejoin nor a new game gets a stranger past that notice" wi
   with_server(() => {
     rejoin = slip_in_as_bob()
     wait(2m)
-    _ = say("ann", "computer\nstart")
-    _ = say("phone", rejoin)
+    _ = send("ann", "computer\nstart")
+    _ = send("phone", rejoin)
     _ = hear("ann")
-    _ = say("phone", "say It is me")
+    _ = send("phone", "say It is me")
     expect hear("ann").contains("{unannounced}bob says: It is me\n")
   })
 }
@@ -1449,7 +1451,7 @@ test "neither time, a rejoin nor a new game gets a stranger past that notice" wi
 test "that notice costs a line, and a refused say doesn't use it up" with scenarios {
   with_server(() => {
     _ = slip_in_as_bob()
-    expect say("eve", "say") == "! Say something, as in: say hello\n"
+    expect send("eve", "say") == "! Say something, as in: say hello\n"
 
     // With the notice, these 20 lines would be 21, and no wait would make up for that.
     expect babble("eve", 460) == "! That line is too long.\n"
@@ -1457,12 +1459,12 @@ test "that notice costs a line, and a refused say doesn't use it up" with scenar
 
     lines = "bob says: {"\u{fffd}".repeat(23)}\n".repeat(19)
     expect babble("eve", 437) == lines
-    expect say("eve", "say Hi") == too_fast
+    expect send("eve", "say Hi") == too_fast
     expect hear("ann") == unannounced + lines
   })
 }
 
 test "help and the rules explain talk" with scenarios {
   (line, words) = each(("help", "\n  say WORDS "), ("rules", " typing say and some words."))
-  with_server(() => { expect say("ann", line).contains(words) })
+  with_server(() => { expect send("ann", line).contains(words) })
 }
