@@ -1,196 +1,96 @@
-// These tests run the real main on a simulated network and clock, so a wait takes no time and a
-// race can be repeated.
+// Helpers for the tests in scenes/, which run the real main on a simulated network and clock. There
+// a wait takes no time, and a race can be repeated.
 import tasks
-import server/scenarios { checkpoint, close, send_sigterm, wait, write_bytes }
+import server/scenarios { close, wait, write_bytes }
 import ./catalog
 import ./helpers { stamps }
 import ./room { Departure }
 
-fn with_server(scenario: fn()) {
+pub const lone_hint: Str = "To fill a seat with a computer, type computer.\n"
+pub const no_seat: Str = "! No seat has that key. Its game may be over.\n"
+pub const too_late: Str = "! Too late: that lot has gone.\n"
+
+pub fn with_server(scenario: fn()) {
   scenarios.run(main, settings: ["--listen", "127.0.0.1:8090"], scenario)
 }
 
 // Returns what has arrived on the named connection, which is opened if it has to be.
-fn hear(player: Str) -> Text { write_bytes(player, "", 200ms).bytes().utf8_lossy() }
+pub fn hear(player: Str) -> Text { write_bytes(player, "", 200ms).bytes().utf8_lossy() }
 
 // Sends a line, and returns just what arrives after it.
-fn send(player: Str, line: Str) -> Text {
+pub fn send(player: Str, line: Str) -> Text {
   _ = hear(player)
   write_bytes(player, "{line}\n", 200ms).bytes().utf8_lossy()
 }
 
-fn wait_until(time: MonotonicTime) { wait(time - Clock.monotonic()) }
+pub fn wait_until(time: MonotonicTime) { wait(time - Clock.monotonic()) }
 
 // Returns what follows `label` in the first line that has it.
-fn line_with(label: Str, text: Str) -> Text {
+pub fn line_with(label: Str, text: Str) -> Text {
   rest = text.cut_text(label).1 else panic("no line has {label} in {text}")
   rest.cut('\n').0
 }
 
 // A player who joins is first told their key, which is random.
-fn without_key(reply: Str) -> Text {
+pub fn without_key(reply: Str) -> Text {
   (first, rest) = reply.cut('\n')
   expect first.starts_with("If you're cut off in a game, type: rejoin ")
   rest else ""
 }
 
 // Seats these people at the main table. Returns the line that takes each one's seat back.
-fn seat(names: [Str]) -> Map<Text, Text> {
+pub fn seat(names: [Str]) -> Map<Text, Text> {
   Map.of(names, name => (copy name, line_with("type: ", send(name, "join {name}"))))
 }
 
 // Starts the game at this player's table, and returns its players in the order of their seats.
-fn start(player: Str) -> List<Text> {
+pub fn start(player: Str) -> List<Text> {
   purses = line_with("Cash: ", send(player, "start"))
   purses.split(',').map(purse => copy purse.trim().cut(' ').0)
 }
 
 // Does both, for a test that needs nobody's key.
-fn begin(names: [Str]) -> List<Text> {
+pub fn begin(names: [Str]) -> List<Text> {
   _ = seat(names)
   start(names[0])
 }
 
-const lone_hint: Str = "To fill a seat with a computer, type computer.\n"
-
-test "players hear who comes to their own table, and who goes" with scenarios {
-  with_server(() => {
-    expect hear("ann").starts_with("THE UPSIDE-DOWN STAMP")
-    expect without_key(send("ann", "join ann"))
-      == "ann sits down. At table main: ann. A game needs 3 to 6.\n{lone_hint}"
-    expect without_key(send("bob", "JOIN Bob\r"))
-      == "bob sits down. At table main: ann, bob. A game needs 3 to 6.\n"
-    expect without_key(send("cy", "join ann attic"))
-      == "ann sits down. At table attic: ann. A game needs 3 to 6.\n{lone_hint}"
-    expect send("bob", "quit") == "Goodbye.\n"
-    expect hear("ann")
-      == "bob sits down. At table main: ann, bob. A game needs 3 to 6.\nbob leaves.\n"
-    expect hear("cy") == ""
-  })
+// Starts a game for ann and some computers, and returns the line that takes her seat back.
+pub fn begin_with_computers(count: Int) -> Text {
+  line_with("type: ", send("ann", "join ann{"\ncomputer".repeat(count)}\nstart"))
 }
 
-test "a name is free again once its connection drops" with scenarios {
-  with_server(() => {
-    _ = send("first", "join ann")
-    expect send("first", "join bob attic") == "! You already have a seat.\n"
-    expect send("second", "join ann") == "! Someone at that table already has that name.\n"
-    close("first")
-    expect without_key(send("second", "join ann"))
-      == "ann sits down. At table main: ann. A game needs 3 to 6.\n{lone_hint}"
-  })
-}
-
-test "a slip of the keyboard doesn't end the connection" with scenarios {
-  with_server(() => {
-    expect send("ann", "jion ann") == "! I don't understand that. Type help for the commands.\n"
-    expect send("ann", " ") == ""
-    expect send("ann", "a".repeat(2000)) == "! That line is too long.\n"
-    expect send("ann", "help".pad_end(513)) == "! That line is too long.\n"
-    expect send("ann", "help".pad_end(512)).starts_with("Commands:")
-    expect send("ann", "help").starts_with("Commands:")
-  })
-}
-
-test "a player who's partway through a line that's too long still hears the auction"
-    with scenarios {
-  with_server(() => {
-    [seller, second, _] = begin(["ann", "bob", "cy"]) else panic("three play")
-    _ = write_bytes(second, "x".repeat(600), 200ms)
-    _ = send(seller, "tear A1")
-    expect hear(second).ends_with("Bid $1 to $80, or pass.\n")
-  })
-}
-
-test "however much of a line has come, a client is told the news, and answered once at its end"
-    with scenarios {
-  size = each(1, 509, 510, 512, 513, 514, 1021, 1024, 1025, 20_000)
-  ending = each("\n", "\r\n")
-  with_server(() => {
-    _ = send("ann", "join ann")
-    expect write_bytes("ann", "l".pad_start(size), 200ms).bytes().is_empty()
-    _ = send("bob", "join bob")
-    expect hear("ann").starts_with("bob sits down.")
-
-    // No part of a line that's too long may be taken for a command.
-    roll_call = "At table main: ann, bob. A game needs 3 to 6.\n"
-    answer: Text = if size + 3 <= 512 { roll_call } else { "! That line is too long.\n" }
-    expect write_bytes("ann", "ook{ending}look\n", 200ms).bytes().utf8_lossy() == answer + roll_call
-  })
-}
-
-test "however much of a line has come, a connection ends when its seat is taken" with scenarios {
-  size = each(1, 512, 513, 514, 20_000)
-  with_server(() => {
-    rejoin = line_with("type: ", send("phone", "join ann"))
-    _ = write_bytes("phone", "x".repeat(size), 200ms)
-    _ = send("laptop", rejoin)
-    expect hear("phone") == "! Your seat was taken over by another connection.\n"
-  })
-}
-
-test "a web page can't post commands" with scenarios {
-  with_server(() => {
-    _ = send("ann", "join ann")
-    expect write_bytes("page", "POST / HTTP/1.1\r\n\r\njoin eve\n", 1s).is_closed()
-    expect hear("ann") == ""
-  })
-}
-
-test "a web page can't hide its request behind a long URL" with scenarios {
-  with_server(() => {
-    _ = send("ann", "join ann")
-    _ = write_bytes("page", "POST /{"a".repeat(2000)}", 1s)
-    expect write_bytes("page", " HTTP/1.1\r\n\r\njoin eve\n", 1s).is_closed()
-    expect hear("ann") == ""
-  })
-}
-
-test "of eight who join at once, six get a seat" with scenarios {
-  with_server(() => {
-    names = ["ann", "bob", "cy", "di", "ed", "flo", "gus", "hal"]
-    replies = simulate(only: [], () => tasks.map(names, name => send(name, "join {name}")))
-    expect replies.count(reply => reply == "! That table is full. Name another.\n") == 2
-  })
-}
-
-test "only a client without a seat is dropped for being silent" with scenarios {
-  with_server(() => {
-    _ = hear("lurker")
-    _ = send("ann", "join ann")
-    wait(9m + 50s)
-    expect hear("lurker") == ""
-    wait(20s)
-    expect hear("lurker") == "! You didn't sit down, so goodbye.\n"
-    expect send("ann", "join ann") == "! You already have a seat.\n"
-  })
-}
-
-test "a shutdown tells the players, and doesn't wait for them" with scenarios {
-  with_server(() => {
-    _ = send("ann", "join ann")
-    since = checkpoint()
-    send_sigterm()
-    expect hear("ann") == "! The server is shutting down.\n"
-    expect since.exit_codes() == [0]
-  })
-}
-
-test "a game needs three, and takes nobody else once it has begun" with scenarios {
-  with_server(() => {
-    expect send("ann", "start") == "! Sit down first, with join and your name.\n"
-    _ = send("ann", "join ann")
-    _ = send("bob", "join bob")
-    expect send("ann", "start") == "! A game needs at least 3 collectors.\n"
-    _ = send("cy", "join cy")
-    for line in ["tear A1", "bid 1", "pass"] {
-      expect send("cy", line) == "! The game hasn't begun. Type start when everyone is here.\n"
+// Each seller puts up their share, and everyone else passes. Returns what the last pass led to.
+pub fn play_without_bids(players: [Text], turns: Int) -> Text {
+  var heard = ""
+  for turn in 0..turns {
+    seller = players[turn % players.size]
+    share = line_with("You hold ", send(seller, "look")).trim_suffix(".")
+    _ = send(seller, "tear {share}")
+    for player in players {
+      if player != seller { heard = send(player, "pass") }
     }
+  }
 
-    expect send("bob", "look") == "At table main: ann, bob, cy. Type start when everyone is here.\n"
-    expect send("bob", "start").contains("A sheet is printed")
-    expect send("ann", "start") == "! The game has already begun.\n"
-    expect send("di", "join di") == "! That table is in a game. Name another.\n"
-  })
+  heard
+}
+
+// Judges a clue by its words alone, as a player would.
+pub fn is_true(clue: Str, crack: Str, twins: Str) -> Bool {
+  words = clue.trim_suffix(".").lower_ascii().words().list().map(word => copy word)
+  area = stamps(words[words.size - 1])
+  subject = if clue.contains("crack") {
+    stamps(crack)
+  } else if clue.contains("twin") {
+    stamps(twins)
+  } else {
+    stamps(crack) + stamps(twins)
+  }
+
+  found = subject.count(stamp => area.has(stamp))
+  if words.any(word => word is "no" | "misses" | "neither") { return found == 0 }
+  if words.any(word => word is "whole" | "both") { return found == subject.size }
+  words.has("exactly") and words.has("{found}")
 }
 
 test "each player is shown a share and a clue of their own" with scenarios {
@@ -269,39 +169,6 @@ test "when five bid all that they have at once, just one pays" with scenarios {
   })
 }
 
-// Each seller puts up their share, and everyone else passes. Returns what the last pass led to.
-fn play_without_bids(players: [Text], turns: Int) -> Text {
-  var heard = ""
-  for turn in 0..turns {
-    seller = players[turn % players.size]
-    share = line_with("You hold ", send(seller, "look")).trim_suffix(".")
-    _ = send(seller, "tear {share}")
-    for player in players {
-      if player != seller { heard = send(player, "pass") }
-    }
-  }
-
-  heard
-}
-
-// Judges a clue by its words alone, as a player would.
-fn is_true(clue: Str, crack: Str, twins: Str) -> Bool {
-  words = clue.trim_suffix(".").lower_ascii().words().list().map(word => copy word)
-  area = stamps(words[words.size - 1])
-  subject = if clue.contains("crack") {
-    stamps(crack)
-  } else if clue.contains("twin") {
-    stamps(twins)
-  } else {
-    stamps(crack) + stamps(twins)
-  }
-
-  found = subject.count(stamp => area.has(stamp))
-  if words.any(word => word is "no" | "misses" | "neither") { return found == 0 }
-  if words.any(word => word is "whole" | "both") { return found == subject.size }
-  words.has("exactly") and words.has("{found}")
-}
-
 test "the sheet that's turned over bears out every clue, and the table can play again"
     with scenarios {
   (size, rounds) = each((3, 4), (4, 3), (5, 2), (6, 2))
@@ -363,8 +230,6 @@ test "a late pass doesn't lengthen the auction" with scenarios {
     expect hear(second).starts_with("No bids. {seller} keeps A1-B2, as a block by itself.\n")
   })
 }
-
-const too_late: Str = "! Too late: that lot has gone.\n"
 
 test "a bid that just misses the hammer doesn't land on the next lot" with scenarios {
   with_server(() => {
@@ -482,8 +347,6 @@ test "a game in which nobody types anything still ends" with scenarios {
   })
 }
 
-const no_seat: Str = "! No seat has that key. Its game may be over.\n"
-
 test "a seat is kept for its key, and for nothing else" with scenarios {
   with_server(() => {
     rejoin = seat(["ann", "bob", "cy"])["ann"]
@@ -521,43 +384,6 @@ test "of two connections that each send one key twice, one keeps the seat" with 
     connections = ["phone", "laptop"]
     _ = simulate(only: [], () => tasks.map(connections, each => send(each, "{rejoin}\n{rejoin}")))
     expect connections.count(each => send(each, "look").contains("At table main: ann.")) == 1
-  })
-}
-
-test "a full table hears of everyone who sits down, and is cut off and comes back twice"
-    with scenarios {
-  with_server(() => {
-    names = ["ann", "bob", "cy", "di", "ed", "flo"]
-    keys = seat(names)
-    _ = start("ann")
-    for _ in 0..2 {
-      for at, name in names {
-        neighbor = names[(at + 1) % 6]
-        _ = hear(neighbor)
-        close(name)
-        _ = send(name, keys[name])
-        expect hear(neighbor) == "{name} is away, and may come back.\n{name} is back.\n"
-      }
-    }
-  })
-}
-
-test "a table hears of thirty comings and goings a minute, and the rest still work" with scenarios {
-  with_server(() => {
-    rejoin = seat(["ann", "bob", "cy"])["ann"]
-    _ = start("ann")
-    _ = hear("bob")
-    for at in 0..40 {
-      expect send("phone {at}", rejoin).starts_with("ann is back.\n")
-    }
-
-    expect hear("bob")
-      == "ann is back.\n".repeat(27)
-        + "So many are coming and going that you won't be told for a while.\n"
-
-    wait(1m)
-    close("phone 39")
-    expect hear("bob") == "ann is away, and may come back.\n"
   })
 }
 
@@ -998,17 +824,6 @@ test "the rules give the catalog's prices" with scenarios {
   })
 }
 
-test "a player who stops reading holds nobody up, and is dropped" with scenarios {
-  with_server(() => {
-    [seller, second, third] = begin(["ann", "bob", "cy"]) else panic("three play")
-    _ = write_bytes(third, "rules\n".repeat(1000), 0s)
-    _ = send(seller, "tear A1")
-    expect send(second, "bid 1") == "{second} bids $1.\n"
-    wait(70s)
-    expect hear(second).contains("{third} is away")
-  })
-}
-
 test "computers are seated and dismissed between games" with scenarios {
   with_server(() => {
     expect send("ann", "computer") == "! Sit down first, with join and your name.\n"
@@ -1108,11 +923,6 @@ test "of seven who join a table of computers at once, five get a seat" with scen
     expect replies.count(reply => reply == "! That table is full. Name another.\n") == 2
     expect not send("ann", "look").contains("(computer)")
   })
-}
-
-// Starts a game for ann and some computers, and returns the line that takes her seat back.
-fn begin_with_computers(count: Int) -> Text {
-  line_with("type: ", send("ann", "join ann{"\ncomputer".repeat(count)}\nstart"))
 }
 
 test "a lone player can come back to a game with computers for 3 minutes" with scenarios {
