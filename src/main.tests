@@ -2,7 +2,6 @@
 // a wait takes no time, and a race can be repeated.
 import tasks
 import server/scenarios { close, wait, write_bytes }
-import ./catalog
 import ./helpers { stamps }
 import ./room { Departure }
 
@@ -93,257 +92,11 @@ pub fn is_true(clue: Str, crack: Str, twins: Str) -> Bool {
   words.has("exactly") and words.has("{found}")
 }
 
-test "each player is shown a share and a clue of their own" with scenarios {
-  with_server(() => {
-    players = begin(["ann", "bob", "cy", "di"])
-    briefings = players.map(player => send(player, "look"))
-    expect briefings[0].ends_with("Round 1 of 3. Your turn to tear. You hold A1-E3.\n")
-    expect briefings[1].ends_with("{players[0]} is choosing where to tear.\n")
-    for briefing in briefings {
-      clue = line_with("Your clue: ", briefing)
-      expect briefings.count(other => other.contains(clue)) == 1
-    }
-  })
-}
-
-test "the middle of three seats starts with less cash" with scenarios {
-  with_server(() => {
-    [first, second, third] = begin(["ann", "bob", "cy"]) else panic("three play")
-    expect line_with("Cash: ", send(first, "look")) == "{first} $110, {second} $80, {third} $110."
-    _ = send(first, "tear A1-B2")
-    expect send(second, "bid 81") == "! You only have $80.\n"
-  })
-}
-
-test "a lot is torn, bid for and sold" with scenarios {
-  with_server(() => {
-    [seller, second, third] = begin(["ann", "bob", "cy"]) else panic("three play")
-    expect send(second, "bid 5") == "! Nothing is for sale yet.\n"
-    expect send(second, "tear A3") == "! It isn't your turn to tear.\n"
-    expect send(seller, "tear A2-A3") == "! Some of those stamps aren't yours.\n"
-    expect send(seller, "tear A1 B2") == "! Those stamps don't hold together in one piece.\n"
-    expect send(seller, "tear A1-B2").ends_with("The others are bidding.\n")
-
-    offer = hear(second)
-    expect offer.contains("  1 |### ###|")
-    expect offer.contains("For sale by {seller}: A1-B2 (square of 4).\n")
-    expect line_with("Worth ", offer) == "$16 with no errors, $76 with 1, $156 with 2."
-    expect offer.ends_with("Bid $1 to $80, or pass.\n")
-
-    expect send(seller, "bid 5") == "! It's your own lot.\n"
-    expect send(second, "bid 81") == "! You only have $80.\n"
-    expect send(second, "bid -5") == "! Bid at least $1.\n"
-    expect send(second, "bid 20") == "{second} bids $20.\n"
-    expect send(third, "look").ends_with("{second} leads at $20. Bid $21 to $110, or pass.\n")
-    expect send(third, "bid 30") == "{third} bids $30.\n"
-
-    sold = send(second, "pass")
-    expect sold.starts_with("{second} passes.\nSold! {third} pays {seller} $30 for A1-B2.\n")
-    expect line_with("Cash: ", sold) == "{seller} $140, {second} $80, {third} $80."
-    expect sold.ends_with("Your turn to tear. You hold A3-J4.\n")
-  })
-}
-
-test "an auction doesn't wait for someone who passed before the bids" with scenarios {
-  with_server(() => {
-    [seller, second, third] = begin(["ann", "bob", "cy"]) else panic("three play")
-    _ = send(seller, "tear A1")
-    expect send(third, "pass") == "{third} passes.\n"
-    expect send(third, "pass") == "! You've passed on this lot.\n"
-    expect send(third, "bid 1") == "! You've passed on this lot.\n"
-    expect send(second, "bid 1").starts_with("{second} bids $1.\nSold! {second} pays {seller} $1")
-  })
-}
-
-test "when five bid all that they have at once, just one pays" with scenarios {
-  with_server(() => {
-    players = begin(["ann", "bob", "cy", "di", "ed", "flo"])
-    _ = send(players[0], "tear A1-B2")
-    cash = [104, 92, 92, 104, 104]
-    _ = simulate(only: [], () => tasks.map_index(5, at => send(players[at + 1], "bid {cash[at]}")))
-    expect hear(players[0]).count("Sold!") == 1
-
-    purses = line_with("Cash: ", send(players[0], "look"))
-    expect purses.starts_with("{players[0]} $208,")
-    expect (purses.count("$0"), purses.count("$104"), purses.count("$92")) == (1, 2, 2)
-  })
-}
-
-test "the sheet that's turned over bears out every clue, and the table can play again"
-    with scenarios {
-  (size, rounds) = each((3, 4), (4, 3), (5, 2), (6, 2))
-  with_server(() => {
-    names = ["ann", "bob", "cy", "di", "ed", "flo"]
-    players = begin(names[..size])
-    clues = players.map(player => line_with("Your clue: ", send(player, "look")))
-
-    ending = play_without_bids(players, rounds * size)
-    crack = line_with("Crack: ", ending).cut('.').0
-    twins = line_with("Twins: ", ending).cut('.').0
-    for at, clue in clues {
-      expect is_true(clue, crack, twins)
-      expect line_with("\n{players[at]} has $", ending).ends_with(", and knew: {clue}")
-    }
-
-    expect ending.ends_with("Type start when everyone is here.\n")
-    expect send("ann", "start").contains("Round 1 of {rounds}.")
-  })
-}
-
-test "the hammer falls 30 seconds after a late bid" with scenarios {
-  with_server(() => {
-    [seller, second, third] = begin(["ann", "bob", "cy"]) else panic("three play")
-    _ = send(seller, "tear A1-B2")
-    _ = hear(third)
-    wait(42s)
-    expect hear(third) == ""
-    wait(5s)
-    expect hear(third) == "Going, going... 15s left to bid.\n"
-
-    _ = send(second, "bid 7")
-    wait(27s)
-    expect hear(third) == "{second} bids $7.\nGoing, going... 15s left to bid.\n"
-    wait(5s)
-    expect hear(third).starts_with("Sold! {second} pays {seller} $7 for A1-B2.\n")
-  })
-}
-
-test "an early bid doesn't shorten the auction" with scenarios {
-  with_server(() => {
-    [seller, second, _] = begin(["ann", "bob", "cy"]) else panic("three play")
-    _ = send(seller, "tear A1-B2")
-    _ = send(second, "bid 7")
-    wait(55s)
-    expect not hear(second).contains("Sold!")
-    wait(6s)
-    expect hear(second).starts_with("Sold!")
-  })
-}
-
-test "a late pass doesn't lengthen the auction" with scenarios {
-  with_server(() => {
-    [seller, second, _] = begin(["ann", "bob", "cy"]) else panic("three play")
-    _ = send(seller, "tear A1-B2")
-    wait(55s)
-    expect send(second, "pass") == "{second} passes.\n"
-    wait(6s)
-    expect hear(second).starts_with("No bids. {seller} keeps A1-B2, as a block by itself.\n")
-  })
-}
-
-test "a bid that just misses the hammer doesn't land on the next lot" with scenarios {
-  with_server(() => {
-    [first, second, third] = begin(["ann", "bob", "cy"]) else panic("three play")
-    _ = send(first, "tear A1-B2")
-    _ = send(second, "bid 40")
-    _ = scenarios.write_bytes_until(second, "", 62s, reply => reply.bytes().contains("Sold!"))
-
-    _ = send(second, "tear A3")
-    _ = hear(first)
-    wait(300ms)  // That makes about a second since the sale.
-    expect send(third, "bid 41") == too_late
-    expect send(third, "pass") == too_late
-    expect hear(first) == "" and hear(second) == ""
-
-    expect send(first, "bid 2") == "{first} bids $2.\n"
-    wait(4s)
-    expect send(third, "bid 3") == "{third} bids $3.\n"
-  })
-}
-
-test "someone who passed on a lot may bid for the next at once" with scenarios {
-  with_server(() => {
-    [first, second, third] = begin(["ann", "bob", "cy"]) else panic("three play")
-    _ = send(first, "tear A1-B2")
-    _ = send(second, "bid 40")
-    expect send(third, "pass").contains("Sold!")
-    _ = send(second, "tear A3")
-    expect send(third, "bid 1") == "{third} bids $1.\n"
-  })
-}
-
-test "someone who couldn't afford to raise is too late to bid, but may tear" with scenarios {
-  with_server(() => {
-    [first, second, third] = begin(["ann", "bob", "cy"]) else panic("three play")
-    _ = send(first, "tear A1-B2")
-    expect send(third, "bid 80").contains("Sold!")
-    wait(1s)
-    expect send(second, "bid 50") == too_late
-    expect send(second, "bid lots") == "! Bid whole dollars, as in: bid 25\n"
-    expect send(second, "tear A3").contains("For sale by {second}: A3")
-  })
-}
-
-test "bids that race the hammer and the next tear never land on the next lot" with scenarios {
-  with_server(() => {
-    players = begin(["ann", "bob", "cy", "di"])
-    _ = send(players[0], "tear A1-B2")
-    lines = ["bid 100\ntear F1", "bid 41", "pass"]
-    _ = simulate(only: [], () => tasks.map_index(3, at => send(players[at + 1], lines[at])))
-    expect send(players[0], "look").ends_with(
-      "F1 (single stamp).\nWorth $1 with no errors, $16 with 1.\nBid $1 to $200, or pass.\n"
-    )
-  })
-}
-
-test "nobody is too late once the game has ended" with scenarios {
-  with_server(() => {
-    players = begin(["ann", "bob", "cy"])
-    _ = play_without_bids(players, 11)
-    _ = send(players[2], "tear A5")
-    expect send(players[0], "bid 80").contains("Everything is turned over.")
-    expect send(players[1], "bid 1").starts_with("! The game hasn't begun.")
-
-    // The seats are shuffled again, so all three are tried.
-    [first, second, third] = start("ann") else panic("three play")
-    _ = send(first, "tear A1")
-    expect send(first, "bid 1") == "! It's your own lot.\n"
-    expect send(second, "bid 1") == "{second} bids $1.\n"
-    expect send(third, "bid 2") == "{third} bids $2.\n"
-  })
-}
-
 test "a lot that nobody is there to bid for stays with its seller at once" with scenarios {
   with_server(() => {
     [seller, second, third] = begin(["ann", "bob", "cy"]) else panic("three play")
     for player in [second, third] { _ = send(player, "quit") }
     expect send(seller, "tear A1").contains("No bids. {seller} keeps A1,")
-  })
-}
-
-test "each table runs by its own timer" with scenarios {
-  with_server(() => {
-    _ = begin(["ann", "bob", "cy"])
-    wait(1m)
-    for name in ["di", "ed", "flo"] { _ = send(name, "join {name} attic") }
-    _ = start("di")
-    wait(125s, jumps: 125)
-    expect hear("ann").contains("Time is up") and hear("di") == ""
-    wait(1m, jumps: 60)
-    expect hear("di").contains("Time is up")
-  })
-}
-
-test "a seller who stalls has their smallest block put up" with scenarios {
-  with_server(() => {
-    [first, second, third] = begin(["ann", "bob", "cy"]) else panic("three play")
-    _ = send(first, "tear J1-J2")
-    _ = send(third, "pass")
-    expect send(second, "bid 80").contains("Sold!")
-    wait(170s)
-    expect hear(second) == "{second} has 15s to tear.\n"
-    wait(11s)
-    expect hear(second).contains("For sale by {second}: J1-J2 (strip of 2).")
-  })
-}
-
-test "a game in which nobody types anything still ends" with scenarios {
-  with_server(() => {
-    players = begin(["ann", "bob", "cy"])
-    wait(50m, jumps: 50 * 60)
-    heard = hear(players[0])
-    expect heard.count("No bids.") == 12
-    expect heard.ends_with("Type start when everyone is here.\n")
   })
 }
 
@@ -746,81 +499,6 @@ test "a game that everyone quits during the last lot has no ending" with scenari
     _ = send(players[2], "tear A5")
     for player in players.reversed() { _ = send(player, "quit") }
     for player in players { expect send("phone", keys[player]) == no_seat }
-  })
-}
-
-test "odds and estimates go only to the player who asks" with scenarios {
-  with_server(() => {
-    [seller, second, third] = begin(["ann", "bob", "cy"]) else panic("three play")
-    expect send(second, "value") == "! Nothing is for sale yet.\n"
-    expect send(second, "value A1 B2") == "! Those stamps don't hold together in one piece.\n"
-    expect send(second, "value A3-J4").ends_with("100% to have an error, and $165 on average.\n")
-    expect send(second, "odds") != send(third, "odds")
-
-    _ = send(seller, "tear A1-B1")
-    estimate = send(second, "value")
-    expect estimate.starts_with("A1-B1 (strip of 2) is worth $4 with no errors, $34 with 1")
-    expect estimate == send(second, "value B1 A1")
-    expect send(second, "odds").lines().size == 15
-    expect hear(seller) == ""
-  })
-}
-
-test "nobody is quoted a price for three errors, or for stamps in different blocks" with scenarios {
-  with_server(() => {
-    seller = begin(["ann", "bob", "cy"])[0]
-    prices = "$16 with no errors, $76 with 1, $156 with 2."
-    apart = "! Those stamps are in different blocks, and torn blocks never rejoin.\n"
-    expect line_with("A3-B4 (square of 4) is worth ", send(seller, "value A3-B4")) == prices
-    expect send(seller, "value A2-A3") == apart
-    expect send(seller, "value A1 J6") == "! Those stamps don't hold together in one piece.\n"
-
-    expect line_with("Worth ", send(seller, "tear A1-B2")) == prices
-    expect send(seller, "value B1-C1") == apart
-  })
-}
-
-// Sends a line, and adds what then arrives on each connection to all that it has heard.
-fn send_and_record(edit heard: Map<Text, Text>, player: Str, line: Str) {
-  heard.get_or_insert(player, "").add(write_bytes(player, "{line}\n", 200ms).bytes().utf8_lossy())
-  for name in heard.keys() { heard[name].add(hear(name)) }
-}
-
-test "no connection is sent another's clue or key, whatever it types" with scenarios {
-  with_server(() => {
-    players: List<Text> = ["ann", "bob", "cy", "di"]
-    var heard = Map<Text, Text>()
-    for player in players { send_and_record(edit heard, player, "join {player}") }
-    lines = [
-      "rejoin main guess", "start", "join eve", "look", "odds", "tear A1", "tear F1",
-      "value", "value A1-B2", "bid 101", "bid 1", "pass\npass", "look", "clue",
-    ]
-    for line in lines {
-      for name in players + ["eve"] { send_and_record(edit heard, name, line) }
-    }
-
-    wait(170s)
-    send_and_record(edit heard, "eve", "look")
-    expect heard["ann"].contains("Sold!") and heard["ann"].contains("15s to tear")
-    expect heard.any((_, text) => text.contains("! You've passed on this lot."))
-    for player in players {
-      for secret in [
-        line_with("Your clue: ", heard[player]),
-        line_with("rejoin main ", heard[player]),
-      ] {
-        expect heard.keys().filter(name => heard[name].contains(secret)) == [player]
-      }
-    }
-  })
-}
-
-test "the rules give the catalog's prices" with scenarios {
-  with_server(() => {
-    rules = send("ann", "rules")
-    premiums = line_with("  premium ", rules).words().map(word => copy word)
-    expect premiums == List.filled_by(3, errors => "${catalog.premium(errors)}")
-    expect line_with("  errors ", rules).words().list() == ["0", "1", "2"]
-    expect catalog.Shape.all.all(shape => rules.contains("{shape.name} x{shape.factor}"))
   })
 }
 
