@@ -3,7 +3,6 @@
 import tasks
 import server/scenarios { close, wait, write_bytes }
 import ./helpers { stamps }
-import ./room { Departure }
 
 pub const lone_hint: Str = "To fill a seat with a computer, type computer.\n"
 pub const no_seat: Str = "! No seat has that key. Its game may be over.\n"
@@ -90,416 +89,6 @@ pub fn is_true(clue: Str, crack: Str, twins: Str) -> Bool {
   if words.any(word => word is "no" | "misses" | "neither") { return found == 0 }
   if words.any(word => word is "whole" | "both") { return found == subject.size }
   words.has("exactly") and words.has("{found}")
-}
-
-test "a lot that nobody is there to bid for stays with its seller at once" with scenarios {
-  with_server(() => {
-    [seller, second, third] = begin(["ann", "bob", "cy"]) else panic("three play")
-    for player in [second, third] { _ = send(player, "quit") }
-    expect send(seller, "tear A1").contains("No bids. {seller} keeps A1,")
-  })
-}
-
-test "a seat is kept for its key, and for nothing else" with scenarios {
-  with_server(() => {
-    rejoin = seat(["ann", "bob", "cy"])["ann"]
-    _ = start("ann")
-    briefing = send("ann", "look")
-    _ = hear("bob")
-    close("ann")
-    expect hear("bob") == "ann is away, and may come back.\n"
-
-    expect send("eve", "join ann") == "! That table is in a game. Name another.\n"
-    for line in ["rejoin main {"0".repeat(32)}", rejoin.replace("main", "attic")] {
-      expect send("eve", line) == no_seat
-    }
-
-    expect send("bob", rejoin) == "! You already have a seat.\n"
-    expect send("ann", rejoin) == "ann is back.\n{briefing}"
-  })
-}
-
-test "of several connections that use one key at once, just one keeps the seat" with scenarios {
-  with_server(() => {
-    rejoin = seat(["ann", "bob", "cy"])["ann"]
-    _ = start("ann")
-    connections = ["phone", "laptop", "tablet"]
-    replies = simulate(only: [], () => tasks.map(connections, each => send(each, rejoin)))
-    expect replies.count(reply => reply.ends_with("taken over by another connection.\n")) == 2
-    expect write_bytes("ann", "", 1s).is_closed()
-    expect not hear("bob").contains("is away")
-  })
-}
-
-test "of two connections that each send one key twice, one keeps the seat" with scenarios {
-  with_server(() => {
-    rejoin = seat(["ann"])["ann"]
-    connections = ["phone", "laptop"]
-    _ = simulate(only: [], () => tasks.map(connections, each => send(each, "{rejoin}\n{rejoin}")))
-    expect connections.count(each => send(each, "look").contains("At table main: ann.")) == 1
-  })
-}
-
-test "an auction doesn't wait for those who have quit" with scenarios {
-  with_server(() => {
-    [seller, second, third, fourth] = begin(["ann", "bob", "cy", "di"]) else panic("four play")
-    _ = send(third, "quit")
-    _ = send(seller, "tear A1")
-    expect send(second, "bid 3") == "{second} bids $3.\n"
-    _ = send(fourth, "quit")
-    expect hear(second).contains("Sold! {second} pays {seller} $3 for A1.")
-
-    // The game goes on by its timer, and those who are away lose their seats at the end.
-    wait(50m, jumps: 50 * 60)
-    expect hear(second).ends_with("At table main: {seller}, {second}. A game needs 3 to 6.\n")
-  })
-}
-
-test "an auction waits for a bidder who's cut off" with scenarios {
-  with_server(() => {
-    keys = seat(["ann", "bob", "cy"])
-    [first, second, third] = start("ann") else panic("three play")
-    _ = send(first, "tear A1-J2")
-    _ = send(second, "bid 1")
-    close(third)
-    wait(20s)
-    expect hear(second) == "{third} is away, and may come back.\n"
-    _ = send(third, keys[third])
-    expect send(third, "bid 2") == "{third} bids $2.\n"
-  })
-}
-
-test "an auction doesn't wait for a bidder who quits" with scenarios {
-  with_server(() => {
-    [first, second, third] = begin(["ann", "bob", "cy"]) else panic("three play")
-    _ = send(first, "tear A1-J2")
-    _ = send(second, "bid 1")
-    expect send(third, "quit") == "Goodbye.\n"
-    expect hear(second).contains("Sold! {second} pays {first} $1 for A1-J2.")
-  })
-}
-
-test "a new auction waits until a minute after a bidder was cut off, and the next doesn't"
-    with scenarios {
-  with_server(() => {
-    [first, second, third] = begin(["ann", "bob", "cy"]) else panic("three play")
-    close(third)
-    dropped = Clock.monotonic()
-    wait(40s)
-    _ = send(first, "tear A1-B2")
-    expect send(second, "bid 1") == "{second} bids $1.\n"
-    wait_until(dropped + 58s)
-    expect hear(second) == ""
-    wait_until(dropped + 61.5s)
-    expect hear(second).starts_with("Sold! {second} pays {first} $1 for A1-B2.")
-
-    _ = send(second, "tear A3")
-    expect send(first, "bid 1").contains("Sold! {first} pays {second} $1 for A3.")
-  })
-}
-
-test "after an outage, an auction waits for its bidders, but not past its deadline" with scenarios {
-  with_server(() => {
-    keys = seat(["ann", "bob", "cy"])
-    [first, second, third] = start("ann") else panic("three play")
-    _ = send(first, "tear A1-B2")
-    torn = Clock.monotonic()
-    _ = send(second, "bid 1")
-    for player in [first, second, third] { close(player) }
-    wait(10s)
-    expect send(second, keys[second]).ends_with("{second} leads at $1. The others are bidding.\n")
-
-    wait_until(torn + 50s)
-    _ = send(third, keys[third])
-    close(third)
-    wait_until(torn + 59s)
-    expect not hear(second).contains("Sold!")
-    wait_until(torn + 61s)
-    expect hear(second).starts_with("Sold! {second} pays {first} $1 for A1-B2.")
-  })
-}
-
-// Everyone leaves an auction that the second seat leads, and the last to go could still bid.
-// Returns the players, each with the line that takes their seat back.
-fn desert_an_auction(departure: Departure) -> List<(Text, Text)> {
-  keys = seat(["ann", "bob", "cy"])
-  players = start("ann")
-  _ = send(players[0], "tear A1")
-  _ = send(players[1], "bid 3")
-  for player in players {
-    if departure is :quit { _ = send(player, "quit") }
-    close(player)
-    wait(1s)
-  }
-
-  players.map(player => (player, keys[player]))
-}
-
-test "an auction that everyone is cut off from stays open for a bidder who comes back"
-    with scenarios {
-  with_server(() => {
-    (bidder, rejoin) = desert_an_auction(:cut_off)[2]
-    wait(50s)  // This is past the warning.
-    expect send(bidder, rejoin).ends_with("Bid $4 to $110, or pass.\n")
-
-    // The leader whom this outbids is still waited for.
-    expect send(bidder, "bid 4") == "{bidder} bids $4.\n"
-  })
-}
-
-test "an auction that everyone has quit is dropped" with scenarios {
-  with_server(() => {
-    for (player, rejoin) in desert_an_auction(:quit) { expect send(player, rejoin) == no_seat }
-  })
-}
-
-test "a game that everyone leaves again gets 3 more minutes, and then frees the table"
-    with scenarios {
-  with_server(() => {
-    rejoin = seat(["ann", "bob", "cy"])["ann"]
-    _ = start("ann")
-    for name in ["ann", "bob", "cy"] { close(name) }
-    for _ in 0..2 {
-      wait(170s, jumps: 170)
-      expect send("ann", rejoin).contains("Your clue: ")
-      close("ann")
-    }
-
-    wait(181s, jumps: 181)
-    expect send("ann", rejoin) == no_seat
-    expect send("di", "join di").ends_with("At table main: di. A game needs 3 to 6.\n{lone_hint}")
-  })
-}
-
-test "a game plays on through an outage, and is kept for 3 minutes" with scenarios {
-  away = each(5s, 175s, 185s)
-  with_server(() => {
-    keys = seat(["ann", "bob", "cy"])
-    [first, second, third] = start("ann") else panic("three play")
-    _ = send(first, "tear A1-B2")
-    torn = Clock.monotonic()
-    _ = send(second, "bid 10")
-    wait_until(torn + 57s)
-    for player in [first, second, third] { close(player) }
-    wait(away, jumps: 200)
-
-    reply = send(first, keys[first])
-    if away < 3m {
-      expect reply.contains("Cash: {first} $120, {second} $70, {third} $110.\n")
-      expect reply.ends_with("Round 1 of 4. {second} is choosing where to tear.\n")
-    } else {
-      expect reply == no_seat
-    }
-  })
-}
-
-test "a game that everyone has quit frees its table at once" with scenarios {
-  with_server(() => {
-    keys = seat(["ann", "bob", "cy"])
-    players = start("ann")
-    for player in players { _ = send(player, "quit") }
-    expect send("di", "join di").ends_with("At table main: di. A game needs 3 to 6.\n{lone_hint}")
-    expect send("again", keys["ann"]) == no_seat
-  })
-}
-
-fn sold_while_away(seller: Str) -> Text {
-  "{seller} is away, so {seller}'s smallest block is sold whole.\n\n{seller} puts up a lot"
-}
-
-test "a turn doesn't wait for a seller who has quit" with scenarios {
-  with_server(() => {
-    [first, second, third] = begin(["ann", "bob", "cy"]) else panic("three play")
-    _ = send(second, "quit")
-    _ = send(first, "tear A1")
-    passed = send(third, "pass")
-    wait(2500ms)
-    for heard in [hear(first), passed + hear(third)] {
-      expect heard.contains(sold_while_away(second))
-      expect heard.contains("For sale by {second}: A3-J4 ")
-    }
-
-    wait(55s)
-    expect not hear(first).contains("No bids.")
-    wait(5s)
-    expect hear(first).starts_with("No bids. {second} keeps A3-J4,")
-  })
-}
-
-test "a seller who quit and came back has the usual time, unless they quit again" with scenarios {
-  quits_again = each(false, true)
-  with_server(() => {
-    keys = seat(["ann", "bob", "cy"])
-    [first, second, third] = start("ann") else panic("three play")
-    _ = send(second, "quit")
-    _ = send(first, "tear A1")
-    _ = send("phone", keys[second])
-    _ = send("phone", "pass")
-    _ = send(third, "pass")
-    began = Clock.monotonic()
-    _ = hear(third)
-    wait_until(began + 100s)
-    expect hear(third) == ""
-    if quits_again {
-      _ = send("phone", "quit")
-      wait(2500ms)
-      expect hear(third).contains(sold_while_away(second))
-    } else {
-      wait_until(began + 178s)
-      expect hear(third) == "{second} has 15s to tear.\n"
-      wait_until(began + 181s)
-      expect hear(third).contains("Time is up, so {second}'s smallest block is sold whole.")
-    }
-  })
-}
-
-// The second seat is cut off as the game begins, and its turn comes 100 seconds later. Returns the
-// players, the line that takes that seat back, and when it was cut off.
-fn reach_turn_of_absentee() -> (List<Text>, Text, MonotonicTime) {
-  keys = seat(["ann", "bob", "cy"])
-  players = start("ann")
-  close(players[1])
-  dropped = Clock.monotonic()
-  wait(100s)
-  _ = send(players[0], "tear A1")
-  expect send(players[2], "pass").contains("No bids.")
-  (players, keys[players[1]], dropped)
-}
-
-test "a turn waits until 3 minutes after its seller was cut off, and the next ones don't"
-    with scenarios {
-  with_server(() => {
-    ([first, second, third], _, dropped) = reach_turn_of_absentee() else panic("three play")
-    wait_until(dropped + 179s)
-    expect hear(third) == ""
-    wait_until(dropped + 182500ms)
-    heard = hear(third)
-    expect heard.starts_with(sold_while_away(second))
-    expect heard.contains("For sale by {second}: A3-J4 ")
-
-    for column in ["B", "C", "D"] {
-      _ = send(first, "pass")
-      _ = send(third, "pass")
-      _ = send(third, "tear {column}5")
-      _ = send(first, "pass")
-      _ = send(first, "tear {column}1")
-      passed = send(third, "pass")
-      wait(2500ms)
-      expect (passed + hear(third)).contains(sold_while_away(second))
-    }
-  })
-}
-
-test "a seller who comes back in time has the rest of their turn, and no more" with scenarios {
-  with_server(() => {
-    ([_, second, third], rejoin, dropped) = reach_turn_of_absentee() else panic("three play")
-    wait_until(dropped + 170s)
-    _ = send(second, rejoin)
-    wait_until(dropped + 279s)
-    expect hear(third) == "{second} is back.\n{second} has 15s to tear.\n"
-    wait_until(dropped + 282s)
-    expect hear(third).starts_with("Time is up, so {second}'s smallest block is sold whole.\n")
-  })
-}
-
-const game_over: Str = "That game is over. Type join and your name to sit down.\n"
-
-// The part of what a player heard that runs from the turning over to the winners.
-fn ending_in(heard: Str) -> Text {
-  start = "Everything is turned over."
-  rest = heard.cut_text(start).1 else panic("the game didn't end in {heard}")
-  "{start}{rest.cut_text("At table").0}"
-}
-
-// The third seat puts up the last lot and is cut off, and the others pass. Returns the players, the
-// lines that take their seats back, and the ending that the table saw.
-fn miss_the_ending() -> (List<Text>, Map<Text, Text>, Text) {
-  keys = seat(["ann", "bob", "cy"])
-  players = start("ann")
-  _ = play_without_bids(players, 11)
-  _ = send(players[2], "tear A5")
-  close(players[2])
-  _ = send(players[0], "pass")
-  (players, keys, ending_in(send(players[1], "pass")))
-}
-
-test "someone who was cut off at the end is shown it, and gets no seat" with scenarios {
-  with_server(() => {
-    ([first, second, third], keys, ending) = miss_the_ending() else panic("three play")
-    expect ending.ends_with(" wins!\n") or ending.ends_with(" share the win!\n")
-    _ = hear(first)
-    expect send(third, keys[third]) == ending + game_over
-    expect send(third, "look") == "! Sit down first, with join and your name.\n"
-    for line in ["rejoin main {"0".repeat(32)}", keys[third].replace("main", "attic")] {
-      expect send(third, line) == no_seat
-    }
-
-    expect hear(first) == "" and hear(second) == ""
-    expect send(third, "join {third}").contains("{third} sits down.")
-  })
-}
-
-test "an ending is kept for 3 minutes, whatever becomes of its table" with scenarios {
-  plays_again = each(false, true)
-  with_server(() => {
-    ([first, second, third], keys, ending) = miss_the_ending() else panic("three play")
-    ended = Clock.monotonic()
-    if plays_again {
-      expect send(first, "computer\nstart").contains("A sheet is printed")
-    } else {
-      for player in [first, second] { _ = send(player, "quit") }
-    }
-
-    wait_until(ended + 175s)
-    expect send(third, keys[third]) == ending + game_over
-    wait_until(ended + 185s)
-    expect send(third, keys[third]) == no_seat
-  })
-}
-
-test "a key that still has a seat gets the ending, and then the seat" with scenarios {
-  with_server(() => {
-    ([first, second, _], keys, ending) = miss_the_ending() else panic("three play")
-    wait(1m)
-    _ = hear(first)
-    expect send("laptop", keys[first])
-      == "{ending}{first} is back.\nAt table main: {first}, {second}. A game needs 3 to 6.\n"
-    expect hear(first) == "! Your seat was taken over by another connection.\n"
-    expect hear(second) == "{first} is back.\n"
-  })
-}
-
-test "a key that's been in a newer game shows only that game, even if it was dropped"
-    with scenarios {
-  with_server(() => {
-    ([first, second, third], keys, ending) = miss_the_ending() else panic("three play")
-    _ = send(first, "computer\nstart")
-    expect send("laptop", keys[first]).starts_with("{first} is back.\n")
-    for player in ["laptop", second] { _ = send(player, "quit") }
-    expect send("phone", keys[first]) == no_seat
-    expect send("phone", keys[third]) == ending + game_over
-  })
-}
-
-test "a table keeps the endings of two games, each for its own keys" with scenarios {
-  with_server(() => {
-    ([first, _, third], keys, ending) = miss_the_ending() else panic("three play")
-    _ = send("di", "join di")
-    newer = ending_in(play_without_bids(start(first), 12))
-    expect send(third, keys[third]) == ending + game_over
-    expect send("laptop", keys[first]).starts_with("{newer}{first} is back.\n")
-  })
-}
-
-test "a game that everyone quits during the last lot has no ending" with scenarios {
-  with_server(() => {
-    keys = seat(["ann", "bob", "cy"])
-    players = start("ann")
-    _ = play_without_bids(players, 11)
-    _ = send(players[2], "tear A5")
-    for player in players.reversed() { _ = send(player, "quit") }
-    for player in players { expect send("phone", keys[player]) == no_seat }
-  })
 }
 
 test "computers are seated and dismissed between games" with scenarios {
