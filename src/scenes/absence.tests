@@ -1,6 +1,8 @@
 // How long an auction, a turn and a whole game wait for those who are away.
 import server/scenarios { close, wait }
-import ../main { begin, hear, lone_hint, no_seat, seat, send, start, wait_until, with_server }
+import ../main {
+  begin, hear, line_with, lone_hint, no_seat, seat, send, start, too_late, wait_until, with_server,
+}
 import ../room { Departure }
 
 test "a lot that nobody is there to bid for stays with its seller at once" with scenarios {
@@ -194,6 +196,30 @@ test "a turn doesn't wait for a seller who has quit" with scenarios {
     expect not hear(first).contains("No bids.")
     wait(5s)
     expect hear(first).starts_with("No bids. {second} keeps A3-J4,")
+  })
+}
+
+fn wait_for_lot(listener: Str, seller: Str, lot: Str) {
+  offer = "For sale by {seller}: {lot} "
+  heard = scenarios.write_bytes_until(listener, "", 3s, reply => reply.bytes().contains(offer))
+  expect heard.bytes().contains(offer)
+}
+
+test "one who's left alone may buy the lots of those who quit, who are late if they come back"
+    with scenarios {
+  with_server(() => {
+    keys = seat(["ann", "bob", "cy"])
+    [first, second, third] = start("ann") else panic("three play")
+    for player in [second, third] { _ = send(player, "quit") }
+    torn = Clock.monotonic()
+    expect send(first, "tear A1").contains("No bids. {first} keeps A1,")
+    wait_for_lot(first, second, "A3-J4")
+    expect send(first, "bid 1").contains("Sold! {first} pays {second} $1 for A3-J4.\n")
+    wait_for_lot(first, third, "A5-J6")
+    expect line_with("Cash: ", send(first, "look")) == "{first} $109, {second} $81, {third} $110."
+
+    expect send("phone", "{keys[second]}\nbid 2").ends_with(too_late)
+    expect Clock.monotonic() - torn < 5s
   })
 }
 

@@ -32,6 +32,17 @@ test "a lot is torn, bid for and sold" with scenarios {
   })
 }
 
+test "a bid may have capitals, a dollar sign and leading zeros" with scenarios {
+  with_server(() => {
+    [seller, second, third] = begin(["ann", "bob", "cy"]) else panic("three play")
+    _ = send(seller, "tear A1-B2")
+    _ = hear(seller)
+    expect send(second, "BID $007") == "{second} bids $7.\n"
+    expect hear(seller) == "{second} bids $7.\n"
+    expect send(third, "bid 7") == "! Bid at least $8.\n"
+  })
+}
+
 test "an auction doesn't wait for someone who passed before the bids" with scenarios {
   with_server(() => {
     [seller, second, third] = begin(["ann", "bob", "cy"]) else panic("three play")

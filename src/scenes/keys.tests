@@ -1,7 +1,10 @@
 // Taking a seat back, and seeing an ending that was missed.
 import tasks
 import server/scenarios { close, wait, write_bytes }
-import ../main { hear, no_seat, play_without_bids, seat, send, start, wait_until, with_server }
+import ../main {
+  hear, line_with, no_seat, play_without_bids, seat, send, start, wait_until, with_server,
+}
+import ../room { Departure }
 
 test "a seat is kept for its key, and for nothing else" with scenarios {
   with_server(() => {
@@ -19,6 +22,16 @@ test "a seat is kept for its key, and for nothing else" with scenarios {
 
     expect send("bob", rejoin) == "! You already have a seat.\n"
     expect send("ann", rejoin) == "ann is back.\n{briefing}"
+  })
+}
+
+test "a key may be typed in capitals, and takes a seat between games too" with scenarios {
+  with_server(() => {
+    rejoin = line_with("type: ", send("ann", "join ann attic"))
+    _ = send("bob", "join bob attic")
+    expect send("phone", rejoin.upper_ascii())
+      == "ann is back.\nAt table attic: ann, bob. A game needs 3 to 6.\n"
+    expect hear("bob") == "ann is back.\n"
   })
 }
 
@@ -52,13 +65,14 @@ fn ending_in(heard: Str) -> Text {
   "{start}{rest.cut_text("At table").0}"
 }
 
-// The third seat puts up the last lot and is cut off, and the others pass. Returns the players, the
-// lines that take their seats back, and the ending that the table saw.
-fn miss_the_ending() -> (List<Text>, Map<Text, Text>, Text) {
+// The third seat puts up the last lot and goes, and the others pass. Returns the players, the lines
+// that take their seats back, and the ending that the table saw.
+fn miss_the_ending(departure: Departure = :cut_off) -> (List<Text>, Map<Text, Text>, Text) {
   keys = seat(["ann", "bob", "cy"])
   players = start("ann")
   _ = play_without_bids(players, 11)
   _ = send(players[2], "tear A5")
+  if departure is :quit { _ = send(players[2], "quit") }
   close(players[2])
   _ = send(players[0], "pass")
   (players, keys, ending_in(send(players[1], "pass")))
@@ -77,6 +91,28 @@ test "someone who was cut off at the end is shown it, and gets no seat" with sce
 
     expect hear(first) == "" and hear(second) == ""
     expect send(third, "join {third}").contains("{third} sits down.")
+  })
+}
+
+test "the key of someone who quit shows the ending each time, but not to anyone who's seated"
+    with scenarios {
+  with_server(() => {
+    ([first, _, third], keys, ending) = miss_the_ending(:quit) else panic("three play")
+    expect send(first, keys[third]) == "! You already have a seat.\n"
+    for _ in 0..2 { expect send("phone", keys[third]) == ending + game_over }
+  })
+}
+
+test "an ending stays with its key when a newcomer takes the name" with scenarios {
+  with_server(() => {
+    ([first, second, third], keys, ending) = miss_the_ending(:quit) else panic("three play")
+    new_key = line_with("type: ", send("newcomer", "join {third}"))
+    _ = hear(first)
+    expect send("phone", keys[third]) == ending + game_over
+    expect hear(first) == "" and hear("newcomer") == ""
+
+    roll_call = "At table main: {first}, {second}, {third}. Type start when everyone is here.\n"
+    expect send("laptop", new_key) == "{third} is back.\n{roll_call}"
   })
 }
 

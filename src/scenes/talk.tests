@@ -181,6 +181,21 @@ test "an allowance isn't refilled by coming back, or by a new game" with scenari
   })
 }
 
+test "a newcomer who inherits a spent allowance waits 3 seconds, and nobody else does"
+    with scenarios {
+  with_server(() => {
+    _ = seat(["ann"])
+    for name in ["cy", "di", "ed", "flo", "gus"] {
+      _ = write_bytes(name, "join {name}\n{"say hi\n".repeat(20)}quit\n", 200ms)
+    }
+
+    expect send("bob", "join bob\nsay hi").ends_with(too_fast)
+    expect send("ann", "say hi") == "ann says: hi\n"
+    wait(3s)
+    expect send("bob", "say hi") == "bob says: hi\n"
+  })
+}
+
 // What the table gets when ann says these lines.
 fn from_ann(lines: [Text]) -> Text { lines.map(line => "ann says: {line}\n").join("") }
 
@@ -201,6 +216,17 @@ test "talk is broken into lines of 80 bytes, so that none can pass for the serve
       expect send("ann", "say {speech}") == from_ann(lines)
       expect hear("bob") == from_ann(lines)
     }
+  })
+}
+
+test "any kind of space is trimmed from the ends of talk, but only a plain one parts words"
+    with scenarios {
+  with_server(() => {
+    _ = seat(["ann", "bob"])
+    expect_talk("ann", "say \u{3000}hi\u{a0}", ["ann", "bob"], "ann says: hi")
+    x40 = "x".repeat(40)
+    expect send("ann", "say {x40}\u{a0}{"y".repeat(40)}")
+      == from_ann(["{x40}\u{a0}{"y".repeat(28)}", "y".repeat(12)])
   })
 }
 
