@@ -29,41 +29,19 @@ test "a connection that has lost its seat can't take it back on its way out" {
   var hall = Hall {}, tx = Tx.for_test()
   (phone, laptop) = (hall.connect(), hall.connect())
   hall.join(edit tx, phone, "ann", "attic")
-  (_, key) = room.seats_of(hall.rooms.at("attic"))[0]
+  (_, key) = seats_at(hall, "attic")[0]
   hall.rejoin(edit tx, laptop, "attic", key)
   hall.rejoin(edit tx, phone, "attic", key) catch Refusal(_) {}
 
   expect hall.take_outbox(phone).is_last
   expect not hall.take_outbox(laptop).is_last
-  expect hall.present_at("attic") == [laptop]
-}
-
-test "a rival who keeps coming and going can't get a slow reader disconnected" {
-  var hall = Hall {}, tx = Tx.for_test()
-  (ann, bob) = (hall.connect(), hall.connect())
-  var rival = hall.connect()
-  hall.join(edit tx, rival, "mallory", "attic")
-  (_, key) = room.seats_of(hall.rooms.at("attic"))[0]
-  hall.join(edit tx, ann, "ann", "attic")
-  hall.join(edit tx, bob, "bob", "attic")
-  hall.act(edit tx, ann, :start)
-  for _ in 0..2000 {
-    hall.disconnect(edit tx, rival, :cut_off)
-    rival = hall.connect()
-    hall.rejoin(edit tx, rival, "attic", key)
-  }
-
-  expect not hall.take_outbox(ann).is_last
+  expect present_at(hall, "attic") == [laptop]
 }
 
 const tables: List<Name> = ["attic", "cellar"]
 
-fn Hall.present_at(self, table_name: Name) -> List<ClientId> {
-  room.seats_of(@rooms.get(table_name) else return []).filter_map(((client, _)) => client)
-}
-
-fn Hall.random_action(self, edit rng: Rng, table_name: Name) -> Action {
-  market = room.market_of(@rooms.get(table_name) else return :look) else {
+pub fn random_action(hall: Hall, edit rng: Rng, table_name: Name) -> Action {
+  market = room.market_of(hall.rooms.get(table_name) else return :look) else {
     return match rng.below(6) {
       0 | 1 => :seat_computer
       2 => :dismiss("ada")
@@ -85,7 +63,7 @@ fn Hall.step_at_random(edit self, edit rng: Rng, client: ClientId, table_name: N
     0 | 1 => @disconnect(edit tx, client, Departure.all[rng.below(2)])
     2 | 3 => @join(edit tx, client, "{Char(u8(97 + rng.below(8)))}", table_name)
     4 | 5 => {
-      (_, key) = rng.choice(room.seats_of(@rooms.get(table_name) else return)) else return
+      (_, key) = rng.choice(seats_at(self, table_name)) else return
       @rejoin(edit tx, client, table_name, key)
     }
     6 => {
@@ -93,7 +71,7 @@ fn Hall.step_at_random(edit self, edit rng: Rng, client: ClientId, table_name: N
       @sound_alarm(edit tx, table_name, Clock.monotonic())
     }
     7 => @say(edit tx, client, "Hello")
-    else => @act(edit tx, client, @random_action(edit rng, table_name))
+    else => @act(edit tx, client, random_action(self, edit rng, table_name))
   }
 }
 
@@ -105,19 +83,18 @@ fn Hall.departing(self) -> List<ClientId> {
 fn Hall.expect_order(self, clients: [ClientId]) {
   for table_name in tables {
     seated = clients.filter(client => @clients.at(client).table_name == table_name)
-    present = @present_at(table_name)
+    present = present_at(self, table_name)
     expect present.size == seated.size and seated.all(client => present.has(client))
 
     // Nobody reads slowly here, so a seat is never left with a connection that's about to end.
     expect not @departing().any(client => present.has(client))
 
     // An auction is never kept open just for those who quit or were cut off a minute ago, unless
-    // everyone is away, or the next tick will end it.
+    // the next tick will end it.
     each = @rooms.get(table_name) else continue
     if room.market_of(each) is some(market) and market.phase is :bidding(_) {
       now = Clock.monotonic()
-      expect present.is_empty()
-        or market.undecided().any(seat => room.is_awaited(each, seat, now))
+      expect market.undecided().any(seat => room.is_awaited(each, seat, now))
         or each.alarm(now) is some(:decided | :time_up)
     }
   }
@@ -131,7 +108,7 @@ test "however clients come and go, each has one seat at most, and hears only its
   for _ in 0..600 {
     client = clients[rng.below(clients.size)]
     table_name = hall.clients.at(client).table_name else tables[rng.below(tables.size)]
-    audience = hall.present_at(table_name) + [client]
+    audience = present_at(hall, table_name) + [client]
     goodbyes = hall.departing().map(each => (each, hall.clients.at(each).outbox))
     hall.step_at_random(edit rng, client, table_name) catch Refusal(_) {}
 
@@ -158,103 +135,6 @@ test "however clients come and go, each has one seat at most, and hears only its
   }
 
   expect hall.rooms.is_empty() and hall.clients.is_empty()
-}
-
-// Does anything that a client can do at this table without `victim`'s key.
-fn Hall.pester(edit self, edit rng: Rng, client: ClientId, victim: ClientId, may_start: Bool) {
-  var tx = Tx.for_test()
-  match rng.below(5) {
-    0 => @disconnect(edit tx, client, Departure.all[rng.below(2)])
-    1 => @join(edit tx, client, "{Char(u8(97 + rng.below(8)))}".repeat(16), "attic")
-    2 => {
-      seats = room.seats_of(@rooms.at("attic")).filter(((holder, _)) => holder != victim)
-      (_, key) = rng.choice(seats) else return
-      @rejoin(edit tx, client, "attic", key)
-    }
-    3 => @say(edit tx, client, "x".repeat([1, 57, 508][rng.below(3)]))
-    else => {
-      action = @random_action(edit rng, "attic")
-      if may_start or action is not :start { @act(edit tx, client, action) }
-    }
-  }
-}
-
-test "whatever the others do in a moment, it fills only a little of a player's outbox" (
-  seed: u32,
-  may_start: Bool,
-) {
-  var rng = random.new(seed), hall = Hall {}, tx = Tx.for_test()
-  victim = hall.connect()
-  hall.join(edit tx, victim, "ann", "attic")
-  var others = List.filled_by(6, _ => hall.connect())
-  for _ in 0..3000 {
-    edit client = others[rng.below(others.size)]
-    if not hall.clients.has(client) { client = hall.connect() }
-    hall.pester(edit rng, client, victim, may_start) catch Refusal(_) {}
-  }
-
-  expect hall.take_outbox(victim).text.size < max_outbox_size / 4
-}
-
-// A client that accepts no output for a minute is disconnected in any case.
-test "a minute of the others' talk and traffic fills under half of a player's outbox" (seed: u32) {
-  var rng = random.new(seed), hall = Hall {}, tx = Tx.for_test()
-  victim = hall.connect()
-  hall.join(edit tx, victim, "ann", "attic")
-  var others = List.filled_by(6, _ => hall.connect())
-  for _ in 0..3000 {
-    edit client = others[rng.below(others.size)]
-    if not hall.clients.has(client) { client = hall.connect() }
-    hall.pester(edit rng, client, victim, false) catch Refusal(_) {}
-    _ = tasks.sleep(20ms)
-  }
-
-  heard = hall.take_outbox(victim).text
-  expect heard.contains(" says: ") and heard.size < max_outbox_size / 2
-
-  // She has lost none of her own allowance.
-  for _ in 0..20 { hall.say(edit tx, victim, "Hush") }
-}
-
-// ann sits first and never leaves, so she should learn of each connection before it talks.
-test "however busy a table is, nobody is heard before they're announced, or announced twice" (
-  seed: u32,
-) {
-  var rng = random.new(seed), hall = Hall {}, tx = Tx.for_test()
-  ann = hall.connect()
-  hall.join(edit tx, ann, "ann", "attic")
-  var others = List.filled_by(6, _ => hall.connect()), known = Set<ClientId>()
-  for _ in 0..1000 {
-    at = rng.below(others.size)
-    client = others[at]
-    name: Name = "{Char(u8(97 + at))}"
-    for each in others + [ann] { _ = hall.take_outbox(each) }
-    match rng.below(7) {
-      0 | 1 => {
-        hall.disconnect(edit tx, client, Departure.all[rng.below(2)])
-        others[at] = hall.connect()
-      }
-      2 | 3 => {
-        hall.join(edit tx, client, name, "attic") catch Refusal(_) { continue }
-        if hall.take_outbox(ann).text.contains("{name} sits down.") { known.add(client) }
-      }
-      4 => hall.act(edit tx, client, :seat_computer) catch Refusal(_) {}
-      5 => _ = tasks.sleep(1s)
-      else => {
-        hall.say(edit tx, client, "Hi") catch Refusal(_) { continue }
-        is_stranger = known.add(client)
-        for listener in hall.present_at("attic") {
-          notice: Text = if is_stranger and listener != client {
-            "{name} sat down unannounced.\n"
-          } else {
-            ""
-          }
-
-          expect hall.take_outbox(listener).text == "{notice}{name} says: Hi\n"
-        }
-      }
-    }
-  }
 }
 
 // The rest follow computers through games whose seats, sheet and clues are chosen.
