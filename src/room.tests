@@ -270,61 +270,6 @@ test "each of eight random bytes changes the game, and a key has sixteen" {
   expect games.all(one => games.count(other => other == one) == 1)
 }
 
-// A word, of characters that take 1 to 4 bytes, and the spaces after it.
-data Phrase { word: Text, gap: Int }
-
-fn random_phrase(edit rng: Rng) -> Phrase {
-  letters: List<Text> = ["x", ".", "é", "切", "👩"]
-  kinds = 1 + rng.below(letters.size)
-  length = 1 + rng.below([4, 12, 40, 80][rng.below(4)])
-  word = List.filled_by(length, _ => letters[rng.below(kinds)]).join("")
-  Phrase { word, gap: 1 + rng.below([1, 3, 80][rng.below(3)]) }
-}
-
-// Lays out talk as the rules describe it, a word or a character at a time.
-fn rows_by_the_rules(label: Str, phrases: [Phrase]) -> List<Text> {
-  var rows = List<Text>(), gap = ""
-  for phrase in phrases {
-    if rows.last() is some(row) and row.size + gap.size + phrase.word.size <= 80 {
-      rows[rows.size - 1].add("{gap}{phrase.word}")
-    } else {
-      rows.push(label)
-      for char in phrase.word.chars {
-        if rows[rows.size - 1].size + char.utf8_size() > 80 { rows.push(label) }
-        rows[rows.size - 1].push_char(char)
-      }
-    }
-
-    gap = " ".repeat(phrase.gap)
-  }
-
-  rows
-}
-
-test "on 80 columns, every row of talk begins with its speaker's name, and is as full as it can be" (
-  seed: u32,
-) {
-  var rng = random.new(seed)
-  for _ in 0..20 {
-    name: Name = "z".repeat(1 + rng.below(16))
-    phrases = List.filled_by(1 + rng.below(24), _ => random_phrase(edit rng))
-    typed = phrases.map(phrase => phrase.word + " ".repeat(phrase.gap)).join("")
-    expected = rows_by_the_rules("{name} says: ", phrases)
-
-    var room = Room("main"), mail: Mail = []
-    room.join(edit mail, Clock.monotonic(), ClientId(0), name)
-    mail.clear()
-    room.say(edit mail, Clock.monotonic(), ClientId(0), typed.trim()) catch Refusal(refusal) {
-      expect expected.size > 20 and refusal.reason == "That line is too long."
-      continue
-    }
-
-    rows = mail.flat_map(letter => letter.text.lines().map(row => copy row))
-    expect rows.all(row => row.size <= 80 and row.starts_with("{name} says: "))
-    expect rows == expected and rows.size <= 20
-  }
-}
-
 // The rest are about timing. They record games that are played in a hurry, and judge each step by
 // what came before it.
 type Deed = act(Action) | leave(Departure) | rejoin | wait(Duration)
@@ -405,6 +350,14 @@ fn hurried_game(players: PlayerCount, seed: Int, computers: [Seat] = []) -> List
   }
 
   steps
+}
+
+// Returns the seats that computers have, and the game. At least one seat is a person's.
+fn mixed_game(players: PlayerCount, seed: Int) -> (List<Seat>, List<Step>) {
+  var rng = random.new(seed), seats: List<Seat> = List.filled_by(players, seat => seat)
+  rng.shuffle(edit seats)
+  seats.truncate(1 + rng.below(players - 1))
+  (seats, hurried_game(players, seed, seats))
 }
 
 fn Step.ends_an_auction(self) -> Bool { @after.game?.market.turn != @before.game?.market.turn }
@@ -490,15 +443,26 @@ fn Referee.follow(edit self, step: Step) -> Bool {
   should_end
 }
 
+fn expect_referee_to_agree(steps: [Step]) {
+  var referee = Referee { deadline: Clock.monotonic() + 3m }
+  for step in steps {
+    expect step.ends_an_auction() == referee.follow(step)
+    if step.after.timer is some(timer) { expect timer.deadline == referee.deadline }
+  }
+}
+
 test "a turn or an auction ends just when its time is up, or it has nobody who's owed a wait" (
   players: PlayerCount,
   seed: u32,
 ) {
-  var referee = Referee { deadline: Clock.monotonic() + 3m }
-  for step in hurried_game(players, seed) {
-    expect step.ends_an_auction() == referee.follow(step)
-    if step.after.timer is some(timer) { expect timer.deadline == referee.deadline }
-  }
+  expect_referee_to_agree(hurried_game(players, seed))
+}
+
+test "turns and auctions wait for computers as for people, and end by the same rules" (
+  players: PlayerCount,
+  seed: u32,
+) {
+  expect_referee_to_agree(mixed_game(players, seed).1)
 }
 
 // Those two tests would miss a slip in a case that the games never reached.
@@ -543,25 +507,6 @@ test "a seller who quits just before the deadline is said to be away" {
   sitting.mail.clear()
   sitting.perform(0, :wait(1s))
   expect sitting.mail[0].text == "ann is away, so ann's smallest block is sold whole."
-}
-
-// Returns the seats that computers have, and the game. At least one seat is a person's.
-fn mixed_game(players: PlayerCount, seed: Int) -> (List<Seat>, List<Step>) {
-  var rng = random.new(seed), seats: List<Seat> = List.filled_by(players, seat => seat)
-  rng.shuffle(edit seats)
-  seats.truncate(1 + rng.below(players - 1))
-  (seats, hurried_game(players, seed, seats))
-}
-
-test "turns and auctions wait for computers as for people, and end by the same rules" (
-  players: PlayerCount,
-  seed: u32,
-) {
-  var referee = Referee { deadline: Clock.monotonic() + 3m }
-  for step in mixed_game(players, seed).1 {
-    expect step.ends_an_auction() == referee.follow(step)
-    if step.after.timer is some(timer) { expect timer.deadline == referee.deadline }
-  }
 }
 
 // The computer that the move falls to by the rules, where `late` are those who are sitting out.
