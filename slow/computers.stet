@@ -2,24 +2,16 @@
 // Computers take their time, so this runs for several minutes, and isn't part of the gate:
 //
 //     stet build && PROGRAM=tmp/main PORT=9000 stet run slow/computers.stet
-import exec
 import net
-import settings
 import tasks
 import server/listener { Connection }
+import /test/harness { read_line, send_line }
 
 const table_count = 50
 const computers: List<Text> = ["ada", "bea", "cal", "dot", "eli"]
 
 // A line that's always refused marks the end of what `look` prints.
 const timed_look: Str = "look\ndismiss nobody"
-
-fn send_line(edit connection: Connection, line: Str) {
-  connection.send("{line}\n")
-  connection.flush()
-}
-
-fn read_line(edit connection: Connection) -> Text { connection.read_line(1000).utf8_lossy() }
 
 fn read_until(edit connection: Connection, label: Str) -> Text {
   loop {
@@ -97,18 +89,11 @@ fn play(edit connection: Connection) -> Duration {
   watch.slowest_look
 }
 
-fn main() {
-  program = Env.get("PROGRAM") else panic("PROGRAM isn't set")
-  port = settings.port("PORT") else panic("PORT isn't set")
-  command = exec.any_program(program, ["--listen", "127.0.0.1:{port}"])
-  :started(server) = exec.start(command, exec.Start { output: :pipe, error: :inherit })
-    else panic("the server didn't start")
-  if Exec.stream(server, :output)?.next() is none { panic("the server didn't start") }
-
+fn play_at_every_table(port: net.Port) {
   sockets = List.filled_by(table_count, _ => net.connect("127.0.0.1", port))
   var connections = sockets.map(socket => listener.wrap_outgoing(socket.id(), 60s))
   for at, edit connection in connections {
-    table_name = "{Char(u8(97 + at / 26))}{Char(u8(97 + at % 26))}"
+    table_name = harness.table_name(at)
     send_line(edit connection, "join ann {table_name}{"\ncomputer".repeat(computers.size)}")
     _ = read_until(edit connection, "eli (computer) sits down")
   }
@@ -118,6 +103,6 @@ fn main() {
     if slowest > 1s { panic("a look took {slowest}") }
     Console.print("A game ended, and its slowest look took {slowest}.")
   })
-
-  _ = exec.stop(server, :term, 10s)
 }
+
+fn main() { harness.with_server(port => play_at_every_table(port)) }

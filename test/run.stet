@@ -1,11 +1,9 @@
 // Floods a table of the built server with talk, and plays full tables side by side, over real
-// sockets. Tests of behavior, races and failures are in src/main.tests.
-import exec
+// sockets. Tests of behavior, races and failures are in src/scenes/.
 import net
-import settings
 import tasks
-import unix
 import server/listener { Connection }
+import ./harness { read_line, send_line }
 
 const table_count = 50
 const names: List<Text> = ["ann", "bob", "cy", "di", "ed", "flo"]
@@ -13,7 +11,7 @@ const names: List<Text> = ["ann", "bob", "cy", "di", "ed", "flo"]
 // Returns what follows `label` in the next line that has it.
 fn read_past(edit connection: Connection, label: Str) -> Text {
   loop {
-    line = connection.read_line(1000).utf8_lossy()
+    line = read_line(edit connection)
     if line.starts_with("!") { panic("the server refused a move: {line}") }
 
     // Everyone answers at once, so a table that's left to its timer is waiting for nobody.
@@ -23,11 +21,6 @@ fn read_past(edit connection: Connection, label: Str) -> Text {
 
     if line.cut_text(label).1 is some(rest) { return rest }
   }
-}
-
-fn send_line(edit connection: Connection, line: Str) {
-  connection.send("{line}\n")
-  connection.flush()
 }
 
 // One player sends far more of the longest line than an outbox holds, while the other isn't
@@ -45,7 +38,7 @@ fn flood(port: net.Port) {
   for _ in 0..2000 { send_line(edit players[0], "say {speech}") }
 
   send_line(edit players[0], "quit")
-  while players[0].read_line(1000).utf8_lossy() != "Goodbye." {}
+  while read_line(edit players[0]) != "Goodbye." {}
 
   // Each of these makes 8 lines of the 20 that she's allowed, and those come back in 24 seconds.
   allowed = (Clock.monotonic() - began + 60s).ms() / 24_000
@@ -121,26 +114,12 @@ fn play(port: net.Port, table_name: Str) -> Draw {
 }
 
 fn main() {
-  program = Env.get("PROGRAM") else panic("PROGRAM isn't set")
-  port = settings.port("PORT") else panic("PORT isn't set")
-  command = exec.any_program(program, ["--listen", "127.0.0.1:{port}"])
-  :started(server) = exec.start(command, exec.Start { output: :pipe, error: :inherit })
-    else panic("the server didn't start")
-  if Exec.stream(server, :output)?.next() is none { panic("the server didn't start") }
+  harness.with_server(port => {
+    flood(port)
+    draws = tasks.map_index(table_count, at => play(port, harness.table_name(at)))
 
-  flood(port)
-  draws = tasks.map_index(
-    table_count,
-    at => play(port, "{Char(u8(97 + at / 26))}{Char(u8(97 + at % 26))}"),
-  )
-
-  // With 720 orders and more plates than that, a few may repeat by chance, but never half.
-  if Set.of(draws.map(draw => draw.order)).size < table_count / 2 { panic("the seats repeat") }
-  if Set.of(draws.map(draw => draw.faults)).size < table_count / 2 { panic("the sheets repeat") }
-
-  // On Windows, :term is a kill.
-  stopped = exec.stop(server, :term, 10s)
-  if stopped is not :exited(0) and Process.system() is not :windows {
-    panic("the server didn't stop cleanly")
-  }
+    // With 720 orders and more plates than that, a few may repeat by chance, but never half.
+    if Set.of(draws.map(draw => draw.order)).size < table_count / 2 { panic("the seats repeat") }
+    if Set.of(draws.map(draw => draw.faults)).size < table_count / 2 { panic("the sheets repeat") }
+  })
 }
