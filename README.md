@@ -261,4 +261,4 @@ rule them out. If one fails, that change is undone, and the connection that aske
 | computer | How a computer chooses its bids and tears |
 | hall, endings | All tables, each client's outbox, and how recent games ended |
 | command, view, board | What players type, and what they're shown |
-| talk, main | One connection, and the server |
+| connection, main | One connection, and the server |

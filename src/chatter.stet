@@ -1,13 +1,14 @@
 // How much each person at a table may still say. Nothing in the game limits talk, so without this,
 // one player could scroll the game off the others' screens, and get them disconnected.
 import ./command { Name }
+import ./sheet { max_players }
 
 pub const max_lines = 20
 const time_per_line = 3s
 
 // There's one for each seat, so nobody's talk can silence anyone else. They outlast their owners,
 // or a flooder could get a new one by leaving and coming back.
-const max_allowances = 6
+const max_allowances = max_players
 
 // Each allowance is kept as the time when it will be full again.
 pub type Chatter { full_at: Map<Name, MonotonicTime> = Map() }

@@ -1,13 +1,15 @@
 // Those who were still making up their minds when an auction ended. A bid doesn't name its lot, so
 // one that they send just afterwards would be taken for the next.
-import ./sheet { Seat }
+import ./sheet { Seat, max_players }
 
 const time_to_notice = 5s
 
 // Each seat has its own time, since another auction may end before that's up.
-pub type Latecomers { pub readonly until: [MonotonicTime; 6] }
+pub type Latecomers { pub readonly until: [MonotonicTime; max_players] }
 
-pub fn Latecomers.new() -> Latecomers { Latecomers { until: [MonotonicTime.distant_past(); 6] } }
+pub fn Latecomers.new() -> Latecomers {
+  Latecomers { until: [MonotonicTime.distant_past(); max_players] }
+}
 
 pub fn Latecomers.add(edit self, now: MonotonicTime, seats: [Seat]) {
   claim every seat: Seat {

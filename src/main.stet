@@ -7,12 +7,12 @@ import net
 import tasks
 import server/listener
 import ./chatter { Chatter }
+import ./connection
 import ./game { Game }
 import ./hall { Shared }
 import ./market { Market }
 import ./room { Room }
 import ./secrets { Secrets }
-import ./talk
 
 // The sheet's face is read only to turn it over, which gives nothing until the game ends. Apart
 // from that, a clue is read only to tell its owner, or to choose the move of the computer that owns
@@ -43,10 +43,10 @@ fn main() {
     has_listened = listener.serve(
       address.host,
       address.port,
-      talk.options,
+      connection.options,
       port => Console.line("listening on {address.line_with_port(port)}"),
-      connection => talk.handle_connection(edit connection),
-      talk.send_goodbye,
+      accepted => connection.handle(edit accepted),
+      connection.send_goodbye,
       background: hall.keep_time,
     )
     if not has_listened { tasks.quit(1) }

@@ -2,7 +2,7 @@
 // it, and could pass for the server's or another player's.
 import ./command { Name, Speech }
 
-const max_line_size = 80  // in bytes, since no character takes more columns than it has bytes
+const screen_width = 80  // in bytes, since no character takes more columns than it has bytes
 
 pub fn lines(name: Name, speech: Speech) -> List<Text> {
   claim every line in result { line.size <= 80 and line.starts_with("{name} says: ") }
@@ -10,7 +10,7 @@ pub fn lines(name: Name, speech: Speech) -> List<Text> {
   label = "{name} says: "
   var quoted = List<Text>(), rest: Str = speech
   while not rest.is_empty() {
-    words = first_line(rest, max_line_size - label.size)
+    words = first_line(rest, screen_width - label.size)
     quoted.push("{label}{words}")
     rest = rest[words.size..].trim_start()
   }

@@ -14,12 +14,11 @@ import ./latecomers { Latecomers }
 import ./market { Foul, Market }
 import ./quote
 import ./secrets { Secrets }
-import ./sheet { PlayerCount, Seat, Stamp }
+import ./sheet { PlayerCount, Seat, Stamp, max_players }
 import ./timer { Alarm, Timer }
 import ./traffic { Traffic }
 import ./view
 
-const max_players = 6
 const time_to_tear = 3m
 const time_to_bid = 60s
 const time_after_bid = 30s

@@ -4,10 +4,12 @@
 pub const row_count = 6
 pub const column_count = 10
 
+pub const max_players = 6
+
 pub type Row = Int where 0 <= it < row_count
 pub type Column = Int where 0 <= it < column_count
-pub type PlayerCount = Int where 3 <= it <= 6
-pub type Seat = Int where 0 <= it < 6
+pub type PlayerCount = Int where 3 <= it <= max_players
+pub type Seat = Int where 0 <= it < max_players
 
 pub data Stamp { row: Row, column: Column }
 

@@ -8,8 +8,8 @@ import ./command { Refusal }
 import ./hall { Shared }
 import ./room { ClientId, Departure }
 
-const max_line_size = 512  // There's room to name every stamp on the sheet.
-const lobby_timeout = 10m  // how long a client without a seat may be silent
+const max_input_size = 512  // A line has room to name every stamp on the sheet.
+const lobby_timeout = 10m   // how long a client without a seat may be silent
 
 const welcome: Str = """
   THE UPSIDE-DOWN STAMP, an auction game for 3 to 6 collectors.
@@ -36,7 +36,7 @@ fn tell(client: ClientId, text: Str) {
   shared_state.change(Shared, (state, tx) => state.tell(edit tx, client, text))
 }
 
-pub fn handle_connection(edit connection: listener.Connection) {
+pub fn handle(edit connection: listener.Connection) {
   visit = Visit { client: shared_state.change(Shared, (state, _) => state.connect()) }
   tell(visit.client, welcome)
   var is_in_long_line = false
@@ -68,11 +68,11 @@ fn next_line(
   connection.idle_timeout = if is_seated { forever } else { lobby_timeout }
   connection.mark_idle()
   line = connection.read_line_or(
-    max_line_size,
+    max_input_size,
     hall.doorbell(client),
     () => shared_state.read(Shared, state => state.has_mail(client)),
   ) catch :too_long {
-    connection.skip(max_line_size)
+    connection.skip(max_input_size)
     is_in_long_line = true
     none
   }
@@ -107,7 +107,7 @@ fn carry_out(client: ClientId, line: [u8]) -> Next {
   :carry_on
 }
 
-// The listener calls this whenever a connection ends, unless handle_connection returned normally.
+// The listener calls this whenever a connection ends, unless `handle` returned normally.
 pub fn send_goodbye(socket: net.Conn, reason: listener.EndReason) {
   match reason {
     :full => _ = Net.write(socket, "! The server is full. Try again later.\n")
