@@ -43,7 +43,7 @@ data Member {
   key: Text?,
   client: ClientId?,
   cut_off_at: MonotonicTime? = none,
-  is_announced: Bool = true,  // whether the table has been told that they sat down
+  is_announced: Bool = false,  // whether the table has been told that they sat down
 } where key is not none or client is none
 
 fn Member.is_computer(self) -> Bool { @key is none }
@@ -233,15 +233,15 @@ fn tell_each(edit mail: Mail, members: [Member], text: Str) {
 
 fn Room.announce(self, edit mail: Mail, text: Str) { tell_each(edit mail, @members, text) }
 
-// Says that someone has come or gone. If there's too much of that, only `mover`, who caused it, is
-// told.
+// Says that someone has come or gone, and returns whether the whole table was told. If there's too
+// much of that, only `mover`, who caused it, is told.
 fn Room.announce_traffic(
   edit self,
   edit mail: Mail,
   now: MonotonicTime,
   mover: ClientId,
   text: Str,
-) {
+) -> Bool {
   level = @traffic.add(now)
   for seat, member in @members {
     if level is :usual or member.client == mover {
@@ -250,6 +250,8 @@ fn Room.announce_traffic(
       @tell(edit mail, seat, "So many are coming and going that you won't be told for a while.")
     }
   }
+
+  level is :usual
 }
 
 fn Room.roll_call(self) -> Text {
@@ -281,11 +283,17 @@ pub fn Room.join(edit self, edit mail: Mail, now: MonotonicTime, client: ClientI
   @members.push(Member { name, key, client })
   mail.push(Letter { to: client, text: "If you're cut off in a game, type: rejoin {@name} {key}" })
   if @members.size > max_players { @dismiss(edit mail, now, client, @last_computer()) }
-  @announce_traffic(edit mail, now, client, "{name} sits down. {@roll_call()}")
-  @members[@members.size - 1].is_announced = @traffic.is_usual()
+  @announce_newcomer(edit mail, now, client)
   if @members.size == 1 {
     @tell(edit mail, 0, "To fill a seat with a computer, type computer.")
   }
+}
+
+// The newcomer is the last of the members.
+fn Room.announce_newcomer(edit self, edit mail: Mail, now: MonotonicTime, mover: ClientId) {
+  seat = @members.size - 1
+  text = "{@members[seat].title()} sits down. {@roll_call()}"
+  @members[seat].is_announced = @announce_traffic(edit mail, now, mover, text)
 }
 
 // The name of the computer that's last in the alphabet.
@@ -303,9 +311,8 @@ fn Room.seat_computer(edit self, edit mail: Mail, now: MonotonicTime, client: Cl
   if @members.size >= max_players { fail Refusal { reason: "This table is full." } }
 
   name = computer_names.first_where(each => not @has_name(each)) else panic("each seat has a name")
-  newcomer = Member { name, key: none, client: none }
-  @members.push(newcomer)
-  @announce_traffic(edit mail, now, client, "{newcomer.title()} sits down. {@roll_call()}")
+  @members.push(Member { name, key: none, client: none })
+  @announce_newcomer(edit mail, now, client)
 }
 
 fn Room.dismiss(edit self, edit mail: Mail, now: MonotonicTime, client: ClientId, name: Str) {
@@ -314,7 +321,7 @@ fn Room.dismiss(edit self, edit mail: Mail, now: MonotonicTime, client: ClientId
     else fail Refusal { reason: "No computer here has that name." }
 
   dismissed = @members.remove(seat)
-  @announce_traffic(edit mail, now, client, "{dismissed.title()} leaves.")
+  _ = @announce_traffic(edit mail, now, client, "{dismissed.title()} leaves.")
 }
 
 pub fn Room.leave(
@@ -344,12 +351,13 @@ pub fn Room.leave(
   @last_departure_at = now
   if @game is none {
     _ = @members.remove(seat)
-    return @announce_traffic(edit mail, now, client, "{name} leaves.")
+    _ = @announce_traffic(edit mail, now, client, "{name} leaves.")
+    return
   }
 
   @members[seat].client = none
   @members[seat].cut_off_at = if departure is :cut_off { now } else { none }
-  @announce_traffic(edit mail, now, client, "{name} is away, and may come back.")
+  _ = @announce_traffic(edit mail, now, client, "{name} is away, and may come back.")
 
   // A game that everyone has quit is dropped, so it mustn't reach its end.
   if not @is_abandoned(now) { @hammer_if_decided(edit mail, now) }
@@ -386,7 +394,7 @@ pub fn Room.rejoin(
   seat = @seat_with(key) else fail unknown_seat
   displaced = replace(edit @members[seat].client, client)
   @members[seat].cut_off_at = none
-  @announce_traffic(edit mail, now, client, "{@members[seat].name} is back.")
+  _ = @announce_traffic(edit mail, now, client, "{@members[seat].name} is back.")
   @look(edit mail, seat)
   displaced
 }

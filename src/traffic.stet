@@ -14,9 +14,6 @@ pub fn Traffic.new() -> Traffic { Traffic {} }
 pub fn Traffic.add(edit self, now: MonotonicTime) -> Level {
   if now >= @period_end { self = Traffic { period_end: now + period } }
   @count += 1
-  if @is_usual() { return :usual }
+  if @count <= max_announced { return :usual }
   if @count == max_announced + 1 { :just_too_busy } else { :too_busy }
 }
-
-// Whether the latest to be counted was announced.
-pub fn Traffic.is_usual(self) -> Bool { @count <= max_announced }
