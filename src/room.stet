@@ -15,7 +15,7 @@ import ./market { Foul, Market }
 import ./quote
 import ./secrets { Secrets }
 import ./sheet { PlayerCount, Seat, Stamp, max_players }
-import ./timer { Alarm, Timer }
+import ./timer { Timer }
 import ./traffic { Traffic }
 import ./view
 
@@ -584,17 +584,25 @@ fn Room.consult(self, seat: Seat) -> Move fails nothing uses nothing {
   computer.choose(@playing().market, seat, @playing().clue(seat))
 }
 
+// Why a table has to act without any player's asking.
+pub type Alarm = warning | time_up | seller_gone | decided
+
 pub fn Room.alarm(self, now: MonotonicTime) -> Alarm? {
-  // Whoever has come or gone, time is up at the deadline.
-  claim (result == :time_up) == @is_out_of_time(now)
+  // Whoever has come or gone, a turn or an auction is over at its deadline. Until then, a turn is
+  // cut short just when its seller has gone, and with no warning.
+  claim (result is some(:time_up | :seller_gone))
+    == (@is_out_of_time(now) or @has_lost_its_seller(now))
 
-  // Until then, a turn is cut short just when its seller has gone, and with no warning.
-  claim (result == :seller_gone) == (@has_lost_its_seller(now) and not @is_out_of_time(now))
+  // The seller is said to be away just if they had gone by the deadline.
+  claim (result == :seller_gone)
+    == (@timer is some(countdown) and @has_lost_its_seller(min(now, countdown.deadline)))
 
-  alarm = (try @timer).alarm(now)
-  if alarm == :time_up { return alarm }
-  if @is_seller_gone(now) { return :seller_gone }
-  if @is_decided(now) { :decided } else { alarm }
+  // If both have come about since the table was last looked at, it's told which came first.
+  countdown = try @timer
+  if @is_seller_gone(min(now, countdown.deadline)) { return :seller_gone }
+  if countdown.is_up(now) { return :time_up }
+  if @is_decided(now) { return :decided }
+  if countdown.owes_warning(now) { :warning } else { none }
 }
 
 pub fn Room.sound(edit self, edit mail: Mail, now: MonotonicTime, alarm: Alarm) {
@@ -612,12 +620,13 @@ pub fn Room.sound(edit self, edit mail: Mail, now: MonotonicTime, alarm: Alarm) 
   claim if alarm is (:time_up | :seller_gone) { has_moved_on(old self, self) }
 
   market = @playing().market
+  seller = @members[market.seller()].name
   match (alarm, market.phase is :tearing) {
-    (:warning, true) =>
-      @warn(edit mail, "{@members[market.seller()].name} has {timer.warning_time} to tear.")
+    (:warning, true) => @warn(edit mail, "{seller} has {timer.warning_time} to tear.")
     (:warning, false) => @warn(edit mail, "Going, going... {timer.warning_time} left to bid.")
-    (:time_up, true) | (:seller_gone, _) => @sell_smallest_block(edit mail, now)
+    (:time_up, true) => @sell_smallest_block(edit mail, now, "Time is up")
     (:time_up, false) => @hammer(edit mail, now)
+    (:seller_gone, _) => @sell_smallest_block(edit mail, now, "{seller} is away")
     (:decided, _) => @hammer_if_decided(edit mail, now)
   }
 }
@@ -629,16 +638,12 @@ fn Room.is_seller_gone(self, now: MonotonicTime) -> Bool {
 }
 
 // Missing the turn would reward stalling, since a sale is compulsory.
-fn Room.sell_smallest_block(edit self, edit mail: Mail, now: MonotonicTime) {
+fn Room.sell_smallest_block(edit self, edit mail: Mail, now: MonotonicTime, reason: Str) {
   market = @playing().market
   seller = market.seller()
   name = @members[seller].name
   smallest =
     market.blocks_of(seller).min_by(block => block.size()) else panic("a seller has stamps")
-
-  // If both have come about since the table was last looked at, it's told which came first.
-  is_gone = @is_seller_gone(min(now, @running_timer().deadline))
-  reason: Text = if is_gone { "{name} is away" } else { "Time is up" }
   @announce(edit mail, "{reason}, so {name}'s smallest block is sold whole.")
   @tear(edit mail, now, seller, smallest.stamps)
 }

@@ -4,9 +4,6 @@ pub const warning_time = 15s
 
 pub type Timer { pub readonly deadline: MonotonicTime, has_warned: Bool = false }
 
-// A room raises the last two itself, when it has no bidder or no seller left to wait for.
-pub type Alarm = warning | time_up | decided | seller_gone
-
 pub fn Timer.new(now: MonotonicTime, allowed: Duration) -> Timer {
   Timer { deadline: now + allowed }
 }
@@ -16,11 +13,14 @@ pub fn Timer.extend(edit self, now: MonotonicTime, allowed: Duration) {
   if now + allowed > @deadline { self = Timer(now, allowed) }
 }
 
-pub fn Timer.alarm(self, now: MonotonicTime) -> Alarm? {
-  claim (result == :time_up) == (now >= @deadline)
+pub fn Timer.is_up(self, now: MonotonicTime) -> Bool {
+  claim result == (now >= @deadline)
 
-  if now >= @deadline { return :time_up }
-  if now + warning_time >= @deadline and not @has_warned { :warning } else { none }
+  now >= @deadline
+}
+
+pub fn Timer.owes_warning(self, now: MonotonicTime) -> Bool {
+  now + warning_time >= @deadline and not @has_warned
 }
 
 pub fn Timer.mark_warned(edit self) { @has_warned = true }
