@@ -6,7 +6,8 @@ import server/config
 import server/listener
 import ./command { Refusal }
 import ./hall { Shared }
-import ./room { ClientId, Departure }
+import ./mail { ClientId }
+import ./member { Departure }
 
 const max_input_size = 512  // A line has room to name every stamp on the sheet.
 const lobby_timeout = 10m   // how long a client without a seat may be silent

@@ -5,7 +5,9 @@ import shared_state { SharedState, Table, Tx, Visitor }
 import tasks
 import ./command { Action, Name, Refusal, Speech }
 import ./endings { Endings }
-import ./room { ClientId, Departure, Mail, Room }
+import ./mail { ClientId, Mail }
+import ./member { Departure }
+import ./room { Room }
 
 const max_outbox_size = 64 << 10  // A client that falls further behind than this is disconnected.
 const mail_arrived = tasks.Notify.new()

@@ -1,6 +1,7 @@
 import random { Rng }
 import ./command { Refusal }
-import ./room { ClientId, Mail, Room }
+import ./mail { ClientId, Mail }
+import ./room { Room }
 
 // A word, of characters that take 1 to 4 bytes, and the spaces after it.
 data Phrase { word: Text, gap: Int }

@@ -1,6 +1,6 @@
 // Who is connected to each person's seat, and the key that would take it.
 pub fn seats_of(room: Room) -> List<(ClientId?, Text)> {
-  room.members.filter_map(member => (member.client, try member.key))
+  room.members.filter_map(member => (member.client(), copy (try member.key())))
 }
 
 pub fn market_of(room: Room) -> Market? { (try room.game).market }

@@ -11,7 +11,9 @@ import ./endings { Ending }
 import ./game { Game, Reckoning }
 import ./hunch { Hunch }
 import ./latecomers { Latecomers }
+import ./mail { ClientId, Letter, Mail }
 import ./market { Foul, Market }
+import ./member { Departure, Member }
 import ./quote
 import ./secrets { Secrets }
 import ./sheet { PlayerCount, Seat, Stamp, max_players }
@@ -30,33 +32,6 @@ const time_without_people = 3m
 const time_to_follow = 1250ms
 
 const computer_names: List<Name> = ["ada", "bea", "cal", "dot", "eli", "fay"]
-
-pub type ClientId = distinct Int
-pub data Letter { to: ClientId, text: Text }
-pub type Mail = List<Letter>
-pub type Departure = quit | cut_off
-
-// A member who drops out of a game has no client, and keeps their seat for whoever has the key.
-// A computer has no key, so no client can ever take its seat.
-data Member {
-  name: Name,
-  key: Text?,
-  client: ClientId?,
-  cut_off_at: MonotonicTime? = none,
-  is_announced: Bool = false,  // whether the table has been told that they sat down
-} where key is not none or client is none
-
-fn Member.is_computer(self) -> Bool { @key is none }
-
-// How they're named in the list of who's at the table, and when they come or go.
-fn Member.title(self) -> Text {
-  if @is_computer() { "{@name} (computer)" } else { @name }
-}
-
-// Whether the game waits for their move, if someone who's cut off is given this long to come back.
-fn Member.is_awaited(self, now: MonotonicTime, time_away: Duration) -> Bool {
-  @is_computer() or @client is not none or (@cut_off_at is some(time) and now - time < time_away)
-}
 
 // In a game, a member's position is their seat.
 pub type Room {
@@ -98,7 +73,7 @@ pub type Room {
   claim every method except [playing, running_timer] {
     if (old @game) is not none and @game is none {
       @ending is some(ending) and every member in old @members {
-        if member.key is some(key) { ending.keys.has(key) }
+        if member.key() is some(key) { ending.keys.has(key) }
       }
     }
   }
@@ -114,39 +89,39 @@ pub fn Room.new(name: Name) -> Room { Room { name } }
 pub fn Room.is_abandoned(self, now: MonotonicTime) -> Bool {
   // No table stays open for 3 minutes after the last person has gone, or once they've all quit.
   claim if @has_no_person_for(3m, now) { result }
-  claim if every member in @members { member.client is none and member.cut_off_at is none } {
-    result
-  }
+  claim if every member in @members { member.presence is (:quit(_) | :computer) } { result }
 
   // Nobody loses a table that they're at, or a game to an outage of less than 3 minutes.
   claim if result {
     every member in @members {
-      member.client is none
-        and if @game is not none and member.cut_off_at is not none { @has_no_person_for(3m, now) }
+      member.client() is none
+        and if @game is not none and member.presence is :cut_off(_, _) {
+          @has_no_person_for(3m, now)
+        }
     }
   }
 
-  if @members.any(member => member.client is not none) { return false }
+  if @members.any(member => member.client() is not none) { return false }
   if @game is none { return true }
 
-  have_all_quit = @members.all(member => member.cut_off_at is none)
+  have_all_quit = @members.all(member => member.presence is (:quit(_) | :computer))
   have_all_quit or now - @last_departure_at >= time_without_people
 }
 
 fn Room.names(self) -> List<Text> { @members.map(member => member.name) }
 
-pub fn Room.keys(self) -> List<Text> { @members.filter_map(member => member.key) }
+pub fn Room.keys(self) -> List<Text> { @members.filter_map(member => copy (try member.key())) }
 
 pub fn Room.take_ending(edit self) -> Ending? { @ending.take() }
 
 fn Room.has_name(self, name: Name) -> Bool { @members.any(member => member.name == name) }
 
 spec fn Room.has_no_person_for(self, time: Duration, now: MonotonicTime) -> Bool {
-  now - @last_departure_at >= time and every member in @members { member.client is none }
+  now - @last_departure_at >= time and every member in @members { member.client() is none }
 }
 
 spec fn Room.is_at(self, client: ClientId, seat: Int) -> Bool {
-  @members.get(seat)?.client == client
+  @members.get(seat)?.client() == client
 }
 
 spec fn has_ended(before: Room, after: Room) -> Bool {
@@ -163,15 +138,16 @@ spec fn Room.is_out_of_time(self, now: MonotonicTime) -> Bool {
   @timer is some(countdown) and now >= countdown.deadline
 }
 
+// Whether this is a person who has quit, or was cut off at least this long ago.
+spec fn has_been_gone_for(member: Member, time: Duration, now: MonotonicTime) -> Bool {
+  member.presence is :quit(_) or (member.presence is :cut_off(_, since) and now - since >= time)
+}
+
 // Whether all who could raise the bid are people who are away, and none of them was cut off in the
 // last minute.
 spec fn Room.owes_no_wait(self, now: MonotonicTime) -> Bool {
   @game is some(game) and every seat, member in @members {
-    if game.market.may_bid(seat, game.market.cash[seat]) {
-      not member.is_computer()
-        and member.client is none
-        and if member.cut_off_at is some(time) { now - time >= 60s }
-    }
+    if game.market.may_bid(seat, game.market.cash[seat]) { has_been_gone_for(member, 60s, now) }
   }
 }
 
@@ -180,16 +156,15 @@ spec fn Room.has_lost_its_seller(self, now: MonotonicTime) -> Bool {
   @game is some(game)
     and game.market.phase is :tearing
     and @members.get(game.market.turn % game.market.players) is some(seller)
-    and seller.key is not none
-    and seller.client is none
-    and if seller.cut_off_at is some(time) { now - time >= 3m }
+    and has_been_gone_for(seller, 3m, now)
 }
 
 // Whether all that was added to the mail is this text, once for each member who's connected.
 spec fn was_sent_to(members: [Member], text: Str, before: [Letter], after: [Letter]) -> Bool {
   after.size >= before.size
     and after[..before.size] == before
-    and after[before.size..].map(letter => letter.to) == members.filter_map(member => member.client)
+    and after[before.size..].map(letter => letter.to)
+      == members.filter_map(member => member.client())
     and every letter in after[before.size..] { letter.text == text }
 }
 
@@ -204,7 +179,7 @@ spec fn was_said(
 ) -> Bool {
   if speaker.is_announced { return was_sent_to(members, talk, before, after) }
 
-  others = members.filter(member => member.client != speaker.client)
+  others = members.filter(member => member.client() != speaker.client())
   any at in 0..=after.size {
     was_sent_to(others, "{speaker.name} sat down unannounced.", before, after[..at])
       and was_sent_to(members, talk, after[..at], after)
@@ -212,7 +187,7 @@ spec fn was_said(
 }
 
 fn Room.seat_of(self, client: ClientId) -> Seat {
-  @members.find_where(member => member.client == client) else panic("they have a seat")
+  @members.find_where(member => member.client() == client) else panic("they have a seat")
 }
 
 fn Room.playing(self) -> edit Game { @game else panic("a game is on") }
@@ -220,14 +195,14 @@ fn Room.playing(self) -> edit Game { @game else panic("a game is on") }
 fn Room.running_timer(self) -> edit Timer { @timer else panic("a game always has a timer") }
 
 fn Room.tell(self, edit mail: Mail, seat: Seat, text: Str) {
-  if @members[seat].client is some(client) { mail.push(Letter { to: client, text }) }
+  if @members[seat].client() is some(client) { mail.push(Letter { to: client, text }) }
 }
 
 fn tell_each(edit mail: Mail, members: [Member], text: Str) {
   claim was_sent_to(members, text, old mail, mail)
 
   for member in members {
-    if member.client is some(client) { mail.push(Letter { to: client, text }) }
+    if member.client() is some(client) { mail.push(Letter { to: client, text }) }
   }
 }
 
@@ -244,7 +219,7 @@ fn Room.announce_traffic(
 ) -> Bool {
   level = @traffic.add(now)
   for seat, member in @members {
-    if level is :usual or member.client == mover {
+    if level is :usual or member.client() == mover {
       @tell(edit mail, seat, text)
     } else if level is :just_too_busy {
       @tell(edit mail, seat, "So many are coming and going that you won't be told for a while.")
@@ -280,7 +255,7 @@ pub fn Room.join(edit self, edit mail: Mail, now: MonotonicTime, client: ClientI
 
   @chatter.admit(now, name, people)
   key = codec.hex(Random.bytes(16))
-  @members.push(Member { name, key, client })
+  @members.push(Member { name, presence: :connected(key, client) })
   mail.push(Letter { to: client, text: "If you're cut off in a game, type: rejoin {@name} {key}" })
   if @members.size > max_players { @dismiss(edit mail, now, client, @last_computer()) }
   @announce_newcomer(edit mail, now, client)
@@ -311,7 +286,7 @@ fn Room.seat_computer(edit self, edit mail: Mail, now: MonotonicTime, client: Cl
   if @members.size >= max_players { fail Refusal { reason: "This table is full." } }
 
   name = computer_names.first_where(each => not @has_name(each)) else panic("each seat has a name")
-  @members.push(Member { name, key: none, client: none })
+  @members.push(Member { name, presence: :computer })
   @announce_newcomer(edit mail, now, client)
 }
 
@@ -337,11 +312,11 @@ pub fn Room.leave(
   // they quit.
   claim if @game is not none {
     any seat, was in old @members {
-      was.client == client
+      was.presence is :connected(key, holder)
+        and holder == client
         and @members == (old @members).with_item_at(seat, Member {
           ..was,
-          client: none,
-          cut_off_at: if departure is :quit { none } else { now },
+          presence: if departure is :quit { :quit(key) } else { :cut_off(key, now) },
         })
     }
   }
@@ -355,8 +330,7 @@ pub fn Room.leave(
     return
   }
 
-  @members[seat].client = none
-  @members[seat].cut_off_at = if departure is :cut_off { now } else { none }
+  @members[seat].disconnect(now, departure)
   _ = @announce_traffic(edit mail, now, client, "{name} is away, and may come back.")
 
   // A game that everyone has quit is dropped, so it mustn't reach its end.
@@ -364,7 +338,7 @@ pub fn Room.leave(
 }
 
 fn Room.seat_with(self, key: Str) -> Seat? {
-  @members.find_where(member => member.key is some(own) and sha256.constant_time_eq(own, key))
+  @members.find_where(member => member.key() is some(own) and sha256.constant_time_eq(own, key))
 }
 
 pub fn Room.has_key(self, key: Str) -> Bool { @seat_with(key) is not none }
@@ -380,20 +354,20 @@ pub fn Room.rejoin(
   key: Str,
 ) -> ClientId? {
   // A seat changes hands only for its own key, and that key always gets it back.
-  claim succeeds == (old @members).any(member => member.key == key)
+  claim succeeds == (old @members).any(member => member.key() == key)
   claim if fails { identical(self, old self) and mail == old mail }
   claim if succeeds {
     any seat, was in old @members {
-      was.key == key
-        and result == was.client
+      was.key() == key
+        and result == was.client()
         and @members
-          == (old @members).with_item_at(seat, Member { ..was, client, cut_off_at: none })
+          == (old @members).with_item_at(seat, Member { ..was, presence: :connected(key, client) })
     }
   }
 
   seat = @seat_with(key) else fail unknown_seat
-  displaced = replace(edit @members[seat].client, client)
-  @members[seat].cut_off_at = none
+  displaced = @members[seat].client()
+  @members[seat].presence = :connected(key, client)
   _ = @announce_traffic(edit mail, now, client, "{@members[seat].name} is back.")
   @look(edit mail, seat)
   displaced
@@ -415,7 +389,7 @@ pub fn Room.say(edit self, edit mail: Mail, now: MonotonicTime, client: ClientId
   claim if fails { identical(self, old self) and mail == old mail }
   claim if succeeds {
     any seat, was in old @members {
-      was.client == client
+      was.client() == client
         and @members == (old @members).with_item_at(seat, Member { ..was, is_announced: true })
     }
   }
@@ -423,7 +397,7 @@ pub fn Room.say(edit self, edit mail: Mail, now: MonotonicTime, client: ClientId
   // The same lines go to each person who's connected at this table, under the speaker's name.
   claim if succeeds {
     any speaker in old @members {
-      speaker.client == client
+      speaker.client() == client
         and was_said(
           old @members,
           speaker,
@@ -444,7 +418,7 @@ pub fn Room.say(edit self, edit mail: Mail, now: MonotonicTime, client: ClientId
   }
 
   if not is_announced {
-    others = @members.filter(member => member.client != client)
+    others = @members.filter(member => member.client() != client)
     tell_each(edit mail, others, "{name} sat down unannounced.")
   }
 
@@ -758,7 +732,7 @@ fn Room.finish(edit self, edit mail: Mail, reckoning: Reckoning) {
   @game = none
   @timer = none
   @latecomers = Latecomers()
-  @members.retain(member => member.is_computer() or member.client is not none)
+  @members.retain(member => member.is_computer() or member.client() is not none)
   @announce(edit mail, @roll_call())
 }
 
@@ -782,7 +756,7 @@ fn Room.confide(self, edit mail: Mail, seat: Seat, confidence: Confidence) fails
   claim never uses Secrets.read_face
 
   // It writes one letter, to whoever has that seat, or none if they're away.
-  claim if @members.get(seat)?.client is some(client) {
+  claim if @members.get(seat)?.client() is some(client) {
     mail.last() is some(letter) and letter.to == client and mail == old mail + [letter]
   } else {
     mail == old mail

@@ -19,8 +19,8 @@ type Sitting { room: Room, now: MonotonicTime, mail: Mail = [] }
 // Each person's client has their seat's number, and their key is that number after `key_start`.
 fn Sitting.new(take game: Game, key_start: Str = "key", computers: [Seat] = []) -> Sitting {
   members = List.filled_by(game.market.players, seat => {
-    if computers.has(seat) { return Member { name: names[seat], key: none, client: none } }
-    Member { name: names[seat], key: "{key_start}{seat}", client: ClientId(seat) }
+    if computers.has(seat) { return Member { name: names[seat], presence: :computer } }
+    Member { name: names[seat], presence: :connected("{key_start}{seat}", ClientId(seat)) }
   })
 
   var sitting = Sitting { room: Room { name: "main", members }, now: Clock.monotonic() }
@@ -28,7 +28,9 @@ fn Sitting.new(take game: Game, key_start: Str = "key", computers: [Seat] = []) 
   sitting
 }
 
-fn Sitting.key_of(self, seat: Seat) -> Text { @room.members[seat].key else panic("it's a person") }
+fn Sitting.key_of(self, seat: Seat) -> Text {
+  @room.members[seat].key() else panic("it's a person")
+}
 
 fn random_stamps(edit rng: Rng, from: [Stamp]) -> List<Stamp> {
   area = Area.between(from[rng.below(from.size)], from[rng.below(from.size)])
@@ -45,7 +47,7 @@ fn Sitting.move_at_random(edit self, edit rng: Rng, seat: Seat, asker: Seat?) {
   if @room.members[seat].is_computer() { return @room.move_computer(edit @mail, @now) }
 
   client = ClientId(seat)
-  if @room.members[seat].client is none {
+  if @room.members[seat].client() is none {
     _ = @room.rejoin(edit @mail, @now, client, @key_of(seat))
     return
   }
@@ -247,7 +249,7 @@ test "seats and sheets are drawn evenly, and no game or key repeats"
   expect Set.of(places).size >= 100
 
   expect rooms.all(room => rooms.count(other => other.game == room.game) == 1)
-  expect Set.of(rooms.flat_map(room => room.members.map(member => member.key))).size == 3 * 120
+  expect Set.of(rooms.flat_map(room => room.keys())).size == 3 * 120
 }
 
 // With few enough seeds, a player could try them all and see which one gives their clue.
@@ -258,7 +260,7 @@ test "each of eight random bytes changes the game, and a key has sixteen" {
     room.join(edit mail, Clock.monotonic(), ClientId(seat), names[seat])
   }
 
-  expect room.members[0].key == "000102030405060708090a0b0c0d0e0f"
+  expect room.members[0].key() == "000102030405060708090a0b0c0d0e0f"
 
   games = List.filled_by(9, changed => {
     var started = copy room, letters: Mail = []
@@ -287,7 +289,7 @@ data Step {
 // The hall drops a game that everyone has quit, so these games never go on after that.
 fn Sitting.is_last_to_quit(self, seat: Seat) -> Bool {
   @room.members.all(member => {
-    member.client == ClientId(seat) or (member.client is none and member.cut_off_at is none)
+    member.client() == ClientId(seat) or member.presence is (:quit(_) | :computer)
   })
 }
 
@@ -297,7 +299,7 @@ fn Sitting.choose_deed(self, edit rng: Rng, seat: Seat) -> Deed {
   }
 
   if @room.members[seat].is_computer() { return @computers_deed(seat) }
-  if @room.members[seat].client is none {
+  if @room.members[seat].client() is none {
     return if rng.below(5) == 0 { :rejoin } else { :wait(0s) }
   }
 

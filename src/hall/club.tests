@@ -5,9 +5,10 @@ import ../command { Name, Refusal }
 import ../game
 import ../hall { Hall, begin_unshuffled, empty_hall, market_at, open_tables, seats_at }
 import ../helpers { errors_in, plate_of }
+import ../mail { ClientId }
 import ../market { Market }
+import ../member { Departure }
 import ../plate { Plate }
-import ../room { ClientId, Departure }
 
 pub data Remark { line: Text, at: MonotonicTime }
 

@@ -4,7 +4,8 @@ import shared_state { Tx }
 import tasks
 import ../command { Name, Refusal }
 import ../hall { Hall, empty_hall, is_connected, outbox_limit, present_at, random_action, seats_at }
-import ../room { ClientId, Departure }
+import ../mail { ClientId }
+import ../member { Departure }
 
 test "a rival who keeps coming and going can't get a slow reader disconnected" {
   var hall = empty_hall(), tx = Tx.for_test()

@@ -3,7 +3,7 @@ import clock { FakeRandom }
 import random { Rng }
 import ./club { Club, Remark, any_phase }
 import ../command { Refusal }
-import ../room { Departure }
+import ../member { Departure }
 
 test "a game with computers is dropped just 3 minutes after the last connection ended" {
   var club = Club(["ann", "bob"], 1, any_phase())

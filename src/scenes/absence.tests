@@ -3,7 +3,7 @@ import server/scenarios { close, wait }
 import ../main {
   begin, hear, line_with, lone_hint, no_seat, seat, send, start, too_late, wait_until, with_server,
 }
-import ../room { Departure }
+import ../member { Departure }
 
 test "a lot that nobody is there to bid for stays with its seller at once" with scenarios {
   with_server(() => {

@@ -4,7 +4,7 @@ import server/scenarios { close, wait, write_bytes }
 import ../main {
   hear, line_with, no_seat, play_without_bids, seat, send, start, wait_until, with_server,
 }
-import ../room { Departure }
+import ../member { Departure }
 
 test "a seat is kept for its key, and for nothing else" with scenarios {
   with_server(() => {
