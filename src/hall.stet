@@ -5,7 +5,7 @@ import shared_state { SharedState, Table, Tx, Visitor }
 import tasks
 import ./command { Action, Name, Refusal, Speech }
 import ./endings { Endings }
-import ./mail { ClientId, Mail }
+import ./mail { ClientId, News }
 import ./member { Departure }
 import ./room { Room }
 
@@ -46,10 +46,6 @@ pub fn Hall.tell(edit self, edit tx: Tx, client: ClientId, text: Str) {
   tx.wake_all(doorbell(client))
 }
 
-fn Hall.deliver(edit self, edit tx: Tx, mail: Mail) {
-  for letter in mail { @tell(edit tx, letter.to, letter.text) }
-}
-
 pub fn Hall.has_mail(self, client: ClientId) -> Bool { @clients.at(client).outbox.text != "" }
 
 pub fn Hall.take_outbox(edit self, client: ClientId) -> Outbox {
@@ -74,13 +70,24 @@ fn Hall.close_if_abandoned(edit self, table_name: Name, now: MonotonicTime) {
   if @rooms.get(table_name) is some(each) and each.is_abandoned(now) { @rooms.remove(table_name) }
 }
 
-// Follows anything that may end a game. If everyone was away, its table then has to close.
-fn Hall.wind_up(edit self, table_name: Name, now: MonotonicTime) {
-  if @rooms.at_to_edit(table_name).take_ending() is some(ending) {
-    @endings.add(now, table_name, ending)
-  }
+// Every change at a table goes through here, so that all of its news is acted on.
+fn Hall.change_room<E>(
+  edit self,
+  edit tx: Tx,
+  table_name: Name,
+  now: MonotonicTime,
+  change: fn(edit Room, edit News) fails E,
+) {
+  var news = News {}
+  change(edit @rooms.at_to_edit(table_name), edit news)
 
+  // A key that's been in a newer game shows only that game.
+  @endings.forget(table_name, news.dealt_in)
+  if news.ending is some(ending) { @endings.add(now, table_name, ending) }
+
+  // The last person may have left, or a game may have ended with everyone away.
   @close_if_abandoned(table_name, now)
+  for letter in news.mail { @tell(edit tx, letter.to, letter.text) }
 }
 
 pub fn Hall.disconnect(edit self, edit tx: Tx, client: ClientId, departure: Departure) {
@@ -90,10 +97,7 @@ pub fn Hall.disconnect(edit self, edit tx: Tx, client: ClientId, departure: Depa
   name = table_name else return
 
   now = Clock.monotonic()
-  var mail: Mail = []
-  @rooms.at_to_edit(name).leave(edit mail, now, client, departure)
-  @wind_up(name, now)
-  @deliver(edit tx, mail)
+  @change_room(edit tx, name, now, (room, news) => room.leave(edit news, now, client, departure))
 }
 
 fn Hall.check_may_sit(self, client: ClientId) {
@@ -107,11 +111,14 @@ pub fn Hall.join(edit self, edit tx: Tx, client: ClientId, name: Name, table_nam
   @check_may_sit(client)
   now = Clock.monotonic()
   @close_if_abandoned(table_name, now)
-
-  var mail: Mail = []
-  @rooms.get_or_insert(table_name, Room(table_name)).join(edit mail, now, client, name)
+  if not @rooms.has(table_name) { @rooms.put(table_name, Room(table_name)) }
+  @change_room(
+    edit tx,
+    table_name,
+    now,
+    (room, news) => room.join(edit news.mail, now, client, name),
+  )
   @clients.at_to_edit(client).table_name = table_name
-  @deliver(edit tx, mail)
 }
 
 pub fn Hall.rejoin(edit self, edit tx: Tx, client: ClientId, table_name: Name, key: Str) {
@@ -120,21 +127,29 @@ pub fn Hall.rejoin(edit self, edit tx: Tx, client: ClientId, table_name: Name, k
   @close_if_abandoned(table_name, now)
   ending = @endings.find(now, table_name, key)
   if ending is some(text) { @tell(edit tx, client, text) }
-  if @rooms.get(table_name)?.has_key(key) != true {
-    if ending is none { fail room.unknown_seat }
+  seat = @rooms.get(table_name)?.seat_with(key) else {
+    if ending is none {
+      fail Refusal { reason: "No seat has that key. Its game may be over." }
+    }
+
     return @tell(edit tx, client, "That game is over. Type join and your name to sit down.")
   }
 
-  var mail: Mail = []
-  if @rooms.at_to_edit(table_name).rejoin(edit mail, now, client, key) is some(displaced) {
-    @tell(edit tx, displaced, "! Your seat was taken over by another connection.")
-    edit old_client = @clients.at_to_edit(displaced)
-    old_client.table_name = none
-    old_client.outbox.is_last = true
-  }
+  var displaced: ClientId? = none
+  @change_room(edit tx, table_name, now, (room, news) => {
+    displaced = room.rejoin(edit news.mail, now, client, seat, key)
+  })
 
   @clients.at_to_edit(client).table_name = table_name
-  @deliver(edit tx, mail)
+  if displaced is some(old_client) { @unseat(edit tx, old_client) }
+}
+
+// Ends a connection whose seat has been taken.
+fn Hall.unseat(edit self, edit tx: Tx, client: ClientId) {
+  @tell(edit tx, client, "! Your seat was taken over by another connection.")
+  edit unseated = @clients.at_to_edit(client)
+  unseated.table_name = none
+  unseated.outbox.is_last = true
 }
 
 fn Hall.table_of(self, client: ClientId) -> Name {
@@ -145,20 +160,18 @@ fn Hall.table_of(self, client: ClientId) -> Name {
 pub fn Hall.act(edit self, edit tx: Tx, client: ClientId, action: Action) {
   table_name = @table_of(client)
   now = Clock.monotonic()
-  var mail: Mail = []
-  @rooms.at_to_edit(table_name).act(edit mail, now, client, action)
-
-  // A key that's been in a newer game shows only that game.
-  if action is :start { @endings.forget(table_name, @rooms.at(table_name).keys()) }
-  @wind_up(table_name, now)
-  @deliver(edit tx, mail)
+  @change_room(edit tx, table_name, now, (room, news) => room.act(edit news, now, client, action))
 }
 
 pub fn Hall.say(edit self, edit tx: Tx, client: ClientId, speech: Speech) {
   table_name = @table_of(client)
-  var mail: Mail = []
-  @rooms.at_to_edit(table_name).say(edit mail, Clock.monotonic(), client, speech)
-  @deliver(edit tx, mail)
+  now = Clock.monotonic()
+  @change_room(
+    edit tx,
+    table_name,
+    now,
+    (room, news) => room.say(edit news.mail, now, client, speech),
+  )
 }
 
 pub fn Hall.tables_with_alarms(self, now: MonotonicTime) -> List<Name> {
@@ -176,16 +189,13 @@ pub fn Hall.sound_alarm(edit self, edit tx: Tx, table_name: Name, now: Monotonic
 
   @close_if_abandoned(table_name, now)
   alarm = (@rooms.get(table_name) else return).alarm(now)
-
-  var mail: Mail = []
-  if alarm is some(due) {
-    @rooms.at_to_edit(table_name).sound(edit mail, now, due)
-  } else {
-    @rooms.at_to_edit(table_name).move_computer(edit mail, now)
-  }
-
-  @wind_up(table_name, now)
-  @deliver(edit tx, mail)
+  @change_room(edit tx, table_name, now, (room, news) => {
+    if alarm is some(due) {
+      room.sound(edit news, now, due)
+    } else {
+      room.move_computer(edit news, now)
+    }
+  })
 }
 
 // Runs every table's timer and its computers, for as long as the server does.

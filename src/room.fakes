@@ -11,6 +11,6 @@ pub fn is_awaited(room: Room, seat: Seat, now: MonotonicTime) -> Bool {
 
 // Begins this game, with everyone in the order that they sat down.
 pub fn begin_unshuffled(edit room: Room, now: MonotonicTime, take game: Game) {
-  var mail: Mail = []
-  room.begin(edit mail, now, game)
+  var news = News {}
+  room.begin(edit news, now, game)
 }

@@ -11,7 +11,7 @@ import ./endings { Ending }
 import ./game { Game, Reckoning }
 import ./hunch { Hunch }
 import ./latecomers { Latecomers }
-import ./mail { ClientId, Letter, Mail }
+import ./mail { ClientId, Letter, Mail, News }
 import ./market { Foul, Market }
 import ./member { Departure, Member }
 import ./quote
@@ -39,7 +39,6 @@ pub type Room {
   members: List<Member> = [],
   game: Game? = none,
   timer: Timer? = none,
-  ending: Ending? = none,  // from the end of a game until the hall takes it
   traffic: Traffic = Traffic(),
   chatter: Chatter = Chatter(),
   latecomers: Latecomers = Latecomers(),
@@ -69,13 +68,9 @@ pub type Room {
     }
   }
 
-  // However a game ends, it leaves an ending for the key of each of its people.
-  claim every method except [playing, running_timer] {
-    if (old @game) is not none and @game is none {
-      @ending is some(ending) and every member in old @members {
-        if member.key() is some(key) { ending.keys.has(key) }
-      }
-    }
+  // Only these four can end a game, and each of them claims `reports_any_ending`.
+  claim every pub method except [act, leave, move_computer, sound] {
+    if (old @game) is not none { @game is not none }
   }
 
   // Only someone's leaving restarts the time that a table may go without people.
@@ -110,9 +105,7 @@ pub fn Room.is_abandoned(self, now: MonotonicTime) -> Bool {
 
 fn Room.names(self) -> List<Text> { @members.map(member => member.name) }
 
-pub fn Room.keys(self) -> List<Text> { @members.filter_map(member => copy (try member.key())) }
-
-pub fn Room.take_ending(edit self) -> Ending? { @ending.take() }
+fn Room.keys(self) -> List<Text> { @members.filter_map(member => copy (try member.key())) }
 
 fn Room.has_name(self, name: Name) -> Bool { @members.any(member => member.name == name) }
 
@@ -126,6 +119,15 @@ spec fn Room.is_at(self, client: ClientId, seat: Int) -> Bool {
 
 spec fn has_ended(before: Room, after: Room) -> Bool {
   before.game is not none and after.game is none
+}
+
+// Whether, if a game has ended, the news has an ending for the key of each of its people.
+spec fn reports_any_ending(before: Room, after: Room, news: News) -> Bool {
+  if has_ended(before, after) {
+    news.ending is some(ending) and every member in before.members {
+      if member.key() is some(key) { ending.keys.has(key) }
+    }
+  }
 }
 
 spec fn has_moved_on(before: Room, after: Room) -> Bool {
@@ -301,12 +303,13 @@ fn Room.dismiss(edit self, edit mail: Mail, now: MonotonicTime, client: ClientId
 
 pub fn Room.leave(
   edit self,
-  edit mail: Mail,
+  edit news: News,
   now: MonotonicTime,
   client: ClientId,
   departure: Departure,
 ) {
   claim @last_departure_at == now
+  claim reports_any_ending(old self, self, news)
 
   // In a game, the seat is kept, and nobody else gets it or loses theirs. The time is noted unless
   // they quit.
@@ -326,24 +329,24 @@ pub fn Room.leave(
   @last_departure_at = now
   if @game is none {
     _ = @members.remove(seat)
-    _ = @announce_traffic(edit mail, now, client, "{name} leaves.")
+    _ = @announce_traffic(edit news.mail, now, client, "{name} leaves.")
     return
   }
 
   @members[seat].disconnect(now, departure)
-  _ = @announce_traffic(edit mail, now, client, "{name} is away, and may come back.")
+  _ = @announce_traffic(edit news.mail, now, client, "{name} is away, and may come back.")
 
   // A game that everyone has quit is dropped, so it mustn't reach its end.
-  if not @is_abandoned(now) { @hammer_if_decided(edit mail, now) }
+  if not @is_abandoned(now) { @hammer_if_decided(edit news, now) }
 }
 
-fn Room.seat_with(self, key: Str) -> Seat? {
+pub fn Room.seat_with(self, key: Str) -> Seat? {
+  // A key always finds its own seat, and never another.
+  claim (result is not none) == @members.any(member => member.key() == key)
+  claim if result is some(seat) { @members.get(seat)?.key() == key }
+
   @members.find_where(member => member.key() is some(own) and sha256.constant_time_eq(own, key))
 }
-
-pub fn Room.has_key(self, key: Str) -> Bool { @seat_with(key) is not none }
-
-pub const unknown_seat: Refusal = Refusal { reason: "No seat has that key. Its game may be over." }
 
 // Returns the client that had the seat, since the server may not have noticed that it was cut off.
 pub fn Room.rejoin(
@@ -351,21 +354,17 @@ pub fn Room.rejoin(
   edit mail: Mail,
   now: MonotonicTime,
   client: ClientId,
+  seat: Seat,
   key: Str,
-) -> ClientId? {
-  // A seat changes hands only for its own key, and that key always gets it back.
-  claim succeeds == (old @members).any(member => member.key() == key)
-  claim if fails { identical(self, old self) and mail == old mail }
-  claim if succeeds {
-    any seat, was in old @members {
-      was.key() == key
-        and result == was.client()
-        and @members
-          == (old @members).with_item_at(seat, Member { ..was, presence: :connected(key, client) })
-    }
-  }
+) -> ClientId? fails nothing {
+  // A seat changes hands only for its own key, and no other seat does.
+  proved require @members.get(seat)?.key() == key
+  claim result == (old @members)[seat].client()
+  claim @members == (old @members).with_item_at(seat, Member {
+    ..(old @members)[seat],
+    presence: :connected(key, client),
+  })
 
-  seat = @seat_with(key) else fail unknown_seat
   displaced = @members[seat].client()
   @members[seat].presence = :connected(key, client)
   _ = @announce_traffic(edit mail, now, client, "{@members[seat].name} is back.")
@@ -426,7 +425,7 @@ pub fn Room.say(edit self, edit mail: Mail, now: MonotonicTime, client: ClientId
   @members[seat].is_announced = true
 }
 
-pub fn Room.act(edit self, edit mail: Mail, now: MonotonicTime, client: ClientId, action: Action) {
+pub fn Room.act(edit self, edit news: News, now: MonotonicTime, client: ClientId, action: Action) {
   // A client moves only for their own seat, and only as they asked.
   claim before Market.tear(_, seat, stamps) {
     (old self).is_at(client, seat) and action is :tear(named) and named == stamps
@@ -444,6 +443,7 @@ pub fn Room.act(edit self, edit mail: Mail, now: MonotonicTime, client: ClientId
 
   // No move changes who has which seat, until the game ends.
   claim if (old @game) is not none and @game is not none { @members == old @members }
+  claim reports_any_ending(old self, self, news)
 
   if @game is none and action is not (:seat_computer | :dismiss(_) | :start | :look) {
     fail Refusal { reason: "The game hasn't begun. Type start when everyone is here." }
@@ -454,39 +454,39 @@ pub fn Room.act(edit self, edit mail: Mail, now: MonotonicTime, client: ClientId
     fail Refusal { reason: "Too late: that lot has gone." }
   }
 
-  @carry_out(edit mail, now, client, seat, action) catch Foul(foul) {
+  @carry_out(edit news, now, client, seat, action) catch Foul(foul) {
     fail Refusal { reason: view.foul(foul) }
   }
 }
 
 fn Room.carry_out(
   edit self,
-  edit mail: Mail,
+  edit news: News,
   now: MonotonicTime,
   client: ClientId,
   seat: Seat,
   action: Action,
 ) {
   match action {
-    :seat_computer => @seat_computer(edit mail, now, client)
-    :dismiss(name) => @dismiss(edit mail, now, client, name)
+    :seat_computer => @seat_computer(edit news.mail, now, client)
+    :dismiss(name) => @dismiss(edit news.mail, now, client, name)
     :start => {
       var rng = random.new(Random.bytes(8).load_le64(0))
-      @start(edit mail, now, edit rng)
+      @start(edit news, now, edit rng)
     }
-    :look => @look(edit mail, seat)
-    :tear(stamps) => @tear(edit mail, now, seat, stamps)
-    :bid(amount) => @bid(edit mail, now, seat, amount)
-    :pass => @pass(edit mail, now, seat)
-    :odds => @confide(edit mail, seat, :odds)
+    :look => @look(edit news.mail, seat)
+    :tear(stamps) => @tear(edit news, now, seat, stamps)
+    :bid(amount) => @bid(edit news, now, seat, amount)
+    :pass => @pass(edit news, now, seat)
+    :odds => @confide(edit news.mail, seat, :odds)
     :value(stamps) => {
       block = Block.of(stamps) else fail Foul.not_in_one_piece
       if not @playing().market.is_in_one_block(block) { fail Foul.not_from_one_block }
-      @confide(edit mail, seat, :estimate(block))
+      @confide(edit news.mail, seat, :estimate(block))
     }
     :value_lot => {
       lot = @playing().market.lot() else fail Foul.no_auction
-      @confide(edit mail, seat, :estimate(lot))
+      @confide(edit news.mail, seat, :estimate(lot))
     }
   }
 }
@@ -517,7 +517,7 @@ pub fn Room.computer_to_move(self, now: MonotonicTime) -> Seat? {
   }
 }
 
-pub fn Room.move_computer(edit self, edit mail: Mail, now: MonotonicTime) {
+pub fn Room.move_computer(edit self, edit news: News, now: MonotonicTime) {
   // A computer moves only for its own seat, and only as it chose.
   claim before Market.tear(_, seat, stamps) {
     last Room.consult(_, whose) returned :tear(chosen) and whose == seat and chosen == stamps
@@ -536,12 +536,13 @@ pub fn Room.move_computer(edit self, edit mail: Mail, now: MonotonicTime) {
   // The market never refuses its move, so it can't hold up the table by trying a bad one.
   claim succeeds
   claim if @game is not none { @members == old @members }
+  claim reports_any_ending(old self, self, news)
 
   seat = @computer_to_move(now) else return
   match @consult(seat) {
-    :tear(stamps) => @tear(edit mail, now, seat, stamps)
-    :bid(amount) => @bid(edit mail, now, seat, amount)
-    :pass => @pass(edit mail, now, seat)
+    :tear(stamps) => @tear(edit news, now, seat, stamps)
+    :bid(amount) => @bid(edit news, now, seat, amount)
+    :pass => @pass(edit news, now, seat)
   }
 }
 
@@ -579,11 +580,12 @@ pub fn Room.alarm(self, now: MonotonicTime) -> Alarm? {
   if countdown.owes_warning(now) { :warning } else { none }
 }
 
-pub fn Room.sound(edit self, edit mail: Mail, now: MonotonicTime, alarm: Alarm) {
+pub fn Room.sound(edit self, edit news: News, now: MonotonicTime, alarm: Alarm) {
   proved require if alarm is :time_up { @is_out_of_time(now) }
   proved require if alarm is :seller_gone { @has_lost_its_seller(now) }
   claim succeeds
   claim if @game is not none { @members == old @members }
+  claim reports_any_ending(old self, self, news)
 
   // Nobody's turn is cut short unless they've quit or been cut off for 3 minutes.
   claim before Market.tear(_, _, _) {
@@ -596,12 +598,12 @@ pub fn Room.sound(edit self, edit mail: Mail, now: MonotonicTime, alarm: Alarm) 
   market = @playing().market
   seller = @members[market.seller()].name
   match (alarm, market.phase is :tearing) {
-    (:warning, true) => @warn(edit mail, "{seller} has {timer.warning_time} to tear.")
-    (:warning, false) => @warn(edit mail, "Going, going... {timer.warning_time} left to bid.")
-    (:time_up, true) => @sell_smallest_block(edit mail, now, "Time is up")
-    (:time_up, false) => @hammer(edit mail, now)
-    (:seller_gone, _) => @sell_smallest_block(edit mail, now, "{seller} is away")
-    (:decided, _) => @hammer_if_decided(edit mail, now)
+    (:warning, true) => @warn(edit news.mail, "{seller} has {timer.warning_time} to tear.")
+    (:warning, false) => @warn(edit news.mail, "Going, going... {timer.warning_time} left to bid.")
+    (:time_up, true) => @sell_smallest_block(edit news, now, "Time is up")
+    (:time_up, false) => @hammer(edit news, now)
+    (:seller_gone, _) => @sell_smallest_block(edit news, now, "{seller} is away")
+    (:decided, _) => @hammer_if_decided(edit news, now)
   }
 }
 
@@ -612,14 +614,14 @@ fn Room.is_seller_gone(self, now: MonotonicTime) -> Bool {
 }
 
 // Missing the turn would reward stalling, since a sale is compulsory.
-fn Room.sell_smallest_block(edit self, edit mail: Mail, now: MonotonicTime, reason: Str) {
+fn Room.sell_smallest_block(edit self, edit news: News, now: MonotonicTime, reason: Str) {
   market = @playing().market
   seller = market.seller()
   name = @members[seller].name
   smallest =
     market.blocks_of(seller).min_by(block => block.size()) else panic("a seller has stamps")
-  @announce(edit mail, "{reason}, so {name}'s smallest block is sold whole.")
-  @tear(edit mail, now, seller, smallest.stamps)
+  @announce(edit news.mail, "{reason}, so {name}'s smallest block is sold whole.")
+  @tear(edit news, now, seller, smallest.stamps)
 }
 
 fn Room.warn(edit self, edit mail: Mail, text: Str) {
@@ -627,50 +629,54 @@ fn Room.warn(edit self, edit mail: Mail, text: Str) {
   @announce(edit mail, text)
 }
 
-fn Room.start(edit self, edit mail: Mail, now: MonotonicTime, edit rng: Rng) {
+fn Room.start(edit self, edit news: News, now: MonotonicTime, edit rng: Rng) {
   @check_between_games()
   players = PlayerCount.of(@members.size)
     else fail Refusal { reason: "A game needs at least 3 collectors." }
 
   rng.shuffle(edit @members)
-  @begin(edit mail, now, Game(edit rng, players))
+  @begin(edit news, now, Game(edit rng, players))
 }
 
-fn Room.begin(edit self, edit mail: Mail, now: MonotonicTime, take game: Game) {
+fn Room.begin(edit self, edit news: News, now: MonotonicTime, take game: Game) {
   proved require game.market.players == @members.size
 
   @game = game
+  news.dealt_in = @keys()
   @last_move_at = now
   @timer = Timer(now, time_to_tear)
-  @announce(edit mail, "\nA sheet is printed, with 5 upside-down centers, and dealt face down.")
-  @announce(edit mail, "Type odds to see what your clue suggests, or help for the commands.")
-  @brief_everyone(edit mail)
+  @announce(
+    edit news.mail,
+    "\nA sheet is printed, with 5 upside-down centers, and dealt face down.",
+  )
+  @announce(edit news.mail, "Type odds to see what your clue suggests, or help for the commands.")
+  @brief_everyone(edit news.mail)
 }
 
-fn Room.tear(edit self, edit mail: Mail, now: MonotonicTime, seat: Seat, stamps: [Stamp]) {
+fn Room.tear(edit self, edit news: News, now: MonotonicTime, seat: Seat, stamps: [Stamp]) {
   claim if succeeds { has_moved_on(old self, self) }
 
   @playing().tear(seat, stamps)
   @last_move_at = now
   @timer = Timer(now, time_to_bid)
-  @announce(edit mail, "\n{@members[seat].name} puts up a lot, marked ###.")
-  @brief_everyone(edit mail)
-  @hammer_if_decided(edit mail, now)
+  @announce(edit news.mail, "\n{@members[seat].name} puts up a lot, marked ###.")
+  @brief_everyone(edit news.mail)
+  @hammer_if_decided(edit news, now)
 }
 
-fn Room.bid(edit self, edit mail: Mail, now: MonotonicTime, seat: Seat, amount: Int) {
+fn Room.bid(edit self, edit news: News, now: MonotonicTime, seat: Seat, amount: Int) {
   @playing().bid(seat, amount)
   @last_move_at = now
   @running_timer().extend(now, time_after_bid)
-  @announce(edit mail, "{@members[seat].name} bids ${amount}.")
-  @hammer_if_decided(edit mail, now)
+  @announce(edit news.mail, "{@members[seat].name} bids ${amount}.")
+  @hammer_if_decided(edit news, now)
 }
 
-fn Room.pass(edit self, edit mail: Mail, now: MonotonicTime, seat: Seat) {
+fn Room.pass(edit self, edit news: News, now: MonotonicTime, seat: Seat) {
   @playing().pass(seat)
   @last_move_at = now
-  @announce(edit mail, "{@members[seat].name} passes.")
-  @hammer_if_decided(edit mail, now)
+  @announce(edit news.mail, "{@members[seat].name} passes.")
+  @hammer_if_decided(edit news, now)
 }
 
 // Whether there's an auction with nobody left to wait for.
@@ -680,14 +686,14 @@ fn Room.is_decided(self, now: MonotonicTime) -> Bool {
     and not game.market.undecided().any(seat => @members[seat].is_awaited(now, bidders_time_away))
 }
 
-fn Room.hammer_if_decided(edit self, edit mail: Mail, now: MonotonicTime) {
+fn Room.hammer_if_decided(edit self, edit news: News, now: MonotonicTime) {
   claim has_ended(old self, self) or @members == old @members
   claim if (old @game) is none { @game is none }
 
-  if @is_decided(now) { @hammer(edit mail, now) }
+  if @is_decided(now) { @hammer(edit news, now) }
 }
 
-fn Room.hammer(edit self, edit mail: Mail, now: MonotonicTime) {
+fn Room.hammer(edit self, edit news: News, now: MonotonicTime) {
   // An auction ends early only if nobody could be robbed of a bid.
   proved require @is_out_of_time(now) or @owes_no_wait(now)
 
@@ -708,8 +714,8 @@ fn Room.hammer(edit self, edit mail: Mail, now: MonotonicTime) {
   @latecomers.add(now, @playing().market.challengers())
   sale = @playing().hammer()
   @last_move_at = now
-  @announce(edit mail, "{view.sale(sale, @names())}\n")
-  if @playing().turn_over() is some(reckoning) { return @finish(edit mail, reckoning) }
+  @announce(edit news.mail, "{view.sale(sale, @names())}\n")
+  if @playing().turn_over() is some(reckoning) { return @finish(edit news, reckoning) }
 
   @timer = Timer(now, time_to_tear)
 
@@ -717,23 +723,23 @@ fn Room.hammer(edit self, edit mail: Mail, now: MonotonicTime) {
   market = @playing().market
   for seat in 0..market.players {
     if seat == market.seller() {
-      @confide(edit mail, seat, :briefing)
+      @confide(edit news.mail, seat, :briefing)
     } else {
-      @tell(edit mail, seat, view.prompt(market, @names(), seat))
+      @tell(edit news.mail, seat, view.prompt(market, @names(), seat))
     }
   }
 }
 
 // The computers and those who are still here stay seated, so that they can play again.
-fn Room.finish(edit self, edit mail: Mail, reckoning: Reckoning) {
+fn Room.finish(edit self, edit news: News, reckoning: Reckoning) {
   text = view.ending(@playing().market, reckoning, @names())
-  @announce(edit mail, text)
-  @ending = Ending { text, keys: @keys() }
+  @announce(edit news.mail, text)
+  news.ending = Ending { text, keys: @keys() }
   @game = none
   @timer = none
   @latecomers = Latecomers()
   @members.retain(member => member.is_computer() or member.client() is not none)
-  @announce(edit mail, @roll_call())
+  @announce(edit news.mail, @roll_call())
 }
 
 fn Room.brief_everyone(self, edit mail: Mail) {

@@ -14,7 +14,7 @@ fn deal(players: PlayerCount, seed: Int) -> Game {
 }
 
 // A table with its clock, and all that's been said at it.
-type Sitting { room: Room, now: MonotonicTime, mail: Mail = [] }
+type Sitting { room: Room, now: MonotonicTime, news: News = News {} }
 
 // Each person's client has their seat's number, and their key is that number after `key_start`.
 fn Sitting.new(take game: Game, key_start: Str = "key", computers: [Seat] = []) -> Sitting {
@@ -24,12 +24,17 @@ fn Sitting.new(take game: Game, key_start: Str = "key", computers: [Seat] = []) 
   })
 
   var sitting = Sitting { room: Room { name: "main", members }, now: Clock.monotonic() }
-  sitting.room.begin(edit sitting.mail, sitting.now, game)
+  sitting.room.begin(edit sitting.news, sitting.now, game)
   sitting
 }
 
 fn Sitting.key_of(self, seat: Seat) -> Text {
   @room.members[seat].key() else panic("it's a person")
+}
+
+fn Sitting.rejoin(edit self, client: ClientId, key: Str) {
+  seat = @room.seat_with(key) else fail Refusal { reason: "No seat has that key." }
+  _ = @room.rejoin(edit @news.mail, @now, client, seat, key)
 }
 
 fn random_stamps(edit rng: Rng, from: [Stamp]) -> List<Stamp> {
@@ -39,24 +44,21 @@ fn random_stamps(edit rng: Rng, from: [Stamp]) -> List<Stamp> {
 
 fn Sitting.wait_for_alarm(edit self) {
   while @room.alarm(@now) is none { @now += 5s }
-  @room.sound(edit @mail, @now, @room.alarm(@now) else panic("it's due"))
+  @room.sound(edit @news, @now, @room.alarm(@now) else panic("it's due"))
 }
 
 // Only `asker` asks for odds and estimates, since their answers depend on the clue.
 fn Sitting.move_at_random(edit self, edit rng: Rng, seat: Seat, asker: Seat?) {
-  if @room.members[seat].is_computer() { return @room.move_computer(edit @mail, @now) }
+  if @room.members[seat].is_computer() { return @room.move_computer(edit @news, @now) }
 
   client = ClientId(seat)
-  if @room.members[seat].client() is none {
-    _ = @room.rejoin(edit @mail, @now, client, @key_of(seat))
-    return
-  }
+  if @room.members[seat].client() is none { return @rejoin(client, @key_of(seat)) }
 
   market = @room.playing().market
   source = market.holdings[rng.below(market.holdings.size)].block
   action: Action = match rng.below(50) {
     0 | 1 => return @wait_for_alarm()
-    2 if seat != 0 => return @room.leave(edit @mail, @now, client, Departure.all[rng.below(2)])
+    2 if seat != 0 => return @room.leave(edit @news, @now, client, Departure.all[rng.below(2)])
     3 if seat == asker => :odds
     4 if seat == asker => :value(random_stamps(edit rng, source.stamps))
     5 if seat == asker => :value_lot
@@ -70,12 +72,12 @@ fn Sitting.move_at_random(edit self, edit rng: Rng, seat: Seat, asker: Seat?) {
     else => :tear(random_stamps(edit rng, source.stamps))
   }
 
-  @room.act(edit @mail, @now, client, action)
+  @room.act(edit @news, @now, client, action)
 }
 
 fn Sitting.intrude(edit self, edit rng: Rng) {
-  if rng.below(2) == 0 { return @room.join(edit @mail, @now, stranger, "eve") }
-  _ = @room.rejoin(edit @mail, @now, stranger, "guess")
+  if rng.below(2) == 0 { return @room.join(edit @news.mail, @now, stranger, "eve") }
+  @rejoin(stranger, "guess")
 }
 
 // Takes one step, which depends only on `rng` and what's public. Seat 0 never leaves.
@@ -91,7 +93,7 @@ fn Sitting.step_at_random(edit self, edit rng: Rng, asker: Seat?) {
       @move_at_random(edit rng, Int(client), asker)
     }
   } catch Refusal(refusal) {
-    @mail.push(Letter { to: client, text: "! {refusal.reason}" })
+    @news.mail.push(Letter { to: client, text: "! {refusal.reason}" })
   }
 }
 
@@ -100,7 +102,10 @@ fn Sitting.step_at_random(edit self, edit rng: Rng, asker: Seat?) {
 fn transcripts(take sitting: Sitting, move_seed: Int, asker: Seat? = none) -> List<Text> {
   var rng = random.new(move_seed), heard = List.filled(Int(stranger) + 1, Text())
   for _ in 0..10_000 {
-    for letter in replace(edit sitting.mail, []) { heard[Int(letter.to)].add("{letter.text}\n") }
+    for letter in replace(edit sitting.news.mail, []) {
+      heard[Int(letter.to)].add("{letter.text}\n")
+    }
+
     sitting.step_at_random(edit rng, asker)
     if sitting.room.game is none { return heard }
   }
@@ -191,12 +196,12 @@ test "the games on two sheets reach every kind of message and refusal" {
 
 test "odds and estimates follow the asker's clue, and go to nobody else" {
   seat = each(0..4)
-  var room = Sitting(deal(4, 1)).room, mail: Mail = []
-  room.act(edit mail, Clock.monotonic(), ClientId(seat), :odds)
-  room.act(edit mail, Clock.monotonic(), ClientId(seat), :value(helpers.stamps("C2-E3")))
+  var room = Sitting(deal(4, 1)).room, news = News {}
+  room.act(edit news, Clock.monotonic(), ClientId(seat), :odds)
+  room.act(edit news, Clock.monotonic(), ClientId(seat), :value(helpers.stamps("C2-E3")))
 
   hunch = Hunch(4, room.playing().clue(seat))
-  expect mail == [
+  expect news.mail == [
     Letter { to: ClientId(seat), text: view.odds(room.playing().market, hunch) },
     Letter { to: ClientId(seat), text: view.estimate(helpers.block_of("C2-E3"), hunch) },
   ]
@@ -204,17 +209,17 @@ test "odds and estimates follow the asker's clue, and go to nobody else" {
 
 test "a rectangle is valued just when it lies within one block, whoever holds that" {
   var sitting = Sitting(deal(4, 1))
-  sitting.room.act(edit sitting.mail, sitting.now, ClientId(0), :tear(helpers.stamps("C1-C3")))
+  sitting.room.act(edit sitting.news, sitting.now, ClientId(0), :tear(helpers.stamps("C1-C3")))
   blocks = ["A1-B3", "C1-C3", "D1-E3", "F1-J3", "A4-E6", "F4-J6"].map(each => helpers.stamps(each))
   corner = helpers.stamp(each("B2", "C1", "D3", "F3", "E4"))
   for opposite in helpers.stamps("A1-J6") {
     stamps = Area.between(corner, opposite).stamps()
-    var mail: Mail = []
+    var news = News {}
     if blocks.any(block => block.has(corner) and block.has(opposite)) {
-      sitting.room.act(edit mail, sitting.now, ClientId(1), :value(stamps))
-      expect mail[0].text.contains("with 2.") == (stamps.size > 1)
+      sitting.room.act(edit news, sitting.now, ClientId(1), :value(stamps))
+      expect news.mail[0].text.contains("with 2.") == (stamps.size > 1)
     } else {
-      expect sitting.room.act(edit mail, sitting.now, ClientId(1), :value(stamps)) fails Refusal {
+      expect sitting.room.act(edit news, sitting.now, ClientId(1), :value(stamps)) fails Refusal {
         reason: "Those stamps are in different blocks, and torn blocks never rejoin.",
       }
     }
@@ -223,12 +228,12 @@ test "a rectangle is valued just when it lies within one block, whoever holds th
 
 // The names, the clients and the time are always the same, so only chance can vary the game.
 fn start_for_three() -> Room {
-  var room = Room("main"), mail: Mail = []
+  var room = Room("main"), news = News {}
   for seat in 0..3 {
-    room.join(edit mail, Clock.monotonic(), ClientId(seat), names[seat])
+    room.join(edit news.mail, Clock.monotonic(), ClientId(seat), names[seat])
   }
 
-  room.act(edit mail, MonotonicTime.distant_past(), ClientId(0), :start)
+  room.act(edit news, MonotonicTime.distant_past(), ClientId(0), :start)
   room
 }
 
@@ -254,18 +259,18 @@ test "seats and sheets are drawn evenly, and no game or key repeats"
 
 // With few enough seeds, a player could try them all and see which one gives their clue.
 test "each of eight random bytes changes the game, and a key has sixteen" {
-  var room = Room("main"), mail: Mail = []
+  var room = Room("main"), news = News {}
   Random.bytes.answer_next(List.filled_by(16, at => u8(at)))
   for seat in 0..3 {
-    room.join(edit mail, Clock.monotonic(), ClientId(seat), names[seat])
+    room.join(edit news.mail, Clock.monotonic(), ClientId(seat), names[seat])
   }
 
   expect room.members[0].key() == "000102030405060708090a0b0c0d0e0f"
 
   games = List.filled_by(9, changed => {
-    var started = copy room, letters: Mail = []
+    var started = copy room, its_news = News {}
     Random.bytes.answer_next(List.filled_by(8, at => u8(at == changed)))
-    started.act(edit letters, MonotonicTime.distant_past(), ClientId(0), :start)
+    started.act(edit its_news, MonotonicTime.distant_past(), ClientId(0), :start)
     started.game
   })
 
@@ -326,13 +331,13 @@ fn Sitting.computers_deed(self, seat: Seat) -> Deed {
 fn Sitting.perform(edit self, seat: Seat, deed: Deed) {
   client = ClientId(seat)
   match deed {
-    :act(_) if @room.members[seat].is_computer() => @room.move_computer(edit @mail, @now)
-    :act(action) => @room.act(edit @mail, @now, client, action)
-    :leave(departure) => @room.leave(edit @mail, @now, client, departure)
-    :rejoin => _ = @room.rejoin(edit @mail, @now, client, @key_of(seat))
+    :act(_) if @room.members[seat].is_computer() => @room.move_computer(edit @news, @now)
+    :act(action) => @room.act(edit @news, @now, client, action)
+    :leave(departure) => @room.leave(edit @news, @now, client, departure)
+    :rejoin => @rejoin(client, @key_of(seat))
     :wait(time) => {
       @now += time
-      if @room.alarm(@now) is some(alarm) { @room.sound(edit @mail, @now, alarm) }
+      if @room.alarm(@now) is some(alarm) { @room.sound(edit @news, @now, alarm) }
     }
   }
 }
@@ -345,10 +350,10 @@ fn hurried_game(players: PlayerCount, seed: Int, computers: [Seat] = []) -> List
     deed = sitting.choose_deed(edit rng, seat)
     before = sitting.room
     var refusal: Text? = none
-    sitting.mail.clear()
+    sitting.news.mail.clear()
     sitting.perform(seat, deed) catch Refusal(refused) { refusal = refused.reason }
-    Sitting { room: after, now, mail } = sitting
-    steps.push(Step { seat, deed, now, before, after, mail, refusal })
+    Sitting { room: after, now, news } = sitting
+    steps.push(Step { seat, deed, now, before, after, mail: news.mail, refusal })
   }
 
   steps
@@ -497,18 +502,18 @@ test "a seller who's cut off twice has 3 minutes from the second time, or until 
   sitting.perform(0, :wait(179.4s))
   expect sitting.room.playing().market.phase is :tearing
 
-  sitting.mail.clear()
+  sitting.news.mail.clear()
   sitting.perform(0, :wait(1s))
-  expect sitting.mail[0].text == "Time is up, so ann's smallest block is sold whole."
+  expect sitting.news.mail[0].text == "Time is up, so ann's smallest block is sold whole."
 }
 
 test "a seller who quits just before the deadline is said to be away" {
   var sitting = Sitting(deal(3, 1))
   sitting.perform(0, :wait(179.9s))
   sitting.perform(0, :leave(:quit))
-  sitting.mail.clear()
+  sitting.news.mail.clear()
   sitting.perform(0, :wait(1s))
-  expect sitting.mail[0].text == "ann is away, so ann's smallest block is sold whole."
+  expect sitting.news.mail[0].text == "ann is away, so ann's smallest block is sold whole."
 }
 
 // The computer that the move falls to by the rules, where `late` are those who are sitting out.
@@ -551,7 +556,7 @@ test "a move falls to the right computer, 1 to 2 seconds after the last, and is 
 test "a computer that's sitting out doesn't hold up the next" {
   var sitting = Sitting(deal(4, 1), computers: [2, 3])
   sitting.perform(0, :act(:tear(helpers.stamps("A1"))))
-  sitting.room.pass(edit sitting.mail, sitting.now, 3)
+  sitting.room.pass(edit sitting.news, sitting.now, 3)
   sitting.perform(1, :act(:bid(100)))
   sitting.perform(1, :act(:tear(helpers.stamps("F1-G2"))))
   expect sitting.room.computer_to_move(sitting.now + 4999ms) == 3
