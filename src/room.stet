@@ -1,5 +1,7 @@
 // One table, and the people and computers at it. Nothing here waits, reads the clock or touches a
 // socket: what's said to a player goes in `mail`, which the hall delivers.
+part room/presence, room/seating, room/talk
+
 import codec
 import random { Rng }
 import sha256
@@ -24,14 +26,9 @@ import ./view
 const time_to_tear = 3m
 const time_to_bid = 60s
 const time_after_bid = 30s
-const bidders_time_away = 60s
-const sellers_time_away = 3m
-const time_without_people = 3m
 
 // Tables are looked at once a second, so a computer's move comes up to a second later than this.
 const time_to_follow = 1250ms
-
-const computer_names: List<Name> = ["ada", "bea", "cal", "dot", "eli", "fay"]
 
 // In a game, a member's position is their seat.
 pub type Room {
@@ -80,38 +77,9 @@ pub type Room {
 
 pub fn Room.new(name: Name) -> Room { Room { name } }
 
-// Whether the table has to close.
-pub fn Room.is_abandoned(self, now: MonotonicTime) -> Bool {
-  // No table stays open for 3 minutes after the last person has gone, or once they've all quit.
-  claim if @has_no_person_for(3m, now) { result }
-  claim if every member in @members { member.presence is (:quit(_) | :computer) } { result }
-
-  // Nobody loses a table that they're at, or a game to an outage of less than 3 minutes.
-  claim if result {
-    every member in @members {
-      member.client() is none
-        and if @game is not none and member.presence is :cut_off(_, _) {
-          @has_no_person_for(3m, now)
-        }
-    }
-  }
-
-  if @members.any(member => member.client() is not none) { return false }
-  if @game is none { return true }
-
-  have_all_quit = @members.all(member => member.presence is (:quit(_) | :computer))
-  have_all_quit or now - @last_departure_at >= time_without_people
-}
-
 fn Room.names(self) -> List<Text> { @members.map(member => member.name) }
 
 fn Room.keys(self) -> List<Text> { @members.filter_map(member => copy (try member.key())) }
-
-fn Room.has_name(self, name: Name) -> Bool { @members.any(member => member.name == name) }
-
-spec fn Room.has_no_person_for(self, time: Duration, now: MonotonicTime) -> Bool {
-  now - @last_departure_at >= time and every member in @members { member.client() is none }
-}
 
 spec fn Room.is_at(self, client: ClientId, seat: Int) -> Bool {
   @members.get(seat)?.client() == client
@@ -140,27 +108,6 @@ spec fn Room.is_out_of_time(self, now: MonotonicTime) -> Bool {
   @timer is some(countdown) and now >= countdown.deadline
 }
 
-// Whether this is a person who has quit, or was cut off at least this long ago.
-spec fn has_been_gone_for(member: Member, time: Duration, now: MonotonicTime) -> Bool {
-  member.presence is :quit(_) or (member.presence is :cut_off(_, since) and now - since >= time)
-}
-
-// Whether all who could raise the bid are people who are away, and none of them was cut off in the
-// last minute.
-spec fn Room.owes_no_wait(self, now: MonotonicTime) -> Bool {
-  @game is some(game) and every seat, member in @members {
-    if game.market.may_bid(seat, game.market.cash[seat]) { has_been_gone_for(member, 60s, now) }
-  }
-}
-
-// Whether it's the turn to tear of a person who has quit, or was cut off at least 3 minutes ago.
-spec fn Room.has_lost_its_seller(self, now: MonotonicTime) -> Bool {
-  @game is some(game)
-    and game.market.phase is :tearing
-    and @members.get(game.market.turn % game.market.players) is some(seller)
-    and has_been_gone_for(seller, 3m, now)
-}
-
 // Whether all that was added to the mail is this text, once for each member who's connected.
 spec fn was_sent_to(members: [Member], text: Str, before: [Letter], after: [Letter]) -> Bool {
   after.size >= before.size
@@ -168,24 +115,6 @@ spec fn was_sent_to(members: [Member], text: Str, before: [Letter], after: [Lett
     and after[before.size..].map(letter => letter.to)
       == members.filter_map(member => member.client())
     and every letter in after[before.size..] { letter.text == text }
-}
-
-// Whether all that was added to the mail is this talk, for each member who's connected, and before
-// it a notice for the others if the speaker hadn't been announced.
-spec fn was_said(
-  members: [Member],
-  speaker: Member,
-  talk: Str,
-  before: [Letter],
-  after: [Letter],
-) -> Bool {
-  if speaker.is_announced { return was_sent_to(members, talk, before, after) }
-
-  others = members.filter(member => member.client() != speaker.client())
-  any at in 0..=after.size {
-    was_sent_to(others, "{speaker.name} sat down unannounced.", before, after[..at])
-      and was_sent_to(members, talk, after[..at], after)
-  }
 }
 
 fn Room.seat_of(self, client: ClientId) -> Seat {
@@ -210,219 +139,12 @@ fn tell_each(edit mail: Mail, members: [Member], text: Str) {
 
 fn Room.announce(self, edit mail: Mail, text: Str) { tell_each(edit mail, @members, text) }
 
-// Says that someone has come or gone, and returns whether the whole table was told. If there's too
-// much of that, only `mover`, who caused it, is told.
-fn Room.announce_traffic(
-  edit self,
-  edit mail: Mail,
-  now: MonotonicTime,
-  mover: ClientId,
-  text: Str,
-) -> Bool {
-  level = @traffic.add(now)
-  for seat, member in @members {
-    if level is :usual or member.client() == mover {
-      @tell(edit mail, seat, text)
-    } else if level is :just_too_busy {
-      @tell(edit mail, seat, "So many are coming and going that you won't be told for a while.")
-    }
-  }
-
-  level is :usual
-}
-
-fn Room.roll_call(self) -> Text {
-  hint = if @members.size < 3 {
-    "A game needs 3 to 6."
-  } else {
-    "Type start when everyone is here."
-  }
-
-  "At table {@name}: {@members.map(member => member.title()).join(", ")}. {hint}"
-}
-
-pub fn Room.join(edit self, edit mail: Mail, now: MonotonicTime, client: ClientId, name: Name) {
-  claim if (old @game) is not none { fails and identical(self, old self) }
-
-  if @game is not none {
-    fail Refusal { reason: "That table is in a game. Name another." }
-  }
-
-  people = @members.filter(member => not member.is_computer()).map(member => member.name)
-  if people.size >= max_players { fail Refusal { reason: "That table is full. Name another." } }
-
-  if @has_name(name) {
-    fail Refusal { reason: "Someone at that table already has that name." }
-  }
-
-  @chatter.admit(now, name, people)
-  key = codec.hex(Random.bytes(16))
-  @members.push(Member { name, presence: :connected(key, client) })
-  mail.push(Letter { to: client, text: "If you're cut off in a game, type: rejoin {@name} {key}" })
-  if @members.size > max_players { @dismiss(edit mail, now, client, @last_computer()) }
-  @announce_newcomer(edit mail, now, client)
-  if @members.size == 1 {
-    @tell(edit mail, 0, "To fill a seat with a computer, type computer.")
-  }
-}
-
-// The newcomer is the last of the members.
-fn Room.announce_newcomer(edit self, edit mail: Mail, now: MonotonicTime, mover: ClientId) {
-  seat = @members.size - 1
-  text = "{@members[seat].title()} sits down. {@roll_call()}"
-  @members[seat].is_announced = @announce_traffic(edit mail, now, mover, text)
-}
-
-// The name of the computer that's last in the alphabet.
-fn Room.last_computer(self) -> Text {
-  computers = @members.filter(member => member.is_computer())
-  computers.map(member => member.name).max() else panic("a computer is seated")
-}
-
-fn Room.check_between_games(self) {
-  if @game is not none { fail Refusal { reason: "The game has already begun." } }
-}
-
-fn Room.seat_computer(edit self, edit mail: Mail, now: MonotonicTime, client: ClientId) {
-  @check_between_games()
-  if @members.size >= max_players { fail Refusal { reason: "This table is full." } }
-
-  name = computer_names.first_where(each => not @has_name(each)) else panic("each seat has a name")
-  @members.push(Member { name, presence: :computer })
-  @announce_newcomer(edit mail, now, client)
-}
-
-fn Room.dismiss(edit self, edit mail: Mail, now: MonotonicTime, client: ClientId, name: Str) {
-  @check_between_games()
-  seat = @members.find_where(member => member.is_computer() and member.name == name)
-    else fail Refusal { reason: "No computer here has that name." }
-
-  dismissed = @members.remove(seat)
-  _ = @announce_traffic(edit mail, now, client, "{dismissed.title()} leaves.")
-}
-
-pub fn Room.leave(
-  edit self,
-  edit news: News,
-  now: MonotonicTime,
-  client: ClientId,
-  departure: Departure,
-) {
-  claim @last_departure_at == now
-  claim reports_any_ending(old self, self, news)
-
-  // In a game, the seat is kept, and nobody else gets it or loses theirs. The time is noted unless
-  // they quit.
-  claim if @game is not none {
-    any seat, was in old @members {
-      was.presence is :connected(key, holder)
-        and holder == client
-        and @members == (old @members).with_item_at(seat, Member {
-          ..was,
-          presence: if departure is :quit { :quit(key) } else { :cut_off(key, now) },
-        })
-    }
-  }
-
-  seat = @seat_of(client)
-  name = @members[seat].name
-  @last_departure_at = now
-  if @game is none {
-    _ = @members.remove(seat)
-    _ = @announce_traffic(edit news.mail, now, client, "{name} leaves.")
-    return
-  }
-
-  @members[seat].disconnect(now, departure)
-  _ = @announce_traffic(edit news.mail, now, client, "{name} is away, and may come back.")
-
-  // A game that everyone has quit is dropped, so it mustn't reach its end.
-  if not @is_abandoned(now) { @hammer_if_decided(edit news, now) }
-}
-
-pub fn Room.seat_with(self, key: Str) -> Seat? {
-  // A key always finds its own seat, and never another.
-  claim (result is not none) == @members.any(member => member.key() == key)
-  claim if result is some(seat) { @members.get(seat)?.key() == key }
-
-  @members.find_where(member => member.key() is some(own) and sha256.constant_time_eq(own, key))
-}
-
-// Returns the client that had the seat, since the server may not have noticed that it was cut off.
-pub fn Room.rejoin(
-  edit self,
-  edit mail: Mail,
-  now: MonotonicTime,
-  client: ClientId,
-  seat: Seat,
-  key: Str,
-) -> ClientId? fails nothing {
-  // A seat changes hands only for its own key, and no other seat does.
-  proved require @members.get(seat)?.key() == key
-  claim result == (old @members)[seat].client()
-  claim @members == (old @members).with_item_at(seat, Member {
-    ..(old @members)[seat],
-    presence: :connected(key, client),
-  })
-
-  displaced = @members[seat].client()
-  @members[seat].presence = :connected(key, client)
-  _ = @announce_traffic(edit mail, now, client, "{@members[seat].name} is back.")
-  @look(edit mail, seat)
-  displaced
-}
-
 fn Room.look(self, edit mail: Mail, seat: Seat) {
   if @game is none {
     @tell(edit mail, seat, @roll_call())
   } else {
     @confide(edit mail, seat, :briefing)
   }
-}
-
-// Talk isn't a move, so it doesn't go through `act`.
-pub fn Room.say(edit self, edit mail: Mail, now: MonotonicTime, client: ClientId, speech: Speech) {
-  // Talk changes nothing but the speaker's allowance and whether they've been announced, and a
-  // refusal not even those.
-  claim identical(self, Room { ..old self, chatter: @chatter, members: @members })
-  claim if fails { identical(self, old self) and mail == old mail }
-  claim if succeeds {
-    any seat, was in old @members {
-      was.client() == client
-        and @members == (old @members).with_item_at(seat, Member { ..was, is_announced: true })
-    }
-  }
-
-  // The same lines go to each person who's connected at this table, under the speaker's name.
-  claim if succeeds {
-    any speaker in old @members {
-      speaker.client() == client
-        and was_said(
-          old @members,
-          speaker,
-          quote.lines(speaker.name, speech).join("\n"),
-          old mail,
-          mail,
-        )
-    }
-  }
-
-  seat = @seat_of(client)
-  Member { name, is_announced, .. } = @members[seat]
-  lines = quote.lines(name, speech)
-  cost = lines.size + Int(not is_announced)
-  if cost > chatter.max_lines { fail Refusal { reason: "That line is too long." } }
-  if not @chatter.spend(now, name, cost) {
-    fail Refusal { reason: "You're talking too fast. Wait a little." }
-  }
-
-  if not is_announced {
-    others = @members.filter(member => member.client() != client)
-    tell_each(edit mail, others, "{name} sat down unannounced.")
-  }
-
-  @announce(edit mail, lines.join("\n"))
-  @members[seat].is_announced = true
 }
 
 pub fn Room.act(edit self, edit news: News, now: MonotonicTime, client: ClientId, action: Action) {
@@ -607,12 +329,6 @@ pub fn Room.sound(edit self, edit news: News, now: MonotonicTime, alarm: Alarm) 
   }
 }
 
-fn Room.is_seller_gone(self, now: MonotonicTime) -> Bool {
-  @game is some(game)
-    and game.market.phase is :tearing
-    and not @members[game.market.seller()].is_awaited(now, sellers_time_away)
-}
-
 // Missing the turn would reward stalling, since a sale is compulsory.
 fn Room.sell_smallest_block(edit self, edit news: News, now: MonotonicTime, reason: Str) {
   market = @playing().market
@@ -677,13 +393,6 @@ fn Room.pass(edit self, edit news: News, now: MonotonicTime, seat: Seat) {
   @last_move_at = now
   @announce(edit news.mail, "{@members[seat].name} passes.")
   @hammer_if_decided(edit news, now)
-}
-
-// Whether there's an auction with nobody left to wait for.
-fn Room.is_decided(self, now: MonotonicTime) -> Bool {
-  @game is some(game)
-    and game.market.phase is :bidding(_)
-    and not game.market.undecided().any(seat => @members[seat].is_awaited(now, bidders_time_away))
 }
 
 fn Room.hammer_if_decided(edit self, edit news: News, now: MonotonicTime) {
