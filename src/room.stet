@@ -1,6 +1,6 @@
 // One table, and the people and computers at it. Nothing here waits, reads the clock or touches a
 // socket: what's said to a player goes in `mail`, which the hall delivers.
-part room/clues, room/presence, room/seating, room/talk
+part room/alarms, room/clues, room/computers, room/presence, room/seating, room/talk
 
 import codec
 import random { Rng }
@@ -26,9 +26,6 @@ import ./view
 const time_to_tear = 3m
 const time_to_bid = 60s
 const time_after_bid = 30s
-
-// Tables are looked at once a second, so a computer's move comes up to a second later than this.
-const time_to_follow = 1250ms
 
 // In a game, a member's position is their seat.
 pub type Room {
@@ -102,10 +99,6 @@ spec fn has_moved_on(before: Room, after: Room) -> Bool {
   if before.game is some(was) and after.game is some(game) {
     game.market.progress() > was.market.progress()
   }
-}
-
-spec fn Room.is_out_of_time(self, now: MonotonicTime) -> Bool {
-  @timer is some(countdown) and now >= countdown.deadline
 }
 
 // Whether all that was added to the mail is this text, once for each member who's connected.
@@ -211,125 +204,6 @@ fn Room.carry_out(
       @confide(edit news.mail, seat, :estimate(lot))
     }
   }
-}
-
-// Returns none if no computer has a move to make, or if it's too soon for people to follow one.
-pub fn Room.computer_to_move(self, now: MonotonicTime) -> Seat? {
-  claim if result is some(seat) {
-    @members[seat].is_computer()
-      and now >= @last_move_at + 1s
-      and @game is some(game)
-      and game.market.awaits(seat)
-      and (game.market.phase is :tearing or now >= @latecomers.until[seat])
-  }
-
-  market = (try @game).market
-  if now < @last_move_at + time_to_follow { return none }
-
-  seller = market.seller()
-  match market.phase {
-    :tearing => if @members[seller].is_computer() { seller } else { none }
-    :bidding(auction) => {
-      ready = market.undecided()
-        .filter(seat => @members[seat].is_computer() and not @latecomers.has(now, seat))
-      leader = auction.high?.bidder else seller
-      ready.min_by(seat => (seat - leader).floor_mod(market.players))
-    }
-    :over => none
-  }
-}
-
-pub fn Room.move_computer(edit self, edit news: News, now: MonotonicTime) {
-  // A computer moves only for its own seat, and only as it chose.
-  claim before Market.tear(_, seat, stamps) {
-    last Room.consult(_, whose) returned :tear(chosen) and whose == seat and chosen == stamps
-  }
-
-  claim before Market.bid(_, seat, amount) {
-    last Room.consult(_, whose) returned :bid(chosen) and whose == seat and chosen == amount
-  }
-
-  claim before Market.pass(_, seat) { last Room.consult(_, whose) returned :pass and whose == seat }
-
-  // It sits out its 5 seconds like any other latecomer.
-  claim before Market.bid(_, seat, _) { now >= (old @latecomers).until[seat] }
-  claim before Market.pass(_, seat) { now >= (old @latecomers).until[seat] }
-
-  // The market never refuses its move, so it can't hold up the table by trying a bad one.
-  claim succeeds
-  claim if @game is not none { @members == old @members }
-  claim reports_any_ending(old self, self, news)
-
-  seat = @computer_to_move(now) else return
-  match @consult(seat) {
-    :tear(stamps) => @tear(edit news, now, seat, stamps)
-    :bid(amount) => @bid(edit news, now, seat, amount)
-    :pass => @pass(edit news, now, seat)
-  }
-}
-
-// Why a table has to act without any player's asking.
-pub type Alarm = warning | time_up | seller_gone | decided
-
-pub fn Room.alarm(self, now: MonotonicTime) -> Alarm? {
-  // Whoever has come or gone, a turn or an auction is over at its deadline. Until then, a turn is
-  // cut short just when its seller has gone, and with no warning.
-  claim (result is some(:time_up | :seller_gone))
-    == (@is_out_of_time(now) or @has_lost_its_seller(now))
-
-  // The seller is said to be away just if they had gone by the deadline.
-  claim (result == :seller_gone)
-    == (@timer is some(countdown) and @has_lost_its_seller(min(now, countdown.deadline)))
-
-  // If both have come about since the table was last looked at, it's told which came first.
-  countdown = try @timer
-  if @is_seller_gone(min(now, countdown.deadline)) { return :seller_gone }
-  if countdown.is_up(now) { return :time_up }
-  if @is_decided(now) { return :decided }
-  if countdown.owes_warning(now) { :warning } else { none }
-}
-
-pub fn Room.sound(edit self, edit news: News, now: MonotonicTime, alarm: Alarm) {
-  proved require if alarm is :time_up { @is_out_of_time(now) }
-  proved require if alarm is :seller_gone { @has_lost_its_seller(now) }
-  claim succeeds
-  claim if @game is not none { @members == old @members }
-  claim reports_any_ending(old self, self, news)
-
-  // Nobody's turn is cut short unless they've quit or been cut off for 3 minutes.
-  claim before Market.tear(_, _, _) {
-    (old self).is_out_of_time(now) or (old self).has_lost_its_seller(now)
-  }
-
-  // When time is up or the seller has gone, the game moves on with no help from any player.
-  claim if alarm is (:time_up | :seller_gone) { has_moved_on(old self, self) }
-
-  market = @playing().market
-  seller = @members[market.seller()].name
-  match (alarm, market.phase is :tearing) {
-    (:warning, true) => @warn(edit news.mail, "{seller} has {timer.warning_time} to tear.")
-    (:warning, false) => @warn(edit news.mail, "Going, going... {timer.warning_time} left to bid.")
-    (:time_up, true) => @sell_smallest_block(edit news, now, "Time is up")
-    (:time_up, false) => @hammer(edit news, now)
-    (:seller_gone, _) => @sell_smallest_block(edit news, now, "{seller} is away")
-    (:decided, _) => @hammer_if_decided(edit news, now)
-  }
-}
-
-// Missing the turn would reward stalling, since a sale is compulsory.
-fn Room.sell_smallest_block(edit self, edit news: News, now: MonotonicTime, reason: Str) {
-  market = @playing().market
-  seller = market.seller()
-  name = @members[seller].name
-  smallest =
-    market.blocks_of(seller).min_by(block => block.size()) else panic("a seller has stamps")
-  @announce(edit news.mail, "{reason}, so {name}'s smallest block is sold whole.")
-  @tear(edit news, now, seller, smallest.stamps)
-}
-
-fn Room.warn(edit self, edit mail: Mail, text: Str) {
-  @running_timer().mark_warned()
-  @announce(edit mail, text)
 }
 
 fn Room.start(edit self, edit news: News, now: MonotonicTime, edit rng: Rng) {

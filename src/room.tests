@@ -225,62 +225,6 @@ test "selling the next lot doesn't end a latecomer's 5 seconds, or add to them" 
   sitting.perform(1, :act(:bid(50)))
 }
 
-// Follows a recorded game, and works out from the rules alone when each auction should end,
-// and when a lot should be put up for its seller.
-type Referee { deadline: MonotonicTime, departures: Map<Seat, Step> = Map() }
-
-fn Referee.waits_for(self, seat: Seat, now: MonotonicTime, patience: Duration) -> Bool {
-  departure = @departures.get(seat) else return true
-  departure.deed is :leave(:cut_off) and now - departure.now < patience
-}
-
-// Returns whether this step should end an auction.
-fn Referee.follow(edit self, step: Step) -> Bool {
-  var market = copy step.before.playing().market
-  if step.refusal is not none { return false }
-  is_turn_over = step.now >= @deadline or not @waits_for(market.seller(), step.now, 3m)
-  match step.deed {
-    :leave(_) => @departures[step.seat] = step
-    :rejoin => _ = @departures.swap_remove(step.seat)
-    :act(:pass) => market.pass(step.seat)
-    :act(:bid(amount)) => {
-      market.bid(step.seat, amount)
-      @deadline = max(@deadline, step.now + 30s)
-    }
-    else => if market.phase is :tearing and (step.deed is :act(:tear(_)) or is_turn_over) {
-      market.tear(market.seller(), market.blocks_of(market.seller())[0].stamps)  // Any lot will do.
-      @deadline = step.now + 60s
-    }
-  }
-
-  is_decided = not market.undecided().any(seat => @waits_for(seat, step.now, 60s))
-  should_end = market.phase is :bidding(_) and (is_decided or step.now >= @deadline)
-  if should_end { @deadline = step.now + 3m }
-  should_end
-}
-
-fn expect_referee_to_agree(steps: [Step]) {
-  var referee = Referee { deadline: Clock.monotonic() + 3m }
-  for step in steps {
-    expect step.ends_an_auction() == referee.follow(step)
-    if step.after.timer is some(timer) { expect timer.deadline == referee.deadline }
-  }
-}
-
-test "a turn or an auction ends just when its time is up, or it has nobody who's owed a wait" (
-  players: PlayerCount,
-  seed: u32,
-) {
-  expect_referee_to_agree(hurried_game(players, seed))
-}
-
-test "turns and auctions wait for computers as for people, and end by the same rules" (
-  players: PlayerCount,
-  seed: u32,
-) {
-  expect_referee_to_agree(mixed_game(players, seed).1)
-}
-
 // Those two tests would miss a slip in a case that the games never reached.
 test "the hurried games end auctions in every way, and have bids on both sides of 5 seconds" {
   games = List.filled_by(12, seed => hurried_game(3 + seed % 4, seed))
@@ -300,74 +244,4 @@ test "the hurried games end auctions in every way, and have bids on both sides o
   }
 
   expect [0s, 4.5s, 5s].filter(delay => not delays.has(delay)) == []
-}
-
-test "a seller who's cut off twice has 3 minutes from the second time, or until the deadline" {
-  var sitting = Sitting(deal(3, 1))
-  sitting.perform(0, :leave(:cut_off))
-  sitting.perform(0, :wait(500ms))
-  sitting.perform(0, :rejoin)
-  sitting.perform(0, :leave(:cut_off))
-  sitting.perform(0, :wait(179.4s))
-  expect sitting.room.playing().market.phase is :tearing
-
-  sitting.news.mail.clear()
-  sitting.perform(0, :wait(1s))
-  expect sitting.news.mail[0].text == "Time is up, so ann's smallest block is sold whole."
-}
-
-test "a seller who quits just before the deadline is said to be away" {
-  var sitting = Sitting(deal(3, 1))
-  sitting.perform(0, :wait(179.9s))
-  sitting.perform(0, :leave(:quit))
-  sitting.news.mail.clear()
-  sitting.perform(0, :wait(1s))
-  expect sitting.news.mail[0].text == "ann is away, so ann's smallest block is sold whole."
-}
-
-// The computer that the move falls to by the rules, where `late` are those who are sitting out.
-fn next_computer(market: Market, computers: [Seat], late: [Seat]) -> Seat? {
-  :bidding(auction) =
-    market.phase else return computers.first_where(seat => seat == market.seller())
-  for ahead in 1..market.players {
-    seat: Seat = ((auction.high?.bidder else market.seller()) + ahead) % market.players
-    var tried = copy market
-    tried.bid(seat, market.cash[seat]) catch _ { continue }
-    if computers.has(seat) and not late.has(seat) { return seat }
-  }
-
-  none
-}
-
-test "a move falls to the right computer, 1 to 2 seconds after the last, and is never refused" (
-  players: PlayerCount,
-  seed: u32,
-) {
-  var moved_at = Clock.monotonic(), surprised_at = Map<Seat, MonotonicTime>()
-  (computers, steps) = mixed_game(players, seed)
-  for step in steps {
-    market = (step.after.game else break).market
-    has_moved = market != step.before.playing().market
-    if has_moved { moved_at = step.now }
-    if computers.has(step.seat) and step.deed is :act(_) { expect has_moved }
-    for seat in computers {
-      if step.surprises(seat) { surprised_at[seat] = step.now }
-    }
-
-    expect step.after.computer_to_move(moved_at + 999ms) is none
-    now = max(step.now, moved_at + 2s)
-    late = surprised_at.filter_map((seat, time) => if now - time < 5s { seat } else { none })
-    expect step.after.computer_to_move(now) == next_computer(market, computers, late)
-  }
-}
-
-// ann sells to bob, and of the two computers only di has passed when he does.
-test "a computer that's sitting out doesn't hold up the next" {
-  var sitting = Sitting(deal(4, 1), computers: [2, 3])
-  sitting.perform(0, :act(:tear(helpers.stamps("A1"))))
-  sitting.room.pass(edit sitting.news, sitting.now, 3)
-  sitting.perform(1, :act(:bid(100)))
-  sitting.perform(1, :act(:tear(helpers.stamps("F1-G2"))))
-  expect sitting.room.computer_to_move(sitting.now + 4999ms) == 3
-  expect sitting.room.computer_to_move(sitting.now + 5s) == 2
 }
