@@ -13,11 +13,7 @@ pub fn Timer.extend(edit self, now: MonotonicTime, allowed: Duration) {
   if now + allowed > @deadline { self = Timer(now, allowed) }
 }
 
-pub fn Timer.is_up(self, now: MonotonicTime) -> Bool {
-  claim result == (now >= @deadline)
-
-  now >= @deadline
-}
+pub fn Timer.is_up(self, now: MonotonicTime) -> Bool { now >= @deadline }
 
 pub fn Timer.owes_warning(self, now: MonotonicTime) -> Bool {
   now + warning_time >= @deadline and not @has_warned

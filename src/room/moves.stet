@@ -36,8 +36,8 @@ fn Room.start(edit self, edit news: News, now: MonotonicTime, edit rng: Rng) {
 fn Room.begin(edit self, edit news: News, now: MonotonicTime, take game: Game) {
   proved require game.market.players == @members.size
 
-  @game = game
   news.dealt_in = @keys()
+  @game = game
   @last_move_at = now
   @timer = Timer(now, time_to_tear)
   @announce(
@@ -77,6 +77,7 @@ fn Room.pass(edit self, edit news: News, now: MonotonicTime, seat: Seat) {
 fn Room.hammer_if_decided(edit self, edit news: News, now: MonotonicTime) {
   claim has_ended(old self, self) or @members == old @members
   claim if (old @game) is none { @game is none }
+  claim reports_any_ending(old self, self, news)
 
   if @is_decided(now) { @hammer(edit news, now) }
 }
@@ -87,6 +88,7 @@ fn Room.hammer(edit self, edit news: News, now: MonotonicTime) {
 
   claim (old @game) is not none and (@game is none or @members == old @members)
   claim has_moved_on(old self, self)
+  claim reports_any_ending(old self, self, news)
 
   // All who didn't sell the lot, win it or pass on it are late for 5 seconds, and nobody else is.
   claim if (old @game) is some(was) and @game is not none {
