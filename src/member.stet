@@ -20,7 +20,10 @@ pub data Member {
 
 pub fn Member.is_computer(self) -> Bool { @presence is :computer }
 
+// The room's claims read a member by these two, so each says just who has one.
 pub fn Member.key(self) -> Str? {
+  claim (result is none) == (@presence is :computer)
+
   match @presence {
     :connected(key, _) | :cut_off(key, _) | :quit(key) => key
     :computer => none
@@ -28,6 +31,8 @@ pub fn Member.key(self) -> Str? {
 }
 
 pub fn Member.client(self) -> ClientId? {
+  claim (result is none) == (@presence is (:computer | :cut_off(_, _) | :quit(_)))
+
   if @presence is :connected(_, client) { client } else { none }
 }
 
